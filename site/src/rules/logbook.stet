@@ -1,0 +1,172 @@
+// What the machinist writes down about one tool: the jobs on the edge that's in the machine, and
+// the edges that came before it.
+import json { Json }
+import time
+import unicode
+
+pub const max_speed = 20_000
+
+pub type Name = Text where not it.is_blank(), "Give it a name."
+pub type Speed = Int where 1 <= it <= max_speed, "Enter a whole number from 1 to 20,000."
+pub type Parts = Int where 1 <= it <= 100_000, "Enter a whole number from 1 to 100,000."
+pub type Hundredths = Decimal(2)
+pub type Minutes = Hundredths where 0 < it <= 100_000, "Enter from 0.01 to 100,000 minutes."
+pub type Amount = Hundredths where 0 <= it <= 10_000_000, "Enter from 0 to 10,000,000."
+
+pub fn as_float(number: Hundredths) -> F64 { F64(number.units) / 100.0 }
+
+// `minutes` is the time in the cut for each of the parts.
+pub data Job { material: Name, speed: Speed, minutes: Minutes, parts: Parts = 1 }
+
+pub fn Job.total_minutes(self) -> F64 { as_float(@minutes) * F64(@parts) }
+
+pub table Outcome | label: Str {
+  worn            | "Worn out"
+  broke           | "Broke in the cut"
+  collision       | "Broke in a collision"
+  still_good      | "Removed still good"
+}
+
+pub type Jobs = List<Job> where it.size >= 1, "An edge needs at least one job."
+
+// An edge that has come out of the machine.
+pub data Edge { jobs: Jobs, outcome: Outcome, day: time.Date, note: Text = "" }
+
+// `usual_exponent` is the handbook's n in Taylor's equation, V·Tⁿ = C. Learning starts from it.
+pub table Grade    | label: Str         | usual_exponent: F64 {
+  carbide          | "Carbide"          | 0.25
+  high_speed_steel | "High-speed steel" | 0.125
+  ceramic          | "Ceramic or CBN"   | 0.5
+}
+
+pub table SpeedUnit | label: Str {
+  meters            | "m/min"
+  feet              | "ft/min"
+}
+
+// `percent` of edges may wear out before the page says to change them. In a normal distribution,
+// that many lie over `deviations` standard deviations below the middle.
+pub table Caution | label: Str     | percent: Int | deviations: F64 {
+  finishing       | "Finishing"    | 2            | 2.0537
+  general         | "General work" | 10           | 1.2816
+  roughing        | "Roughing"     | 25           | 0.6745
+}
+
+pub data Setup {
+  name: Name,
+  grade: Grade = :carbide,
+  unit: SpeedUnit = :meters,
+  caution: Caution = :general,
+  currency: Text = "$",
+  edge_price: Amount = 4,
+  hourly_rate: Amount = 60,
+  change_minutes: Amount = 2,
+}
+
+pub type Tool {
+  pub setup: Setup,
+  pub is_example: Bool = false,
+  // The jobs of the edge that's in the machine, oldest first.
+  pub readonly current: List<Job> = [],
+  // Each finished edge has a number, which no other edge of this tool is ever given.
+  pub readonly finished: Map<Int, Edge> = Map(),
+  last_number: Int = 0,
+}
+  claim every number, _ in @finished { number <= @last_number }
+
+pub Tool is Json
+
+pub fn Tool.new(setup: Setup) -> Tool { Tool { setup } }
+
+pub fn Tool.log(edit self, job: Job) {
+  claim @current == old @current + [job]
+  claim identical(@finished, old @finished)
+
+  @current.push(job)
+}
+
+// Another tab may have changed the list, so the caller says which job it saw at that position.
+pub fn Tool.remove_job(edit self, position: Size, seen: Job) -> Bool {
+  claim result == (old @current.get(position) == seen)
+  claim if not result { identical(self, old self) }
+  claim if result {
+    @current == old @current[..position] + old @current[position + 1..]
+  }
+
+  claim identical(@finished, old @finished)
+
+  if @current.get(position) != seen { return false }
+  _ = @current.remove(position)
+  true
+}
+
+// Files the current edge, and starts a fresh one. Returns false if it hasn't cut anything.
+pub fn Tool.change_edge(edit self, outcome: Outcome, day: time.Date, note: Str) -> Bool {
+  claim result == not old @current.is_empty()
+  claim @current.is_empty()
+  claim every number, edge in old @finished { @finished.get(number) == edge }
+  claim @finished.size == old @finished.size + (if result { 1 } else { 0 })
+  claim if result {
+    @finished.get(@last_number) is some(edge)
+      and edge.jobs == old @current
+      and edge.outcome == outcome
+  }
+
+  jobs = Jobs.of(@current) else return false
+  @add_edge(Edge { jobs, outcome, day, note })
+  @current = []
+  true
+}
+
+pub fn Tool.add_edge(edit self, edge: Edge) {
+  @last_number += 1
+  @finished[@last_number] = edge
+}
+
+// Returns false if the edge has been deleted.
+pub fn Tool.correct_edge(edit self, number: Int, edge: Edge) -> Bool {
+  claim result == old @finished.has(number)
+  claim if result { @finished.get(number) == edge } else { identical(self, old self) }
+  claim every other: Int {
+    other == number or @finished.get(other) == old @finished.get(other)
+  }
+
+  claim @current == old @current
+
+  if not @finished.has(number) { return false }
+  @finished[number] = edge
+  true
+}
+
+pub fn Tool.delete_edge(edit self, number: Int) {
+  claim not @finished.has(number)
+  claim every other: Int {
+    other == number or @finished.get(other) == old @finished.get(other)
+  }
+
+  claim @current == old @current
+
+  @finished.retain((other, _) => other != number)
+}
+
+// Every job of this tool, oldest first.
+pub fn Tool.jobs(self) -> List<Job> { @finished.values().flat_map(edge => edge.jobs) + @current }
+
+// Each material once, in the order that they were first cut.
+pub fn materials_of(jobs: [Job]) -> List<Name> {
+  var materials = List<Name>()
+  for job in jobs {
+    if not materials.has(job.material) { materials.push(job.material) }
+  }
+
+  materials
+}
+
+// "4140Steel " and "4140 steel" are one material, so a name takes the spelling that's in use.
+pub fn spell_like(typed: Str, known: [Name]) -> Name? {
+  wanted = spelling_key(typed)
+  if known.first_where(name => spelling_key(name) == wanted) is some(name) { return name }
+  Name.of(unicode.trim(typed))
+}
+
+fn spelling_key(name: Str) -> Text { unicode.name_key(name).replace(" ", "") }

@@ -1,0 +1,35 @@
+import ./samples { day, edge, job, tool_with }
+
+test "changing the edge files its jobs, and doing it twice files nothing more" {
+  jobs = [job("Steel", 200, 5.0), job("Brass", 300, 2.5, parts: 4)]
+  var tool = tool_with([], current: jobs)
+  expect tool.change_edge(:worn, day(), "")
+  expect not tool.change_edge(:worn, day(), "")
+  expect tool.finished.values() == [edge(:worn, jobs)]
+  expect tool.jobs().map(logged => logged.total_minutes()) == [5.0, 10.0]
+}
+
+test "a deleted edge's number isn't used again, and it can't be corrected" {
+  worn = edge(:worn, [job("Steel", 200, 5.0)])
+  var tool = tool_with([worn, worn])
+  tool.delete_edge(2)
+  tool.add_edge(worn)
+  expect tool.finished.keys() == [1, 3]
+  expect not tool.correct_edge(2, worn)
+}
+
+test "a job is removed only if it's still where it was seen" {
+  (steel, brass) = (job("Steel", 200, 5.0), job("Brass", 300, 2.0))
+  var tool = tool_with([], current: [steel, brass])
+  expect tool.remove_job(0, steel)
+  expect not tool.remove_job(0, steel)
+  expect tool.current == [brass]
+}
+
+test "a material keeps its first spelling" {
+  known = materials_of([job("4140 steel", 200, 1.0), job("Brass", 9, 1.0), job("Brass", 8, 1.0)])
+  expect known == ["4140 steel", "Brass"]
+  expect spell_like(" 4140  STEEL ", known) == "4140 steel"
+  expect spell_like(" Bronze ", known) == "Bronze"
+  expect spell_like("  ", known) is none
+}

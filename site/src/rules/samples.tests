@@ -1,0 +1,19 @@
+// Short ways to write a log in a test.
+import time
+import ./logbook { Edge, Hundredths, Job, Outcome, Setup, Tool }
+
+pub fn day() -> time.Date { time.Date.of(2026, 3, 9) else panic("that's a date") }
+
+pub fn job(material: Str, speed: Int, minutes: F64, parts: Int = 1) -> Job {
+  rounded = Hundredths.from_float(minutes, :half_even) else panic("too many minutes")
+  Job { material, speed, minutes: rounded, parts }
+}
+
+pub fn edge(outcome: Outcome, jobs: [Job]) -> Edge { Edge { jobs, outcome, day: day() } }
+
+pub fn tool_with(edges: [Edge], current: [Job] = []) -> Tool {
+  var tool = Tool(Setup { name: "Rougher" })
+  for finished in edges { tool.add_edge(finished) }
+  for logged in current { tool.log(logged) }
+  tool
+}
