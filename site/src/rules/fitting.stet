@@ -1,0 +1,141 @@
+// Finds the curves that best explain how a tool's edges ended.
+//
+// An edge wears out when its shares add up to about 1, and the logarithm of that sum scatters
+// normally from edge to edge. So a worn edge pulls its sum toward 1. One that was still good only
+// objects if its sum is large, which statisticians call censoring. Loose starting beliefs fill in
+// whatever a short log can't tell.
+import ./evidence { Lesson }
+import ./matrix { Factored, Symmetric }
+import ./normal
+import ./taylor { Cut, wear_of }
+
+// A starting belief about a logarithm, with its standard deviation.
+data Belief { usual: F64, doubt: F64 }
+
+const life_belief = Belief { usual: F64(30).ln(), doubt: 2.0 }
+const scatter_belief = Belief { usual: F64(0.2).ln(), doubt: 0.4 }
+const power_doubt = 0.4
+
+const least_scatter = 0.03
+const most_scatter = 3.0
+const max_steps = 60
+
+pub data Sample { cuts: List<Cut>, lesson: Lesson }
+
+// `scatter` is the standard deviation of the logarithm of life between edges, and `precision` says
+// how firmly the log pins down the curves.
+pub data Fit { curves: List<F64>, scatter: F64, precision: Factored }
+
+data Problem { samples: [Sample], beliefs: List<Belief> }
+
+pub fn fit(samples: [Sample], material_count: Size, usual_exponent: F64) -> Fit {
+  power_belief = Belief { usual: -usual_exponent.ln(), doubt: power_doubt }
+  beliefs =
+    List.filled_by(2 * material_count, i => if i % 2 == 0 { life_belief } else { power_belief })
+  problem = Problem { samples, beliefs }
+
+  rough = problem.fit_at(1.0, beliefs.map(belief => belief.usual))
+  ln_scatter = lowest_point(least_scatter.ln(), most_scatter.ln(), tried => {
+    problem.surprise_of(problem.fit_at(tried.exp(), rough.curves))
+  })
+
+  problem.fit_at(ln_scatter.exp(), rough.curves)
+}
+
+// A surprise is minus the logarithm of a probability, so the best answer has the least.
+fn Belief.surprise(self, value: F64) -> F64 { ((value - @usual) / @doubt).powi(2) / 2.0 }
+
+fn Problem.surprise(self, curves: [F64], scatter: F64) -> F64 {
+  var total = 0.0
+  for i, belief in @beliefs { total += belief.surprise(curves[i]) }
+  for sample in @samples {
+    z = wear_of(curves, sample.cuts).share.ln() / scatter
+    total += match sample.lesson {
+      :whole_life => z * z / 2.0 + scatter.ln()
+      :at_least => -normal.ln_above(z)
+    }
+  }
+
+  total
+}
+
+// The determinant allows for all the curves near the best (Laplace's approximation). Without it, a
+// line through two edges would fit perfectly, and pass for proof that edges never differ.
+fn Problem.surprise_of(self, found: Fit) -> F64 {
+  @surprise(found.curves, found.scatter)
+    + found.precision.ln_determinant() / 2.0
+    + scatter_belief.surprise(found.scatter.ln())
+}
+
+// Finds the best curves for one scatter, by the Gauss-Newton method.
+fn Problem.fit_at(self, scatter: F64, start: [F64]) -> Fit {
+  var curves: List<F64> = start
+  for _ in 0..max_steps {
+    (gradient, precision) = @slopes(curves, scatter)
+    curves = @step_down(curves, precision.solve(gradient), scatter) else break
+  }
+
+  Fit { curves, scatter, precision: @slopes(curves, scatter).1 }
+}
+
+// Takes as much of a step as lessens the surprise. Returns none at the bottom.
+fn Problem.step_down(self, curves: [F64], uphill: [F64], scatter: F64) -> List<F64>? {
+  before = @surprise(curves, scatter)
+  longest = uphill.map(change => change.abs()).max() else 0.0
+
+  // The slopes only describe the ground nearby, so no number moves by more than 1 at a time.
+  var fraction = 1.0 / max(longest, 1.0)
+  while fraction * longest > 1e-6 {
+    var next: List<F64> = curves
+    matrix.add_scaled(edit next, uphill, -fraction)
+    if @surprise(next, scatter) < before { return next }
+    fraction /= 2.0
+  }
+
+  none
+}
+
+// Returns the surprise's first derivatives, and Gauss and Newton's estimate of its second.
+fn Problem.slopes(self, curves: [F64], scatter: F64) -> (List<F64>, Factored) {
+  firmness = @beliefs.map(belief => 1.0 / belief.doubt.powi(2))
+  var gradient = List.filled_by(curves.size, i => (curves[i] - @beliefs[i].usual) * firmness[i])
+  var precision = Symmetric.diagonal(firmness)
+  for sample in @samples {
+    wear = wear_of(curves, sample.cuts)
+    (pull, weight) = influence(sample.lesson, wear.share.ln() / scatter)
+    direction = wear.ln_gradient()
+    matrix.add_scaled(edit gradient, direction, pull / scatter)
+    precision.add_outer(direction, weight / scatter.powi(2))
+  }
+
+  (gradient, precision.factor())
+}
+
+// The first and second derivatives of one edge's surprise, z deviations past a typical life.
+fn influence(lesson: Lesson, z: F64) -> (F64, F64) {
+  if lesson == :whole_life { return (z, 1.0) }
+  hazard = normal.hazard(z)
+  (hazard, hazard * (hazard - z))
+}
+
+// A golden-section search, for a function that has one valley between `from` and `to`.
+fn lowest_point(from: F64, to: F64, height: fn(F64) -> F64) -> F64 {
+  golden = 0.381966011250105
+  var near = from, far = to
+  var best = near + golden * (far - near)
+  var lowest = height(best)
+  while (far - near).abs() > 0.002 {
+    tried = best + golden * (far - best)
+    found = height(tried)
+    if found < lowest {
+      (near, best, lowest) = (best, tried, found)
+    } else {
+      (near, far) = (tried, near)
+    }
+  }
+
+  best
+}
+
+expect lowest_point(-3.0, 1.0, x => (x + 2.5).powi(2)).is_near(-2.5, 0.002)
+expect lowest_point(-3.0, 1.0, x => (x - 0.7).abs()).is_near(0.7, 0.002)

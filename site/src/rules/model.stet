@@ -1,0 +1,80 @@
+// What's been learned about one tool: how long it lasts in each material, and how sure that is.
+import ./evidence { Trial }
+import ./fitting { Fit, Sample }
+import ./logbook { Caution, Grade, Job, Name }
+import ./taylor { Cut, Wear }
+
+// A material that has a curve. Speeds are measured from the one at which most of its wear was
+// seen, since that's where its life is known best.
+data Learned { material: Name, ln_reference_speed: F64 }
+
+pub type Model { learned: List<Learned>, fit: Fit }
+
+pub fn learn(trials: [Trial], grade: Grade) -> Model {
+  learned = evidence.worn_materials(trials)
+    .map(material => Learned { material, ln_reference_speed: ln_usual_speed(trials, material) })
+
+  // A good edge may have cut materials that have no curve. It lasted at least the rest of its jobs.
+  samples = trials
+    .map(trial => Sample { cuts: cuts_of(learned, trial.jobs), lesson: trial.lesson })
+    .filter(sample => not sample.cuts.is_empty())
+
+  Model { learned, fit: fitting.fit(samples, learned.size, grade.usual_exponent) }
+}
+
+fn ln_usual_speed(trials: [Trial], material: Str) -> F64 {
+  worn = trials.filter(trial => trial.lesson == :whole_life)
+  jobs = worn.flat_map(trial => trial.jobs).filter(job => job.material == material)
+  jobs.sum(job => job.total_minutes() * F64(job.speed).ln()) / jobs.sum(job => job.total_minutes())
+}
+
+fn cut_of(learned: [Learned], material: Str, speed: Int, minutes: F64) -> Cut? {
+  position = try learned.find_where(known => known.material == material)
+  ln_speed = F64(speed).ln() - learned[position].ln_reference_speed
+  Cut { material: position, ln_speed, minutes }
+}
+
+fn cuts_of(learned: [Learned], jobs: [Job]) -> List<Cut> {
+  jobs.filter_map(job => cut_of(learned, job.material, job.speed, job.total_minutes()))
+}
+
+pub fn Model.knows(self, material: Str) -> Bool {
+  @learned.any(known => known.material == material)
+}
+
+// Adds up the jobs' shares of a typical edge's life, apart from those in unknown materials.
+pub fn Model.wear(self, jobs: [Job]) -> Wear {
+  taylor.wear_of(@fit.curves, cuts_of(@learned, jobs))
+}
+
+pub fn Model.share(self, job: Job) -> F64? {
+  if @knows(job.material) { @wear([job]).share } else { none }
+}
+
+// The standard deviation of the logarithm of an edge's life, for this mix of work. It covers both
+// how edges differ, and how little the log may say about the mix.
+pub fn Model.spread(self, wear: Wear) -> F64 {
+  if wear.share == 0.0 { return @fit.scatter }
+  (@fit.scatter.powi(2) + @fit.precision.variance_along(wear.ln_gradient())).sqrt()
+}
+
+// The share at which an edge that does this mix of work should be changed.
+pub fn Model.allowance(self, wear: Wear, caution: Caution) -> F64 {
+  (-caution.deviations * @spread(wear)).exp()
+}
+
+// Minutes at one speed in one material. Half of all edges outlast `typical`, the page says to
+// change one at `usable`, and as few pass `lucky` as fall short of that.
+pub data Life { typical: F64, usable: F64, lucky: F64 }
+
+pub fn Model.life(self, material: Str, speed: Int, caution: Caution) -> Life? {
+  minute = taylor.wear_of(@fit.curves, [try cut_of(@learned, material, speed, 1.0)])
+  typical = 1.0 / minute.share
+  allowance = @allowance(minute, caution)
+  Life { typical, usable: typical * allowance, lucky: typical / allowance }
+}
+
+// The n of Taylor's equation, V·Tⁿ = C.
+pub fn Model.exponent(self, material: Str) -> F64? {
+  1.0 / taylor.power(@fit.curves, try @learned.find_where(known => known.material == material))
+}

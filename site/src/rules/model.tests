@@ -1,0 +1,156 @@
+import random
+import ./logbook { Edge }
+import ./normal
+import ./samples { edge, job }
+
+fn model_of(edges: [Edge], grade: Grade = :carbide) -> Model {
+  learn(evidence.trials_of(edges), grade)
+}
+
+fn Model.typical(self, material: Str, speed: Int) -> F64 {
+  (@life(material, speed, :general) else panic("it has no curve")).typical
+}
+
+fn is_within(percent: F64, found: F64, expected: F64) -> Bool {
+  found.is_near(expected, expected * percent / 100.0)
+}
+
+// In these tests, steel lasts 20 minutes at 200 with n = 1/3, and iron 60 at 100 with n = 1/5.
+fn true_life(material: Str, speed: Int) -> F64 {
+  if material == "Steel" {
+    20.0 * (200.0 / F64(speed)).powi(3)
+  } else {
+    60.0 * (100.0 / F64(speed)).powi(5)
+  }
+}
+
+fn job_using(share: F64, material: Str, speed: Int) -> Job {
+  job(material, speed, share * true_life(material, speed))
+}
+
+fn steel_edges() -> List<Edge> {
+  [150, 175, 200, 225, 250, 300].map(speed => edge(:worn, [job_using(1.0, "Steel", speed)]))
+}
+
+test "it finds Taylor's line, though the handbook has another" {
+  model = model_of(steel_edges())
+  expect is_within(2.0, model.typical("Steel", 200), 20.0)
+  expect is_within(3.0, model.exponent("Steel") else 0.0, 1.0 / 3.0)
+}
+
+test "it tells two materials apart when every edge cut both" {
+  mixes = [
+    (0.2, 160, 90), (0.8, 170, 130), (0.3, 260, 120), (0.7, 250, 80), (0.5, 200, 100),
+    (0.9, 220, 110), (0.1, 190, 135),
+  ]
+  model = model_of(mixes.map(((share, steel, iron)) => {
+    edge(:worn, [job_using(share, "Steel", steel), job_using(1.0 - share, "Iron", iron)])
+  }))
+
+  expect is_within(3.0, model.typical("Steel", 200), 20.0)
+  expect is_within(3.0, model.typical("Iron", 100), 60.0)
+  expect is_within(
+    3.0,
+    model.wear([job("Steel", 200, 2.5, parts: 2), job("Iron", 100, 30.0)]).share,
+    0.75,
+  )
+}
+
+test "with one speed, the grade's usual exponent stands in" {
+  one = [edge(:worn, [job("Steel", 30, 40.0)])]
+  expect is_within(0.01, model_of(one, :high_speed_steel).exponent("Steel") else 0.0, 0.125)
+  expect is_within(1.0, model_of(one).typical("Steel", 30), 40.0)
+}
+
+test "an edge removed early doesn't shorten life, as a worn one would" {
+  before = model_of(steel_edges()).typical("Steel", 200)
+  early = [job("Steel", 200, 4.0)]
+  expect is_within(
+    0.01,
+    model_of(steel_edges() + [edge(:still_good, early)]).typical("Steel", 200),
+    before,
+  )
+  expect model_of(steel_edges() + [edge(:worn, early)]).typical("Steel", 200) < 0.85 * before
+}
+
+test "a good edge never counts for less than a worn one that did the same work" {
+  speed = each(150, 210, 300)
+  share = each(0.05, 0.6, 1.0, 1.3, 3.0)
+  jobs = [job_using(share, "Steel", speed)]
+  life_if_good = model_of(steel_edges() + [edge(:still_good, jobs)]).typical("Steel", speed)
+  expect life_if_good > model_of(steel_edges() + [edge(:worn, jobs)]).typical("Steel", speed)
+  expect life_if_good >= 0.9999 * model_of(steel_edges()).typical("Steel", speed)
+}
+
+test "good edges and collisions alone give no life" {
+  model = model_of([
+    edge(:still_good, [job("Steel", 200, 9.0)]),
+    edge(:collision, [job("Steel", 200, 9.0)]),
+  ])
+  expect model.life("Steel", 200, :general) is none
+  expect model.share(job("Steel", 200, 1.0)) is none
+}
+
+test "a mix that's always the same is known well, though its materials aren't" {
+  mix = [job_using(0.5, "Steel", 200), job_using(0.5, "Iron", 100)]
+  model = model_of(List.filled(6, edge(:worn, mix)))
+  expect model.spread(model.wear(mix)) < 0.2
+  expect model.spread(model.wear(mix[..1])) > 1.0
+}
+
+// Returns an edge's jobs, which add up to `share` of a typical life.
+fn random_mix(edit rng: random.Rng, share: F64) -> List<Job> {
+  in_steel = 0.05 + 0.9 * rng.float()
+  [
+    job_using(share * in_steel, "Steel", 160 + rng.below(100)),
+    job_using(share * (1.0 - in_steel), "Iron", 80 + rng.below(50)),
+  ]
+}
+
+// Each edge is pulled at a random time, unless it has worn out by then.
+fn random_shop(edit rng: random.Rng, edge_count: Int, scatter: F64) -> List<Edge> {
+  var edges = List<Edge>()
+  for _ in 0..edge_count {
+    (life, pulled) = ((scatter * rng.normal()).exp(), 0.4 + 1.4 * rng.float())
+    edges.push(
+      edge(
+        if life <= pulled { :worn } else { :still_good },
+        random_mix(edit rng, min(life, pulled)),
+      )
+    )
+  }
+
+  edges
+}
+
+test "about one edge in ten wears out before its allowance, in shops that pull many early" {
+  var rng = random.new(7), chances = 0.0
+  for _ in 0..150 {
+    model = model_of(random_shop(edit rng, 16, 0.2))
+    wear = model.wear(random_mix(edit rng, 1.0))
+    true_share = model.allowance(wear, :general) / wear.share
+    chances += normal.below(true_share.ln() / 0.2)
+  }
+
+  expect 0.07 < chances / 150.0 < 0.13
+}
+
+test "any log at all gives finite lives that don't rise with speed" (
+  edges: List<Edge>,
+  grade: Grade,
+) {
+  // Generated names seldom repeat, so the jobs are dealt among three materials.
+  var dealt = edges[..min(edges.size, 8)].map(it => it)
+  for edit finished in dealt {
+    finished.jobs =
+      finished.jobs.map(logged => Job { ..logged, material: "M{logged.material.size % 3}" })
+  }
+
+  model = model_of(dealt, grade)
+  for known in model.learned {
+    lives = [1, 200, 201, 20_000].map(speed => model.typical(known.material, speed))
+    expect lives.all(life => life.is_finite() and life > 0.0)
+    expect lives[0] >= lives[1] >= lives[2] >= lives[3]
+    expect model.spread(model.wear([job(known.material, 200, 1.0)])).is_finite()
+  }
+}
