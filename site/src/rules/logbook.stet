@@ -20,6 +20,15 @@ pub data Job { material: Name, speed: Speed, minutes: Minutes, parts: Parts = 1 
 
 pub fn Job.total_minutes(self) -> F64 { as_float(@minutes) * F64(@parts) }
 
+// The same cut at another speed, with the same feed and depth. Its time is rounded up, and it's
+// none if that's too long to log.
+pub fn Job.at_speed(self, speed: Speed) -> Job? {
+  claim if result is some(job) { job.speed == speed and job.material == @material }
+
+  minutes = try Minutes.of(Hundredths.units((@minutes.units * @speed).ceil_div(speed)))
+  Job { ..self, speed, minutes }
+}
+
 pub table Outcome | label: Str {
   worn            | "Worn out"
   broke           | "Broke in the cut"

@@ -8,9 +8,14 @@ import ./taylor { Cut, Wear }
 // seen, since that's where its life is known best.
 data Learned { material: Name, ln_reference_speed: F64 }
 
-pub type Model { learned: List<Learned>, fit: Fit }
+pub type Model { pub readonly trials: List<Trial>, learned: List<Learned>, fit: Fit }
 
 pub fn learn(trials: [Trial], grade: Grade) -> Model {
+  claim result.trials == trials
+  claim every known in result.learned {
+    any trial in trials { trial.lesson == :whole_life and trial.cuts(known.material) }
+  }
+
   learned = evidence.worn_materials(trials)
     .map(material => Learned { material, ln_reference_speed: ln_usual_speed(trials, material) })
 
@@ -19,7 +24,7 @@ pub fn learn(trials: [Trial], grade: Grade) -> Model {
     .map(trial => Sample { cuts: cuts_of(learned, trial.jobs), lesson: trial.lesson })
     .filter(sample => not sample.cuts.is_empty())
 
-  Model { learned, fit: fitting.fit(samples, learned.size, grade.usual_exponent) }
+  Model { trials, learned, fit: fitting.fit(samples, learned.size, grade.usual_exponent) }
 }
 
 fn ln_usual_speed(trials: [Trial], material: Str) -> F64 {

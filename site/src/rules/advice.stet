@@ -1,0 +1,119 @@
+// Whether the edge in the machine should finish the next part.
+//
+// The test is on the edge's whole history, and not on the risk of one more part. That risk is
+// always small if the parts are, so going by it would run every edge until it failed.
+import ./evidence { tried_speeds, was_tried }
+import ./logbook { Caution, Job, Speed }
+import ./model { Model }
+import ./normal
+import ./taylor { Wear }
+
+pub const most_parts_counted = 999
+
+pub type Verdict =
+  | run
+  | change_first
+  | too_long          // Even a fresh edge would pass its limit.
+  | untried_speed     // It would finish, but only by a curve that's carried past the logged speeds.
+  | unknown_material  // No edge has worn out on the part's material.
+  | unknown_history   // The same is true of something that this edge has already cut.
+
+// The figures are shares of a typical life. `used` leaves out unknown materials, and `spread` is
+// the model's, for the edge's work with the part included.
+pub data Outlook { used: F64, needed: F64, limit: F64, spread: F64 }
+
+pub fn Outlook.total(self) -> F64 { @used + @needed }
+
+pub fn Outlook.fits(self) -> Bool { @total() <= @limit }
+
+// How many edges, as a fraction, would be worn out by the end of the part.
+pub fn Outlook.chance_worn(self) -> F64 { normal.below(@total().ln() / @spread) }
+
+// The edge in the machine, as the model sees it.
+pub type Adviser {
+  pub readonly model: read Model,
+  pub readonly jobs: [Job],
+  caution: Caution,
+  used: Wear,
+}
+
+pub fn Adviser.new(model: Model, jobs: [Job], caution: Caution) -> Adviser {
+  Adviser { model, jobs, caution, used: model.wear(jobs) }
+}
+
+// With no jobs to come, this is how the edge stands now.
+pub fn Adviser.outlook(self, coming: [Job]) -> Outlook { @outlook_after(@model.wear(coming)) }
+
+fn Adviser.outlook_after(self, needed: Wear) -> Outlook {
+  total = @used.plus(needed)
+  now = @model.allowance(@used, @caution)
+  then = @model.allowance(total, @caution)
+
+  // More work can make the mix a better known one, but that never revives an edge that's due.
+  limit = if @used.share > now { min(now, then) } else { then }
+  Outlook { used: @used.share, needed: needed.share, limit, spread: @model.spread(total) }
+}
+
+pub fn Adviser.knows_history(self) -> Bool { @jobs.all(job => @model.knows(job.material)) }
+
+fn Adviser.has_tried(self, part: Job) -> Bool {
+  tried_speeds(@model.trials, part.material) is some(range) and range.has(part.speed)
+}
+
+// Whether a speed lies between two that the trials ran in this material.
+pub spec fn is_between_tried(model: Model, material: Str, speed: Int) -> Bool {
+  (any slower: Int {
+    slower <= speed and was_tried(model.trials, material, slower)
+  })
+    and (any faster: Int {
+      faster >= speed and was_tried(model.trials, material, faster)
+    })
+}
+
+pub fn Adviser.verdict(self, part: Job) -> Verdict {
+  spec is_known = @model.knows(part.material) and every job in @jobs { @model.knows(job.material) }
+  claim (result == :run) == (is_known and @has_tried(part) and @outlook([part]).fits())
+
+  // The go-ahead is never given at a speed outside the log, and a spent edge is never excused.
+  claim if result == :run { is_between_tried(@model, part.material, part.speed) }
+  claim @outlook([part]).fits() or result is :change_first | :too_long
+
+  if not @outlook([part]).fits() {
+    fresh = Adviser(@model, [], @caution)
+    return if fresh.outlook([part]).fits() { :change_first } else { :too_long }
+  }
+
+  if not @model.knows(part.material) { return :unknown_material }
+  if not @knows_history() { return :unknown_history }
+  if @has_tried(part) { :run } else { :untried_speed }
+}
+
+// How many of these parts the edge can finish before its limit.
+pub fn Adviser.parts_left(self, part: Job) -> Int {
+  one = @model.wear([part])
+  nothing = @model.wear([])
+  for count in 0..most_parts_counted {
+    if not @outlook_after(nothing.plus(one, F64(count + 1))).fits() { return count }
+  }
+
+  most_parts_counted
+}
+
+// Returns the part at the fastest speed below its own that would get the go-ahead.
+pub fn Adviser.slowed_to_finish(self, part: Job) -> Job? {
+  claim if result is some(slowed) {
+    slowed.material == part.material
+      and slowed.speed < part.speed
+      and @verdict(slowed) == :run
+      and is_between_tried(@model, part.material, slowed.speed)
+  }
+
+  if not @model.knows(part.material) or not @knows_history() { return none }
+  range = try tried_speeds(@model.trials, part.material)
+  for speed in reverse range.slowest..min(range.fastest + 1, part.speed) {
+    slowed = try part.at_speed(Speed(speed))
+    if @outlook([slowed]).fits() { return slowed }
+  }
+
+  none
+}
