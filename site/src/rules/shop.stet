@@ -1,0 +1,26 @@
+// All that's saved: every tool, under an id that's never used again.
+import json { Json }
+import ./logbook { Tool }
+
+pub type Shop { pub readonly tools: Map<Int, Tool> = Map(), last_id: Int = 0 }
+  claim every id, _ in @tools { id <= @last_id }
+
+pub Shop is Json
+
+pub fn Shop.new() -> Shop { Shop {} }
+
+pub fn Shop.add(edit self, tool: Tool) -> ignorable Int {
+  claim not old @tools.has(result) and @tools.get(result) == tool
+  claim every id, other in old @tools { @tools.get(id) == other }
+
+  @last_id += 1
+  @tools[@last_id] = tool
+  @last_id
+}
+
+// Does nothing if the tool has been deleted.
+pub fn Shop.change(edit self, id: Int, make_change: pure fn(edit Tool)) {
+  if edit @tools.get(id) is some(tool) { make_change(edit tool) }
+}
+
+pub fn Shop.delete(edit self, id: Int) { @tools.retain((other, _) => other != id) }

@@ -1,0 +1,70 @@
+// The saved log, the tool that's open, and Undo. Every change goes through `change`.
+import storage
+import extra/undo
+import ./rules/logbook { Setup, Tool }
+import ./rules/shop { Shop }
+
+const undo_steps = 100
+
+var history = undo.History<Shop>.new(undo_steps)
+
+// Undoing past another tab's change would erase it, so that clears the history.
+live saved = storage.slot("shop", Shop(), area: :unsent, on.outside_change: @history.clear())
+
+// Each tab has its own, since it may stand beside its own machine.
+live chosen = storage.slot("open tool", 0, area: :session)
+
+pub live tools = @saved.value.tools
+
+pub live open_id = if @tools.has(@chosen.value) {
+  some(@chosen.value)
+} else {
+  @tools.keys().first()
+}
+
+pub live is_unreadable = @saved.is_unreadable
+pub live can_undo = @history.can_undo()
+pub live can_redo = @history.can_redo()
+
+pub fn open(id: Int) { @chosen.set(id) }
+
+// Returns whether anything changed.
+fn change(make_change: pure fn(edit Shop)) -> ignorable Bool {
+  before = @saved.change(shop => {
+    untouched = copy shop
+    make_change(edit shop)
+    untouched
+  })
+
+  if before == @saved.value { return false }
+  @history.record(before)
+  true
+}
+
+pub fn change_tool(id: Int, make_change: pure fn(edit Tool)) -> ignorable Bool {
+  change(shop => shop.change(id, make_change))
+}
+
+pub fn add_tool(setup: Setup) {
+  change(shop => shop.add(Tool(setup)))
+  if @tools.keys().last() is some(newest) { open(newest) }
+}
+
+pub fn delete_tool(id: Int) { change(shop => shop.delete(id)) }
+
+pub fn undo() {
+  var shop = copy @saved.value
+  if @history.undo(edit shop) { go_to(shop) }
+}
+
+pub fn redo() {
+  var shop = copy @saved.value
+  if @history.redo(edit shop) { go_to(shop) }
+}
+
+// Opens the tool that differs, so that nothing is undone out of sight.
+fn go_to(shop: Shop) {
+  changed = shop.tools.keys().first_where(id => shop.tools.get(id) != @tools.get(id))
+  @saved.set(shop)
+  if changed is some(id) { open(id) }
+}

@@ -1,0 +1,48 @@
+// Everything about the tool that's open.
+import icons { Icon }
+import widgets/toasts
+import ../rules/logbook { Setup, Tool, as_float }
+import ../state
+import ./setup_dialog { SetupDialog }
+import ./words
+
+pub view ToolPage(id: Int, tool: Tool) {
+  <div class="tool-page">
+    <Heading id={id} setup={tool.setup}/>
+  </div>
+}
+
+view Heading(id: Int, setup: Setup) {
+  var is_editing = false
+
+  fn save(changed: Setup) {
+    state.change_tool(id, tool => tool.setup = changed)
+    @is_editing = false
+  }
+
+  fn delete() {
+    toasts.show("Deleted {setup.name}. Undo brings it back.")
+    state.delete_tool(id)
+  }
+
+  <header class="heading">
+    <hgroup>
+      <h1>{setup.name}</h1>
+      <p id="setup">
+        "{setup.grade.label} · {setup.caution.label} · "
+        "{words.money(as_float(setup.edge_price), setup)} an edge · "
+        "{words.money(as_float(setup.hourly_rate), setup)} an hour"
+      </p>
+    </hgroup>
+    <button on.click={@is_editing = true}><Icon name={icons.settings_2}/>"Settings"</button>
+  </header>
+  if @is_editing {
+    <SetupDialog
+      like={setup}
+      is_new={false}
+      on.save={save(value)}
+      on.delete={delete()}
+      on.close={@is_editing = false}
+    />
+  }
+}

@@ -1,0 +1,25 @@
+// How figures are written on the page.
+import locale
+import ../rules/logbook { Setup }
+
+pub fn money(amount: F64, setup: Setup) -> Text {
+  // A small part can cost less than a cent.
+  "{setup.currency}{locale.number(amount, decimals: if 0.0 < amount < 0.1 { 3 } else { 2 })}"
+}
+
+pub fn speed(value: Int, setup: Setup) -> Text { "{locale.number(value)} {setup.unit.label}" }
+
+// A time that was logged, in full.
+pub fn minutes(time: F64) -> Text { "{locale.number(time, max_decimals: 2)} min" }
+
+// An estimate, without more digits than it deserves.
+pub fn rough(number: F64) -> Text {
+  if number >= 1e6 { return "over {locale.number(1_000_000)}" }
+  locale.number(number, max_decimals: if number < 1.0 { 2 } else if number < 10.0 { 1 } else { 0 })
+}
+
+pub fn percent(share: F64) -> Text {
+  if 0.0 < share < 0.005 { return "<1%" }
+  if share >= 9.995 { return ">999%" }
+  "{(share * 100.0).to_fixed(0)}%"
+}
