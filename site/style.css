@@ -17,6 +17,9 @@ main { display: grid; grid-template-columns: minmax(0, 1fr); gap: 1.25rem; paddi
 .top-bar .name { display: flex; align-items: center; gap: 0.6rem; margin-inline-end: auto; font-weight: 700; font-size: 1.05rem }
 .top-bar img { width: 1.75rem }
 
+.example { display: flex; flex-wrap: wrap; align-items: center; justify-content: space-between; gap: 0.5rem 1rem; padding: 0.5rem 0.5rem 0.5rem 0.9rem; border-radius: var(--radius); background: color-mix(in srgb, var(--gold) 18%, transparent) }
+.example p { margin: 0 }
+
 .rack { display: flex; align-items: center; gap: 0.5rem }
 .rack > button { flex: none }
 .rack [role=tablist] { display: flex; gap: 0.5rem; min-width: 0; padding: 2px; overflow-x: auto; border: 0; box-shadow: none }

@@ -21,6 +21,7 @@ view Page() {
       </p>
     }
     if state.open_id is some(id) and @open_tool is some(tool) {
+      if tool.is_example { <ExampleNotice/> }
       <Rack open_id={id}/>
       <tabs.Panel id="tools"><ToolPage key={id} id={id} tool={tool}/></tabs.Panel>
     } else {
@@ -67,6 +68,16 @@ view TopBar() {
   </header>
 }
 
+view ExampleNotice() {
+  <aside class="example">
+    <p>
+      <strong>"This is an example shop. "</strong>
+      "Log a few parts and watch the advice change, or add a tool of your own."
+    </p>
+    <button class="small" on.click={state.remove_examples()}>"Remove the examples"</button>
+  </aside>
+}
+
 view Rack(open_id: Int) {
   <div class="rack">
     <tabs.Tabs
@@ -100,6 +111,7 @@ view Welcome() {
     </p>
     <div class="row">
       <button class="primary" on.click={@is_adding = true}>"Add a tool"</button>
+      <button on.click={state.add_examples()}>"Show the examples"</button>
     </div>
   </section>
 }

@@ -57,3 +57,15 @@ test "a damaged log is reported" {
   tab.reload()
   expect tab.has_text(css("[role=alert]"), "couldn't be read")
 }
+
+test "the first visit has examples, and removing them leaves one's own tools" {
+  tab = open_tab("/")
+  expect tab.is_visible("Remove the examples")
+  add_tool(tab, "Mine")
+  expect tab.texts(css(".rack strong")) == ["CNMG 432 rougher", "12 mm end mill", "Mine"]
+  expect not tab.is_visible("Remove the examples")
+  tab.click(css("[role=tab]", showing: "end mill"))
+  tab.click("Remove the examples")
+  tab.reload()
+  expect tab.texts(css(".rack strong")) == ["Mine"]
+}

@@ -9,7 +9,7 @@ const undo_steps = 100
 var history = undo.History<Shop>.new(undo_steps)
 
 // Undoing past another tab's change would erase it, so that clears the history.
-live saved = storage.slot("shop", Shop(), area: :unsent, on.outside_change: @history.clear())
+live saved = storage.slot("shop", first_shop(), area: :unsent, on.outside_change: @history.clear())
 
 // Each tab has its own, since it may stand beside its own machine.
 live chosen = storage.slot("open tool", 0, area: :session)
@@ -25,6 +25,12 @@ pub live open_id = if @tools.has(@chosen.value) {
 pub live is_unreadable = @saved.is_unreadable
 pub live can_undo = @history.can_undo()
 pub live can_redo = @history.can_redo()
+
+fn first_shop() -> Shop {
+  var shop = Shop()
+  shop.add_examples()
+  shop
+}
 
 pub fn open(id: Int) { @chosen.set(id) }
 
@@ -51,6 +57,10 @@ pub fn add_tool(setup: Setup) {
 }
 
 pub fn delete_tool(id: Int) { change(shop => shop.delete(id)) }
+
+pub fn add_examples() { change(shop => shop.add_examples()) }
+
+pub fn remove_examples() { change(shop => shop.remove_examples()) }
 
 pub fn undo() {
   var shop = copy @saved.value

@@ -1,5 +1,6 @@
 // All that's saved: every tool, under an id that's never used again.
 import json { Json }
+import ./example
 import ./logbook { Tool }
 
 pub type Shop { pub readonly tools: Map<Int, Tool> = Map(), last_id: Int = 0 }
@@ -24,3 +25,13 @@ pub fn Shop.change(edit self, id: Int, make_change: pure fn(edit Tool)) {
 }
 
 pub fn Shop.delete(edit self, id: Int) { @tools.retain((other, _) => other != id) }
+
+pub fn Shop.add_examples(edit self) {
+  for tool in example.tools() { @add(tool) }
+}
+
+pub fn Shop.remove_examples(edit self) {
+  claim every id, tool in old @tools { tool.is_example or @tools.get(id) == tool }
+
+  @tools.retain((_, tool) => not tool.is_example)
+}
