@@ -39,3 +39,35 @@ main { display: grid; grid-template-columns: minmax(0, 1fr); gap: 1.25rem; paddi
 .fields { display: grid; grid-auto-flow: column; grid-auto-columns: minmax(0, 1fr); align-items: end; gap: 0.75rem }
 .fields :is(input, select) { width: 100%; min-width: 0 }
 footer .apart { margin-inline-end: auto }
+
+.card { display: flex; flex-direction: column; gap: 1rem; min-width: 0; padding: 1.25rem }
+.card > .heading { min-height: 2.25rem }
+.bench { display: grid; grid-template-columns: minmax(0, 1fr) 25rem; gap: 1.25rem }
+
+.metal-0 { --metal: light-dark(#2f6fb7, #6aa7ec) }
+.metal-1 { --metal: light-dark(#12897c, #43c4b5) }
+.metal-2 { --metal: light-dark(#8257c4, #b394e8) }
+.metal-3 { --metal: light-dark(#b5622a, #e59a63) }
+.metal-4 { --metal: light-dark(#b8457f, #e887b8) }
+.metal-5 { --metal: light-dark(#667a1f, #a9c04e) }
+.material { overflow-wrap: anywhere }
+.material::before { content: ""; display: inline-block; width: 0.7em; height: 0.7em; margin-inline-end: 0.5em; border-radius: 2px; background: var(--metal) }
+
+.jobs { max-height: 12rem; margin: 0; padding: 0; overflow-y: auto; list-style: none; outline: none }
+.jobs li { display: grid; grid-template-columns: minmax(0, 1fr) auto 4.5rem auto; align-items: center; gap: 0 0.75rem; margin: 0; padding: 0.3rem 0; border-top: 1px solid var(--border); font-variant-numeric: tabular-nums }
+.jobs .share { text-align: end }
+.no-jobs { margin: 0; padding: 1.5rem; text-align: center; color: var(--muted-foreground); border: 1px dashed var(--border); border-radius: var(--radius) }
+
+.part form { display: flex; flex: 1; flex-direction: column; gap: 0.85rem; align-items: stretch }
+.log { display: grid; grid-template-columns: 5.5rem minmax(0, 1fr); align-items: end; gap: 0.75rem; margin-top: auto }
+.log input { width: 100%; min-width: 0 }
+
+.outcomes { display: grid; grid-template-columns: repeat(auto-fit, minmax(12rem, 1fr)); gap: 0.5rem; align-items: stretch }
+.outcomes label { display: flex; align-items: start; gap: 0.6rem; margin: 0; padding: 0.65rem 0.75rem; border: 1px solid var(--border); border-radius: var(--radius); cursor: pointer }
+.outcomes label:has(:checked) { border-color: var(--gold); box-shadow: 0 0 0 1px var(--gold) }
+.outcomes input { flex: none; margin-top: 0.15rem }
+.outcomes small { display: block; color: var(--muted-foreground) }
+
+@media (max-width: 56rem) {
+  .bench { grid-template-columns: minmax(0, 1fr) }
+}

@@ -1,6 +1,6 @@
 // What a machinist does on the page, for page tests to share.
 import json
-import test_tabs { BrowserTab, open_tab }
+import test_tabs { BrowserTab, css, open_tab }
 import ./rules/logbook { Tool }
 import ./rules/shop { Shop }
 
@@ -19,4 +19,23 @@ pub fn add_tool(tab: BrowserTab, name: Str) {
   tab.click("Add a tool")
   tab.type("Name", name)
   tab.click("Save tool")
+}
+
+pub fn plan_part(tab: BrowserTab, material: Str, speed: Str, minutes: Str) {
+  // Its suggestions need a real browser, which is much slower than the simulated one.
+  if tab.value("Material") != material { tab.type("Material", material) }
+  tab.type("Speed, m/min", speed)
+  tab.type("Minutes in the cut", minutes)
+}
+
+pub fn log_job(tab: BrowserTab, material: Str, speed: Str, minutes: Str, parts: Str = "1") {
+  plan_part(tab, material, speed, minutes)
+  tab.type("Parts cut", parts)
+  tab.click(css("#log"))
+}
+
+pub fn change_edge(tab: BrowserTab, outcome: Str) {
+  tab.click("Change edge")
+  tab.click(outcome)
+  tab.click("Start a fresh edge")
 }

@@ -1,11 +1,8 @@
 import ./evidence
-import ./samples { edge, job }
+import ./samples { job, known_tool }
 
-// Steel lasts 20 minutes at 200, and falls with the fourth power of speed. Iron lasts 60 at 100.
 fn shop_model() -> Model {
-  steel = [(160, 48.83), (200, 20.0), (250, 8.19)].map(((speed, life)) => job("Steel", speed, life))
-  worn = (steel + [job("Iron", 100, 60.0)]).map(only => edge(:worn, [only]))
-  model.learn(evidence.trials_of(worn), :carbide)
+  model.learn(evidence.trials_of(known_tool().finished.values()), :carbide)
 }
 
 fn verdict_on(current: [Job], part: Job, caution: Caution = :general) -> Verdict {

@@ -17,3 +17,12 @@ pub fn tool_with(edges: [Edge], current: [Job] = []) -> Tool {
   for logged in current { tool.log(logged) }
   tool
 }
+
+// Steel lasts 20 minutes at 200, and falls with the fourth power of speed. Iron lasts 60 at 100.
+pub fn known_tool(current: [Job] = []) -> Tool {
+  lives = [
+    job("Steel", 160, 48.83), job("Steel", 200, 20.0), job("Steel", 250, 8.19),
+    job("Iron", 100, 60.0),
+  ]
+  tool_with(lives.map(only => edge(:worn, [only])), current: current)
+}

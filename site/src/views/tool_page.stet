@@ -1,14 +1,27 @@
 // Everything about the tool that's open.
 import icons { Icon }
 import widgets/toasts
-import ../rules/logbook { Setup, Tool, as_float }
+import ../learning { learning }
+import ../rules/job_draft { JobDraft }
+import ../rules/logbook { Setup, Tool, as_float, materials_of }
 import ../state
+import ./edge_card { EdgeCard }
+import ./part_card { PartCard }
 import ./setup_dialog { SetupDialog }
 import ./words
 
 pub view ToolPage(id: Int, tool: Tool) {
+  var draft = JobDraft.following(tool.jobs().last())
+
+  live knowledge = learning(tool)
+  live materials = materials_of(tool.jobs())
+
   <div class="tool-page">
     <Heading id={id} setup={tool.setup}/>
+    <div class="bench">
+      <EdgeCard id={id} tool={tool} model={@knowledge.learned} materials={@materials}/>
+      <PartCard id={id} tool={tool} materials={@materials} draft={edit @draft}/>
+    </div>
   </div>
 }
 

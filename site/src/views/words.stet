@@ -1,6 +1,6 @@
 // How figures are written on the page.
 import locale
-import ../rules/logbook { Setup }
+import ../rules/logbook { Job, Setup, as_float }
 
 pub fn money(amount: F64, setup: Setup) -> Text {
   // A small part can cost less than a cent.
@@ -11,6 +11,11 @@ pub fn speed(value: Int, setup: Setup) -> Text { "{locale.number(value)} {setup.
 
 // A time that was logged, in full.
 pub fn minutes(time: F64) -> Text { "{locale.number(time, max_decimals: 2)} min" }
+
+pub fn cut(job: Job, setup: Setup) -> Text {
+  count = if job.parts > 1 { "{locale.number(job.parts)} × " } else { "" }
+  "{count}{minutes(as_float(job.minutes))} at {speed(job.speed, setup)}"
+}
 
 // An estimate, without more digits than it deserves.
 pub fn rough(number: F64) -> Text {

@@ -1,0 +1,86 @@
+// The edge that's in the machine: what it has cut, and how much of its life that took.
+import icons { Icon }
+import widgets/dialog
+import widgets/toasts
+import ../rules/logbook { Job, Name, Tool }
+import ../rules/model { Model }
+import ../state
+import ./ending_fields { Ending, EndingFields }
+import ./material { MaterialName }
+import ./words
+
+pub view EdgeCard(id: Int, tool: Tool, model: Model, materials: [Name]) {
+  // The jobs as they stood when the dialog opened.
+  var finishing: List<Job>? = none
+
+  <section class="card edge" aria-labelledby="edge-title">
+    <header class="heading">
+      <h2 id="edge-title">"Edge in the machine"</h2>
+      <button disabled={tool.current.is_empty()} on.click={@finishing = tool.current}>
+        <Icon name={icons.refresh_cw}/>"Change edge"
+      </button>
+    </header>
+    if tool.current.is_empty() {
+      <p class="no-jobs">"It hasn't cut anything yet. Log each job as you finish it."</p>
+    } else {
+      <JobList id={id} tool={tool} model={model} materials={materials}/>
+    }
+  </section>
+  if @finishing is some(jobs) {
+    <ChangeDialog id={id} jobs={jobs} on.close={@finishing = none}/>
+  }
+}
+
+view JobList(id: Int, tool: Tool, model: Model, materials: [Name]) {
+  <ol class="jobs" aria-label="Jobs on this edge" tabindex="-1" follow={tool.current.size}>
+    for position, job in tool.current key position {
+      <li>
+        <MaterialName material={job.material} materials={materials}/>
+        <span class="muted cut">{words.cut(job, tool.setup)}</span>
+        <strong class="share">
+          if model.share(job) is some(share) { {words.percent(share)} } else { "unknown" }
+        </strong>
+        <button
+          class="ghost icon small"
+          aria-label="Remove job {position + 1}"
+          on.click={state.change_tool(id, logged => _ = logged.remove_job(position, job))}
+        >
+          <Icon name={icons.x}/>
+        </button>
+      </li>
+    }
+  </ol>
+}
+
+view ChangeDialog(id: Int, jobs: List<Job>, on.close) {
+  var ending = Ending.today()
+
+  fn file_edge() {
+    (outcome, day, note) = (@ending.outcome else return, @ending.day else return, @ending.note)
+    seen = copy jobs
+    is_filed = state.change_tool(id, tool => {
+      if tool.current == seen { _ = tool.change_edge(outcome, day, note.trim()) }
+    })
+
+    if not is_filed {
+      toasts.show("This edge was changed in another tab, so nothing was filed.", kind: :warning)
+    }
+
+    on.close()
+  }
+
+  <dialog.AlertDialog aria-label="Change the edge" on.close={on.close()}>
+    <form on.submit={file_edge()}>
+      <h2>"Change the edge"</h2>
+      <p>
+        "It cut for {words.minutes(jobs.sum(job => job.total_minutes()))} in {jobs.size.with_noun("job", "jobs")}. "
+        "If it ended partway through a part, log those minutes first."
+      </p>
+      <EndingFields ending={edit @ending}/>
+      <footer>
+        <button type="button" on.click={on.close()}>"Cancel"</button>
+        <button class="primary" disabled={@ending.outcome is none}>"Start a fresh edge"</button>
+      </footer>
+    </form>
+  </dialog.AlertDialog>
+}

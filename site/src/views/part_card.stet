@@ -1,0 +1,53 @@
+// The form for the next part, which also logs it once it's been cut.
+import widgets/toasts
+import ../rules/job_draft { JobDraft }
+import ../rules/logbook { Name, Tool }
+import ../state
+import ./material { MaterialField }
+import ./words
+
+pub view PartCard(id: Int, tool: Tool, materials: List<Name>, edit draft: JobDraft) {
+  fn log() {
+    job = @draft.job(materials) else return toasts.show("Name the material.", kind: :warning)
+    state.change_tool(id, logged => logged.log(job))
+    @draft = JobDraft.following(job)
+  }
+
+  fn recall(material: Str) {
+    if tool.last_job_in(material) is some(last) { @draft = JobDraft.following(last) }
+  }
+
+  <section class="card part" aria-labelledby="part-title">
+    <header class="heading"><h2 id="part-title">"Next part"</h2></header>
+    <form on.submit={log()}>
+      <label>
+        "Material"
+        <MaterialField
+          text={edit @draft.material}
+          label="Material"
+          materials={materials}
+          on.pick={recall(value)}
+        />
+      </label>
+      <div class="fields">
+        <label>
+          "Speed, {tool.setup.unit.label}"
+          <input inputmode="numeric" required value={edit @draft.speed}/>
+        </label>
+        <label>
+          "Minutes in the cut" <input inputmode="decimal" required value={edit @draft.minutes}/>
+        </label>
+      </div>
+      <div class="log">
+        <label>"Parts cut" <input inputmode="numeric" required value={edit @draft.parts}/></label>
+        <button class="primary" id="log">
+          if @draft.job(materials) is some(job) {
+            "Log {words.minutes(job.total_minutes())} on this edge"
+          } else {
+            "Log it on this edge"
+          }
+        </button>
+      </div>
+    </form>
+  </section>
+}
