@@ -6,6 +6,9 @@
 :root {
   --radius: 8px;
   --gold: #e0a526;
+  --go: light-dark(#17753c, #5fd08a);
+  --stop: light-dark(#bb2d22, #ff8a7d);
+  --unsure: light-dark(#8f5f00, #f0bd4f);
   --page-width: 76rem;
   --gutter: max(1rem, (100% - var(--page-width)) / 2);
 }
@@ -61,6 +64,16 @@ footer .apart { margin-inline-end: auto }
 .part form { display: flex; flex: 1; flex-direction: column; gap: 0.85rem; align-items: stretch }
 .log { display: grid; grid-template-columns: 5.5rem minmax(0, 1fr); align-items: end; gap: 0.75rem; margin-top: auto }
 .log input { width: 100%; min-width: 0 }
+
+.part [role=status] { display: grid; flex: 1 }
+.verdict { --tone: var(--muted-foreground); display: grid; align-content: center; justify-items: start; gap: 0.4rem; min-height: 7.5rem; padding: 0.85rem 1rem; border-radius: var(--radius); background: color-mix(in srgb, var(--tone) 11%, transparent); overflow-wrap: anywhere }
+.verdict.go { --tone: var(--go) }
+.verdict.stop { --tone: var(--stop) }
+.verdict.unsure { --tone: var(--unsure) }
+.verdict h3 { display: flex; align-items: center; gap: 0.5rem; margin: 0; font-size: 1.35rem; font-weight: 700; color: var(--tone) }
+.verdict h3 svg { flex: none; width: 1.5rem; height: 1.5rem }
+.verdict p { margin: 0 }
+.verdict .thin { font-size: 0.9em; color: var(--muted-foreground) }
 
 .outcomes { display: grid; grid-template-columns: repeat(auto-fit, minmax(12rem, 1fr)); gap: 0.5rem; align-items: stretch }
 .outcomes label { display: flex; align-items: start; gap: 0.6rem; margin: 0; padding: 0.65rem 0.75rem; border: 1px solid var(--border); border-radius: var(--radius); cursor: pointer }

@@ -77,3 +77,22 @@ pub fn tried_speeds(trials: [Trial], material: Str) -> SpeedRange? {
   speeds = jobs.map(job => job.speed)
   SpeedRange { slowest: try speeds.min(), fastest: try speeds.max() }
 }
+
+// The longest that any one edge cut a material at one speed, and was still good.
+pub data Survival { speed: Speed, minutes: F64 }
+
+pub fn longest_survived(trials: [Trial], material: Str) -> Survival? {
+  var longest: Survival? = none
+  for trial in trials.filter(trial => trial.lesson == :at_least) {
+    var totals = Map<Speed, F64>()
+    for job in trial.jobs.filter(job => job.material == material) {
+      totals.get_or_insert(job.speed, 0.0) += job.total_minutes()
+    }
+
+    for speed, minutes in totals {
+      if minutes > (longest?.minutes else 0.0) { longest = Survival { speed, minutes } }
+    }
+  }
+
+  longest
+}

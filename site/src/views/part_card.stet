@@ -2,11 +2,13 @@
 import widgets/toasts
 import ../rules/job_draft { JobDraft }
 import ../rules/logbook { Name, Tool }
+import ../rules/model { Model }
 import ../state
 import ./material { MaterialField }
+import ./verdict { VerdictBox }
 import ./words
 
-pub view PartCard(id: Int, tool: Tool, materials: List<Name>, edit draft: JobDraft) {
+pub view PartCard(id: Int, tool: Tool, model: Model, materials: List<Name>, edit draft: JobDraft) {
   fn log() {
     job = @draft.job(materials) else return toasts.show("Name the material.", kind: :warning)
     state.change_tool(id, logged => logged.log(job))
@@ -37,6 +39,15 @@ pub view PartCard(id: Int, tool: Tool, materials: List<Name>, edit draft: JobDra
         <label>
           "Minutes in the cut" <input inputmode="decimal" required value={edit @draft.minutes}/>
         </label>
+      </div>
+      <div role="status">
+        if @draft.part(materials) is some(part) {
+          <VerdictBox tool={tool} model={model} part={part} on.slow_down={(@draft.speed, @draft.minutes) = (value.speed, value.minutes)}/>
+        } else {
+          <div class="verdict">
+            <p>"Describe the next part to see whether this edge should finish it."</p>
+          </div>
+        }
       </div>
       <div class="log">
         <label>"Parts cut" <input inputmode="numeric" required value={edit @draft.parts}/></label>

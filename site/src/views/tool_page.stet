@@ -20,7 +20,7 @@ pub view ToolPage(id: Int, tool: Tool) {
     <Heading id={id} setup={tool.setup}/>
     <div class="bench">
       <EdgeCard id={id} tool={tool} model={@knowledge.learned} materials={@materials}/>
-      <PartCard id={id} tool={tool} materials={@materials} draft={edit @draft}/>
+      <PartCard id={id} tool={tool} model={@knowledge.learned} materials={@materials} draft={edit @draft}/>
     </div>
   </div>
 }

@@ -1,5 +1,6 @@
 // How figures are written on the page.
 import locale
+import ../rules/evidence { SpeedRange }
 import ../rules/logbook { Job, Setup, as_float }
 
 pub fn money(amount: F64, setup: Setup) -> Text {
@@ -8,6 +9,11 @@ pub fn money(amount: F64, setup: Setup) -> Text {
 }
 
 pub fn speed(value: Int, setup: Setup) -> Text { "{locale.number(value)} {setup.unit.label}" }
+
+pub fn speeds(range: SpeedRange, setup: Setup) -> Text {
+  if range.slowest == range.fastest { return speed(range.fastest, setup) }
+  "{locale.number(range.slowest)}–{speed(range.fastest, setup)}"
+}
 
 // A time that was logged, in full.
 pub fn minutes(time: F64) -> Text { "{locale.number(time, max_decimals: 2)} min" }

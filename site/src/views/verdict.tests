@@ -1,0 +1,70 @@
+import test_tabs { BrowserTab, css }
+import ../rules/samples { edge, job, known_tool, tool_with }
+import ../steps { change_edge, open_with, plan_part }
+
+with test_tabs
+
+fn said(tab: BrowserTab) -> List<Text> { tab.texts(css(".verdict h3, .verdict p")) }
+
+// The figures here come from a separate implementation of the model. With the known tool, the
+// spread for steel at 200 is 0.193, so the limit is 78%.
+test "it counts down the parts, says when to change, and starts over with a fresh edge" {
+  tab = open_with([known_tool([job("Steel", 200, 3.0, parts: 3)])])
+  expect said(tab) == [
+    "Run it",
+    "This edge is good for 2 such parts. Under 1 edge in 100 would be worn out by the end of this one.",
+  ]
+  tab.click(css("#log"))
+  expect said(tab)[1]
+    == "It's the last such part for this edge. About 7 edges in 100 would be worn out by the end of this one."
+  tab.click(css("#log"))
+  expect said(tab) == [
+    "Change the edge first",
+    "This part would end past the edge's limit. About 29 edges in 100 would be worn out by the end of this one.",
+  ]
+  change_edge(tab, "Broke in a collision")
+  expect said(tab)[1].starts_with("This edge is good for 5 such parts.")
+}
+
+test "the slower speed that it offers goes in the form, with the longer time, and gets the go-ahead" {
+  tab = open_with([known_tool([job("Steel", 200, 12.0)])])
+  plan_part(tab, "Steel", "250", "3")
+  tab.click("Or slow to 197 m/min to finish it")
+  expect (tab.value("Speed, m/min"), tab.value("Minutes in the cut")) == ("197", "3.81")
+  expect said(tab)[0] == "Run it"
+}
+
+test "it gives no go-ahead outside the logged speeds, or for a part that no edge would finish" {
+  tab = open_with([known_tool([job("Steel", 200, 0.1)])])
+  plan_part(tab, "Steel", "260", "1")
+  expect said(tab)[0] == "Outside your logged speeds" and said(tab)[1].contains("160–250 m/min")
+  expect tab.is_visible("Or slow to 250 m/min to finish it")
+  plan_part(tab, "Steel", "160", "60")
+  expect said(tab)[0] == "Too much for one edge" and tab.count(css(".verdict button")) == 0
+  tab.type("Speed, m/min", "")
+  expect said(tab) == ["Describe the next part to see whether this edge should finish it."]
+}
+
+test "an edge that was still good gives only a least life" {
+  good = edge(:still_good, [
+    job("Brass", 400, 5.0, parts: 2),
+    job("Brass", 400, 20.0),
+    job("Brass", 300, 25.0),
+  ])
+  tab = open_with([tool_with([good, edge(:collision, [job("Brass", 400, 90.0)])])])
+  expect said(tab) == [
+    "Can't say yet",
+    "No edge has worn out in Brass yet. One lasted at least 30 min at 400 m/min.",
+  ]
+}
+
+test "it names the material that hides how worn the edge is" {
+  tab = open_with([known_tool([job("Brass", 400, 5.0), job("Steel", 200, 1.0)])])
+  expect said(tab)[1] == "This edge has cut Brass, where no edge has worn out yet. Check it by eye."
+}
+
+test "it owns up when a material has only been seen in one mix" {
+  mixed = edge(:worn, [job("Steel", 200, 10.0), job("Iron", 100, 10.0)])
+  expect said(open_with([tool_with([mixed])])).last()
+    == "The log says little about this work so far, so the limit is cautious."
+}
