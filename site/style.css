@@ -13,10 +13,12 @@
   --gutter: max(1rem, (100% - var(--page-width)) / 2);
 }
 
-body { background: light-dark(#f1f0ed, #111111) }
+html, body { background: light-dark(#f1f0ed, #111111) }
 main { display: grid; grid-template-columns: minmax(0, 1fr); gap: 1.25rem; padding: 1.25rem var(--gutter) 4rem }
 
 .top-bar { display: flex; align-items: center; gap: 0.25rem; padding: 0.55rem var(--gutter); background: #1f1e1c; color: #f5f3ee; border-bottom: 3px solid var(--gold) }
+.top-bar > button { color: inherit }
+.top-bar > button:hover:enabled, .top-bar > button[aria-expanded=true] { background: #ffffff22 }
 .top-bar .name { display: flex; align-items: center; gap: 0.6rem; margin-inline-end: auto; font-weight: 700; font-size: 1.05rem }
 .top-bar img { width: 1.75rem }
 
@@ -56,12 +58,44 @@ footer .apart { margin-inline-end: auto }
 .material { overflow-wrap: anywhere }
 .material::before { content: ""; display: inline-block; width: 0.7em; height: 0.7em; margin-inline-end: 0.5em; border-radius: 2px; background: var(--metal) }
 
+.meter { display: block; height: 0.35rem; overflow: hidden; border-radius: 1rem; background: var(--border) }
+.meter span { display: block; height: 100%; background: var(--gold) }
+.meter.due span { background: var(--stop) }
+
+.standing { display: flex; align-items: center; gap: 1.75rem }
+.standing :is(h3, p) { margin: 0 0 0.25rem }
+.insert { flex: none; width: 6.5rem; filter: drop-shadow(0 3px 3px #0004) }
+.insert .hole { fill: var(--card) }
+.figures { display: flex; flex-wrap: wrap; gap: 0.5rem 2.5rem; margin: 0 }
+.figures dt { color: var(--muted-foreground); font-weight: 400 }
+.figures dd { margin: 0; font-size: 2rem; line-height: 3.5rem; font-variant-numeric: tabular-nums }
+.figures #used { font-size: 3.25rem; font-weight: 700; letter-spacing: -0.02em }
+
+.share-bar { display: flex; height: 0.9rem; overflow: hidden; border-radius: 3px; background: color-mix(in srgb, var(--foreground) 7%, transparent) }
+.slice { flex: none; background: var(--metal); box-shadow: inset -1px 0 var(--card) }
+.slice.next { background: repeating-linear-gradient(135deg, var(--metal) 0 2px, transparent 2px 6px); box-shadow: inset 0 0 0 1px var(--metal) }
+
+.gauge { position: relative; padding-bottom: 1.6rem }
+.gauge svg { display: block; width: 100%; height: 3.75rem }
+.gauge .hill { fill: color-mix(in srgb, var(--foreground) 11%, transparent) }
+.gauge .worn { fill: var(--stop); opacity: 0.7 }
+.gauge .share-bar { height: 2.25rem }
+.gauge > small { position: absolute; top: 0; right: 0; max-width: 22%; text-align: end; line-height: 1.2; color: var(--muted-foreground) }
+.mark { position: absolute; inset-block: 0; border-left: 1px dashed var(--muted-foreground); color: var(--muted-foreground) }
+.mark span { position: absolute; bottom: 0; padding: 0 0.4rem; font-size: 0.85em; white-space: nowrap }
+.mark.limit { border-left: 2px solid var(--stop); color: var(--stop); font-weight: 600 }
+.mark.limit:not(.early) span { right: 0 }
+
+@media (prefers-reduced-motion: no-preference) {
+  .gauge .slice, .mark, .meter span { transition: width 0.25s, left 0.25s }
+}
+
 .jobs { max-height: 12rem; margin: 0; padding: 0; overflow-y: auto; list-style: none; outline: none }
 .jobs li { display: grid; grid-template-columns: minmax(0, 1fr) auto 4.5rem auto; align-items: center; gap: 0 0.75rem; margin: 0; padding: 0.3rem 0; border-top: 1px solid var(--border); font-variant-numeric: tabular-nums }
 .jobs .share { text-align: end }
 .no-jobs { margin: 0; padding: 1.5rem; text-align: center; color: var(--muted-foreground); border: 1px dashed var(--border); border-radius: var(--radius) }
 
-.part form { display: flex; flex: 1; flex-direction: column; gap: 0.85rem; align-items: stretch }
+.part form { display: flex; margin: 0; flex: 1; flex-direction: column; gap: 0.85rem; align-items: stretch }
 .log { display: grid; grid-template-columns: 5.5rem minmax(0, 1fr); align-items: end; gap: 0.75rem; margin-top: auto }
 .log input { width: 100%; min-width: 0 }
 

@@ -3,8 +3,9 @@ import icons { Icon }
 import widgets/tabs
 import widgets/toasts
 import widgets/tooltips
-import ./rules/logbook { Setup, Tool }
+import ./rules/logbook { Setup }
 import ./state
+import ./views/rack_label { RackLabel }
 import ./views/setup_dialog { SetupDialog }
 import ./views/tool_page { ToolPage }
 
@@ -45,7 +46,7 @@ view Page() {
 }
 
 view TopBar() {
-  <header class="top-bar dark">
+  <header class="top-bar">
     <span class="name"><img src="/insert.svg" alt=""/>"Cutting Edge Life Log"</span>
     <button
       class="ghost icon"
@@ -95,10 +96,6 @@ view Rack(open_id: Int) {
       <Icon name={icons.plus}/><span class="wide-only">"Add a tool"</span>
     </button>
   </div>
-}
-
-view RackLabel(tool: Tool) {
-  <strong>{tool.setup.name}</strong>
 }
 
 view Welcome() {

@@ -43,6 +43,8 @@ fn cuts_of(learned: [Learned], jobs: [Job]) -> List<Cut> {
   jobs.filter_map(job => cut_of(learned, job.material, job.speed, job.total_minutes()))
 }
 
+pub fn Model.materials(self) -> List<Name> { @learned.map(known => known.material) }
+
 pub fn Model.knows(self, material: Str) -> Bool {
   @learned.any(known => known.material == material)
 }

@@ -2,14 +2,16 @@
 import icons { Icon }
 import widgets/dialog
 import widgets/toasts
+import ../rules/advice { Adviser }
 import ../rules/logbook { Job, Name, Tool }
 import ../rules/model { Model }
 import ../state
 import ./ending_fields { Ending, EndingFields }
+import ./gauge { Gauge, Insert }
 import ./material { MaterialName }
 import ./words
 
-pub view EdgeCard(id: Int, tool: Tool, model: Model, materials: [Name]) {
+pub view EdgeCard(id: Int, tool: Tool, model: Model, materials: [Name], part: Job?) {
   // The jobs as they stood when the dialog opened.
   var finishing: List<Job>? = none
 
@@ -20,6 +22,11 @@ pub view EdgeCard(id: Int, tool: Tool, model: Model, materials: [Name]) {
         <Icon name={icons.refresh_cw}/>"Change edge"
       </button>
     </header>
+    if model.materials().is_empty() {
+      <FirstSteps/>
+    } else {
+      <Standing tool={tool} model={model} materials={materials} part={part}/>
+    }
     if tool.current.is_empty() {
       <p class="no-jobs">"It hasn't cut anything yet. Log each job as you finish it."</p>
     } else {
@@ -29,6 +36,43 @@ pub view EdgeCard(id: Int, tool: Tool, model: Model, materials: [Name]) {
   if @finishing is some(jobs) {
     <ChangeDialog id={id} jobs={jobs} on.close={@finishing = none}/>
   }
+}
+
+view FirstSteps() {
+  <div class="standing">
+    <Insert used={0.0}/>
+    <div>
+      <h3>"Nothing learned yet"</h3>
+      <p class="muted">
+        "Log this edge's jobs, and press Change edge when it comes out. One worn edge gives a first "
+        "estimate, and edges at other speeds sharpen it."
+      </p>
+    </div>
+  </div>
+}
+
+view Standing(tool: Tool, model: Model, materials: [Name], part: Job?) {
+  adviser = Adviser(model, tool.current, tool.setup.caution)
+  outlook = if part is some(next) { adviser.outlook([next]) } else { adviser.outlook([]) }
+
+  <div class="standing">
+    <Insert used={outlook.used}/>
+    <dl class="figures">
+      <div>
+        <dt>"Life used"</dt>
+        <dd id="used">{words.share_used(outlook.used, adviser.knows_history())}</dd>
+      </div>
+      <div>
+        <dt>"Next part"</dt>
+        <dd>if outlook.needed > 0.0 { "+{words.percent(outlook.needed)}" } else { "?" }</dd>
+      </div>
+      <div data-tip="About {tool.setup.caution.percent}% of edges wear out sooner than this.">
+        <dt>"Limit"</dt>
+        <dd>{words.percent(outlook.limit)}</dd>
+      </div>
+    </dl>
+  </div>
+  <Gauge jobs={tool.current} part={part} outlook={outlook} model={model} materials={materials}/>
 }
 
 view JobList(id: Int, tool: Tool, model: Model, materials: [Name]) {

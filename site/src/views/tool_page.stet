@@ -19,7 +19,7 @@ pub view ToolPage(id: Int, tool: Tool) {
   <div class="tool-page">
     <Heading id={id} setup={tool.setup}/>
     <div class="bench">
-      <EdgeCard id={id} tool={tool} model={@knowledge.learned} materials={@materials}/>
+      <EdgeCard id={id} tool={tool} model={@knowledge.learned} materials={@materials} part={@draft.part(@materials)}/>
       <PartCard id={id} tool={tool} model={@knowledge.learned} materials={@materials} draft={edit @draft}/>
     </div>
   </div>

@@ -34,3 +34,9 @@ pub fn percent(share: F64) -> Text {
   if share >= 9.995 { return ">999%" }
   "{(share * 100.0).to_fixed(0)}%"
 }
+
+// If some of an edge's jobs have no known share, the sum of the rest is only a least value.
+pub fn share_used(share: F64, is_complete: Bool) -> Text {
+  if is_complete { return percent(share) }
+  if share < 0.005 { "?" } else { "≥{percent(min(share, 9.99))}" }
+}
