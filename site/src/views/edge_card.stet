@@ -64,7 +64,9 @@ view Standing(tool: Tool, model: Model, materials: [Name], part: Job?) {
       </div>
       <div>
         <dt>"Next part"</dt>
-        <dd>if outlook.needed > 0.0 { "+{words.percent(outlook.needed)}" } else { "?" }</dd>
+        <dd>
+          if outlook.needed > 0.0 { "+{words.percent(outlook.needed)}" } else { "?" }
+        </dd>
       </div>
       <div data-tip="About {tool.setup.caution.percent}% of edges wear out sooner than this.">
         <dt>"Limit"</dt>

@@ -42,7 +42,12 @@ pub view PartCard(id: Int, tool: Tool, model: Model, materials: List<Name>, edit
       </div>
       <div role="status">
         if @draft.part(materials) is some(part) {
-          <VerdictBox tool={tool} model={model} part={part} on.slow_down={(@draft.speed, @draft.minutes) = (value.speed, value.minutes)}/>
+          <VerdictBox
+            tool={tool}
+            model={model}
+            part={part}
+            on.slow_down={(@draft.speed, @draft.minutes) = (value.speed, value.minutes)}
+          />
         } else {
           <div class="verdict">
             <p>"Describe the next part to see whether this edge should finish it."</p>

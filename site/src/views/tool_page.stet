@@ -8,6 +8,7 @@ import ../state
 import ./edge_card { EdgeCard }
 import ./part_card { PartCard }
 import ./setup_dialog { SetupDialog }
+import ./speed_card { SpeedCard }
 import ./words
 
 pub view ToolPage(id: Int, tool: Tool) {
@@ -15,13 +16,21 @@ pub view ToolPage(id: Int, tool: Tool) {
 
   live knowledge = learning(tool)
   live materials = materials_of(tool.jobs())
+  live part = @draft.part(@materials)
 
   <div class="tool-page">
     <Heading id={id} setup={tool.setup}/>
     <div class="bench">
-      <EdgeCard id={id} tool={tool} model={@knowledge.learned} materials={@materials} part={@draft.part(@materials)}/>
-      <PartCard id={id} tool={tool} model={@knowledge.learned} materials={@materials} draft={edit @draft}/>
+      <EdgeCard id={id} tool={tool} model={@knowledge.learned} materials={@materials} part={@part}/>
+      <PartCard
+        id={id}
+        tool={tool}
+        model={@knowledge.learned}
+        materials={@materials}
+        draft={edit @draft}
+      />
     </div>
+    <SpeedCard tool={tool} model={@knowledge.learned} materials={@materials} next={@part}/>
   </div>
 }
 

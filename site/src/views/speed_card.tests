@@ -1,0 +1,66 @@
+import test_tabs { BrowserTab, css }
+import ../rules/samples { edge, job, known_tool }
+import ../steps { open_with, plan_part }
+
+with test_tabs
+
+fn number_at(tab: BrowserTab, target: Str, attribute: Str) -> F64 {
+  tab.attribute(target, attribute)?.to_float() else panic("it's no number")
+}
+
+fn points_of(tab: BrowserTab, selector: Str) -> List<(F64, F64)> {
+  points = tab.attribute(css(selector), "points") else panic("it has no points")
+  points.split(' ').list().map(point => {
+    (x, y) = point.cut(',')
+    (x.to_float() else panic("it has no x"), y?.to_float() else panic("it has no y"))
+  })
+}
+
+// Where a tick's own label says that it is. A label sits 4 below its line.
+fn height_of(tab: BrowserTab, chart: Str, tick: Str) -> F64 {
+  number_at(tab, css("{chart} .value-tick", text: tick), "y") - 4.0
+}
+
+fn place_of(tab: BrowserTab, chart: Str, tick: Str) -> F64 {
+  number_at(tab, css("{chart} .speed-tick", text: tick), "x")
+}
+
+test "the life chart puts edges and its curve where its axes say" {
+  var tool = known_tool([job("Steel", 200, 2.0)])
+  tool.add_edge(edge(:still_good, [job("Steel", 180, 5.0)]))
+  tool.add_edge(edge(:collision, [job("Steel", 220, 5.0)]))
+  tab = open_with([tool])
+  expect tab.count(css(".life .worn")) == 3 and tab.count(css(".life .at-least")) == 1
+
+  middle = css(".life .worn:nth-of-type(2)")
+  expect number_at(tab, middle, "cx") == place_of(tab, ".life", "200")
+  expect number_at(tab, middle, "cy").is_near(height_of(tab, ".life", "20"), 0.2)
+
+  curve = points_of(tab, ".life .curve")
+  expect curve[0].0 == place_of(tab, ".life", "160")
+  expect curve[0].1.is_near(number_at(tab, css(".life .worn:nth-of-type(1)"), "cy"), 0.5)
+  expect curve[curve.size - 1].1.is_near(
+    number_at(tab, css(".life .worn:nth-of-type(3)"), "cy"),
+    0.5,
+  )
+  expect tab.texts(css(".life h3, .life p"))
+    == ["10% faster costs 32% of the life", "Taylor's n is 0.25."]
+}
+
+test "the slider reads off life at any logged speed" {
+  tab = open_with([known_tool([job("Steel", 200, 2.0)])])
+  expect tab.texts(css(".readout dd"))[..3] == ["200 m/min", "20 min", "16 min"]
+  tab.type("Speed to read off", "250")
+  expect tab.texts(css(".readout dd"))[..2] == ["250 m/min", "8.2 min"]
+  plan_part(tab, "Steel", "900", "1")
+  expect tab.attribute("Speed to read off", "max") == "250"
+}
+
+test "the charts follow the next part's material, and another can be picked" {
+  tab = open_with([known_tool([job("Brass", 400, 1.0), job("Steel", 200, 2.0)])])
+  tab.click(css("[role=tab]", text: "Brass"))
+  expect tab.is_visible("There's no curve for Brass until an edge that has cut it wears out.")
+  plan_part(tab, "Iron", "100", "1")
+  expect tab.texts(css(".readout dd"))[..2] == ["100 m/min", "60 min"]
+  expect tab.has_text(css(".life p"), "mostly the handbook's")
+}
