@@ -36,6 +36,7 @@ main { display: grid; grid-template-columns: minmax(0, 1fr); gap: 1.25rem; paddi
 .heading { display: flex; align-items: center; justify-content: space-between; gap: 0.75rem 1rem }
 .heading :is(h1, h2, p) { margin: 0; overflow-wrap: anywhere }
 .heading > button { flex: none }
+.tool-page > .heading > button, .example button, .welcome button:not(.primary) { background: var(--card); box-shadow: 0 0 0 1px var(--border) }
 
 .welcome { display: grid; justify-items: center; gap: 1rem; max-width: 34rem; margin: 12vh auto; text-align: center }
 .welcome img { width: 6rem }
@@ -130,6 +131,9 @@ footer .apart { margin-inline-end: auto }
 .plot .curve { fill: none; stroke: var(--metal); stroke-width: 2.5; stroke-linecap: round }
 .plot .guess { fill: none; stroke: var(--metal); stroke-dasharray: 3 3 }
 .plot .worn { fill: var(--foreground); stroke: var(--card) }
+.plot .machine { fill: var(--metal); opacity: 0.12 }
+.plot .cheapest { fill: var(--gold); stroke: var(--card); stroke-width: 2 }
+.plot .edges { fill: var(--metal); opacity: 0.4 }
 .plot .at-least { fill: none; stroke: var(--foreground); stroke-width: 1.5; stroke-linejoin: round }
 
 .legend { display: flex; flex-wrap: wrap; align-content: start; gap: 0.25rem 1rem; margin: 0; padding: 0; list-style: none; font-size: 0.85em; color: var(--muted-foreground) }
@@ -138,6 +142,10 @@ footer .apart { margin-inline-end: auto }
 .legend .key-dot { border-radius: 50%; background: var(--foreground) }
 .legend .key-dot.small { scale: 0.55 }
 .legend .key-arrow::before { content: "↥"; color: var(--foreground); font-size: 1.2em }
+.legend .key-dot.gold { background: var(--gold) }
+.legend .key-machine { background: var(--metal); opacity: 0.15 }
+.legend .key-edges { background: var(--metal); opacity: 0.45 }
+.legend .key-untried { background: var(--foreground); opacity: 0.1 }
 .legend .key-band { background: var(--metal); opacity: 0.3 }
 
 .readout { display: flex; flex-wrap: wrap; align-items: center; gap: 0.75rem 2.5rem; padding-top: 1rem; border-top: 1px solid var(--border) }

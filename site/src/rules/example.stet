@@ -29,7 +29,7 @@ fn rougher() -> Tool {
     edge(61, :worn, [job(steel, 230, 1.7, 3), job(stainless, 160, 1.2, 4), job(iron, 320, 1.8, 2)]),
   ]
 
-  tool(setup, edges, [job(stainless, 160, 1.2, 4), job(iron, 260, 2.2, 2), job(steel, 250, 1.6, 2)])
+  tool(setup, edges, [job(stainless, 160, 1.2, 4), job(iron, 260, 2.2, 2), job(steel, 200, 2.0, 4)])
 }
 
 fn end_mill() -> Tool {

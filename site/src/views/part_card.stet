@@ -34,7 +34,7 @@ pub view PartCard(id: Int, tool: Tool, model: Model, materials: List<Name>, edit
       <div class="fields">
         <label>
           "Speed, {tool.setup.unit.label}"
-          <input inputmode="numeric" required value={edit @draft.speed}/>
+          <input inputmode="numeric" id="speed" required value={edit @draft.speed}/>
         </label>
         <label>
           "Minutes in the cut" <input inputmode="decimal" required value={edit @draft.minutes}/>

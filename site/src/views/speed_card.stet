@@ -3,12 +3,13 @@ import widgets/tabs
 import ../rules/logbook { Job, Name, Tool }
 import ../rules/model { Model }
 import ../rules/study { Study }
+import ./cost_chart { CostChart }
 import ./life_chart { LifeChart }
 import ./material { MaterialName, color_of }
 import ./words
 
 // It follows the next part's material, until another is picked here.
-pub view SpeedCard(tool: Tool, model: Model, materials: List<Name>, next: Job?) {
+pub view SpeedCard(tool: Tool, model: Model, materials: List<Name>, next: Job?, on.use: Job) {
   var picked: Name? = none
 
   live next_material = next?.material
@@ -40,7 +41,7 @@ pub view SpeedCard(tool: Tool, model: Model, materials: List<Name>, next: Job?) 
       </header>
       <tabs.Panel id="materials">
         if @study is some(study) {
-          <Charts key={material} study={study}/>
+          <Charts key={material} study={study} on.use={on.use(value)}/>
         } else {
           <p class="no-jobs">
             "There's no curve for {material} until an edge that has cut it wears out."
@@ -51,13 +52,14 @@ pub view SpeedCard(tool: Tool, model: Model, materials: List<Name>, next: Job?) 
   }
 }
 
-view Charts(study: Study) {
+view Charts(study: Study, on.use: Job) {
   var pointed_at: Int? = none
 
   live probe = (@pointed_at else study.part.speed).clamp(study.range.slowest, study.range.fastest)
 
   <div class="charts">
     <LifeChart study={study} probe={@probe} on.probe={@pointed_at = value}/>
+    <CostChart study={study} probe={@probe} on.probe={@pointed_at = value} on.use={on.use(value)}/>
   </div>
   <div class="readout">
     <input
@@ -72,6 +74,9 @@ view Charts(study: Study) {
       <div><dt>"At"</dt><dd>{words.speed(@probe, study.setup)}</dd></div>
       <div><dt>"Typical life"</dt><dd>"{words.rough(study.life(@probe).typical)} min"</dd></div>
       <div><dt>"Change after"</dt><dd>"{words.rough(study.life(@probe).usable)} min"</dd></div>
+      <div>
+        <dt>"Cost of a part"</dt><dd>{words.money(study.cost(@probe).total(), study.setup)}</dd>
+      </div>
     </dl>
   </div>
 }

@@ -64,3 +64,41 @@ test "the charts follow the next part's material, and another can be picked" {
   expect tab.texts(css(".readout dd"))[..2] == ["100 m/min", "60 min"]
   expect tab.has_text(css(".life p"), "mostly the handbook's")
 }
+
+// The figures here come from a separate implementation of the model.
+test "the cheapest speed is named, drawn at the bottom of the curve, and can be used" {
+  tab = open_with([known_tool([job("Steel", 240, 2.0, parts: 2)])])
+  expect tab.texts(css(".cost h3, .cost p"))
+    == ["Cheapest at 194 m/min", "$3.32 a part, which saves 9% on 240 m/min."]
+  expect tab.texts(css(".readout dd"))[3] == "$3.64"
+
+  (zero, one) = (height_of(tab, ".cost", "0"), height_of(tab, ".cost", "1"))
+  marker = number_at(tab, css(".cheapest"), "cy")
+  expect ((zero - marker) / (zero - one)).is_near(3.32, 0.02)
+  expect points_of(tab, ".cost .curve").all(point => point.1 <= marker)
+
+  // At 160, the part takes 3 minutes of a machine that costs 1 a minute.
+  expect points_of(tab, ".cost .machine")[0].1.is_near(height_of(tab, ".cost", "3"), 0.2)
+
+  tab.click("Use for next part")
+  expect (tab.value("Speed, m/min"), tab.value("Minutes in the cut")) == ("194", "2.48")
+  expect not tab.is_visible("Use for next part")
+}
+
+test "whatever an edge costs, the advice stays within the logged speeds" {
+  (price, speed, end) = each(("0", "250", "fastest"), ("500", "160", "slowest"))
+  tab = open_with([known_tool([job("Steel", 400, 0.1), job("Steel", 90, 2.0)])])
+  tab.click("Settings")
+  tab.type("Price of one edge", price)
+  tab.type("Minutes to change it", "0.5")
+  tab.click("Save tool")
+  expect tab.texts(css(".cost h3")) == ["Cheapest at {speed} m/min"]
+  expect tab.has_text(css(".cost p"), "That's the {end} in the log, and advice stops there.")
+}
+
+test "it says when the cheapest speed needs more than one edge for a part" {
+  tab = open_with([known_tool([job("Steel", 200, 2.0)])])
+  expect not tab.has_text(css(".cost p"), "more than one edge")
+  tab.type("Minutes in the cut", "30")
+  expect tab.has_text(css(".cost p"), "more than one edge")
+}

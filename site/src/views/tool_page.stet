@@ -3,7 +3,7 @@ import icons { Icon }
 import widgets/toasts
 import ../learning { learning }
 import ../rules/job_draft { JobDraft }
-import ../rules/logbook { Setup, Tool, as_float, materials_of }
+import ../rules/logbook { Job, Setup, Tool, as_float, materials_of }
 import ../state
 import ./edge_card { EdgeCard }
 import ./part_card { PartCard }
@@ -18,6 +18,11 @@ pub view ToolPage(id: Int, tool: Tool) {
   live materials = materials_of(tool.jobs())
   live part = @draft.part(@materials)
 
+  fn plan(part: Job) {
+    @draft = JobDraft.following(part)
+    Window.focus("speed")
+  }
+
   <div class="tool-page">
     <Heading id={id} setup={tool.setup}/>
     <div class="bench">
@@ -30,7 +35,13 @@ pub view ToolPage(id: Int, tool: Tool) {
         draft={edit @draft}
       />
     </div>
-    <SpeedCard tool={tool} model={@knowledge.learned} materials={@materials} next={@part}/>
+    <SpeedCard
+      tool={tool}
+      model={@knowledge.learned}
+      materials={@materials}
+      next={@part}
+      on.use={plan(value)}
+    />
   </div>
 }
 
