@@ -154,6 +154,21 @@ footer .apart { margin-inline-end: auto }
 .readout dt { color: var(--muted-foreground); font-weight: 400 }
 .readout dd { margin: 0; font-size: 1.15rem; font-weight: 600; font-variant-numeric: tabular-nums }
 
+.history td { padding-block: 0.5rem }
+.ending { display: grid; justify-items: start; gap: 0.15rem }
+.cuts { margin: 0; padding: 0; list-style: none }
+.cuts li { margin: 0 }
+.edge-share { display: flex; align-items: center; justify-content: end; gap: 0.5rem }
+.edge-share .share-bar { position: relative; width: 9rem }
+.edge-share .mark { border-left: 1px solid var(--foreground) }
+.edge-share .figure { min-width: 3rem; text-align: end }
+
+dialog.roomy { width: 38rem }
+.job-rows { display: grid; gap: 0.4rem }
+.job-rows > button { justify-self: start }
+.job-row { display: grid; grid-template-columns: minmax(0, 2.2fr) minmax(0, 1fr) minmax(0, 1.2fr) minmax(0, 0.9fr) 2.25rem; align-items: end; gap: 0.4rem }
+.job-row input { width: 100%; min-width: 0 }
+
 .outcomes { display: grid; grid-template-columns: repeat(auto-fit, minmax(12rem, 1fr)); gap: 0.5rem; align-items: stretch }
 .outcomes label { display: flex; align-items: start; gap: 0.6rem; margin: 0; padding: 0.65rem 0.75rem; border: 1px solid var(--border); border-radius: var(--radius); cursor: pointer }
 .outcomes label:has(:checked) { border-color: var(--gold); box-shadow: 0 0 0 1px var(--gold) }

@@ -1,5 +1,5 @@
 // A job as it stands in a form, where any field may still be blank.
-import ./logbook { Job, Minutes, Name, Parts, Speed, spell_like }
+import ./logbook { Job, Jobs, Minutes, Name, Parts, Speed, spell_like }
 
 pub data JobDraft {
   material: Text = "",
@@ -23,3 +23,13 @@ pub fn JobDraft.part(self, known: [Name]) -> Job? {
 }
 
 pub fn JobDraft.job(self, known: [Name]) -> Job? { Job { ..try @part(known), parts: try @parts } }
+
+// Returns none unless every draft is complete. A new material is spelled as in its first row.
+pub fn jobs_of(drafts: [JobDraft], known: [Name]) -> Jobs? {
+  var jobs = List<Job>()
+  for draft in drafts {
+    jobs.push(try draft.job(known + jobs.map(job => job.material)))
+  }
+
+  Jobs.of(jobs)
+}

@@ -175,6 +175,22 @@ pub fn materials_of(jobs: [Job]) -> List<Name> {
   materials
 }
 
+// Parts that were logged one after another, and are alike, become one job.
+pub fn merged(jobs: [Job]) -> List<Job> {
+  var runs = List<Job>()
+  for job in jobs {
+    if runs.last() is some(last)
+        and Job { ..last, parts: job.parts } == job
+        and Parts.of(last.parts + job.parts) is some(parts) {
+      runs[runs.size - 1].parts = parts
+    } else {
+      runs.push(job)
+    }
+  }
+
+  runs
+}
+
 // "4140Steel " and "4140 steel" are one material, so a name takes the spelling that's in use.
 pub fn spell_like(typed: Str, known: [Name]) -> Name? {
   wanted = spelling_key(typed)

@@ -1,12 +1,16 @@
 // The fields that say how an edge ended.
 import locale
 import time
-import ../rules/logbook { Outcome }
+import ../rules/logbook { Edge, Outcome }
 
 // Nothing is chosen at first, so that a collision can't be filed as wear by default.
 pub data Ending { outcome: Outcome? = none, day: time.Date?, note: Text = "" }
 
 pub fn Ending.today() -> Ending { Ending { day: locale.local_date(Clock.now()) } }
+
+pub fn Ending.of(edge: Edge) -> Ending {
+  Ending { outcome: edge.outcome, day: edge.day, note: edge.note }
+}
 
 table meaning(outcome: Outcome) -> Str {
   :worn       => "Its jobs add up to one whole life."

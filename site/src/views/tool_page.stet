@@ -6,6 +6,7 @@ import ../rules/job_draft { JobDraft }
 import ../rules/logbook { Job, Setup, Tool, as_float, materials_of }
 import ../state
 import ./edge_card { EdgeCard }
+import ./history_card { HistoryCard }
 import ./part_card { PartCard }
 import ./setup_dialog { SetupDialog }
 import ./speed_card { SpeedCard }
@@ -42,6 +43,7 @@ pub view ToolPage(id: Int, tool: Tool) {
       next={@part}
       on.use={plan(value)}
     />
+    <HistoryCard id={id} tool={tool} model={@knowledge.learned} materials={@materials}/>
   </div>
 }
 

@@ -1,0 +1,139 @@
+// The form for copying in an old edge, or for correcting one.
+import icons { Icon }
+import widgets/dialog
+import widgets/toasts
+import ../rules/job_draft { JobDraft, jobs_of }
+import ../rules/logbook { Edge, Name, Setup }
+import ../state
+import ./ending_fields { Ending, EndingFields }
+import ./material { MaterialField }
+
+// `original` is the edge that's being corrected, with its number.
+pub view EdgeDialog(
+  id: Int,
+  setup: Setup,
+  materials: List<Name>,
+  original: (Int, Edge)?,
+  on.close,
+) {
+  var drafts: List<JobDraft> = if original is some((_, edge)) {
+    edge.jobs.map(JobDraft.of)
+  } else {
+    [JobDraft {}]
+  }
+
+  var ending = if original is some((_, edge)) { Ending.of(edge) } else { Ending.today() }
+  var is_incomplete = false
+
+  live title = if original is some((number, _)) {
+    "Correct edge {number}"
+  } else {
+    "Add a past edge"
+  }
+
+  fn typed_edge() -> Edge? {
+    jobs = try jobs_of(@drafts, materials)
+    Edge { jobs, outcome: try @ending.outcome, day: try @ending.day, note: @ending.note.trim() }
+  }
+
+  fn save() {
+    edge = typed_edge() else {
+      @is_incomplete = true
+      return
+    }
+
+    if original is some(before) {
+      correct(before.0, edge)
+    } else {
+      state.change_tool(id, tool => tool.add_edge(edge))
+    }
+
+    on.close()
+  }
+
+  fn correct(number: Int, edge: Edge) {
+    state.change_tool(id, tool => _ = tool.correct_edge(number, edge))
+    if state.tools.get(id)?.finished.has(number) != true {
+      toasts.show("Edge {number} was deleted in another tab.", kind: :warning)
+    }
+  }
+
+  fn delete(number: Int) {
+    state.change_tool(id, tool => tool.delete_edge(number))
+    toasts.show("Deleted edge {number}. Undo brings it back.")
+    on.close()
+  }
+
+  <dialog.AlertDialog class="roomy" aria-label={@title} on.close={on.close()}>
+    <form on.submit={save()}>
+      <h2>{@title}</h2>
+      <JobRows drafts={edit @drafts} setup={setup} materials={materials}/>
+      <EndingFields ending={edit @ending}/>
+      if @is_incomplete {
+        <p class="danger" role="alert">"Give each job a material, a speed and its minutes."</p>
+      }
+      <footer>
+        if original is some((number, _)) {
+          <button type="button" class="ghost danger apart" on.click={delete(number)}>
+            "Delete edge"
+          </button>
+        }
+        <button type="button" on.click={on.close()}>"Cancel"</button>
+        <button class="primary" disabled={@ending.outcome is none}>"Save edge"</button>
+      </footer>
+    </form>
+  </dialog.AlertDialog>
+}
+
+view JobRows(edit drafts: List<JobDraft>, setup: Setup, materials: List<Name>) {
+  <div class="job-rows">
+    <div class="job-row muted" aria-hidden="true">
+      <span>"Material"</span>
+      <span>{setup.unit.label}</span>
+      <span>"Minutes each"</span>
+      <span>"Parts"</span>
+    </div>
+    for i in 0..@drafts.size {
+      number = i + 1
+      <div class="job-row">
+        <div>
+          <MaterialField
+            text={edit @drafts[i].material}
+            label="Material of job {number}"
+            materials={materials}
+          />
+        </div>
+        <input
+          aria-label="Speed of job {number}"
+          inputmode="numeric"
+          required
+          value={edit @drafts[i].speed}
+        />
+        <input
+          aria-label="Minutes of job {number}"
+          inputmode="decimal"
+          required
+          value={edit @drafts[i].minutes}
+        />
+        <input
+          aria-label="Parts of job {number}"
+          inputmode="numeric"
+          required
+          value={edit @drafts[i].parts}
+        />
+        <button
+          type="button"
+          class="ghost icon"
+          aria-label="Drop job {number}"
+          disabled={@drafts.size == 1}
+          on.click={_ = @drafts.remove(i)}
+        >
+          <Icon name={icons.x}/>
+        </button>
+      </div>
+    }
+    <button type="button" class="small" on.click={@drafts.push(JobDraft {})}>
+      "Add another job"
+    </button>
+  </div>
+}

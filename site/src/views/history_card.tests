@@ -1,0 +1,76 @@
+import test_tabs { BrowserTab, css }
+import ../rules/samples { edge, job, known_tool, tool_with }
+import ../steps { change_edge, open_with }
+
+with test_tabs
+
+fn type_job(tab: BrowserTab, number: Int, material: Str, speed: Str, minutes: Str) {
+  tab.type("Material of job {number}", material)
+  tab.type("Speed of job {number}", speed)
+  tab.type("Minutes of job {number}", minutes)
+}
+
+test "each finished edge is listed, newest first, with what it counts for" {
+  var tool = known_tool()
+  one = job("Steel", 200, 1.0)
+  tool.add_edge(edge(:still_good, [one, one, one, job("Iron", 100, 6.0)]))
+  tool.add_edge(edge(:collision, [job("Steel", 250, 3.0)]))
+  tab = open_with([tool])
+  expect tab.texts(css(".ending .badge"))[..3]
+    == ["Broke in a collision", "Removed still good", "Worn out"]
+  expect tab.texts(css(".history .minutes"))[..3] == ["3 min", "9 min", "60 min"]
+  expect tab.texts(css(".history .figure"))
+    == ["Not counted", "≥25%", "100%", "100%", "100%", "100%"]
+  expect tab.texts(css(".cuts li"))[1..3]
+    == ["Steel 3 × 1 min at 200 m/min", "Iron 6 min at 100 m/min"]
+}
+
+test "changing the edge files it with its ending" {
+  tab = open_with([tool_with([], current: [job("Steel", 200, 5.0)])])
+  expect tab.has_text(css(".history"), "None yet.")
+  change_edge(tab, "Broke in the cut")
+  expect tab.texts(css(".ending .badge")) == ["Broke in the cut"]
+}
+
+test "a past edge is copied in, with one spelling for its material, and is learned from" {
+  tab = open_with([tool_with([], current: [job("Brass", 300, 10.0)])])
+  tab.click("Add a past edge")
+  type_job(tab, 1, "brass", "300", "12")
+  tab.click("Add another job")
+  tab.click("Add another job")
+  type_job(tab, 3, "BRASS ", "300", "18")
+  tab.click("Worn out")
+  tab.type("Date", "2025-12-01")
+  tab.click("Save edge")
+  expect tab.count(css(".cuts")) == 0
+  tab.click("Drop job 2")
+  tab.click("Save edge")
+  expect tab.texts(css(".cuts li")) == ["Brass 12 min at 300 m/min", "Brass 18 min at 300 m/min"]
+  expect tab.is_visible("Dec 1, 2025") and tab.texts(css("#used")) == ["33%"]
+}
+
+test "calling a worn edge a collision takes it out of what's learned, as deleting it does" {
+  var tool = known_tool([job("Steel", 200, 10.0)])
+  tool.add_edge(edge(:worn, [job("Steel", 300, 0.5)]))
+  tab = open_with([tool])
+  expect tab.texts(css("#used")) != ["50%"] and tab.attribute("Speed to read off", "max") == "300"
+  tab.click("Correct edge 5")
+  if each(true, false) {
+    tab.click("Broke in a collision")
+    tab.click("Save edge")
+  } else {
+    tab.click("Delete edge")
+  }
+
+  expect tab.texts(css("#used")) == ["50%"] and tab.attribute("Speed to read off", "max") == "250"
+}
+
+test "a correction that's canceled changes nothing" {
+  tab = open_with([known_tool()])
+  tab.click("Correct edge 4")
+  tab.type("Minutes of job 1", "6")
+  tab.click("Cancel")
+  expect tab.is_disabled("Undo")
+  tab.click("Correct edge 4")
+  expect tab.value("Minutes of job 1") == "60.00"
+}
