@@ -13,12 +13,13 @@
   --gutter: max(1rem, (100% - var(--page-width)) / 2);
 }
 
+html { scroll-padding-top: 12rem }
 html, body { background: light-dark(#f1f0ed, #111111) }
 main { display: grid; grid-template-columns: minmax(0, 1fr); gap: 1.25rem; padding: 1.25rem var(--gutter) 4rem }
 
-.top-bar { display: flex; align-items: center; gap: 0.25rem; padding: 0.55rem var(--gutter); background: #1f1e1c; color: #f5f3ee; border-bottom: 3px solid var(--gold) }
+.top-bar { position: sticky; top: 0; z-index: 5; display: flex; align-items: center; gap: 0.25rem; padding: 0.55rem var(--gutter); background: #1f1e1c; color: #f5f3ee; border-bottom: 3px solid var(--gold) }
 .top-bar > button { color: inherit }
-.top-bar > button:hover:enabled, .top-bar > button[aria-expanded=true] { background: #ffffff22 }
+.top-bar > button:hover:enabled { background: #ffffff22 }
 .top-bar .name { display: flex; align-items: center; gap: 0.6rem; margin-inline-end: auto; font-weight: 700; font-size: 1.05rem }
 .top-bar img { width: 1.75rem }
 
@@ -164,6 +165,11 @@ footer .apart { margin-inline-end: auto }
 .edge-share .figure { min-width: 3rem; text-align: end }
 
 dialog.roomy { width: 38rem }
+.help { outline: none }
+.help dl { display: block; margin: 0 }
+.help dt { font-weight: 600; color: var(--foreground); font-size: 1em }
+.help dd { margin: 0 0 0.75rem; color: var(--muted-foreground) }
+
 .job-rows { display: grid; gap: 0.4rem }
 .job-rows > button { justify-self: start }
 .job-row { display: grid; grid-template-columns: minmax(0, 2.2fr) minmax(0, 1fr) minmax(0, 1.2fr) minmax(0, 0.9fr) 2.25rem; align-items: end; gap: 0.4rem }
@@ -177,4 +183,21 @@ dialog.roomy { width: 38rem }
 
 @media (max-width: 56rem) {
   .bench { grid-template-columns: minmax(0, 1fr) }
+}
+
+@media (max-width: 40rem) {
+  .top-bar { gap: 0 }
+  .top-bar .name { font-size: 0.95rem }
+  .top-bar > button { width: 2.4rem; padding-inline: 0 }
+  .card { padding: 1rem }
+  .rack [role=tab] { width: 9.5rem }
+  .standing { gap: 1rem }
+  .insert { width: 3.75rem }
+  .figures { gap: 0.25rem 1.1rem }
+  .figures dd { font-size: 1.4rem; line-height: 2.5rem }
+  .figures #used { font-size: 2.25rem }
+  .jobs li { grid-template-columns: minmax(0, 1fr) auto auto }
+  .jobs .cut { grid-area: 2 / 1 }
+  .jobs :is(.share, button) { grid-row: span 2 }
+  .plot text { font-size: 15px }
 }

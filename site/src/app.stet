@@ -1,10 +1,13 @@
 // The frame of the page: its bar, the rack of tools, and the tool that's open.
 import icons { Icon }
+import widgets/dialog
 import widgets/tabs
 import widgets/toasts
 import widgets/tooltips
 import ./rules/logbook { Setup }
 import ./state
+import ./views/backup_dialog { BackupDialog }
+import ./views/help_dialog { HelpDialog }
 import ./views/rack_label { RackLabel }
 import ./views/setup_dialog { SetupDialog }
 import ./views/tool_page { ToolPage }
@@ -41,41 +44,54 @@ view Page() {
       on.close={@is_adding = false}
     />
   }
+  <dialog.ConfirmDialog/>
   <toasts.ToastList/>
   <tooltips.Tooltips/>
 }
 
 view TopBar() {
+  var shows_backup = false
+  var shows_help = false
+
   <header class="top-bar">
     <span class="name"><img src="/insert.svg" alt=""/>"Cutting Edge Life Log"</span>
-    <button
-      class="ghost icon"
-      aria-label="Undo"
-      data-tip="Undo"
-      disabled={not state.can_undo}
-      on.click={state.undo()}
-    >
+    <BarButton label="Undo" disabled={not state.can_undo} on.click={state.undo()}>
       <Icon name={icons.undo_2}/>
-    </button>
-    <button
-      class="ghost icon"
-      aria-label="Redo"
-      data-tip="Redo"
-      disabled={not state.can_redo}
-      on.click={state.redo()}
-    >
+    </BarButton>
+    <BarButton label="Redo" disabled={not state.can_redo} on.click={state.redo()}>
       <Icon name={icons.redo_2}/>
-    </button>
+    </BarButton>
+    <BarButton label="Backup" on.click={@shows_backup = true}><Icon name={icons.save}/></BarButton>
+    <BarButton label="How it works" on.click={@shows_help = true}>
+      <Icon name={icons.info}/>
+    </BarButton>
   </header>
+  if @shows_backup { <BackupDialog on.close={@shows_backup = false}/> }
+  if @shows_help { <HelpDialog on.close={@shows_help = false}/> }
+}
+
+view BarButton(label: Str, children: view(), ...button) {
+  <button class="ghost" aria-label={label} ...>
+    children() <span class="wide-only">{label}</span>
+  </button>
 }
 
 view ExampleNotice() {
+  action remove() {
+    skip if running
+
+    detail = "Anything that you've logged on the example tools goes too. Your own tools stay."
+    if await dialog.confirm("Remove the examples?", detail: detail, accept: "Remove") {
+      state.remove_examples()
+    }
+  }
+
   <aside class="example">
     <p>
       <strong>"This is an example shop. "</strong>
       "Log a few parts and watch the advice change, or add a tool of your own."
     </p>
-    <button class="small" on.click={state.remove_examples()}>"Remove the examples"</button>
+    <button class="small" on.click={remove()}>"Remove the examples"</button>
   </aside>
 }
 

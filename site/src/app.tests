@@ -35,6 +35,7 @@ test "Undo brings back a deleted tool and opens it, and Redo deletes it again" {
   add_tool(tab, "Drill")
   tab.click("Settings")
   tab.click("Delete tool")
+  tab.click("Delete")
   expect tab.texts(css("h1")) == ["Rougher"]
   tab.click("Undo")
   expect tab.texts(css("h1")) == ["Drill"]
@@ -66,6 +67,7 @@ test "the first visit has examples, and removing them leaves one's own tools" {
   expect not tab.is_visible("Remove the examples")
   tab.click(css("[role=tab]", showing: "end mill"))
   tab.click("Remove the examples")
+  tab.click("Remove")
   tab.reload()
   expect tab.texts(css(".rack strong")) == ["Mine"]
 }

@@ -1,4 +1,5 @@
 // The saved log, the tool that's open, and Undo. Every change goes through `change`.
+import json
 import storage
 import extra/undo
 import ./rules/logbook { Setup, Tool }
@@ -61,6 +62,10 @@ pub fn delete_tool(id: Int) { change(shop => shop.delete(id)) }
 pub fn add_examples() { change(shop => shop.add_examples()) }
 
 pub fn remove_examples() { change(shop => shop.remove_examples()) }
+
+pub fn backup() -> Text { json.encode(@saved.value) }
+
+pub fn restore(take backup: Shop) { change(shop => shop.replace_tools(backup)) }
 
 pub fn undo() {
   var shop = copy @saved.value

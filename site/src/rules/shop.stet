@@ -35,3 +35,14 @@ pub fn Shop.remove_examples(edit self) {
 
   @tools.retain((_, tool) => not tool.is_example)
 }
+
+pub fn Shop.replace_tools(edit self, backup: Shop) {
+  @tools.clear()
+  for _, tool in backup.tools { @add(tool) }
+}
+
+// Any JSON object would read as a shop with no tools, so that isn't taken for a backup.
+pub fn read_backup(text: Str) -> Shop? {
+  backup = try json.try_decode<Shop>(text)
+  if backup.tools.is_empty() { none } else { backup }
+}

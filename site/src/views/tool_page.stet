@@ -1,6 +1,6 @@
 // Everything about the tool that's open.
 import icons { Icon }
-import widgets/toasts
+import widgets/dialog
 import ../learning { learning }
 import ../rules/job_draft { JobDraft }
 import ../rules/logbook { Job, Setup, Tool, as_float, materials_of }
@@ -55,9 +55,16 @@ view Heading(id: Int, setup: Setup) {
     @is_editing = false
   }
 
-  fn delete() {
-    toasts.show("Deleted {setup.name}. Undo brings it back.")
-    state.delete_tool(id)
+  action delete() {
+    skip if running
+
+    is_sure = await dialog.confirm(
+      "Delete {setup.name}?",
+      detail: "Its whole log goes with it.",
+      accept: "Delete",
+      is_destructive: true,
+    )
+    if is_sure { state.delete_tool(id) }
   }
 
   <header class="heading">

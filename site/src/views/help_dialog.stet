@@ -1,0 +1,43 @@
+// How the advice is worked out, for whoever wants to know before they trust it.
+import widgets/dialog
+
+pub view HelpDialog(on.close) {
+  <dialog.Dialog class="roomy" aria-label="How it works" on.close={on.close()}>
+    <div class="stack help" tabindex="-1" autofocus>
+      <h2>"How it works"</h2>
+      <dl>
+        <dt>"Speed shortens life"</dt>
+        <dd>
+          "For each tool and material, the page fits Taylor's equation, V·Tⁿ = C, to your edges. It "
+          "starts from the handbook's n, and moves to yours as edges wear out at different speeds."
+        </dd>
+        <dt>"Shares add up"</dt>
+        <dd>
+          "Five minutes of a cut that an edge would survive for twenty uses 25% of it. The next job "
+          "adds its own share, in any material. A typical edge is worn out at 100%."
+        </dd>
+        <dt>"Each ending means something different"</dt>
+        <dd>
+          "An edge that wore out, or broke by itself, shows a whole life. One that was removed still "
+          "good shows only that edges last at least that long. A collision is left out altogether."
+        </dd>
+        <dt>"The limit leaves a margin"</dt>
+        <dd>
+          "No two edges are alike, and a short log is unsure, so the limit comes before 100%. "
+          "Settings says how many edges you can afford to have wear out sooner."
+        </dd>
+        <dt>"Advice stays where you've been"</dt>
+        <dd>
+          "The cheapest speed weighs machine time against edges, each used up to its limit. It's "
+          "always within the speeds at which that tool's finished edges cut that material."
+        </dd>
+        <dt>"What it can't see"</dt>
+        <dd>
+          "It takes feed, depth and coolant to stay the same. If they change much, log the work "
+          "under another material name, such as “4140 heavy”. Keep looking at your edges."
+        </dd>
+      </dl>
+      <div class="row"><button class="end" on.click={on.close()}>"Close"</button></div>
+    </div>
+  </dialog.Dialog>
+}
