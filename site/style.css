@@ -95,7 +95,7 @@ footer .apart { margin-inline-end: auto }
 .jobs { max-height: 12rem; margin: 0; padding: 0; overflow-y: auto; list-style: none; outline: none }
 .jobs li { display: grid; grid-template-columns: minmax(0, 1fr) auto 4.5rem auto; align-items: center; gap: 0 0.75rem; margin: 0; padding: 0.3rem 0; border-top: 1px solid var(--border); font-variant-numeric: tabular-nums }
 .jobs .share { text-align: end }
-.no-jobs { margin: 0; padding: 1.5rem; text-align: center; color: var(--muted-foreground); border: 1px dashed var(--border); border-radius: var(--radius) }
+.placeholder { display: grid; place-content: center; margin: 0; padding: 1.5rem; text-align: center; color: var(--muted-foreground); border: 1px dashed var(--border); border-radius: var(--radius) }
 
 .part form { display: flex; margin: 0; flex: 1; flex-direction: column; gap: 0.85rem; align-items: stretch }
 .log { display: grid; grid-template-columns: 5.5rem minmax(0, 1fr); align-items: end; gap: 0.75rem; margin-top: auto }
@@ -190,7 +190,7 @@ dialog.roomy { width: 38rem }
   .top-bar .name { font-size: 0.95rem }
   .top-bar > button { width: 2.4rem; padding-inline: 0 }
   .card { padding: 1rem }
-  .rack [role=tab] { width: 9.5rem }
+  .rack [role=tab] { width: 9.1rem }
   .standing { gap: 1rem }
   .insert { width: 3.75rem }
   .figures { gap: 0.25rem 1.1rem }
@@ -200,4 +200,8 @@ dialog.roomy { width: 38rem }
   .jobs .cut { grid-area: 2 / 1 }
   .jobs :is(.share, button) { grid-row: span 2 }
   .plot text { font-size: 15px }
+  .history td { padding-block: 0.2rem }
+  .cuts .muted { display: block }
+  .edge-share .share-bar { flex: 1; width: 6rem }
+  .edge-share { justify-content: start }
 }

@@ -33,6 +33,9 @@ pub fn Axis.from_zero(most: F64) -> Axis {
 pub fn Axis.logarithmic(low: F64, high: F64) -> Axis {
   require 0.0 < low < high
 
+  // A short axis might hold none of 1, 2 and 5.
+  if high < 6.0 * low { return Axis { ..Axis.linear(low, high), is_log: true } }
+
   var ticks = List<F64>()
   var tick = round_up(low)
 
@@ -63,4 +66,5 @@ expect Axis.from_zero(4.3).ticks == [0.0, 1.0, 2.0, 3.0, 4.0, 5.0]
 expect Axis.from_zero(0.0).high == 1.0
 expect Axis.logarithmic(4.0, 64.0).ticks == [5.0, 10.0, 20.0, 50.0]
 expect Axis.logarithmic(4.0, 64.0).fraction(8.0).is_near(0.25, 1e-12)
+expect Axis.logarithmic(21.0, 49.0).ticks == [25.0, 30.0, 35.0, 40.0, 45.0]
 expect Axis.logarithmic(1e-80, 1e80).ticks.size <= 9

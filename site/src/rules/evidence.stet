@@ -55,6 +55,8 @@ pub data SpeedRange { slowest: Speed, fastest: Speed } where slowest <= fastest
 
 pub fn SpeedRange.has(self, speed: Int) -> Bool { @slowest <= speed <= @fastest }
 
+pub fn SpeedRange.is_one_speed(self) -> Bool { @slowest == @fastest }
+
 pub spec fn was_tried(trials: [Trial], material: Str, speed: Int) -> Bool {
   any trial in trials {
     any job in trial.jobs { job.material == material and job.speed == speed }

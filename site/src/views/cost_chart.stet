@@ -9,6 +9,25 @@ import ./words
 const most_times_cheapest = 5.0
 
 pub view CostChart(study: Study, probe: Int, on.probe: Int, on.use: Job) {
+  <figure class="cost">
+    <figcaption>
+      <h3>"Cheapest at {words.speed(study.cheapest, study.setup)}"</h3>
+      if study.part.speed != study.cheapest and study.part.at_speed(study.cheapest) is some(part) {
+        <button class="small" on.click={on.use(part)}>"Use for next part"</button>
+      }
+      <p>{explain(study)}</p>
+    </figcaption>
+    if study.range.is_one_speed() {
+      <p class="placeholder">
+        "The cost curve appears once finished edges have run at two speeds."
+      </p>
+    } else {
+      <CostCurve study={study} probe={probe} on.probe={on.probe(value)}/>
+    }
+  </figure>
+}
+
+view CostCurve(study: Study, probe: Int, on.probe: Int) {
   live least = study.cost(study.cheapest).total()
   live speeds = (samples(study.range.slowest, study.range.fastest) + [Int(study.cheapest)])
     .filter(speed => study.cost(speed).total() <= most_times_cheapest * @least)
@@ -18,41 +37,29 @@ pub view CostChart(study: Study, probe: Int, on.probe: Int, on.use: Job) {
     values: Axis.from_zero(@speeds.map(speed => study.cost(speed).total()).max() else 0.0),
   }
 
-  <figure class="cost">
-    <figcaption>
-      <h3>"Cheapest at {words.speed(study.cheapest, study.setup)}"</h3>
-      if study.part.speed != study.cheapest and study.part.at_speed(study.cheapest) is some(part) {
-        <button class="small" on.click={on.use(part)}>"Use for next part"</button>
-      }
-      <p>{explain(study)}</p>
-    </figcaption>
-    <Frame
-      plot={@chart}
-      range={study.range}
-      probe={probe}
-      label="Cost of a part against speed"
-      value_title="Cost of a part that takes {words.minutes(as_float(study.part.minutes))} at {words.speed(study.part.speed, study.setup)}"
-      speed_title="Speed, {study.setup.unit.label}"
-      on.probe={on.probe(value)}
-    >
-      <polygon
-        class="machine"
-        points={@chart.band(@speeds, _ => 0.0, it => study.cost(it).machine)}
-      />
-      <polygon
-        class="edges"
-        points={@chart.band(@speeds, it => study.cost(it).machine, it => study.cost(it).total())}
-      />
-      <polyline class="curve" points={@chart.line(@speeds, it => study.cost(it).total())}/>
-      <circle class="cheapest" cx={@chart.x(study.cheapest)} cy={@chart.y(@least)} r="6"/>
-    </Frame>
-    <ul class="legend">
-      <li><i class="key-machine"></i>"Machine time"</li>
-      <li><i class="key-edges"></i>"Edges, and changing them"</li>
-      <li><i class="key-dot gold"></i>"Cheapest"</li>
-      <li><i class="key-untried"></i>"Not logged"</li>
-    </ul>
-  </figure>
+  <Frame
+    plot={@chart}
+    range={study.range}
+    probe={probe}
+    label="Cost of a part against speed"
+    value_title="Cost of a part that takes {words.minutes(as_float(study.part.minutes))} at {words.speed(study.part.speed, study.setup)}"
+    speed_title="Speed, {study.setup.unit.label}"
+    on.probe={on.probe(value)}
+  >
+    <polygon class="machine" points={@chart.band(@speeds, _ => 0.0, it => study.cost(it).machine)}/>
+    <polygon
+      class="edges"
+      points={@chart.band(@speeds, it => study.cost(it).machine, it => study.cost(it).total())}
+    />
+    <polyline class="curve" points={@chart.line(@speeds, it => study.cost(it).total())}/>
+    <circle class="cheapest" cx={@chart.x(study.cheapest)} cy={@chart.y(@least)} r="6"/>
+  </Frame>
+  <ul class="legend">
+    <li><i class="key-machine"></i>"Machine time"</li>
+    <li><i class="key-edges"></i>"Edges, and changing them"</li>
+    <li><i class="key-dot gold"></i>"Cheapest"</li>
+    <li><i class="key-untried"></i>"Not logged"</li>
+  </ul>
 }
 
 fn explain(study: Study) -> Text {
@@ -68,7 +75,7 @@ fn saving(study: Study) -> Text? {
 }
 
 fn range_note(study: Study) -> Text? {
-  if study.range.slowest == study.range.fastest {
+  if study.range.is_one_speed() {
     "It's the only speed so far, so there's nothing to compare."
   } else if study.cheapest == study.range.fastest {
     "That's the fastest in the log, and advice stops there."

@@ -28,7 +28,7 @@ pub view EdgeCard(id: Int, tool: Tool, model: Model, materials: [Name], part: Jo
       <Standing tool={tool} model={model} materials={materials} part={part}/>
     }
     if tool.current.is_empty() {
-      <p class="no-jobs">"It hasn't cut anything yet. Log each job as you finish it."</p>
+      <p class="placeholder">"It hasn't cut anything yet. Log each job as you finish it."</p>
     } else {
       <JobList id={id} tool={tool} model={model} materials={materials}/>
     }

@@ -85,3 +85,12 @@ test "two tabs that change the same edge don't file the next one too" {
   expect first.is_visible("This edge was changed in another tab, so nothing was filed.")
   expect first.texts(css(".jobs .cut")) == ["1 min at 200 m/min"]
 }
+
+test "Enter in the part's fields only asks, and Enter in the count logs" {
+  tab = open_with([known_tool()])
+  tab.press_in("Speed, m/min", "enter")
+  tab.press_in("Minutes in the cut", "enter")
+  expect tab.count(css(".jobs li")) == 0
+  tab.press_in("Parts cut", "enter")
+  expect tab.count(css(".jobs li")) == 1
+}

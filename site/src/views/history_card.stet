@@ -51,7 +51,7 @@ fn columns() -> List<data_table.Column> {
     ]),
     data_table.column("jobs", "Jobs", sortable: false, cell_class: "wrap"),
     data_table.column("minutes", "In the cut", searchable: false),
-    data_table.column("share", "Share of a typical life", searchable: false),
+    data_table.column("share", "Share of a life", searchable: false),
     data_table.actions_column("Correct"),
   ]
 }
@@ -70,7 +70,9 @@ pub view HistoryCard(id: Int, tool: Tool, model: Model, materials: List<Name>) {
       <button on.click={@is_adding = true}><Icon name={icons.plus}/>"Add a past edge"</button>
     </header>
     if @rows.is_empty() {
-      <p class="no-jobs">"None yet. If you have some in a notebook, add them for a head start."</p>
+      <p class="placeholder">
+        "None yet. If you have some in a notebook, add them for a head start."
+      </p>
     } else {
       <data_table.DataTable table={@table} label="Finished edges">
         view cell(row, field) {

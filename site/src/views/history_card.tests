@@ -1,4 +1,5 @@
-import test_tabs { BrowserTab, css }
+import test_tabs { BrowserTab, css, wait }
+import ../rules/logbook { Edge }
 import ../rules/samples { edge, job, known_tool, tool_with }
 import ../steps { change_edge, open_with }
 
@@ -73,4 +74,15 @@ test "a correction that's canceled changes nothing" {
   expect tab.is_disabled("Undo")
   tab.click("Correct edge 4")
   expect tab.value("Minutes of job 1") == "60.00"
+}
+
+test "edges can be found by their note or their ending" {
+  var tool = known_tool()
+  tool.add_edge(Edge { ..edge(:collision, [job("Steel", 250, 3.0)]), note: "Hit the tailstock" })
+  tool.add_edge(edge(:still_good, [job("Steel", 250, 3.0)]))
+  tab = open_with([tool])
+  (typed, found) = each(("tailstock", "Broke in a collision"), ("removed", "Removed still good"))
+  tab.type(css(".history input[type=search]"), typed)
+  wait(1s)
+  expect tab.texts(css(".ending .badge")) == [found]
 }

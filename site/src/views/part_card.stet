@@ -15,31 +15,10 @@ pub view PartCard(id: Int, tool: Tool, model: Model, materials: List<Name>, edit
     @draft = JobDraft.following(job)
   }
 
-  fn recall(material: Str) {
-    if tool.last_job_in(material) is some(last) { @draft = JobDraft.following(last) }
-  }
-
   <section class="card part" aria-labelledby="part-title">
     <header class="heading"><h2 id="part-title">"Next part"</h2></header>
     <form on.submit={log()}>
-      <label>
-        "Material"
-        <MaterialField
-          text={edit @draft.material}
-          label="Material"
-          materials={materials}
-          on.pick={recall(value)}
-        />
-      </label>
-      <div class="fields">
-        <label>
-          "Speed, {tool.setup.unit.label}"
-          <input inputmode="numeric" id="speed" required value={edit @draft.speed}/>
-        </label>
-        <label>
-          "Minutes in the cut" <input inputmode="decimal" required value={edit @draft.minutes}/>
-        </label>
-      </div>
+      <PartFields draft={edit @draft} tool={tool} materials={materials}/>
       <div role="status">
         if @draft.part(materials) is some(part) {
           <VerdictBox
@@ -64,6 +43,38 @@ pub view PartCard(id: Int, tool: Tool, model: Model, materials: List<Name>, edit
           }
         </button>
       </div>
+      // On a phone, the list of jobs is out of sight.
+      <small class="muted narrow-only">
+        "This edge has {tool.current.size.with_noun("job", "jobs")} logged."
+      </small>
     </form>
   </section>
+}
+
+view PartFields(edit draft: JobDraft, tool: Tool, materials: List<Name>) {
+  fn recall(material: Str) {
+    if tool.last_job_in(material) is some(last) { @draft = JobDraft.following(last) }
+  }
+
+  // Someone who presses Enter here is asking about the part, and may not have cut it.
+  <div class="stack" on.keydown.enter.prevent={}>
+    <label>
+      "Material"
+      <MaterialField
+        text={edit @draft.material}
+        label="Material"
+        materials={materials}
+        on.pick={recall(value)}
+      />
+    </label>
+    <div class="fields">
+      <label>
+        "Speed, {tool.setup.unit.label}"
+        <input inputmode="numeric" id="speed" required value={edit @draft.speed}/>
+      </label>
+      <label>
+        "Minutes in the cut" <input inputmode="decimal" required value={edit @draft.minutes}/>
+      </label>
+    </div>
+  </div>
 }

@@ -41,9 +41,9 @@ pub view SpeedCard(tool: Tool, model: Model, materials: List<Name>, next: Job?, 
       </header>
       <tabs.Panel id="materials">
         if @study is some(study) {
-          <Charts key={material} study={study} on.use={on.use(value)}/>
+          <Charts key="{material} {study.part.speed}" study={study} on.use={on.use(value)}/>
         } else {
-          <p class="no-jobs">
+          <p class="placeholder">
             "There's no curve for {material} until an edge that has cut it wears out."
           </p>
         }
@@ -65,6 +65,7 @@ view Charts(study: Study, on.use: Job) {
     <input
       type="range"
       aria-label="Speed to read off"
+      disabled={study.range.is_one_speed()}
       min={study.range.slowest}
       max={study.range.fastest}
       value={@probe}

@@ -54,6 +54,8 @@ test "the slider reads off life at any logged speed" {
   expect tab.texts(css(".readout dd"))[..2] == ["250 m/min", "8.2 min"]
   plan_part(tab, "Steel", "900", "1")
   expect tab.attribute("Speed to read off", "max") == "250"
+  plan_part(tab, "Steel", "160", "1")
+  expect tab.texts(css(".readout dd"))[..2] == ["160 m/min", "49 min"]
 }
 
 test "the charts follow the next part's material, and another can be picked" {
@@ -63,6 +65,8 @@ test "the charts follow the next part's material, and another can be picked" {
   plan_part(tab, "Iron", "100", "1")
   expect tab.texts(css(".readout dd"))[..2] == ["100 m/min", "60 min"]
   expect tab.has_text(css(".life p"), "mostly the handbook's")
+  expect tab.has_text(css(".cost"), "It's the only speed so far")
+    and tab.count(css(".cost svg")) == 0
 }
 
 // The figures here come from a separate implementation of the model.

@@ -11,7 +11,7 @@ pub fn money(amount: F64, setup: Setup) -> Text {
 pub fn speed(value: Int, setup: Setup) -> Text { "{locale.number(value)} {setup.unit.label}" }
 
 pub fn speeds(range: SpeedRange, setup: Setup) -> Text {
-  if range.slowest == range.fastest { return speed(range.fastest, setup) }
+  if range.is_one_speed() { return speed(range.fastest, setup) }
   "{locale.number(range.slowest)}–{speed(range.fastest, setup)}"
 }
 
