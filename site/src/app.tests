@@ -1,5 +1,6 @@
 import test_tabs { css, open_tab }
-import ./steps { add_tool, open_empty }
+import ./rules/samples { edge, job, tool_with }
+import ./steps { add_tool, open_empty, open_with }
 
 with test_tabs
 
@@ -70,4 +71,32 @@ test "the first visit has examples, and removing them leaves one's own tools" {
   tab.click("Remove")
   tab.reload()
   expect tab.texts(css(".rack strong")) == ["Mine"]
+}
+
+test "the page fits a phone, even with long names" {
+  long = "Precipitation-hardened 17-4PH stainless, condition H900"
+  var tool = tool_with([edge(:worn, [job(long, 1200, 30.0)])], current: [job(long, 1200, 9.0)])
+  tool.setup.name = long
+  tab = if each(true, false) { open_tab("/") } else { open_with([tool]) }
+  tab.resize(360, 740)
+  expect tab.count(css(".gauge")) == 1 and not tab.overflows_horizontally(css("html"))
+}
+
+test "the wildest log that can be typed still draws, with no broken numbers" {
+  set_time_limit(120s)
+  (slow, fast) = each((100_000.0, 0.01), (0.01, 100_000.0))
+  edges = [
+    edge(:worn, [job("Steel", 1, slow, parts: 100_000)]),
+    edge(:worn, [job("Steel", 20_000, fast)]),
+    edge(:still_good, [job("Steel", 20_000, 100_000.0, parts: 100_000)]),
+  ]
+
+  tab = open_with([tool_with(edges, current: [job("Steel", 20_000, 500.0)])])
+  expect tab.count(css(".plot")) == 2 and tab.count(css(".verdict h3")) == 1
+  expect not tab.screen().contains("NaN") and not tab.screen().contains("∞")
+}
+
+test "random use breaks nothing" {
+  set_time_limit(120s)
+  open_tab("/").run_random_steps(80)
 }
