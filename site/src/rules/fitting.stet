@@ -20,6 +20,9 @@ const least_scatter = 0.03
 const most_scatter = 3.0
 const max_steps = 60
 
+// The search stops within about a hundredth of a standard deviation. This is the square of that.
+const close_enough = 1e-4
+
 pub data Sample { cuts: List<Cut>, lesson: Lesson }
 
 // `scatter` is the standard deviation of the logarithm of life between edges, and `precision` says
@@ -34,12 +37,14 @@ pub fn fit(samples: [Sample], material_count: Size, usual_exponent: F64) -> Fit 
     List.filled_by(2 * material_count, i => if i % 2 == 0 { life_belief } else { power_belief })
   problem = Problem { samples, beliefs }
 
-  rough = problem.fit_at(1.0, beliefs.map(belief => belief.usual))
+  // Each fit starts from the last, which is usually close.
+  var latest = problem.fit_at(1.0, beliefs.map(belief => belief.usual))
   ln_scatter = lowest_point(least_scatter.ln(), most_scatter.ln(), tried => {
-    problem.surprise_of(problem.fit_at(tried.exp(), rough.curves))
+    latest = problem.fit_at(tried.exp(), latest.curves)
+    problem.surprise_of(latest)
   })
 
-  problem.fit_at(ln_scatter.exp(), rough.curves)
+  problem.fit_at(ln_scatter.exp(), latest.curves)
 }
 
 // A surprise is minus the logarithm of a probability, so the best answer has the least.
@@ -49,7 +54,7 @@ fn Problem.surprise(self, curves: [F64], scatter: F64) -> F64 {
   var total = 0.0
   for i, belief in @beliefs { total += belief.surprise(curves[i]) }
   for sample in @samples {
-    z = wear_of(curves, sample.cuts).share.ln() / scatter
+    z = taylor.share_of(curves, sample.cuts).ln() / scatter
     total += match sample.lesson {
       :whole_life => z * z / 2.0 + scatter.ln()
       :at_least => -normal.ln_above(z)
@@ -72,6 +77,10 @@ fn Problem.fit_at(self, scatter: F64, start: [F64]) -> Fit {
   var curves: List<F64> = start
   for _ in 0..max_steps {
     (gradient, precision) = @slopes(curves, scatter)
+    if precision.variance_along(gradient) < close_enough {
+      return Fit { curves, scatter, precision }
+    }
+
     curves = @step_down(curves, precision.solve(gradient), scatter) else break
   }
 
@@ -103,9 +112,11 @@ fn Problem.slopes(self, curves: [F64], scatter: F64) -> (List<F64>, Factored) {
   for sample in @samples {
     wear = wear_of(curves, sample.cuts)
     (pull, weight) = influence(sample.lesson, wear.share.ln() / scatter)
-    direction = wear.ln_gradient()
-    matrix.add_scaled(edit gradient, direction, pull / scatter)
-    precision.add_outer(direction, weight / scatter.powi(2))
+
+    // This turns the share's gradient into z's.
+    scale = 1.0 / (wear.share * scatter)
+    matrix.add_scaled(edit gradient, wear.gradient, pull * scale)
+    precision.add_outer(wear.gradient, weight * scale * scale)
   }
 
   (gradient, precision.factor())
@@ -124,7 +135,7 @@ fn lowest_point(from: F64, to: F64, height: fn(F64) -> F64) -> F64 {
   var near = from, far = to
   var best = near + golden * (far - near)
   var lowest = height(best)
-  while (far - near).abs() > 0.002 {
+  while (far - near).abs() > 0.005 {
     tried = best + golden * (far - best)
     found = height(tried)
     if found < lowest {
@@ -137,5 +148,5 @@ fn lowest_point(from: F64, to: F64, height: fn(F64) -> F64) -> F64 {
   best
 }
 
-expect lowest_point(-3.0, 1.0, x => (x + 2.5).powi(2)).is_near(-2.5, 0.002)
-expect lowest_point(-3.0, 1.0, x => (x - 0.7).abs()).is_near(0.7, 0.002)
+expect lowest_point(-3.0, 1.0, x => (x + 2.5).powi(2)).is_near(-2.5, 0.005)
+expect lowest_point(-3.0, 1.0, x => (x - 0.7).abs()).is_near(0.7, 0.005)

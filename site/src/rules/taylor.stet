@@ -17,12 +17,22 @@ pub data Wear { share: F64, gradient: List<F64> }
 
 pub fn power(curves: [F64], material: Size) -> F64 { curves[2 * material + 1].exp() }
 
+// How far a cut's speed takes the logarithm of life below the reference speed's.
+fn Cut.shortening(self, curves: [F64]) -> F64 { power(curves, @material) * @ln_speed }
+
+fn Cut.share(self, curves: [F64], shortening: F64) -> F64 {
+  @minutes / (curves[2 * @material] - shortening).clamp(-ln_life_limit, ln_life_limit).exp()
+}
+
+pub fn share_of(curves: [F64], cuts: [Cut]) -> F64 {
+  cuts.sum(cut => cut.share(curves, cut.shortening(curves)))
+}
+
 pub fn wear_of(curves: [F64], cuts: [Cut]) -> Wear {
   var wear = Wear { share: 0.0, gradient: List.filled(curves.size, 0.0) }
   for cut in cuts {
-    shortening = power(curves, cut.material) * cut.ln_speed
-    ln_life = (curves[2 * cut.material] - shortening).clamp(-ln_life_limit, ln_life_limit)
-    share = cut.minutes / ln_life.exp()
+    shortening = cut.shortening(curves)
+    share = cut.share(curves, shortening)
     wear.share += share
     wear.gradient[2 * cut.material] -= share
     wear.gradient[2 * cut.material + 1] += share * shortening
