@@ -13,7 +13,7 @@ pub fn Ending.of(edge: Edge) -> Ending {
 }
 
 table meaning(outcome: Outcome) -> Str {
-  :worn       => "Its jobs add up to one whole life."
+  :worn       => "You looked, and it was spent. That's one whole life."
   :broke      => "It chipped or snapped by itself. That's a whole life too."
   :collision  => "It was hit or crashed. This never counts as wear."
   :still_good => "It shows only that an edge lasts at least this long."
