@@ -19,6 +19,10 @@ test "the figures and the bar show what's used, what's next and the limit" {
   // The bar is 1.6 lives long.
   expect [1, 2, 3].map(n => percent_in(tab, ".gauge .slice:nth-child({n})")) == [10.0, 20.0, 15.0]
   expect percent_in(tab, ".gauge .limit") == 49.0 and percent_in(tab, ".gauge .typical") == 63.0
+
+  // The hill is shaded as far as the end of the next part.
+  outline = tab.attribute(css(".gauge .worn"), "points") else ""
+  expect outline.cut_last(' ').1?.cut(',').0.to_float()?.round() == 45.0
 }
 
 test "shares from different materials add up, and an unknown one makes the sum a least value" {

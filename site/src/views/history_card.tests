@@ -14,7 +14,7 @@ fn type_job(tab: BrowserTab, number: Int, material: Str, speed: Str, minutes: St
 test "each finished edge is listed, newest first, with what it counts for" {
   var tool = known_tool()
   one = job("Steel", 200, 1.0)
-  tool.add_edge(edge(:still_good, [one, one, one, job("Iron", 100, 6.0)]))
+  tool.add_edge(edge(:still_good, [one, job("Steel", 200, 1.0, parts: 2), job("Iron", 100, 6.0)]))
   tool.add_edge(edge(:collision, [job("Steel", 250, 3.0)]))
   tab = open_with([tool])
   expect tab.texts(css(".ending .badge"))[..3]

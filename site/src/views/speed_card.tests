@@ -106,3 +106,24 @@ test "it says when the cheapest speed needs more than one edge for a part" {
   tab.type("Minutes in the cut", "30")
   expect tab.has_text(css(".cost p"), "more than one edge")
 }
+
+test "the band runs from the life at which an edge is changed to as far above the curve" {
+  tab = open_with([known_tool([job("Steel", 200, 2.0)])])
+  (ten, twenty) = (height_of(tab, ".life", "10"), height_of(tab, ".life", "20"))
+  middle = place_of(tab, ".life", "200")
+
+  // The band's outline passes this speed twice, and the axis doubles from 10 to 20.
+  nearest = points_of(tab, ".life .band")
+    .sorted_by(point => ((point.0 - middle).abs() * 10.0).to_int_clamped())
+  [upper, lower] = nearest[..2].map(point => F64(2).pow((ten - point.1) / (ten - twenty)) * 10.0)
+    else panic("there are two")
+  expect upper.is_near(20.0 / 0.78, 0.6) and lower.is_near(20.0 * 0.78, 0.4)
+}
+
+test "what the tool is made of sets the curve until there are two speeds" {
+  tab = open_with([known_tool()])
+  tab.click("Settings")
+  tab.type("Made of", "High-speed steel")
+  tab.click("Save tool")
+  expect tab.texts(css(".life h3")) == ["10% faster costs 53% of the life"]
+}

@@ -68,3 +68,14 @@ test "it owns up when a material has only been seen in one mix" {
   expect said(open_with([tool_with([mixed])])).last()
     == "The log says little about this work so far, so the limit is cautious."
 }
+
+test "finishing work moves the limit down, on the gauge and in the verdict and the rack" {
+  tab = open_with([known_tool([job("Steel", 200, 2.0, parts: 7)])])
+  tab.type("Minutes in the cut", "1")
+  expect said(tab)[0] == "Run it"
+  tab.click("Settings")
+  tab.type("Change edges for", "Finishing: before 2% would wear out")
+  tab.click("Save tool")
+  expect said(tab)[0] == "Change the edge first" and tab.texts(css(".figures dd"))[2] == "67%"
+  expect tab.texts(css(".rack small")) == ["70% used, change it"]
+}
