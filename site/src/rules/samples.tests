@@ -26,3 +26,12 @@ pub fn known_tool(current: [Job] = []) -> Tool {
   ]
   tool_with(lives.map(only => edge(:worn, [only])), current: current)
 }
+
+pub fn steel_parts(count: Int) -> Job { job("4140", 200, 2.0, parts: count) }
+
+pub fn stainless_parts(count: Int) -> Job { job("304", 150, 1.5, parts: count) }
+
+// Edges that all did the same two jobs, so nothing says how their wear was split.
+pub fn mixed_edges(count: Size) -> List<Edge> {
+  List.filled(count, edge(:worn, [steel_parts(8), stainless_parts(8)]))
+}

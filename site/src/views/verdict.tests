@@ -1,5 +1,7 @@
 import test_tabs { BrowserTab, css }
-import ../rules/samples { edge, job, known_tool, tool_with }
+import ../rules/samples {
+  edge, job, known_tool, mixed_edges, stainless_parts, steel_parts, tool_with,
+}
 import ../steps { change_edge, open_with, plan_part }
 
 with test_tabs
@@ -78,4 +80,30 @@ test "finishing work moves the limit down, on the gauge and in the verdict and t
   tab.click("Save tool")
   expect said(tab)[0] == "Change the edge first" and tab.texts(css(".figures dd"))[2] == "67%"
   expect tab.texts(css(".rack small")) == ["70% used, change it"]
+}
+
+test "a fresh edge runs the first of two jobs that every edge got through" {
+  (edge_count, part_count, least, most) = each((6, 6, 13, 20), (30, 6, 13, 20), (1, 5, 10, 18))
+  tab = open_with([tool_with(mixed_edges(edge_count))])
+  plan_part(tab, "4140", "200", "2")
+  change_after = tab.texts(css(".readout dd"))[2].cut(' ').0.to_float() else panic("it's no number")
+  expect F64(least) <= change_after <= F64(most)
+  for _ in 0..part_count {
+    expect said(tab)[0] == "Run it"
+    tab.click(css("#log"))
+    expect not tab.has_text(css(".rack small"), "change it")
+  }
+}
+
+test "an edge that's near the end of both jobs is still changed" {
+  tab = open_with([
+    tool_with(mixed_edges(each(6, 30)), current: [steel_parts(8), stainless_parts(7)]),
+  ])
+  expect said(tab)[0] == "Change the edge first"
+}
+
+test "a short part of the second job is no riskier than a longer one" {
+  tab = open_with([tool_with(mixed_edges(6), current: [steel_parts(3)])])
+  plan_part(tab, "304", "150", each("4.5", "1.5"))
+  expect said(tab)[0] == "Run it" and said(tab)[1].contains("Under 1 edge in 100")
 }
