@@ -1,9 +1,13 @@
+import random
 import ./evidence
-import ./samples { job, known_tool }
+import ./logbook { Edge, Grade, Outcome, as_float }
+import ./samples { Sketch, edge, edges_of, job, known_tool }
 
-fn shop_model() -> Model {
-  model.learn(evidence.trials_of(known_tool().finished.values()), :carbide)
+fn model_of(edges: [Edge], grade: Grade = :carbide) -> Model {
+  model.learn(evidence.trials_of(edges), grade)
 }
+
+fn shop_model() -> Model { model_of(known_tool().finished.values()) }
 
 fn verdict_on(current: [Job], part: Job, caution: Caution = :general) -> Verdict {
   learned = shop_model()
@@ -77,4 +81,83 @@ test "an edge at its limit has the chance of being worn that was asked for" {
   }
 
   expect at_limit.chance_worn().is_near(F64(caution.percent) / 100.0, 1e-4)
+}
+
+fn cut_to(fraction: F64, whole: Job) -> Job {
+  job(whole.material, whole.speed, max(0.01, fraction * as_float(whole.minutes)))
+}
+
+test "cutting less never makes an edge look worse" (
+  sketches: List<(Outcome, Sketch, Sketch?)>,
+  done: List<Sketch>,
+  next: Sketch,
+  grade: Grade,
+  caution: Caution,
+) {
+  learned = model_of(edges_of(sketches), grade)
+  (jobs, part) = (done[..min(done.size, 4)].map(it => it.job()), next.job())
+  whole = Adviser(learned, jobs, caution)
+
+  var lesser = [0.01, 0.5, 0.95].map(fraction => (jobs, cut_to(fraction, part)))
+  for i in 0..jobs.size { lesser.push((jobs[..i] + jobs[i + 1..], part)) }
+  for (fewer, shorter) in lesser {
+    less = Adviser(learned, fewer, caution)
+    expect less.outlook([shorter]).chance_worn() <= whole.outlook([part]).chance_worn()
+    expect less.verdict(shorter) == :run or whole.verdict(part) != :run
+  }
+}
+
+// Two to five jobs, some of which may share a material.
+fn random_work(edit rng: random.Rng) -> List<Job> {
+  var work = List<Job>()
+  for _ in 0..2 + rng.below(4) {
+    work.push(job("M{rng.below(4)}", 100 + rng.below(200), 1.0 + 30.0 * rng.float()))
+  }
+
+  work
+}
+
+// Returns the verdict on the last of the jobs, after the others.
+fn verdict_after(learned: Model, jobs: [Job]) -> Verdict {
+  Adviser(learned, jobs[..jobs.size - 1], :general).verdict(jobs[jobs.size - 1])
+}
+
+test "any part of the work that wore out six edges is run, until most of it is done" (seed: Int) {
+  var rng = random.new(seed)
+  (work, other_work) = (random_work(edit rng), random_work(edit rng))
+  other_edges = List.filled(rng.below(2), edge(:worn, [job("Brass", 300, 5.0)] + other_work[..1]))
+  learned = model_of(List.filled(6, edge(:worn, work)) + other_edges)
+
+  some_of_it = rng.sample(work, 1 + rng.below(work.size))
+  expect verdict_after(learned, some_of_it.map(it => cut_to(0.7, it))) == :run
+  expect verdict_after(learned, work) != :run
+}
+
+test "any part of the work that left six edges still good is run, however little else is known" (
+  seed: Int,
+) {
+  var rng = random.new(seed)
+  work = random_work(edit rng)
+  touches = edge(:worn, [job("Brass", 300, 40.0)] + work.map(it => cut_to(0.01, it)))
+  learned = model_of(List.filled(6, edge(:still_good, work)) + [touches])
+
+  some_of_it = rng.sample(work, 1 + rng.below(work.size))
+  expect verdict_after(learned, some_of_it.map(it => cut_to(0.7, it))) == :run
+}
+
+test "the verdict, the chance and the time to change after all agree" (
+  sketches: List<(Outcome, Sketch, Sketch?)>,
+  done: Sketch,
+  next: Sketch,
+  caution: Caution,
+) {
+  (learned, jobs, part) = (model_of(edges_of(sketches)), [done.job()], next.job())
+  tolerated = F64(caution.percent) / 100.0
+  outlook = Adviser(learned, jobs, caution).outlook([part])
+  expect outlook.fits() == (outlook.chance_worn() <= tolerated)
+    or outlook.chance_worn().is_near(tolerated, 1e-4)
+
+  life = learned.life(part.material, part.speed, caution) else return
+  expect Adviser(learned, [], caution).outlook([part]).fits()
+    == (part.total_minutes() <= life.usable)
 }

@@ -35,3 +35,16 @@ pub fn stainless_parts(count: Int) -> Job { job("304", 150, 1.5, parts: count) }
 pub fn mixed_edges(count: Size) -> List<Edge> {
   List.filled(count, edge(:worn, [steel_parts(8), stainless_parts(8)]))
 }
+
+// Generated names seldom repeat and generated numbers are mostly wild, so these stand in for a job.
+pub data Sketch { is_steel: Bool, speed: u8, minutes: u8 }
+
+pub fn Sketch.job(self) -> Job {
+  job(if @is_steel { "Steel" } else { "Iron" }, 60 + Int(@speed), 0.1 + F64(@minutes) / 8.0)
+}
+
+pub fn edges_of(sketches: [(Outcome, Sketch, Sketch?)]) -> List<Edge> {
+  sketches[..min(sketches.size, 10)].map(((outcome, first, second)) => {
+    edge(outcome, [some(first), second].filter_map(it => it?.job()))
+  })
+}

@@ -1,20 +1,7 @@
 import ./advice { Adviser }
 import ./example
-import ./logbook { Caution, Edge, Grade, Outcome }
-import ./samples { edge, job }
-
-// Generated names seldom repeat and generated numbers are mostly wild, so these stand in for a job.
-data Sketch { is_steel: Bool, speed: u8, minutes: u8 }
-
-fn Sketch.job(self) -> Job {
-  job(if @is_steel { "Steel" } else { "Iron" }, 60 + Int(@speed), 0.1 + F64(@minutes) / 8.0)
-}
-
-fn edges_of(sketches: [(Outcome, Sketch, Sketch?)]) -> List<Edge> {
-  sketches[..min(sketches.size, 10)].map(((outcome, first, second)) => {
-    edge(outcome, [some(first), second].filter_map(it => it?.job()))
-  })
-}
+import ./logbook { Caution, Grade, Outcome }
+import ./samples { Sketch, edges_of }
 
 test "whatever the log, advice keeps to its speeds and stops short of a typical life" (
   sketches: List<(Outcome, Sketch, Sketch?)>,
