@@ -5,8 +5,7 @@
 import ./evidence { tried_speeds, was_tried }
 import ./logbook { Caution, Job, Speed }
 import ./model { Model }
-import ./normal
-import ./taylor { Wear }
+import ./wear { Wear }
 
 pub const most_parts_counted = 999
 
@@ -18,16 +17,18 @@ pub type Verdict =
   | unknown_material  // No edge has worn out on the part's material.
   | unknown_history   // The same is true of something that this edge has already cut.
 
-// The figures are shares of a typical life. `used` leaves out unknown materials, and `spread` is
-// the model's, for the edge's work with the part included.
-pub data Outlook { used: F64, needed: F64, limit: F64, spread: F64 }
+// The figures are shares of a typical life. `used` leaves out unknown materials, and `wear` is
+// all the edge's work, with the part included.
+pub data Outlook { used: F64, needed: F64, wear: Wear, caution: Caution }
 
 pub fn Outlook.total(self) -> F64 { @used + @needed }
 
-pub fn Outlook.fits(self) -> Bool { @total() <= @limit }
+pub fn Outlook.limit(self) -> F64 { @wear.limit(@caution) }
+
+pub fn Outlook.fits(self) -> Bool { @wear.is_tolerable(@caution) }
 
 // How many edges, as a fraction, would be worn out by the end of the part.
-pub fn Outlook.chance_worn(self) -> F64 { normal.below(@total().ln() / @spread) }
+pub fn Outlook.chance_worn(self) -> F64 { @wear.chance_worn() }
 
 // The edge in the machine, as the model sees it.
 pub type Adviser {
@@ -45,13 +46,7 @@ pub fn Adviser.new(model: Model, jobs: [Job], caution: Caution) -> Adviser {
 pub fn Adviser.outlook(self, coming: [Job]) -> Outlook { @outlook_after(@model.wear(coming)) }
 
 fn Adviser.outlook_after(self, needed: Wear) -> Outlook {
-  total = @used.plus(needed)
-  now = @model.allowance(@used, @caution)
-  then = @model.allowance(total, @caution)
-
-  // More work can make the mix a better known one, but that never revives an edge that's due.
-  limit = if @used.share > now { min(now, then) } else { then }
-  Outlook { used: @used.share, needed: needed.share, limit, spread: @model.spread(total) }
+  Outlook { used: @used.share, needed: needed.share, wear: @used.plus(needed), caution: @caution }
 }
 
 pub fn Adviser.knows_history(self) -> Bool { @jobs.all(job => @model.knows(job.material)) }

@@ -73,13 +73,9 @@ test "slowing down saves an edge, but only within the logged speeds" {
 
 test "an edge at its limit has the chance of being worn that was asked for" {
   caution = each(Caution.finishing, :general, :roughing)
-  at_limit = Outlook {
-    used: (-caution.deviations * 0.3).exp(),
-    needed: 0.0,
-    limit: 0.0,
-    spread: 0.3,
-  }
-
+  learned = shop_model()
+  mix = learned.wear([job("Steel", 250, 3.0), job("Iron", 100, 12.0)])
+  at_limit = learned.wear([]).plus(mix, mix.limit(caution) / mix.share)
   expect at_limit.chance_worn().is_near(F64(caution.percent) / 100.0, 1e-4)
 }
 
@@ -145,7 +141,7 @@ test "any part of the work that left six edges still good is run, however little
   expect verdict_after(learned, some_of_it.map(it => cut_to(0.7, it))) == :run
 }
 
-test "the verdict, the chance and the time to change after all agree" (
+test "the verdict, the chance, the limit and the time to change after all agree" (
   sketches: List<(Outcome, Sketch, Sketch?)>,
   done: Sketch,
   next: Sketch,
@@ -156,8 +152,9 @@ test "the verdict, the chance and the time to change after all agree" (
   outlook = Adviser(learned, jobs, caution).outlook([part])
   expect outlook.fits() == (outlook.chance_worn() <= tolerated)
     or outlook.chance_worn().is_near(tolerated, 1e-4)
+  expect outlook.fits() == (outlook.total() <= outlook.limit())
 
   life = learned.life(part.material, part.speed, caution) else return
   expect Adviser(learned, [], caution).outlook([part]).fits()
-    == (part.total_minutes() <= life.usable)
+    == (part.total_minutes() <= life.usable())
 }

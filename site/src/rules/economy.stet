@@ -16,7 +16,7 @@ pub fn cost_at(model: Model, setup: Setup, part: Job, speed: Int) -> Cost? {
   minutes = as_float(part.minutes) * F64(part.speed) / F64(speed)
   per_minute = as_float(setup.hourly_rate) / 60.0
   per_edge = as_float(setup.edge_price) + as_float(setup.change_minutes) * per_minute
-  Cost { machine: minutes * per_minute, edges: per_edge * minutes / life.usable }
+  Cost { machine: minutes * per_minute, edges: per_edge * minutes / life.usable() }
 }
 
 fn total_at(model: Model, setup: Setup, part: Job, speed: Int) -> F64 {

@@ -14,7 +14,7 @@ fn cheapest(edges: [Edge], setup: Setup = Setup { name: "Rougher" }) -> Speed? {
 test "a part costs its machine time and its share of an edge" {
   learned = model.learn(evidence.trials_of(steel_at([160, 200, 250])), :carbide)
   setup = Setup { name: "Rougher", hourly_rate: 90, edge_price: 5, change_minutes: 4 }
-  usable = learned.life("Steel", 250, :general)?.usable else 0.0
+  usable = learned.life("Steel", 250, :general)?.usable() else 0.0
   cost = cost_at(learned, setup, job("Steel", 200, 2.5, parts: 7), 250) else panic("it's known")
   expect cost.machine.is_near(2.0 * 1.5, 1e-9)
   expect cost.edges.is_near((5.0 + 6.0) * 2.0 / usable, 1e-9)

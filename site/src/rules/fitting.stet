@@ -7,13 +7,14 @@
 import ./evidence { Lesson }
 import ./matrix { Factored, Symmetric }
 import ./normal
-import ./taylor { Cut, wear_of }
+import ./taylor { Cut, tangent_of }
 
 // A starting belief about a logarithm, with its standard deviation.
 data Belief { usual: F64, doubt: F64 }
 
-const life_belief = Belief { usual: F64(30).ln(), doubt: 2.0 }
 const scatter_belief = Belief { usual: F64(0.2).ln(), doubt: 0.4 }
+const usual_life = 30.0
+const life_doubt = 2.0
 const power_doubt = 0.4
 
 const least_scatter = 0.03
@@ -32,19 +33,40 @@ pub data Fit { curves: List<F64>, scatter: F64, precision: Factored }
 data Problem { samples: [Sample], beliefs: List<Belief> }
 
 pub fn fit(samples: [Sample], material_count: Size, usual_exponent: F64) -> Fit {
-  power_belief = Belief { usual: -usual_exponent.ln(), doubt: power_doubt }
-  beliefs =
-    List.filled_by(2 * material_count, i => if i % 2 == 0 { life_belief } else { power_belief })
-  problem = Problem { samples, beliefs }
+  usual = List.filled_by(2 * material_count, i => if i % 2 == 0 {
+    usual_life.ln()
+  } else {
+    -usual_exponent.ln()
+  })
+
+  problem = Problem { samples, beliefs: beliefs_in(usual) }
 
   // Each fit starts from the last, which is usually close.
-  var latest = problem.fit_at(1.0, beliefs.map(belief => belief.usual))
+  var latest = problem.fit_at(1.0, usual)
   ln_scatter = lowest_point(least_scatter.ln(), most_scatter.ln(), tried => {
     latest = problem.fit_at(tried.exp(), latest.curves)
     problem.surprise_of(latest)
   })
 
   problem.fit_at(ln_scatter.exp(), latest.curves)
+}
+
+// Fits as if the starting beliefs had been these curves.
+pub fn refit(samples: [Sample], start: [F64], scatter: F64) -> List<F64> {
+  Problem { samples, beliefs: beliefs_in(start) }.fit_at(scatter, start).curves
+}
+
+// How firmly the starting beliefs alone pin down that many of the curves' numbers.
+pub fn starting_precision(size: Size) -> Symmetric {
+  Symmetric.diagonal(List.filled_by(size, i => 1.0 / doubt_of(i).powi(2)))
+}
+
+fn beliefs_in(curves: [F64]) -> List<Belief> {
+  List.filled_by(curves.size, i => Belief { usual: curves[i], doubt: doubt_of(i) })
+}
+
+fn doubt_of(position: Int) -> F64 {
+  if position % 2 == 0 { life_doubt } else { power_doubt }
 }
 
 // A surprise is minus the logarithm of a probability, so the best answer has the least.
@@ -110,13 +132,13 @@ fn Problem.slopes(self, curves: [F64], scatter: F64) -> (List<F64>, Factored) {
   var gradient = List.filled_by(curves.size, i => (curves[i] - @beliefs[i].usual) * firmness[i])
   var precision = Symmetric.diagonal(firmness)
   for sample in @samples {
-    wear = wear_of(curves, sample.cuts)
-    (pull, weight) = influence(sample.lesson, wear.share.ln() / scatter)
+    tangent = tangent_of(curves, sample.cuts)
+    (pull, weight) = influence(sample.lesson, tangent.share.ln() / scatter)
 
     // This turns the share's gradient into z's.
-    scale = 1.0 / (wear.share * scatter)
-    matrix.add_scaled(edit gradient, wear.gradient, pull * scale)
-    precision.add_outer(wear.gradient, weight * scale * scale)
+    scale = 1.0 / (tangent.share * scatter)
+    matrix.add_scaled(edit gradient, tangent.gradient, pull * scale)
+    precision.add_outer(tangent.gradient, weight * scale * scale)
   }
 
   (gradient, precision.factor())

@@ -31,8 +31,12 @@ pub fn Symmetric.factor(self) -> Factored {
 }
 
 // Returns the x for which the matrix times x is `vector`.
-pub fn Factored.solve(self, vector: [F64]) -> List<F64> {
-  var answer = @solve_lower(vector)
+pub fn Factored.solve(self, vector: [F64]) -> List<F64> { @solve_upper(@solve_lower(vector)) }
+
+// The second half of `solve`. If the matrix is the precision of some estimates, this turns a
+// standard normal vector into a likely error of theirs.
+pub fn Factored.solve_upper(self, take vector: List<F64>) -> List<F64> {
+  var answer = vector
   for i in reverse 0..answer.size {
     answer[i] /= @rows[i][i]
     for j in 0..i { answer[j] -= @rows[i][j] * answer[i] }
@@ -50,14 +54,16 @@ pub fn Factored.variance_along(self, vector: [F64]) -> F64 {
 
 pub fn Factored.ln_determinant(self) -> F64 { 2.0 * @rows.sum(row => row[row.size - 1].ln()) }
 
-fn Factored.solve_lower(self, vector: [F64]) -> List<F64> {
+// The first half of `solve`. If the matrix is the covariance of some vectors, this makes their
+// numbers independent, with a variance of 1.
+pub fn Factored.solve_lower(self, vector: [F64]) -> List<F64> {
   var answer = List<F64>()
   for i, row in @rows { answer.push((vector[i] - dot(answer, row)) / row[i]) }
   answer
 }
 
 // Goes as far as `short` does.
-fn dot(short: [F64], long: [F64]) -> F64 {
+pub fn dot(short: [F64], long: [F64]) -> F64 {
   var total = 0.0
   for i, number in short { total += number * long[i] }
   total

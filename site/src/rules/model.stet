@@ -2,13 +2,20 @@
 import ./evidence { Trial }
 import ./fitting { Fit, Sample }
 import ./logbook { Caution, Grade, Job, Name }
-import ./taylor { Cut, Wear }
+import ./rivals { rivals_of }
+import ./taylor { Cut }
+import ./wear { Wear }
 
 // A material that has a curve. Speeds are measured from the one at which most of its wear was
 // seen, since that's where its life is known best.
 data Learned { material: Name, ln_reference_speed: F64 }
 
-pub type Model { pub readonly trials: List<Trial>, learned: List<Learned>, fit: Fit }
+pub type Model {
+  pub readonly trials: List<Trial>,
+  learned: List<Learned>,
+  fit: Fit,
+  rivals: List<List<F64>>,
+}
 
 pub fn learn(trials: [Trial], grade: Grade) -> Model {
   claim result.trials == trials
@@ -24,7 +31,8 @@ pub fn learn(trials: [Trial], grade: Grade) -> Model {
     .map(trial => Sample { cuts: cuts_of(learned, trial.jobs), lesson: trial.lesson })
     .filter(sample => not sample.cuts.is_empty())
 
-  Model { trials, learned, fit: fitting.fit(samples, learned.size, grade.usual_exponent) }
+  fit = fitting.fit(samples, learned.size, grade.usual_exponent)
+  Model { trials, learned, fit, rivals: rivals_of(fit, samples) }
 }
 
 fn ln_usual_speed(trials: [Trial], material: Str) -> F64 {
@@ -50,36 +58,38 @@ pub fn Model.knows(self, material: Str) -> Bool {
 }
 
 // Adds up the jobs' shares of a typical edge's life, apart from those in unknown materials.
-pub fn Model.wear(self, jobs: [Job]) -> Wear {
-  taylor.wear_of(@fit.curves, cuts_of(@learned, jobs))
+pub fn Model.share_of(self, jobs: [Job]) -> F64 {
+  taylor.share_of(@fit.curves, cuts_of(@learned, jobs))
 }
 
 pub fn Model.share(self, job: Job) -> F64? {
-  if @knows(job.material) { @wear([job]).share } else { none }
+  if @knows(job.material) { @share_of([job]) } else { none }
 }
 
-// The standard deviation of the logarithm of an edge's life, for this mix of work. It covers both
-// how edges differ, and how little the log may say about the mix.
-pub fn Model.spread(self, wear: Wear) -> F64 {
-  if wear.share == 0.0 { return @fit.scatter }
-  (@fit.scatter.powi(2) + @fit.precision.variance_along(wear.ln_gradient())).sqrt()
+// The same sum, with all that's in doubt about it.
+pub fn Model.wear(self, jobs: [Job]) -> Wear { @wear_of(cuts_of(@learned, jobs)) }
+
+fn Model.wear_of(self, cuts: [Cut]) -> Wear {
+  Wear {
+    share: taylor.share_of(@fit.curves, cuts),
+    rivals: @rivals.map(curves => taylor.share_of(curves, cuts)),
+    scatter: @fit.scatter,
+  }
 }
 
-// The share at which an edge that does this mix of work should be changed.
-pub fn Model.allowance(self, wear: Wear, caution: Caution) -> F64 {
-  (-caution.deviations * @spread(wear)).exp()
-}
-
-// Minutes at one speed in one material. Half of all edges outlast `typical`, the page says to
-// change one at `usable`, and as few pass `lucky` as fall short of that.
-pub data Life { typical: F64, usable: F64, lucky: F64 }
+// Minutes at one speed in one material. Half of all edges outlast `typical`.
+pub type Life { pub readonly typical: F64, minute: Wear, caution: Caution }
 
 pub fn Model.life(self, material: Str, speed: Int, caution: Caution) -> Life? {
-  minute = taylor.wear_of(@fit.curves, [try cut_of(@learned, material, speed, 1.0)])
-  typical = 1.0 / minute.share
-  allowance = @allowance(minute, caution)
-  Life { typical, usable: typical * allowance, lucky: typical / allowance }
+  minute = @wear_of([try cut_of(@learned, material, speed, 1.0)])
+  Life { typical: 1.0 / minute.share, minute, caution }
 }
+
+// When the page says to change an edge.
+pub fn Life.usable(self) -> F64 { @typical * @minute.limit(@caution) }
+
+// As few edges pass this as fall short of the usable life.
+pub fn Life.lucky(self) -> F64 { @typical * @minute.share_at(@caution.deviations) }
 
 // The n of Taylor's equation, V·Tⁿ = C.
 pub fn Model.exponent(self, material: Str) -> F64? {

@@ -94,8 +94,23 @@ test "good edges and collisions alone give no life" {
 test "a mix that's always the same is known well, though its materials aren't" {
   mix = [job_using(0.5, "Steel", 200), job_using(0.5, "Iron", 100)]
   model = model_of(List.filled(6, edge(:worn, mix)))
-  expect model.spread(model.wear(mix)) < 0.2
-  expect model.spread(model.wear(mix[..1])) > 1.0
+  expect model.wear(mix).spread() < 0.2
+  expect model.wear(mix[..1]).spread() > 1.0
+}
+
+// By hand: the log pins down only the sum of the two shares, so how it splits is as the starting
+// beliefs have it. Steel then takes over 97% in one case in ten, and under 3% in another.
+test "a material that's only been seen in one mix may have done nearly all the wear, or none" {
+  mix = [job("Steel", 200, 10.0), job("Iron", 100, 10.0)]
+  life = model_of(List.filled(30, edge(:worn, mix))).life("Steel", 200, :general)
+    else panic("it's known")
+  expect is_within(10.0, life.usable(), 10.0) and life.lucky() > 100.0
+}
+
+test "a material that edges have barely touched still gets a cautious limit" {
+  touched = edge(:worn, [job_using(1.0, "Steel", 200), job("Titanium", 60, 0.05)])
+  life = model_of(steel_edges() + [touched]).life("Titanium", 60, :general) else panic("it's known")
+  expect life.usable() < 0.15 * life.typical
 }
 
 // Returns an edge's jobs, which add up to `share` of a typical life.
@@ -128,7 +143,7 @@ test "about one edge in ten wears out before its allowance, in shops that pull m
   for _ in 0..150 {
     model = model_of(random_shop(edit rng, 16, 0.2))
     wear = model.wear(random_mix(edit rng, 1.0))
-    true_share = model.allowance(wear, :general) / wear.share
+    true_share = wear.limit(:general) / wear.share
     chances += normal.below(true_share.ln() / 0.2)
   }
 
@@ -151,6 +166,8 @@ test "any log at all gives finite lives that don't rise with speed" (
     lives = [1, 200, 201, 20_000].map(speed => model.typical(known.material, speed))
     expect lives.all(life => life.is_finite() and life > 0.0)
     expect lives[0] >= lives[1] >= lives[2] >= lives[3]
-    expect model.spread(model.wear([job(known.material, 200, 1.0)])).is_finite()
+    expect model.wear([job(known.material, 200, 1.0)]).spread().is_finite()
+    life = model.life(known.material, 20_000, :roughing) else panic("it's known")
+    expect 0.0 < life.usable() < life.typical and life.lucky().is_finite()
   }
 }

@@ -9,6 +9,8 @@ const far_tail = 30.0
 // The share of the distribution that lies below z.
 pub fn below(z: F64) -> F64 { (-z / sqrt_two).erfc() / 2.0 }
 
+pub fn density(z: F64) -> F64 { ln_density(z).exp() }
+
 // The logarithm of the share that lies above z.
 pub fn ln_above(z: F64) -> F64 {
   if z < far_tail { below(-z).ln() } else { ln_density(z) - (z + 1.0 / z).ln() }

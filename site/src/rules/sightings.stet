@@ -14,11 +14,11 @@ pub fn sightings(model: Model, material: Str) -> List<Sighting> {
 
 fn sightings_in(model: Model, trial: Trial, material: Str) -> List<Sighting> {
   jobs = trial.jobs.filter(job => job.material == material)
-  whole = model.wear(trial.jobs).share
+  whole = model.share_of(trial.jobs)
   var found = List<Sighting>()
   for speed in Set.of(jobs.map(job => job.speed)) {
     at_speed = jobs.filter(job => job.speed == speed)
-    weight = model.wear(at_speed).share / whole
+    weight = model.share_of(at_speed) / whole
     minutes = at_speed.sum(job => job.total_minutes()) / weight
     found.push(Sighting { speed, minutes, weight, lesson: trial.lesson })
   }

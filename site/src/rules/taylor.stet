@@ -4,7 +4,6 @@
 // A tool's curves are one list of numbers, two for each material: the logarithm of its life at a
 // reference speed, and the logarithm of the power. The second keeps the power above zero, so life
 // always falls with speed.
-import ./matrix
 
 // Keeps a wild speed from overflowing a float. No real life comes near it.
 const ln_life_limit = 200.0
@@ -13,7 +12,7 @@ const ln_life_limit = 200.0
 pub data Cut { material: Size, ln_speed: F64, minutes: F64 }
 
 // A share of an edge's life. `gradient` says how it changes with each number of the curves.
-pub data Wear { share: F64, gradient: List<F64> }
+pub data Tangent { share: F64, gradient: List<F64> }
 
 pub fn power(curves: [F64], material: Size) -> F64 { curves[2 * material + 1].exp() }
 
@@ -28,32 +27,26 @@ pub fn share_of(curves: [F64], cuts: [Cut]) -> F64 {
   cuts.sum(cut => cut.share(curves, cut.shortening(curves)))
 }
 
-pub fn wear_of(curves: [F64], cuts: [Cut]) -> Wear {
-  var wear = Wear { share: 0.0, gradient: List.filled(curves.size, 0.0) }
+pub fn tangent_of(curves: [F64], cuts: [Cut]) -> Tangent {
+  var tangent = Tangent { share: 0.0, gradient: List.filled(curves.size, 0.0) }
   for cut in cuts {
     shortening = cut.shortening(curves)
     share = cut.share(curves, shortening)
-    wear.share += share
-    wear.gradient[2 * cut.material] -= share
-    wear.gradient[2 * cut.material + 1] += share * shortening
+    tangent.share += share
+    tangent.gradient[2 * cut.material] -= share
+    tangent.gradient[2 * cut.material + 1] += share * shortening
   }
 
-  wear
-}
-
-pub fn Wear.plus(self, other: Wear, times: F64 = 1.0) -> Wear {
-  var gradient = @gradient
-  matrix.add_scaled(edit gradient, other.gradient, times)
-  Wear { share: @share + times * other.share, gradient }
+  tangent
 }
 
 // How the share's logarithm changes with each number of the curves.
-pub fn Wear.ln_gradient(self) -> List<F64> { @gradient.map(slope => slope / @share) }
+pub fn Tangent.ln_gradient(self) -> List<F64> { @gradient.map(slope => slope / @share) }
 
 test "shares of two materials add up" {
   // The first lasts 20 minutes and falls with the square of speed. The second lasts 40.
   curves = [F64(20).ln(), F64(2).ln(), F64(40).ln(), 0.0]
   doubled = Cut { material: 0, ln_speed: F64(2).ln(), minutes: 1.0 }
   gentle = Cut { material: 1, ln_speed: 0.0, minutes: 10.0 }
-  expect wear_of(curves, [doubled, gentle]).share.is_near(0.2 + 0.25, 1e-12)
+  expect tangent_of(curves, [doubled, gentle]).share.is_near(0.2 + 0.25, 1e-12)
 }

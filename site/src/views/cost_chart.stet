@@ -88,6 +88,6 @@ fn range_note(study: Study) -> Text? {
 
 fn length_note(study: Study) -> Text? {
   part = try study.part.at_speed(study.cheapest)
-  if as_float(part.minutes) <= study.life(study.cheapest).usable { return none }
+  if as_float(part.minutes) <= study.life(study.cheapest).usable() { return none }
   "At that speed, this part takes more than one edge."
 }

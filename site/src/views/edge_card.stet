@@ -70,7 +70,7 @@ view Standing(tool: Tool, model: Model, materials: [Name], part: Job?) {
       </div>
       <div data-tip="About {tool.setup.caution.percent}% of edges wear out sooner than this.">
         <dt>"Limit"</dt>
-        <dd>{words.percent(outlook.limit)}</dd>
+        <dd>{words.percent(outlook.limit())}</dd>
       </div>
     </dl>
   </div>

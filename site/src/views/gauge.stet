@@ -3,6 +3,7 @@
 import ../rules/advice { Outlook }
 import ../rules/logbook { Job, Name }
 import ../rules/model { Model }
+import ../rules/wear { Wear }
 import ./material { color_of }
 import ./words
 
@@ -27,15 +28,16 @@ pub fn across(share: F64, full: F64) -> F64 { min(100.0 * share / full, 100.0).r
 
 pub view Gauge(jobs: [Job], part: Job?, outlook: Outlook, model: Model, materials: [Name]) {
   full = (outlook.total() * 1.05).clamp(1.6, 4.0)
+  limit = outlook.limit()
 
   <div
     class="gauge"
     role="img"
-    aria-label="{words.percent(outlook.used)} of a typical life is used. The limit is {words.percent(outlook.limit)}."
+    aria-label="{words.percent(outlook.used)} of a typical life is used. The limit is {words.percent(limit)}."
   >
     <svg viewBox="0 0 100 100" preserveAspectRatio="none">
-      <polygon class="hill" points={hill(outlook.spread, full, full)}/>
-      <polygon class="worn" points={hill(outlook.spread, full, min(outlook.total(), full))}/>
+      <polygon class="hill" points={hill(outlook.wear, full, full)}/>
+      <polygon class="worn" points={hill(outlook.wear, full, min(outlook.total(), full))}/>
     </svg>
     <ShareBar jobs={jobs} model={model} materials={materials} full={full}>
       if part is some(next) and outlook.needed > 0.0 {
@@ -45,11 +47,7 @@ pub view Gauge(jobs: [Job], part: Job?, outlook: Outlook, model: Model, material
         ></span>
       }
     </ShareBar>
-    <span
-      class="mark limit"
-      class.early={outlook.limit < 0.25}
-      style.left="{across(outlook.limit, full)}%"
-    >
+    <span class="mark limit" class.early={limit < 0.25} style.left="{across(limit, full)}%">
       <span>"Limit"</span>
     </span>
     <span class="mark typical" style.left="{across(1.0, full)}%"><span>"Typical life"</span></span>
@@ -57,18 +55,21 @@ pub view Gauge(jobs: [Job], part: Job?, outlook: Outlook, model: Model, material
   </div>
 }
 
-// The outline of a log-normal density as far as `end`, scaled so that its top just fits.
-fn hill(spread: F64, full: F64, end: F64) -> Text {
+// Outlines where edges wear out on this mix of work, as far as `end`, scaled so that its top fits.
+fn hill(wear: Wear, full: F64, end: F64) -> Text {
   if end <= 0.0 { return "" }
+  top = wear.densities(shares_up_to(full)).max() else 0.0
+  shares = shares_up_to(end)
   var points = "0,100"
-  for step in 1..=hill_points {
-    share = end * F64(step) / F64(hill_points)
-    from_top = share.ln() / spread + spread
-    height = 96.0 * (-from_top * from_top / 2.0).exp()
-    points.add(" {across(share, full)},{(100.0 - height).to_fixed(1)}")
+  for i, density in wear.densities(shares) {
+    points.add(" {across(shares[i], full)},{(100.0 - 96.0 * density / top).to_fixed(1)}")
   }
 
   "{points} {across(end, full)},100"
+}
+
+fn shares_up_to(end: F64) -> List<F64> {
+  List.filled_by(hill_points, i => end * F64(i + 1) / F64(hill_points))
 }
 
 // A turning insert, whose corner loses its coating as its life is used.

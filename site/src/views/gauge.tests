@@ -46,4 +46,4 @@ test "there's no gauge until something has been learned" {
   expect tab.count(css(".gauge")) == 0 and tab.is_visible("Nothing learned yet")
 }
 
-expect hill(0.2, 2.0, 1.0).ends_with(" 50,5.9 50,100")
+expect hill(Wear { share: 1.0, rivals: [1.0], scatter: 0.2 }, 2.0, 1.0).ends_with(" 50,5.9 50,100")

@@ -29,7 +29,7 @@ Row is fields.Fields
 
 // A collision has no share, since it isn't wear.
 fn row_of(number: Int, edge: Edge, model: Model) -> Row {
-  share = model.wear(edge.jobs).share
+  share = model.share_of(edge.jobs)
   Row {
     number,
     day: edge.day,

@@ -34,7 +34,7 @@ pub view LifeChart(study: Study, probe: Int, on.probe: Int) {
     >
       <polygon
         class="band"
-        points={@chart.band(@shown, it => study.life(it).usable, it => study.life(it).lucky)}
+        points={@chart.band(@shown, it => study.life(it).usable(), it => study.life(it).lucky())}
       />
       <polyline class="guess" points={@chart.line(@shown, it => study.life(it).typical)}/>
       <polyline class="curve" points={@chart.line(@logged, it => study.life(it).typical)}/>
@@ -72,7 +72,7 @@ fn life_axis(study: Study, speeds: [Int], seen: [Sighting]) -> Axis {
   var low = F64.infinity(), high = 0.0
   for speed in speeds {
     life = study.life(speed)
-    (low, high) = (min(low, life.usable), max(high, life.lucky))
+    (low, high) = (min(low, life.usable()), max(high, life.lucky()))
   }
 
   floor = low / 5.0

@@ -74,7 +74,7 @@ view Charts(study: Study, on.use: Job) {
     <dl>
       <div><dt>"At"</dt><dd>{words.speed(@probe, study.setup)}</dd></div>
       <div><dt>"Typical life"</dt><dd>"{words.rough(study.life(@probe).typical)} min"</dd></div>
-      <div><dt>"Change after"</dt><dd>"{words.rough(study.life(@probe).usable)} min"</dd></div>
+      <div><dt>"Change after"</dt><dd>"{words.rough(study.life(@probe).usable())} min"</dd></div>
       <div>
         <dt>"Cost of a part"</dt><dd>{words.money(study.cost(@probe).total(), study.setup)}</dd>
       </div>

@@ -40,7 +40,7 @@ pub view VerdictBox(tool: Tool, model: Model, part: Job, on.slow_down: Job) {
       {headline(verdict)}
     </h3>
     <p>{reason(verdict, adviser, tool, part)}</p>
-    if model.knows(part.material) and adviser.outlook([part]).spread > thin_spread {
+    if model.knows(part.material) and adviser.outlook([part]).wear.spread() > thin_spread {
       <p class="thin">"The log says little about this work so far, so the limit is cautious."</p>
     }
     if verdict != :run and adviser.slowed_to_finish(part) is some(slowed) {

@@ -1,0 +1,78 @@
+// Other curves that the log would allow, besides the best. They're spread as widely as the log is
+// unsure, so the chance that an edge is worn out can be averaged over them.
+//
+// Each starts as a random step from the best fit. That alone would do if shares were straight lines
+// in the curves' numbers. But if every edge cut the same two metals, a long step can give one of
+// them more wear than the edges had in all. So each rival is then fitted back to the edges.
+import random
+import ./fitting { Fit, Sample }
+import ./matrix { Symmetric }
+import ./taylor { Cut, Tangent, tangent_of }
+
+const least_pairs = 64
+
+// An edge that the rivals have to answer to, and its share by the best fit.
+data Witness { sample: Sample, best: Tangent }
+
+pub fn rivals_of(best: Fit, samples: [Sample]) -> List<List<F64>> {
+  witnesses = witnesses_among(best, samples)
+  draws(best.curves.size).map(draw => {
+    step = best.precision.solve_upper(draw)
+    var start = best.curves
+    matrix.add_scaled(edit start, step, 1.0)
+    fitting.refit(witnesses.map(witness => witness.after(step, best)), start, best.scatter)
+  })
+}
+
+// Standard normal vectors, which are the same each time. They come in opposite pairs and are evened
+// out, so that their mean and covariance are exact, and few are needed.
+fn draws(size: Size) -> List<List<F64>> {
+  count = max(least_pairs, 2 * size)
+  var vectors = List.filled(count, List<F64>()), rng = random.new(1)
+  for _ in 0..size {
+    for edit vector in vectors { vector.push(rng.normal()) }
+  }
+
+  var covariance = Symmetric.diagonal(List.filled(size, 0.0))
+  for vector in vectors { covariance.add_outer(vector, 1.0 / F64(count)) }
+  factored = covariance.factor()
+  evened = vectors.map(vector => factored.solve_lower(vector))
+  evened + evened.map(vector => vector.map(number => -number))
+}
+
+// Keeps only an edge whose share those before it leave in doubt, so a long log costs no more than a
+// short one. Whole lives come first, and then the good edges that lasted longest.
+fn witnesses_among(best: Fit, samples: [Sample]) -> List<Witness> {
+  var all = samples.map(sample => Witness { sample, best: tangent_of(best.curves, sample.cuts) })
+  all.sort_by(it => (it.sample.lesson == :at_least, (-it.best.share).ordered_bits()))
+
+  var kept = List<Witness>(), precision = fitting.starting_precision(best.curves.size)
+  var factored = precision.factor()
+  for witness in all {
+    if witness.is_pinned_by(factored, best.scatter) { continue }
+    precision.add_outer(witness.best.ln_gradient(), 1.0 / best.scatter.powi(2))
+    factored = precision.factor()
+    kept.push(witness)
+  }
+
+  kept
+}
+
+// Whether the doubt about its share is within the scatter, as one edge like it would make it.
+fn Witness.is_pinned_by(self, precision: matrix.Factored, scatter: F64) -> Bool {
+  precision.variance_along(@best.ln_gradient()) <= scatter.powi(2)
+}
+
+// What the edge asks of the rival that takes this step. If its share is known, that may move only
+// as a straight line would have it. Otherwise it's a good edge, and must still have lasted.
+fn Witness.after(self, step: [F64], best: Fit) -> Sample {
+  if @sample.lesson == :at_least and not @is_pinned_by(best.precision, best.scatter) {
+    return @sample
+  }
+
+  share = @best.share * matrix.dot(step, @best.ln_gradient()).exp()
+  Sample {
+    cuts: @sample.cuts.map(cut => Cut { ..cut, minutes: cut.minutes / share }),
+    lesson: :whole_life,
+  }
+}
