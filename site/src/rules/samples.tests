@@ -48,3 +48,11 @@ pub fn edges_of(sketches: [(Outcome, Sketch, Sketch?)]) -> List<Edge> {
     edge(outcome, [some(first), second].filter_map(it => it?.job()))
   })
 }
+
+pub fn plain_six() -> List<Edge> {
+  [14, 15, 16, 16, 17, 18].map(count => edge(:worn, [steel_parts(count)]))
+}
+
+pub fn broke_after(minutes: F64, speed: Int = 200) -> Edge {
+  edge(:broke, [job("4140", speed, minutes)])
+}
