@@ -1,6 +1,6 @@
 import ./advice { Adviser }
 import ./example
-import ./logbook { Caution, Grade, Outcome }
+import ./logbook { Caution, Edge, Grade, Outcome }
 import ./samples { Sketch, edges_of }
 
 test "whatever the log, advice keeps to its speeds and stops short of a typical life" (
@@ -28,6 +28,43 @@ test "whatever the log, advice keeps to its speeds and stops short of a typical 
     expect learned.wear(jobs + [part]).share < 1.0
     expect adviser.outlook([]).fits() and adviser.parts_left(part) >= 1
   }
+}
+
+// All that the page would say of a part on a fresh edge.
+fn advice_from(edges: [Edge], part: Job, grade: Grade) -> Text {
+  learned = model.learn(evidence.trials_of(edges), grade)
+  adviser = Adviser(learned, [], :general)
+  outlook = adviser.outlook([part])
+  study = Study.of(learned, Setup { name: "Any", grade }, part) else return "There's no curve."
+  (life, cost) = (study.life(part.speed), study.cost(part.speed))
+  """
+    {adviser.verdict(part).name} {outlook.needed} {outlook.limit()} {outlook.chance_worn()}
+    {life.typical} {life.usable()} {cost.total()} {adviser.slowed_to_finish(part)?.speed else 0}
+    {study.cheapest} in {study.range.slowest} to {study.range.fastest}
+    """
+}
+
+test "a break changes nothing if it's before half a life, and is a whole life otherwise" (
+  sketches: List<(Outcome, Sketch, Sketch?)>,
+  next: Sketch,
+  grade: Grade,
+) {
+  (edges, part) = (edges_of(sketches), next.job())
+  sound = edges.filter(it => it.outcome is :worn | :still_good)
+  judge = model.learn(evidence.trials_of(sound), grade)
+
+  // This is the log as it should be read, with no breaks left to judge.
+  var as_meant = List<Edge>()
+  for finished in edges {
+    used = finished.jobs.sum(it => judge.share(it) else F64.infinity())
+    if finished.outcome != :broke {
+      as_meant.push(finished)
+    } else if used >= 0.5 {
+      as_meant.push(Edge { ..finished, outcome: :worn })
+    }
+  }
+
+  expect advice_from(edges, part, grade) == advice_from(as_meant, part, grade)
 }
 
 // These come from a separate implementation, which searches a grid and has no derivatives.
