@@ -6,7 +6,8 @@ pub type Lesson =
   | whole_life  // The jobs added up to the edge's whole life.
   | at_least    // Its life was at least as long as the jobs.
 
-pub data Trial { jobs: List<Job>, lesson: Lesson }
+// `is_break` marks an edge that broke in the cut, which the model leaves out if it broke early.
+pub data Trial { jobs: List<Job>, lesson: Lesson, is_break: Bool }
 
 // A collision says nothing about wear, and leaves no edge to inspect, so it teaches nothing.
 pub table lesson_of(outcome: Outcome) -> Lesson? {
@@ -16,7 +17,7 @@ pub table lesson_of(outcome: Outcome) -> Lesson? {
 }
 
 fn trial_of(edge: Edge) -> Trial? {
-  Trial { jobs: edge.jobs, lesson: try lesson_of(edge.outcome) }
+  Trial { jobs: edge.jobs, lesson: try lesson_of(edge.outcome), is_break: edge.outcome == :broke }
 }
 
 pub fn trials_of(edges: [Edge]) -> List<Trial> {
@@ -26,6 +27,7 @@ pub fn trials_of(edges: [Edge]) -> List<Trial> {
       edge.jobs == trial.jobs
         and edge.outcome != :collision
         and (trial.lesson == :at_least) == (edge.outcome == :still_good)
+        and trial.is_break == (edge.outcome == :broke)
     }
   }
 

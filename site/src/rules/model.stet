@@ -6,23 +6,89 @@ import ./rivals { rivals_of }
 import ./taylor { Cut }
 import ./wear { Wear }
 
+// A break before this share of a typical life is taken for a flawed edge, and not for wear. It's
+// half to the nearest percent, so that the fit's last digits can't make an exact half early.
+const early_share = 0.495
+
 // A material that has a curve. Speeds are measured from the one at which most of its wear was
 // seen, since that's where its life is known best.
 data Learned { material: Name, ln_reference_speed: F64 }
 
+// The curves that best explain some trials.
+data Estimate { learned: List<Learned>, samples: List<Sample>, fit: Fit }
+
+// `trials` are those that it learned from, which leaves out the early breaks.
 pub type Model {
   pub readonly trials: List<Trial>,
+  pub readonly early_breaks: List<Trial>,
   learned: List<Learned>,
   fit: Fit,
   rivals: List<List<F64>>,
 }
 
 pub fn learn(trials: [Trial], grade: Grade) -> Model {
-  claim result.trials == trials
+  // Every trial is either learned from or owned up to, and only a break is ever left out.
+  claim is_permutation(result.trials + result.early_breaks, trials)
+  claim every trial in result.early_breaks { trial.is_break }
+  claim identical(result.trials, counted_by(judge_among(trials, grade), trials))
   claim every known in result.learned {
-    any trial in trials { trial.lesson == :whole_life and trial.cuts(known.material) }
+    any trial in result.trials { trial.lesson == :whole_life and trial.cuts(known.material) }
   }
 
+  judge = judge_among(trials, grade)
+  counted = trials.filter(trial => not judge.finds_early(trial))
+  best = if counted.any(trial => trial.is_break) { estimate(counted, grade) } else { judge }
+  Model {
+    trials: counted,
+    early_breaks: trials.filter(trial => judge.finds_early(trial)),
+    learned: best.learned,
+    fit: best.fit,
+    rivals: rivals_of(best.fit, best.samples),
+  }
+}
+
+// No break has a say in whether it or another was early.
+fn judge_among(trials: [Trial], grade: Grade) -> Estimate {
+  estimate(trials.filter(trial => not trial.is_break), grade)
+}
+
+fn Estimate.finds_early(self, trial: Trial) -> Bool {
+  if not trial.is_break { return false }
+  cuts = cuts_of(@learned, trial.jobs)
+  cuts.size == trial.jobs.size and taylor.share_of(@fit.curves, cuts) < early_share
+}
+
+spec fn counted_by(judge: Estimate, trials: [Trial]) -> [Trial] {
+  trials.filter(trial => not judge.finds_early(trial))
+}
+
+// Wherever an early break comes in the log, the model differs only in owning up to it.
+pub proof fn an_early_break_changes_nothing(
+  before: [Trial],
+  chipped: Trial,
+  after: [Trial],
+  grade: Grade,
+) {
+  require before.size + after.size < Size.max_items()
+  require judge_among(before + after, grade).finds_early(chipped)
+
+  claim if learn(before + [chipped] + after, grade) returns whole
+      and learn(before + after, grade) returns plain {
+    identical(whole, Model { ..plain, early_breaks: whole.early_breaks })
+  }
+
+  // The judge is the same with it as without, and so leaves out the same other trials.
+  spec judge = judge_among(before + after, grade)
+  spec counted = counted_by(judge, before + after)
+  prove identical(judge_among(before + [chipped] + after, grade), judge)
+  prove identical(counted_by(judge, before + [chipped] + after), counted)
+  prove if learn(before + after, grade) returns plain { identical(plain.trials, counted) }
+  prove if learn(before + [chipped] + after, grade) returns whole {
+    identical(whole.trials, counted)
+  }
+}
+
+fn estimate(trials: [Trial], grade: Grade) -> Estimate {
   learned = evidence.worn_materials(trials)
     .map(material => Learned { material, ln_reference_speed: ln_usual_speed(trials, material) })
 
@@ -32,7 +98,7 @@ pub fn learn(trials: [Trial], grade: Grade) -> Model {
     .filter(sample => not sample.cuts.is_empty())
 
   fit = fitting.fit(samples, learned.size, grade.usual_exponent)
-  Model { trials, learned, fit, rivals: rivals_of(fit, samples) }
+  Estimate { learned, samples, fit }
 }
 
 fn ln_usual_speed(trials: [Trial], material: Str) -> F64 {

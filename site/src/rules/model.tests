@@ -1,5 +1,5 @@
 import random
-import ./logbook { Edge }
+import ./logbook { Edge, Outcome }
 import ./normal
 import ./samples { edge, job }
 
@@ -80,6 +80,18 @@ test "a good edge never counts for less than a worn one that did the same work" 
   life_if_good = model_of(steel_edges() + [edge(:still_good, jobs)]).typical("Steel", speed)
   expect life_if_good > model_of(steel_edges() + [edge(:worn, jobs)]).typical("Steel", speed)
   expect life_if_good >= 0.9999 * model_of(steel_edges()).typical("Steel", speed)
+}
+
+test "a break at just half a life isn't early" {
+  (minutes, early) = each((9.8, 1), (10.0, 0))
+  worn = List.filled(each(1, 6), edge(:worn, [job("Steel", 200, 20.0)]))
+  expect model_of(worn + [edge(:broke, [job("Steel", 200, minutes)])]).early_breaks.size == early
+}
+
+test "a break is a whole life if the sound edges give no curve for something that it cut" {
+  chipped = edge(:broke, [job("Steel", 200, 0.1), job("Brass", 300, 0.1)])
+  in_brass = edge(each(Outcome.still_good, :broke, :collision), [job("Brass", 300, 50.0)])
+  expect model_of(steel_edges() + [in_brass, chipped]).early_breaks.is_empty()
 }
 
 test "good edges and collisions alone give no life" {

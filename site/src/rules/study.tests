@@ -59,7 +59,7 @@ test "a break changes nothing if it's before half a life, and is a whole life ot
     used = finished.jobs.sum(it => judge.share(it) else F64.infinity())
     if finished.outcome != :broke {
       as_meant.push(finished)
-    } else if used >= 0.5 {
+    } else if (100.0 * used).round() >= 50.0 {
       as_meant.push(Edge { ..finished, outcome: :worn })
     }
   }

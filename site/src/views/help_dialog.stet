@@ -18,8 +18,15 @@ pub view HelpDialog(on.close) {
         </dd>
         <dt>"Each ending means something different"</dt>
         <dd>
-          "An edge that wore out, or broke by itself, shows a whole life. One that was removed still "
-          "good shows only that edges last at least that long. A collision is left out altogether."
+          "An edge that wore out shows a whole life. One that was removed still good shows only that "
+          "edges last at least that long. A collision is left out altogether."
+        </dd>
+        <dt>"An early break isn't counted"</dt>
+        <dd>
+          "An edge that broke in the cut shows a whole life too, unless it broke early: before half "
+          "a typical life, going by the edges that wore out or were still good. Then it's left out "
+          "of the curves, the limit and the speeds. The log can't tell a flawed edge from a cut "
+          "that's too hard, so if many break early, look at the setup."
         </dd>
         <dt>"The limit leaves a margin"</dt>
         <dd>
