@@ -198,6 +198,11 @@
 .verdict button { background: var(--card) }
 .verdict p { margin: 0 }
 
+.verdict .breaks {
+  font-size: 0.9em;
+  font-weight: 600;
+}
+
 .verdict .thin {
   font-size: 0.9em;
   color: var(--muted-foreground);

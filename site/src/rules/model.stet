@@ -1,7 +1,7 @@
 // What's been learned about one tool: how long it lasts in each material, and how sure that is.
 import ./evidence { Trial }
 import ./fitting { Fit, Sample }
-import ./logbook { Caution, Grade, Job, Name }
+import ./logbook { Caution, Edge, Grade, Job, Name }
 import ./rivals { rivals_of }
 import ./taylor { Cut }
 import ./wear { Wear }
@@ -121,6 +121,19 @@ pub fn Model.materials(self) -> List<Name> { @learned.map(known => known.materia
 
 pub fn Model.knows(self, material: Str) -> Bool {
   @learned.any(known => known.material == material)
+}
+
+// An edge is judged by its jobs alone, so they're enough to find it by.
+pub fn Model.broke_early(self, edge: Edge) -> Bool {
+  edge.outcome == :broke and @early_breaks.any(trial => trial.jobs == edge.jobs)
+}
+
+// Of the finished edges that cut a material and didn't collide, how many broke early.
+pub data BreakCount { early: Int, all: Int }
+
+pub fn Model.breaks_in(self, material: Str) -> BreakCount {
+  early = @early_breaks.count(trial => trial.cuts(material))
+  BreakCount { early, all: early + @trials.count(trial => trial.cuts(material)) }
 }
 
 // Adds up the jobs' shares of a typical edge's life, apart from those in unknown materials.

@@ -14,11 +14,13 @@ import ./words
 // The share of a life that fills a row's bar.
 const longest_bar = 1.5
 
-// `jobs` and `share` are what the table searches and sorts by.
+// `ending`, `jobs` and `share` are what the table searches and sorts by.
 data Row {
   number: Int,
   day: time.Date,
   outcome: Outcome,
+  ending: Text,
+  is_counted: Bool,
   jobs: Text,
   minutes: F64,
   share: F64?,
@@ -27,16 +29,20 @@ data Row {
 
 Row is fields.Fields
 
-// A collision has no share, since it isn't wear.
+// A collision or an early break has no share, since it isn't wear.
 fn row_of(number: Int, edge: Edge, model: Model) -> Row {
   share = model.share_of(edge.jobs)
+  broke_early = model.broke_early(edge)
+  is_counted = edge.outcome != :collision and not broke_early
   Row {
     number,
     day: edge.day,
     outcome: edge.outcome,
+    ending: if broke_early { "Broke early" } else { edge.outcome.label },
+    is_counted,
     jobs: edge.jobs.map(job => "{job.material} {job.speed}").join(", "),
     minutes: edge.jobs.sum(job => job.total_minutes()),
-    share: if edge.outcome == :collision or share == 0.0 { none } else { some(share) },
+    share: if is_counted and share > 0.0 { some(share) } else { none },
     note: edge.note,
   }
 }
@@ -47,7 +53,7 @@ fn columns() -> List<data_table.Column> {
     data_table.column("number", "Edge"),
     data_table.column("day", "Date"),
     data_table.column("outcome", "Ending", options: outcomes, cell_class: "wrap", also_shows: [
-      "note",
+      "ending", "note",
     ]),
     data_table.column("jobs", "Jobs", sortable: false, cell_class: "wrap"),
     data_table.column("minutes", "In the cut", searchable: false),
@@ -80,15 +86,10 @@ pub view HistoryCard(id: Int, tool: Tool, model: Model, materials: List<Name>) {
           match field {
             "number" => "#{row.number}"
             "day" => "{locale.date(row.day)}"
-            "outcome" => <EndingCell edge={edge}/>
+            "outcome" => <EndingCell edge={edge} label={row.ending}/>
             "jobs" => <JobsCell edge={edge} setup={tool.setup} materials={materials}/>
             "minutes" => <span class="minutes">{words.minutes(row.minutes)}</span>
-            "share" => <ShareCell
-              edge={edge}
-              share={row.share}
-              model={model}
-              materials={materials}
-            />
+            "share" => <ShareCell edge={edge} row={row} model={model} materials={materials}/>
             else => <button
               class="ghost icon small"
               aria-label="Correct edge {row.number}"
@@ -112,7 +113,7 @@ pub view HistoryCard(id: Int, tool: Tool, model: Model, materials: List<Name>) {
   }
 }
 
-view EndingCell(edge: Edge) {
+view EndingCell(edge: Edge, label: Str) {
   <div class="ending">
     <span
       class="badge"
@@ -120,7 +121,7 @@ view EndingCell(edge: Edge) {
       class.warning={edge.outcome == :broke}
       class.danger={edge.outcome == :collision}
     >
-      {edge.outcome.label}
+      {label}
     </span>
     if not edge.note.is_empty() { <small class="muted">{edge.note}</small> }
   </div>
@@ -137,9 +138,9 @@ view JobsCell(edge: Edge, setup: Setup, materials: [Name]) {
   </ul>
 }
 
-view ShareCell(edge: Edge, share: F64?, model: Model, materials: [Name]) {
+view ShareCell(edge: Edge, row: Row, model: Model, materials: [Name]) {
   <div class="edge-share">
-    if share is some(known) {
+    if row.share is some(known) {
       <ShareBar
         jobs={logbook.merged(edge.jobs)}
         model={model}
@@ -151,7 +152,7 @@ view ShareCell(edge: Edge, share: F64?, model: Model, materials: [Name]) {
       <span class="figure">{words.share_used(known, edge.outcome != :still_good)}</span>
     } else {
       <span class="figure muted">
-        if edge.outcome == :collision { "Not counted" } else { "Unknown" }
+        if row.is_counted { "Unknown" } else { "Not counted" }
       </span>
     }
   </div>

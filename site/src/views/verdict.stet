@@ -29,6 +29,7 @@ pub view VerdictBox(tool: Tool, model: Model, part: Job, on.slow_down: Job) {
   adviser = Adviser(model, tool.current, tool.setup.caution)
   verdict = adviser.verdict(part)
   tone = tone_of(verdict)
+  breaks = model.breaks_in(part.material)
 
   <div class="verdict {tone.name}">
     <h3>
@@ -42,6 +43,12 @@ pub view VerdictBox(tool: Tool, model: Model, part: Job, on.slow_down: Job) {
     <p>{reason(verdict, adviser, tool, part)}</p>
     if model.knows(part.material) and adviser.outlook([part]).wear.spread() > thin_spread {
       <p class="thin">"The log says little about this work so far, so the limit is cautious."</p>
+    }
+    if breaks.early > 0 {
+      <small class="breaks">
+        "{breaks.early} of {breaks.all} edges in {part.material} broke early. "
+        "That risk isn't in these figures."
+      </small>
     }
     if verdict != :run and adviser.slowed_to_finish(part) is some(slowed) {
       <button type="button" class="small" on.click={on.slow_down(slowed)}>
