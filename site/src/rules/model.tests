@@ -73,6 +73,17 @@ test "an edge removed early doesn't shorten life, as a worn one would" {
   expect model_of(steel_edges() + [edge(:worn, early)]).typical("Steel", 200) < 0.85 * before
 }
 
+test "an edge removed early doesn't bring the time to change forward" {
+  worn = each(
+    steel_edges(),
+    List.filled(6, edge(:worn, [job("Steel", 200, 10.0), job("Iron", 100, 30.0)])),
+  )
+  good = edge(:still_good, [job("Steel", 200, each(0.1, 4.0, 9.0))])
+  (before, after) = (model_of(worn), model_of(worn + [good]))
+  usable = [before, after].filter_map(model => model.life("Steel", 200, :general)?.usable())
+  expect usable[1] > 0.999 * usable[0]
+}
+
 test "a good edge never counts for less than a worn one that did the same work" {
   speed = each(150, 210, 300)
   share = each(0.05, 0.6, 1.0, 1.3, 3.0)

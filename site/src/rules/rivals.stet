@@ -70,6 +70,7 @@ fn Witness.after(self, step: [F64], best: Fit) -> Sample {
     return @sample
   }
 
+  // Scaled to a whole life, the jobs hold the rival to that share, whatever the edge's ending was.
   share = @best.share * matrix.dot(step, @best.ln_gradient()).exp()
   Sample {
     cuts: @sample.cuts.map(cut => Cut { ..cut, minutes: cut.minutes / share }),
