@@ -39,6 +39,7 @@ test "an edge that broke after half a life counts as a whole one" {
 test "an early break doesn't widen the range of speeds" {
   tab = open_with([tool_with(plain_six() + [broke_after(0.2, speed: 300)])])
   plan_part(tab, "4140", "300", "1")
+  expect tab.texts(css(".ending .badge"))[0] == "Broke early"
   expect tab.texts(css(".cost h3")) == ["Cheapest at 200 m/min"]
   expect tab.texts(css(".verdict h3")) == ["Outside your logged speeds"]
 }
