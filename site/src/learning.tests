@@ -1,8 +1,9 @@
-// What the whole page makes of an edge that broke in the cut.
+// What the whole page makes of an edge that broke in the cut, and of edges that cut a set batch.
 import test_tabs { BrowserTab, css, wait }
 import ./rules/logbook { Edge }
 import ./rules/samples {
-  broke_after, edge, job, plain_six, stainless_parts, steel_parts, tool_with,
+  batch_six, broke_after, edge, five_times, job, mixed_edges, part_by_part, plain_six,
+  stainless_parts, steel_parts, tool_with,
 }
 import ./steps { change_edge, open_with, plan_part }
 
@@ -94,4 +95,91 @@ test "another material's costs aren't for the job that an early break cut short"
 
   // That's 2 minutes at $1, and 2 of an edge's 26.6 minutes at $6.
   expect tab.texts(css(".readout dd")) == ["200 m/min", "32 min", "27 min", "$2.45"]
+}
+
+fn verdict(tab: BrowserTab) -> Text { tab.texts(css(".verdict h3"))[0] }
+
+// Returns the typical life and "Change after", at the speed of the last job in a material.
+fn lives_in(tab: BrowserTab, material: Str) -> (F64, F64) {
+  tab.click(css("[role=tab]", text: material))
+  minutes = tab.texts(css(".readout dd")).filter_map(it => it.strip_suffix(" min")?.to_float())
+  (minutes[0], minutes[1])
+}
+
+fn batch_log() -> List<Edge> {
+  each(batch_six(), five_times(batch_six()), five_times(batch_six()).map(part_by_part))
+}
+
+test "a fresh edge runs the batch and the start of the next job, and is changed near its end" {
+  set_time_limit(120s)
+  tab = open_with([tool_with(batch_log())])
+  plan_part(tab, "4140", "200", "2")
+  for _ in 0..8 {
+    expect verdict(tab) == "Run it"
+    tab.click(css("#log"))
+  }
+
+  plan_part(tab, "304", "150", "1.5")
+  for done in 0..6 {
+    expect done >= 2 or verdict(tab) == "Run it"
+    tab.click(css("#log"))
+  }
+
+  expect verdict(tab) == "Change the edge first"
+}
+
+test "neither the batch nor the next job is promised far beyond what edges have done" {
+  tab = open_with([tool_with(batch_log())])
+  expect 7.0 <= lives_in(tab, "304").1 <= 25.0
+  expect 16.0 <= lives_in(tab, "4140").1 <= 32.0
+  plan_part(tab, "304", "150", "35")
+  expect verdict(tab) == "Too much for one edge"
+  plan_part(tab, "4140", "200", "40")
+  expect verdict(tab) == "Too much for one edge"
+}
+
+test "batches that differ a little don't make the last job look gentle" {
+  edges = [7, 8, 9].flat_map(steel => [13, 15, 16, 16, 17, 19].map(all => {
+    edge(:worn, [steel_parts(steel), stainless_parts(all - steel)])
+  }))
+
+  expect 7.0 <= lives_in(open_with([tool_with(edges)]), "304").1 <= 25.0
+}
+
+fn finished_at(speed: Int, minutes: F64, counts: [Int]) -> List<Edge> {
+  five_times(counts.map(parts => edge(:worn, [
+    steel_parts(8),
+    job("4140", speed, minutes, parts: parts),
+  ])))
+}
+
+fn taylors_n(tab: BrowserTab) -> F64 {
+  words = tab.texts(css(".life p"))[0]
+  words.strip_prefix("Taylor's n is ")?.strip_suffix(".")?.to_float() else panic("it's no number")
+}
+
+test "finishing each edge at a slower speed doesn't make that speed look harmless" {
+  edges = finished_at(170, 2.4, [8, 11, 13, 13, 15, 18])
+  tab = open_with([tool_with(edges, current: [steel_parts(7)])])
+  expect verdict(tab) == "Run it" and 0.15 <= taylors_n(tab) <= 0.40
+  plan_part(tab, "4140", "170", "2.4")
+  expect 25.0 <= lives_in(tab, "4140").1 <= 70.0
+}
+
+test "nor does finishing each edge at a faster one" {
+  tab = open_with([tool_with(finished_at(240, 1.6, [3, 4, 5, 5, 6, 7]))])
+  expect 0.15 <= taylors_n(tab) <= 0.40
+}
+
+test "edges that cut only the batch's material settle the split" {
+  tab = open_with([tool_with(batch_six() + plain_six())])
+  expect 30.0 <= lives_in(tab, "4140").0 <= 34.0 and 21.0 <= lives_in(tab, "304").0 <= 28.0
+}
+
+test "the start of the next job is run though every edge ended at the same part" {
+  tab = open_with([tool_with(mixed_edges(6), current: [steel_parts(8)])])
+  plan_part(tab, "304", "150", "1.5")
+  expect verdict(tab) == "Run it"
+  tab.click(css("#log"))
+  expect verdict(tab) == "Run it"
 }

@@ -36,6 +36,18 @@ pub fn mixed_edges(count: Size) -> List<Edge> {
   List.filled(count, edge(:worn, [steel_parts(8), stainless_parts(8)]))
 }
 
+// Each of these cut 8 steel parts, and then wore out on stainless ones.
+pub fn batch_six() -> List<Edge> {
+  [5, 7, 8, 8, 9, 11].map(count => edge(:worn, [steel_parts(8), stainless_parts(count)]))
+}
+
+pub fn five_times(edges: [Edge]) -> List<Edge> { edges.flat_map(it => List.filled(5, it)) }
+
+// The same edge, with each part logged as a job of its own.
+pub fn part_by_part(whole: Edge) -> Edge {
+  edge(whole.outcome, whole.jobs.flat_map(it => List.filled(it.parts, Job { ..it, parts: 1 })))
+}
+
 // Generated names seldom repeat and generated numbers are mostly wild, so these stand in for a job.
 pub data Sketch { is_steel: Bool, speed: u8, minutes: u8 }
 
