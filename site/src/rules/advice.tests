@@ -158,3 +158,49 @@ test "the verdict, the chance, the limit and the time to change after all agree"
   expect Adviser(learned, [], caution).outlook([part]).fits()
     == (part.total_minutes() <= life.usable())
 }
+
+// A shop that cuts the same batch with every edge, and then other work until the edge comes out.
+// `runs` has each edge's minutes of that work.
+data Routine { runs: List<F64>, edges: List<Edge> }
+
+// The runs may be all alike, or lean either way. Some edges come out good, or cut only brass.
+fn random_routine(edit rng: random.Rng, batch: [Job], other: Job) -> Routine {
+  (width, lean) = (0.3 * F64(rng.below(4)), (2.0 * rng.float() - 1.0).exp())
+  good_chance = 0.2 * F64(rng.below(3))
+  var routine = Routine { runs: [], edges: [] }
+  for i in 0..[6, 30, 150][rng.below(3)] {
+    run = cut_to(1.0 + width * (rng.float().pow(lean) - 0.5), other)
+    is_good = i >= 6 and rng.float() < good_chance
+    routine.runs.push(run.total_minutes())
+    routine.edges.push(edge(if is_good { :still_good } else { :worn }, batch + [run]))
+  }
+
+  for _ in 0..6 * rng.below(2) {
+    routine.edges.push(edge(:worn, [job("Brass", 300, 30.0 * (0.2 * rng.normal()).exp())]))
+  }
+
+  routine
+}
+
+test "a set batch is run, and neither it nor the work after it is promised twice over" (seed: Int) {
+  var rng = random.new(seed), batch = List<Job>()
+  for i in 0..1 + rng.below(3) { batch.push(job("M{i}", 200, 5.0 + 10.0 * rng.float())) }
+  routine = random_routine(edit rng, batch, job("Other", 150, 5.0 + 25.0 * rng.float()))
+  learned = model_of(routine.edges)
+
+  (shortest, longest) = (routine.runs.min() else 0.0, routine.runs.max() else 0.0)
+  expect verdict_after(learned, batch + [job("Other", 150, shortest / 4.0)]) == :run
+  expect verdict_after(learned, batch + [job("Other", 150, longest)]) != :run
+  expect verdict_after(learned, [job("Other", 150, 2.0 * longest)]) != :run
+  expect verdict_after(learned, batch + batch) != :run
+}
+
+test "a set batch, and then another speed until the end, leave n near the handbook's" (seed: Int) {
+  var rng = random.new(seed)
+  speed = 150 + rng.below(100)
+
+  // By the handbook, this is from a half to twice the batch's wear.
+  minutes = 16.0 * (200.0 / F64(speed)).powi(4) * (0.5 + 1.5 * rng.float())
+  routine = random_routine(edit rng, [job("Steel", 200, 16.0)], job("Steel", speed, minutes))
+  expect 0.15 < (model_of(routine.edges).exponent("Steel") else 0.0) < 0.4
+}

@@ -173,6 +173,29 @@ test "about one edge in ten wears out before its allowance, in shops that pull m
   expect 0.07 < chances / 150.0 < 0.13
 }
 
+// The edge cuts steel for a time that's chosen beforehand, and then iron until it wears out.
+fn random_career(edit rng: random.Rng, scatter: F64) -> Edge {
+  (life, planned) = ((scatter * rng.normal()).exp(), 0.05 + 0.9 * rng.float())
+  steel = job_using(min(life, planned), "Steel", 160 + rng.below(100))
+  if life < planned + 0.001 { return edge(:worn, [steel]) }
+  edge(:worn, [steel, job_using(life - planned, "Iron", 80 + rng.below(50))])
+}
+
+test "each material's limit is right by itself, in shops that always finish edges in one" {
+  var rng = random.new(7), chances = [0.0, 0.0]
+  for _ in 0..60 {
+    var edges = List<Edge>()
+    for _ in 0..60 { edges.push(random_career(edit rng, 0.2)) }
+    model = model_of(edges)
+    for i, whole in [job_using(1.0, "Steel", 200), job_using(1.0, "Iron", 100)] {
+      wear = model.wear([whole])
+      chances[i] += normal.below((wear.limit(:general) / wear.share).ln() / 0.2)
+    }
+  }
+
+  expect chances.all(sum => 0.07 < sum / 60.0 < 0.13)
+}
+
 test "any log at all gives finite lives that don't rise with speed" (
   edges: List<Edge>,
   grade: Grade,

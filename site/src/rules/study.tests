@@ -1,7 +1,7 @@
 import ./advice { Adviser }
 import ./example
 import ./logbook { Caution, Edge, Grade, Outcome }
-import ./samples { Sketch, edges_of }
+import ./samples { Sketch, edge, edges_of, part_by_part }
 
 test "whatever the log, advice keeps to its speeds and stops short of a typical life" (
   sketches: List<(Outcome, Sketch, Sketch?)>,
@@ -65,6 +65,20 @@ test "a break changes nothing if it's before half a life, and is a whole life ot
   }
 
   expect advice_from(edges, part, grade) == advice_from(as_meant, part, grade)
+}
+
+test "parts that are logged one at a time give the same advice as a batch" (
+  sketches: List<(Outcome, Sketch, Sketch?)>,
+  count: u8,
+  next: Sketch,
+  grade: Grade,
+) {
+  batched = edges_of(sketches).map(finished => {
+    edge(finished.outcome, finished.jobs.map(it => Job { ..it, parts: 2 + Int(count) % 9 }))
+  })
+
+  expect advice_from(batched.map(part_by_part), next.job(), grade)
+    == advice_from(batched, next.job(), grade)
 }
 
 // These come from a separate implementation, which searches a grid and has no derivatives.
