@@ -1,7 +1,9 @@
 import random
 import ./evidence
 import ./logbook { Edge, Grade, Outcome, as_float }
-import ./samples { Sketch, edge, edges_of, job, known_tool }
+import ./samples {
+  Sketch, batch_six, edge, edges_of, job, known_tool, stainless_parts, steel_parts,
+}
 
 fn model_of(edges: [Edge], grade: Grade = :carbide) -> Model {
   model.learn(evidence.trials_of(edges), grade)
@@ -203,4 +205,13 @@ test "a set batch, and then another speed until the end, leave n near the handbo
   minutes = 16.0 * (200.0 / F64(speed)).powi(4) * (0.5 + 1.5 * rng.float())
   routine = random_routine(edit rng, [job("Steel", 200, 16.0)], job("Steel", speed, minutes))
   expect 0.15 < (model_of(routine.edges).exponent("Steel") else 0.0) < 0.4
+}
+
+test "a good edge vouches for its own batch, though it went on to the job that ends the others" {
+  iron = job("Iron", 100, each(4.0, 10.0, 14.0))
+  touch = edge(:worn, [job("Iron", 100, 0.1), job("Brass", 300, 40.0)])
+  good = List.filled(6, edge(:still_good, [iron, stainless_parts(1)]))
+  learned = model_of(batch_six() + [touch] + good)
+  expect verdict_after(learned, [cut_to(0.7, iron)]) == :run
+  expect verdict_after(learned, [steel_parts(8), stainless_parts(2)]) == :run
 }

@@ -4,6 +4,9 @@
 // normally from edge to edge. So a worn edge pulls its sum toward 1. One that was still good only
 // objects if its sum is large, which statisticians call censoring. Loose starting beliefs fill in
 // whatever a short log can't tell.
+//
+// An edge is also likelier to wear out in a given minute if that minute takes more of its life. So
+// curves that call its fatal job gentle are surprised, however well they make the sums agree.
 import ./evidence { Lesson }
 import ./matrix { Factored, Symmetric }
 import ./normal
@@ -24,7 +27,9 @@ const max_steps = 60
 // The search stops within about a hundredth of a standard deviation. This is the square of that.
 const close_enough = 1e-4
 
-pub data Sample { cuts: List<Cut>, lesson: Lesson }
+// `fatal` is the job that the edge wore out in, if it had others to get through first. `count` is
+// how many edges the sample stands for.
+pub data Sample { cuts: List<Cut>, lesson: Lesson, fatal: Cut? = none, count: Int = 1 }
 
 // `scatter` is the standard deviation of the logarithm of life between edges, and `precision` says
 // how firmly the log pins down the curves.
@@ -32,13 +37,16 @@ pub data Fit { curves: List<F64>, scatter: F64, precision: Factored }
 
 data Problem { samples: [Sample], beliefs: List<Belief> }
 
-pub fn fit(samples: [Sample], material_count: Size, usual_exponent: F64) -> Fit {
-  usual = List.filled_by(2 * material_count, i => if i % 2 == 0 {
+// The curves that are believed before any edge is seen.
+pub fn usual_curves(material_count: Size, usual_exponent: F64) -> List<F64> {
+  List.filled_by(2 * material_count, i => if i % 2 == 0 {
     usual_life.ln()
   } else {
     -usual_exponent.ln()
   })
+}
 
+pub fn fit(samples: [Sample], usual: [F64]) -> Fit {
   problem = Problem { samples, beliefs: beliefs_in(usual) }
 
   // Each fit starts from the last, which is usually close.
@@ -54,6 +62,12 @@ pub fn fit(samples: [Sample], material_count: Size, usual_exponent: F64) -> Fit 
 // Fits as if the starting beliefs had been these curves.
 pub fn refit(samples: [Sample], start: [F64], scatter: F64) -> List<F64> {
   Problem { samples, beliefs: beliefs_in(start) }.fit_at(scatter, start).curves
+}
+
+// The same curves, pinned down by these samples alone.
+pub fn Fit.resting_on(self, samples: [Sample]) -> Fit {
+  problem = Problem { samples, beliefs: beliefs_in(@curves) }
+  Fit { ..self, precision: problem.slopes(@curves, @scatter).1 }
 }
 
 // How firmly the starting beliefs alone pin down that many of the curves' numbers.
@@ -76,14 +90,20 @@ fn Problem.surprise(self, curves: [F64], scatter: F64) -> F64 {
   var total = 0.0
   for i, belief in @beliefs { total += belief.surprise(curves[i]) }
   for sample in @samples {
-    z = taylor.share_of(curves, sample.cuts).ln() / scatter
-    total += match sample.lesson {
-      :whole_life => z * z / 2.0 + scatter.ln()
-      :at_least => -normal.ln_above(z)
-    }
+    total += F64(sample.count) * sample.surprise(curves, scatter)
   }
 
   total
+}
+
+fn Sample.surprise(self, curves: [F64], scatter: F64) -> F64 {
+  share = taylor.share_of(curves, @cuts)
+  z = share.ln() / scatter
+  fatal_part = if @fatal is some(cut) { taylor.share_of(curves, [cut]) / share } else { 1.0 }
+  match @lesson {
+    :whole_life => z * z / 2.0 + scatter.ln() - fatal_part.ln()
+    :at_least => -normal.ln_above(z)
+  }
 }
 
 // The determinant allows for all the curves near the best (Laplace's approximation). Without it, a
@@ -132,13 +152,19 @@ fn Problem.slopes(self, curves: [F64], scatter: F64) -> (List<F64>, Factored) {
   var gradient = List.filled_by(curves.size, i => (curves[i] - @beliefs[i].usual) * firmness[i])
   var precision = Symmetric.diagonal(firmness)
   for sample in @samples {
-    tangent = tangent_of(curves, sample.cuts)
+    (tangent, count) = (tangent_of(curves, sample.cuts), F64(sample.count))
     (pull, weight) = influence(sample.lesson, tangent.share.ln() / scatter)
 
     // This turns the share's gradient into z's.
     scale = 1.0 / (tangent.share * scatter)
-    matrix.add_scaled(edit gradient, tangent.gradient, pull * scale)
-    precision.add_outer(tangent.gradient, weight * scale * scale)
+    matrix.add_scaled(edit gradient, tangent.gradient, count * pull * scale)
+    precision.add_outer(tangent.gradient, count * weight * scale * scale)
+
+    // This is how the logarithm of the fatal job's part of the sum changes.
+    var rise = tangent_of(curves, [sample.fatal else continue]).ln_gradient()
+    matrix.add_scaled(edit rise, tangent.gradient, -1.0 / tangent.share)
+    matrix.add_scaled(edit gradient, rise, -count)
+    precision.add_outer(rise, count)
   }
 
   (gradient, precision.factor())

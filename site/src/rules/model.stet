@@ -1,6 +1,7 @@
 // What's been learned about one tool: how long it lasts in each material, and how sure that is.
+import ./career { Career, Reading, read_edges }
 import ./evidence { Trial }
-import ./fitting { Fit, Sample }
+import ./fitting { Fit }
 import ./logbook { Caution, Edge, Grade, Job, Name }
 import ./rivals { rivals_of }
 import ./taylor { Cut }
@@ -15,7 +16,7 @@ const early_share = 0.495
 data Learned { material: Name, ln_reference_speed: F64 }
 
 // The curves that best explain some trials.
-data Estimate { learned: List<Learned>, samples: List<Sample>, fit: Fit }
+data Estimate { learned: List<Learned>, reading: Reading }
 
 // `trials` are those that it learned from, which leaves out the early breaks.
 pub type Model {
@@ -42,8 +43,8 @@ pub fn learn(trials: [Trial], grade: Grade) -> Model {
     trials: counted,
     early_breaks: trials.filter(trial => judge.finds_early(trial)),
     learned: best.learned,
-    fit: best.fit,
-    rivals: rivals_of(best.fit, best.samples),
+    fit: best.reading.fit,
+    rivals: rivals_of(best.reading),
   }
 }
 
@@ -55,7 +56,7 @@ fn judge_among(trials: [Trial], grade: Grade) -> Estimate {
 fn Estimate.finds_early(self, trial: Trial) -> Bool {
   if not trial.is_break { return false }
   cuts = cuts_of(@learned, trial.jobs)
-  cuts.size == trial.jobs.size and taylor.share_of(@fit.curves, cuts) < early_share
+  cuts.size == trial.jobs.size and taylor.share_of(@reading.fit.curves, cuts) < early_share
 }
 
 spec fn counted_by(judge: Estimate, trials: [Trial]) -> [Trial] {
@@ -93,17 +94,14 @@ fn estimate(trials: [Trial], grade: Grade) -> Estimate {
     .map(material => Learned { material, ln_reference_speed: ln_usual_speed(trials, material) })
 
   // A good edge may have cut materials that have no curve. It lasted at least the rest of its jobs.
-  samples = trials
-    .map(trial => Sample { cuts: cuts_of(learned, trial.jobs), lesson: trial.lesson })
-    .filter(sample => not sample.cuts.is_empty())
-
-  fit = fitting.fit(samples, learned.size, grade.usual_exponent)
-  Estimate { learned, samples, fit }
+  careers = trials.filter_map(trial => Career.of(cuts_of(learned, trial.jobs), trial.lesson))
+  usual = fitting.usual_curves(learned.size, grade.usual_exponent)
+  Estimate { learned, reading: read_edges(careers, usual) }
 }
 
 fn ln_usual_speed(trials: [Trial], material: Str) -> F64 {
   worn = trials.filter(trial => trial.lesson == :whole_life)
-  jobs = worn.flat_map(trial => trial.jobs).filter(job => job.material == material)
+  jobs = worn.flat_map(trial => logbook.merged(trial.jobs)).filter(job => job.material == material)
   jobs.sum(job => job.total_minutes() * F64(job.speed).ln()) / jobs.sum(job => job.total_minutes())
 }
 

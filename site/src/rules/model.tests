@@ -131,9 +131,15 @@ test "a material that's only been seen in one mix may have done nearly all the w
 }
 
 test "a material that edges have barely touched still gets a cautious limit" {
-  touched = edge(:worn, [job_using(1.0, "Steel", 200), job("Titanium", 60, 0.05)])
+  touched = edge(:worn, [job("Titanium", 60, 0.05), job_using(1.0, "Steel", 200)])
   life = model_of(steel_edges() + [touched]).life("Titanium", 60, :general) else panic("it's known")
   expect life.usable() < 0.15 * life.typical
+}
+
+test "a material in which an edge wore out at once isn't taken for a gentle one" {
+  touched = edge(:worn, [job_using(1.0, "Steel", 200), job("Titanium", 60, 0.05)])
+  life = model_of(steel_edges() + [touched]).life("Titanium", 60, :general) else panic("it's known")
+  expect life.typical < 2.0 and life.usable() < 0.5 * life.typical
 }
 
 // Returns an edge's jobs, which add up to `share` of a typical life.

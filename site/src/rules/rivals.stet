@@ -5,6 +5,7 @@
 // in the curves' numbers. But if every edge cut the same two metals, a long step can give one of
 // them more wear than the edges had in all. So each rival is then fitted back to the edges.
 import random
+import ./career { Reading }
 import ./fitting { Fit, Sample }
 import ./matrix { Symmetric }
 import ./taylor { Cut, Tangent, tangent_of }
@@ -14,8 +15,14 @@ const least_pairs = 64
 // An edge that the rivals have to answer to, and its share by the best fit.
 data Witness { sample: Sample, best: Tangent }
 
-pub fn rivals_of(best: Fit, samples: [Sample]) -> List<List<F64>> {
-  witnesses = witnesses_among(best, samples)
+pub fn rivals_of(reading: Reading) -> List<List<F64>> {
+  best = reading.fit
+
+  // Where the split is in doubt, a rival must still let the edges get through their batches.
+  in_doubt = reading.batches
+    .map(sample => Witness { sample, best: tangent_of(best.curves, sample.cuts) })
+    .filter(batch => not batch.is_pinned_by(best.precision, best.scatter))
+  witnesses = witnesses_among(best, reading.samples) + in_doubt
   draws(best.curves.size).map(draw => {
     step = best.precision.solve_upper(draw)
     var start = best.curves
