@@ -67,6 +67,10 @@ pub view EdgeDialog(
   <dialog.AlertDialog class="roomy" aria-label={@title} on.close={on.close()}>
     <form on.submit={save()}>
       <h2>{@title}</h2>
+      <p>
+        "List the jobs in the order that they were cut. The order matters, since an edge is taken "
+        "to have got through its earlier jobs and ended in its last."
+      </p>
       <JobRows drafts={edit @drafts} setup={setup} materials={materials}/>
       <EndingFields ending={edit @ending}/>
       if @is_incomplete {

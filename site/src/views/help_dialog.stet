@@ -16,6 +16,13 @@ pub view HelpDialog(on.close) {
           "Five minutes of a cut that an edge would survive for twenty uses 25% of it. The next job "
           "adds its own share, in any material. A typical edge is worn out at 100%."
         </dd>
+        <dt>"An edge wears out in its last job"</dt>
+        <dd>
+          "It got through the earlier ones, so their order matters. If the last job ran longer on "
+          "some edges than on others, that shows that edges differ, and not that the job is gentle. "
+          "If you always cut the same batch first, the split of the wear is a guess until some "
+          "edges cut just one of the jobs."
+        </dd>
         <dt>"Each ending means something different"</dt>
         <dd>
           "An edge that wore out shows a whole life. One that was removed still good shows only that "

@@ -50,6 +50,12 @@ test "a past edge is copied in, with one spelling for its material, and is learn
   expect tab.is_visible("Dec 1, 2025") and tab.texts(css("#used")) == ["33%"]
 }
 
+test "the form for a past edge says that the order of its jobs matters" {
+  tab = open_with([known_tool()])
+  tab.click(each("Add a past edge", "Correct edge 4"))
+  expect tab.has_text(css("dialog form"), "List the jobs in the order that they were cut.")
+}
+
 test "calling a worn edge a collision takes it out of what's learned, as deleting it does" {
   var tool = known_tool([job("Steel", 200, 10.0)])
   tool.add_edge(edge(:worn, [job("Steel", 300, 0.5)]))
