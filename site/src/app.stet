@@ -19,6 +19,12 @@ live open_tool = state.tools.get(state.open_id else 0)
 view Page() {
   <TopBar/>
   <main>
+    if state.is_unsaved {
+      <p class="alert danger unsaved" role="alert">
+        "The log couldn't be saved, perhaps because this browser's storage is full. Your latest "
+        "changes are only in this tab, so download a backup before you close or reload it."
+      </p>
+    }
     if state.is_unreadable {
       <p class="alert danger" role="alert">
         "The log that's saved in this browser couldn't be read. Restore a backup if you have one."

@@ -9,11 +9,18 @@ const undo_steps = 100
 
 var history = undo.History<Shop>.new(undo_steps)
 
-// Undoing past another tab's change would erase it, so that clears the history.
-live saved = storage.slot("shop", first_shop(), area: :unsent, on.outside_change: @history.clear())
+// Undoing past another tab's change would erase it, so that clears the history. The slot's own
+// notice of a failed save doesn't come back once it's dismissed, so the page draws `is_unsaved`.
+live saved = storage.slot(
+  "shop",
+  first_shop(),
+  area: :unsent,
+  shows_notice: false,
+  on.outside_change: @history.clear(),
+)
 
 // Each tab has its own, since it may stand beside its own machine.
-live chosen = storage.slot("open tool", 0, area: :session)
+live chosen = storage.slot("open tool", 0, area: :session, shows_notice: false)
 
 pub live tools = @saved.value.tools
 
@@ -24,6 +31,7 @@ pub live open_id = if @tools.has(@chosen.value) {
 }
 
 pub live is_unreadable = @saved.is_unreadable
+pub live is_unsaved = @saved.has_failed
 pub live can_undo = @history.can_undo()
 pub live can_redo = @history.can_redo()
 

@@ -37,6 +37,13 @@ main {
 
 .top-bar img { width: 1.75rem }
 
+/* It stays in sight below the bar, since jobs are logged further down the page. */
+.unsaved {
+  position: sticky;
+  top: 4.5rem;
+  z-index: 4;
+}
+
 .example {
   display: flex;
   flex-wrap: wrap;
