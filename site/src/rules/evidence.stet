@@ -20,7 +20,20 @@ fn trial_of(edge: Edge) -> Trial? {
   Trial { jobs: edge.jobs, lesson: try lesson_of(edge.outcome), is_break: edge.outcome == :broke }
 }
 
+// What an edge that didn't collide has to be taken for. It's worded apart from `lesson_of`, so that
+// a slip in that table can't change both.
+pub spec fn as_meant(edge: Edge) -> Trial {
+  Trial {
+    jobs: edge.jobs,
+    lesson: if edge.outcome == :still_good { :at_least } else { :whole_life },
+    is_break: edge.outcome == :broke,
+  }
+}
+
 pub fn trials_of(edges: [Edge]) -> List<Trial> {
+  // Each edge that didn't collide is there once, in its place.
+  claim result == edges.filter(edge => edge.outcome != :collision).map(as_meant)
+
   // Only an edge that wore out or broke by itself is taken for a whole life.
   claim every trial in result {
     any edge in edges {
@@ -42,13 +55,23 @@ pub proof fn a_collision_changes_nothing(before: [Edge], crashed: Edge, after: [
   claim trials_of(before + [crashed] + after) == trials_of(before + after)
 }
 
-pub fn Trial.cuts(self, material: Str) -> Bool { @jobs.any(job => job.material == material) }
+pub fn Trial.cuts(self, material: Str) -> Bool {
+  claim result == any job in @jobs { job.material == material }
+
+  @jobs.any(job => job.material == material)
+}
 
 // A material has a life to learn only once an edge that cut it has reached the end of its own.
 pub fn worn_materials(trials: [Trial]) -> List<Name> {
   claim every material in result {
     any trial in trials { trial.lesson == :whole_life and trial.cuts(material) }
   }
+
+  claim every trial in trials {
+    trial.lesson == :at_least or every job in trial.jobs { result.has(job.material) }
+  }
+
+  claim every i in 0..result.size { not result[..i].has(result[i]) }
 
   materials_of(trials.filter(trial => trial.lesson == :whole_life).flat_map(trial => trial.jobs))
 }

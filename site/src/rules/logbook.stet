@@ -167,6 +167,13 @@ pub fn Tool.last_job_in(self, material: Str) -> Job? {
 
 // Each material once, in the order that they were first cut.
 pub fn materials_of(jobs: [Job]) -> List<Name> {
+  claim every material in result {
+    any job in jobs { job.material == material }
+  }
+
+  claim every job in jobs { result.has(job.material) }
+  claim every i in 0..result.size { not result[..i].has(result[i]) }
+
   var materials = List<Name>()
   for job in jobs {
     if not materials.has(job.material) { materials.push(job.material) }
