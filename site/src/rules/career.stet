@@ -14,10 +14,15 @@ const comfort = 2.0
 const most_batches_counted = 4
 
 // An edge's work in order. Cuts in a row at one speed in one material are one job.
-pub type Career { earlier: List<Cut>, last: Cut, lesson: Lesson }
+pub type Career { earlier: List<Cut>, last: Cut, pub readonly lesson: Lesson }
 
 // Returns none if there are no cuts.
 pub fn Career.of(cuts: [Cut], lesson: Lesson) -> Career? {
+  claim (result is none) == cuts.is_empty()
+  claim if result is some(career) {
+    career.lesson == lesson and career.last.material == cuts[cuts.size - 1].material
+  }
+
   var jobs = List<Cut>()
   for cut in cuts {
     if jobs.last() is some(job) and job.material == cut.material and job.ln_speed == cut.ln_speed {
@@ -38,10 +43,62 @@ fn Career.cuts(self) -> List<Cut> { @earlier + [@last] }
 // The best fit, and what its rivals must answer to. `batches` is work that worn edges got through.
 pub data Reading { fit: Fit, samples: List<Sample>, batches: List<Sample> }
 
+// All that a sample has to keep of its edge. Its minutes may be scaled, as `as_luck` does.
+spec data Outline { lesson: Lesson, count: Int, work: [(Size, F64)] }
+
+spec fn work_in(cuts: [Cut]) -> [(Size, F64)] { cuts.map(cut => (cut.material, cut.ln_speed)) }
+
+spec fn edge_outline(career: Career) -> Outline {
+  Outline { lesson: career.lesson, count: 1, work: work_in(career.earlier + [career.last]) }
+}
+
+spec fn sample_outline(sample: Sample) -> Outline {
+  Outline { lesson: sample.lesson, count: sample.count, work: work_in(sample.cuts) }
+}
+
+// Each of these says no more than that an edge got through its earlier jobs.
+spec fn are_batches(samples: [Sample], careers: [Career]) -> Bool {
+  every sample in samples {
+    sample.lesson == :at_least and any career in careers { identical(sample.cuts, career.earlier) }
+  }
+}
+
+// Each edge is there once, with its own lesson, and nothing else is there but batches. So a good
+// edge is never a whole life, and a worn one is never dropped or counted twice.
+spec fn is_true_to(samples: [Sample], careers: [Career]) -> Bool {
+  samples.size >= careers.size
+    and is_permutation(samples[..careers.size].map(sample_outline), careers.map(edge_outline))
+    and are_batches(samples[careers.size..], careers)
+}
+
+// Taking the sure edges last, and adding their batches, keeps the samples true to the edges.
+proof fn regrouped(careers: [Career], others: [Career], sure: [Career], samples: [Sample]) {
+  require is_permutation(others + sure, careers)
+  require identical(samples.map(sample_outline), (others + sure).map(edge_outline))
+  claim is_permutation(samples.map(sample_outline), careers.map(edge_outline))
+  claim samples.size == careers.size
+
+  permutation_map(others + sure, careers, edge_outline)
+  permutation_size(others + sure, careers)
+}
+
+proof fn with_batches(careers: [Career], samples: [Sample], batches: [Sample]) {
+  require is_permutation(samples.map(sample_outline), careers.map(edge_outline))
+  require samples.size == careers.size and are_batches(batches, careers)
+  claim is_true_to(samples + batches, careers)
+
+  prove identical((samples + batches)[..careers.size], samples)
+  prove identical((samples + batches)[careers.size..], batches)
+}
+
 // The first fit takes each edge as it was logged. It finds how long a last job usually runs, but
 // it also reads a split into how evenly or unevenly those lengths fall, which the log can't bear
 // out. So the edges that were sure to reach their last job are fitted again, as luck alone.
 pub fn read_edges(careers: [Career], usual: [F64]) -> Reading {
+  claim before fitting.fit(given, _) { is_true_to(given, careers) }
+  claim before fitting.refit(given, _, _) { is_true_to(given, careers) }
+  claim is_true_to(result.samples, careers) and are_batches(result.batches, careers)
+
   logged = careers.map(career => career.as_logged())
   first = fitting.fit(logged, usual)
   (sure, others) = split_by_sureness(careers, first)
@@ -52,20 +109,30 @@ pub fn read_edges(careers: [Career], usual: [F64]) -> Reading {
 
   // An edge's luck depends on the split, so the split is found first, and then the scatter.
   rough = rest + sure.map(career => career.as_luck(first.curves, first.curves))
+  prove every career in sure { careers.count_of(career) > 0 }
+  prove are_batches(batches, careers)
+  prove identical(rest.map(sample_outline), others.map(edge_outline))
+  proof regrouped(careers, others, sure, rough)
+  proof with_batches(careers, rough, batches)
   split = fitting.refit(rough + batches, usual, first.scatter)
   samples = rest + sure.map(career => career.as_luck(first.curves, split))
+  proof regrouped(careers, others, sure, samples)
+  proof with_batches(careers, samples, batches)
 
   // A batch bounds the split from one side only, so it doesn't count toward how well that's known.
   fit = fitting.fit(samples + batches, usual).resting_on(samples)
 
   // As luck, a good edge that came out early no longer shows all of its earlier jobs.
   survived = sure.filter(career => career.lesson == :at_least).map(career => career.batch())
+  proof with_batches(careers, samples, survived)
   Reading { fit, samples: samples + survived, batches }
 }
 
 // An edge was sure to reach its last job if the earlier ones were comfortably within a life, and
 // no edge wore out on so little. A good edge counts if such edges wore out in its last material.
 fn split_by_sureness(careers: [Career], first: Fit) -> (List<Career>, List<Career>) {
+  claim is_permutation(result.1 + result.0, careers)
+
   worn = careers.filter(career => career.lesson == :whole_life)
   shortest_life = worn.map(career => share_of(first.curves, career.cuts())).min() else 0.0
   safe = min(shortest_life, (-comfort * first.scatter).exp())
@@ -87,6 +154,9 @@ fn Career.starts_within(self, share: F64, fit: Fit) -> Bool {
 fn Career.batch(self) -> Sample { Sample { cuts: @earlier, lesson: :at_least } }
 
 fn Career.as_logged(self) -> Sample {
+  claim identical(sample_outline(result), edge_outline(self))
+  claim identical(result.cuts, @earlier + [@last])
+
   is_fatal = @lesson == :whole_life and not @earlier.is_empty()
   Sample { cuts: @cuts(), lesson: @lesson, fatal: if is_fatal { some(@last) } else { none } }
 }
@@ -94,6 +164,8 @@ fn Career.as_logged(self) -> Sample {
 // The work that a typical edge would have done after the same earlier jobs, by the `first` curves,
 // all scaled to this edge's share by the `latest`. Edges with one batch then have one mix.
 fn Career.as_luck(self, first: [F64], latest: [F64]) -> Sample {
+  claim identical(sample_outline(result), edge_outline(self))
+
   minutes = @last.minutes * (1.0 - share_of(first, @earlier)) / share_of(first, [@last])
   typical = @earlier + [Cut { ..@last, minutes }]
   luck = share_of(latest, @cuts()) / share_of(latest, typical)
@@ -102,6 +174,8 @@ fn Career.as_luck(self, first: [F64], latest: [F64]) -> Sample {
 
 // For each material that these edges ended in, the most work that one got through before it.
 fn heaviest_batches(worn: [Career], curves: [F64]) -> List<Sample> {
+  claim are_batches(result, worn)
+
   var batches = List<Sample>()
   for material in Set.of(worn.map(career => career.last.material)) {
     alike = worn.filter(career => career.last.material == material)

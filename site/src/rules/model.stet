@@ -36,9 +36,19 @@ pub fn learn(trials: [Trial], grade: Grade) -> Model {
     any trial in result.trials { trial.lesson == :whole_life and trial.cuts(known.material) }
   }
 
+  claim every trial in result.trials {
+    trial.lesson == :at_least or every job in trial.jobs { has_curve(result.learned, job.material) }
+  }
+
+  // The curves and their rivals come from just those trials.
+  spec meant = estimate(result.trials, grade)
+  claim identical(result.learned, meant.learned) and identical(result.fit, meant.reading.fit)
+  claim identical(result.rivals, rivals_of(meant.reading))
+
   judge = judge_among(trials, grade)
   counted = trials.filter(trial => not judge.finds_early(trial))
   best = if counted.any(trial => trial.is_break) { estimate(counted, grade) } else { judge }
+  prove identical(best, estimate(counted, grade))
   Model {
     trials: counted,
     early_breaks: trials.filter(trial => judge.finds_early(trial)),
@@ -90,13 +100,44 @@ pub proof fn an_early_break_changes_nothing(
 }
 
 fn estimate(trials: [Trial], grade: Grade) -> Estimate {
+  // A material has a curve just if an edge that cut it reached the end of its life.
+  claim every known in result.learned {
+    any trial in trials { trial.lesson == :whole_life and trial.cuts(known.material) }
+  }
+
+  claim every trial in trials {
+    trial.lesson == :at_least or every job in trial.jobs { has_curve(result.learned, job.material) }
+  }
+
+  claim identical(
+    result.reading,
+    read_edges(
+      careers_of(result.learned, trials),
+      fitting.usual_curves(result.learned.size, grade.usual_exponent),
+    ),
+  )
+
   learned = evidence.worn_materials(trials)
     .map(material => Learned { material, ln_reference_speed: ln_usual_speed(trials, material) })
-
-  // A good edge may have cut materials that have no curve. It lasted at least the rest of its jobs.
-  careers = trials.filter_map(trial => Career.of(cuts_of(learned, trial.jobs), trial.lesson))
   usual = fitting.usual_curves(learned.size, grade.usual_exponent)
-  Estimate { learned, reading: read_edges(careers, usual) }
+  Estimate { learned, reading: read_edges(careers_of(learned, trials), usual) }
+}
+
+spec fn has_curve(learned: [Learned], material: Str) -> Bool {
+  any known in learned { known.material == material }
+}
+
+// A good edge may have cut materials that have no curve. It lasted at least the rest of its jobs.
+fn careers_of(learned: [Learned], trials: [Trial]) -> List<Career> {
+  // Each trial that cut a material with a curve is there once, with its own jobs and lesson.
+  spec usable = trials.filter(trial => any job in trial.jobs { has_curve(learned, job.material) })
+  claim result.size == usable.size
+  claim every i, trial in usable {
+    result[i].lesson == trial.lesson
+      and identical(some(result[i]), Career.of(cuts_of(learned, trial.jobs), trial.lesson))
+  }
+
+  trials.filter_map(trial => Career.of(cuts_of(learned, trial.jobs), trial.lesson))
 }
 
 fn ln_usual_speed(trials: [Trial], material: Str) -> F64 {
@@ -112,12 +153,22 @@ fn cut_of(learned: [Learned], material: Str, speed: Int, minutes: F64) -> Cut? {
 }
 
 fn cuts_of(learned: [Learned], jobs: [Job]) -> List<Cut> {
+  // Each job in a material with a curve is there once, in order, with all of its minutes.
+  spec known = jobs.filter(job => has_curve(learned, job.material))
+  claim result.size == known.size
+  claim every i, job in known {
+    learned.get(result[i].material)?.material == job.material
+      and identical(result[i].minutes, job.total_minutes())
+  }
+
   jobs.filter_map(job => cut_of(learned, job.material, job.speed, job.total_minutes()))
 }
 
 pub fn Model.materials(self) -> List<Name> { @learned.map(known => known.material) }
 
 pub fn Model.knows(self, material: Str) -> Bool {
+  claim result == has_curve(@learned, material)
+
   @learned.any(known => known.material == material)
 }
 
