@@ -37,13 +37,23 @@ pub type Adviser {
   caution: Caution,
   used: Wear,
 }
+  // `used` is only kept to save working it out for each part.
+  claim identical(@used, @model.wear(@jobs))
 
 pub fn Adviser.new(model: Model, jobs: [Job], caution: Caution) -> Adviser {
+  claim identical(result.model, model) and result.jobs == jobs and result.caution == caution
+
   Adviser { model, jobs, caution, used: model.wear(jobs) }
 }
 
 // With no jobs to come, this is how the edge stands now.
-pub fn Adviser.outlook(self, coming: [Job]) -> Outlook { @outlook_after(@model.wear(coming)) }
+pub fn Adviser.outlook(self, coming: [Job]) -> Outlook {
+  // The outlook covers all that the edge has cut, and goes by the tool's own setting.
+  claim identical(result.wear, @model.wear(@jobs).plus(@model.wear(coming)))
+  claim result.caution == @caution
+
+  @outlook_after(@model.wear(coming))
+}
 
 fn Adviser.outlook_after(self, needed: Wear) -> Outlook {
   Outlook { used: @used.share, needed: needed.share, wear: @used.plus(needed), caution: @caution }
@@ -52,6 +62,8 @@ fn Adviser.outlook_after(self, needed: Wear) -> Outlook {
 pub fn Adviser.knows_history(self) -> Bool { @jobs.all(job => @model.knows(job.material)) }
 
 fn Adviser.has_tried(self, part: Job) -> Bool {
+  claim result == is_between_tried(@model, part.material, part.speed)
+
   tried_speeds(@model.trials, part.material) is some(range) and range.has(part.speed)
 }
 
@@ -68,6 +80,11 @@ pub spec fn is_between_tried(model: Model, material: Str, speed: Int) -> Bool {
 pub fn Adviser.verdict(self, part: Job) -> Verdict {
   spec is_known = @model.knows(part.material) and every job in @jobs { @model.knows(job.material) }
   claim (result == :run) == (is_known and @has_tried(part) and @outlook([part]).fits())
+
+  // Nobody is told to change an edge that would finish, or to fit a fresh one that wouldn't.
+  spec would_fit_fresh = Adviser(@model, [], @caution).outlook([part]).fits()
+  claim (result == :change_first) == (not @outlook([part]).fits() and would_fit_fresh)
+  claim (result == :too_long) == (not @outlook([part]).fits() and not would_fit_fresh)
 
   // The go-ahead is never given at a speed outside the log, and a spent edge is never excused.
   claim if result == :run { is_between_tried(@model, part.material, part.speed) }
@@ -103,9 +120,23 @@ pub fn Adviser.slowed_to_finish(self, part: Job) -> Job? {
       and is_between_tried(@model, part.material, slowed.speed)
   }
 
+  // It's the same cut, and no faster speed below the part's own would get the go-ahead.
+  claim if result is some(slowed) { slowed == part.at_speed(slowed.speed) }
+  claim every speed: Speed {
+    if (result?.speed else 0) < speed < part.speed
+        and part.at_speed(speed) is some(other)
+        and @verdict(other) returns verdict {
+      verdict != :run
+    }
+  }
+
   if not @model.knows(part.material) or not @knows_history() { return none }
   range = try tried_speeds(@model.trials, part.material)
   for speed in reverse range.slowest..min(range.fastest + 1, part.speed) {
+    invariant every faster in speed..min(range.fastest + 1, part.speed) {
+      part.at_speed(Speed(faster)) is some(other) and not @outlook([other]).fits()
+    }
+
     slowed = try part.at_speed(Speed(speed))
     if @outlook([slowed]).fits() { return slowed }
   }

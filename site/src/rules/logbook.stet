@@ -23,7 +23,14 @@ pub fn Job.total_minutes(self) -> F64 { as_float(@minutes) * F64(@parts) }
 // The same cut at another speed, with the same feed and depth. Its time is rounded up, and it's
 // none if that's too long to log.
 pub fn Job.at_speed(self, speed: Speed) -> Job? {
-  claim if result is some(job) { job.speed == speed and job.material == @material }
+  spec length = @minutes.units * @speed
+  claim (result is none) == (length > 100_000 * 100 * speed)
+  claim if result is some(job) {
+    job.speed == speed
+      and job.material == @material
+      and job.parts == @parts
+      and length <= job.minutes.units * speed < length + speed
+  }
 
   minutes = try Minutes.of(Hundredths.units((@minutes.units * @speed).ceil_div(speed)))
   Job { ..self, speed, minutes }

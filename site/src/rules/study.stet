@@ -16,6 +16,12 @@ pub type Study {
   claim @range.has(@cheapest)
 
 pub fn Study.of(model: Model, setup: Setup, part: Job) -> Study? {
+  spec was_cut = any trial in model.trials { trial.cuts(part.material) }
+  claim (result is not none) == (model.knows(part.material) and was_cut)
+  claim if result is some(study) {
+    identical(study.model, model) and study.setup == setup and study.part == part
+  }
+
   claim if result is some(study) {
     study.cheapest == economy.cheapest_speed(model, setup, part)
       and study.range == evidence.tried_speeds(model.trials, part.material)

@@ -1,0 +1,67 @@
+// What's promised of a tool's log as a whole, from its edges through to the advice. The other
+// files' claims each cover one step of the way, and these see that the steps join up.
+import ./advice { Adviser, is_between_tried }
+import ./evidence { as_meant, trials_of }
+import ./logbook { Edge, Grade, Job, Setup }
+import ./model { Model, learn }
+import ./study { Study }
+
+spec fn was_logged(edges: [Edge], material: Str, speed: Int) -> Bool {
+  any edge in edges {
+    edge.outcome != :collision
+      and any job in edge.jobs { job.material == material and job.speed == speed }
+  }
+}
+
+// Whether edges that didn't collide cut a material both as slowly as this and as fast.
+spec fn is_within_log(edges: [Edge], material: Str, speed: Int) -> Bool {
+  (any slower: Int { slower <= speed and was_logged(edges, material, slower) })
+    and (any faster: Int { faster >= speed and was_logged(edges, material, faster) })
+}
+
+// No speed is recommended that lies outside the log.
+pub proof fn advice_keeps_to_the_log(edges: [Edge], setup: Setup, jobs: [Job], part: Job) {
+  claim if learn(trials_of(edges), setup.grade) returns model
+      and Study.of(model, setup, part) returns some(study) {
+    is_within_log(edges, part.material, study.cheapest)
+  }
+
+  claim if learn(trials_of(edges), setup.grade) returns model
+      and Adviser(model, jobs, setup.caution).slowed_to_finish(part) returns some(slowed) {
+    is_within_log(edges, part.material, slowed.speed)
+  }
+
+  claim if learn(trials_of(edges), setup.grade) returns model
+      and Adviser(model, jobs, setup.caution).verdict(part) returns :run {
+    is_within_log(edges, part.material, part.speed)
+  }
+
+  tried_was_logged(edges, setup.grade, part.material)
+}
+
+proof fn tried_was_logged(edges: [Edge], grade: Grade, material: Str) {
+  claim if learn(trials_of(edges), grade) returns model {
+    every speed: Int {
+      if evidence.was_tried(model.trials, material, speed) { was_logged(edges, material, speed) }
+    }
+  }
+
+  prove if learn(trials_of(edges), grade) returns model {
+    every trial in model.trials { trials_of(edges).count_of(trial) > 0 }
+  }
+}
+
+// Once an edge has worn out in a material, there's always a cheapest speed for it.
+pub proof fn a_worn_edge_gets_advice(edges: [Edge], worn: Edge, setup: Setup, part: Job) {
+  require edges.has(worn) and worn.outcome == :worn
+  require any job in worn.jobs { job.material == part.material }
+
+  claim if learn(trials_of(edges), setup.grade) returns model
+      and Study.of(model, setup, part) returns study {
+    study is not none
+  }
+
+  prove trials_of(edges).has(as_meant(worn))
+  prove if learn(trials_of(edges), setup.grade) returns model { model.trials.has(as_meant(worn)) }
+  prove if learn(trials_of(edges), setup.grade) returns model { model.knows(part.material) }
+}
