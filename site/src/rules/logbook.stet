@@ -96,7 +96,7 @@ pub fn Tool.new(setup: Setup) -> Tool { Tool { setup } }
 
 pub fn Tool.log(edit self, job: Job) {
   claim @current == old @current + [job]
-  claim identical(@finished, old @finished)
+  claim identical(self, Tool { ..old self, current: @current })
 
   @current.push(job)
 }
@@ -109,7 +109,7 @@ pub fn Tool.remove_job(edit self, position: Size, seen: Job) -> Bool {
     @current == old @current[..position] + old @current[position + 1..]
   }
 
-  claim identical(@finished, old @finished)
+  claim identical(self, Tool { ..old self, current: @current })
 
   if @current.get(position) != seen { return false }
   _ = @current.remove(position)
@@ -125,8 +125,11 @@ pub fn Tool.change_edge(edit self, outcome: Outcome, day: time.Date, note: Str) 
   claim if result {
     @finished.get(@last_number) is some(edge)
       and edge.jobs == old @current
-      and edge.outcome == outcome
+      and (edge.outcome, edge.day, edge.note) == (outcome, day, note)
+      and not (old @finished).has(@last_number)
   }
+
+  claim @setup == old @setup
 
   jobs = Jobs.of(@current) else return false
   @add_edge(Edge { jobs, outcome, day, note })
@@ -135,6 +138,11 @@ pub fn Tool.change_edge(edit self, outcome: Outcome, day: time.Date, note: Str) 
 }
 
 pub fn Tool.add_edge(edit self, edge: Edge) {
+  claim @finished.values() == old @finished.values() + [edge]
+  claim @last_number > old @last_number and @finished.get(@last_number) == edge
+  claim every number, other in old @finished { @finished.get(number) == other }
+  claim identical(self, Tool { ..old self, finished: @finished, last_number: @last_number })
+
   @last_number += 1
   @finished[@last_number] = edge
 }
@@ -147,7 +155,7 @@ pub fn Tool.correct_edge(edit self, number: Int, edge: Edge) -> Bool {
     other == number or @finished.get(other) == old @finished.get(other)
   }
 
-  claim @current == old @current
+  claim identical(self, Tool { ..old self, finished: @finished })
 
   if not @finished.has(number) { return false }
   @finished[number] = edge
@@ -160,7 +168,7 @@ pub fn Tool.delete_edge(edit self, number: Int) {
     other == number or @finished.get(other) == old @finished.get(other)
   }
 
-  claim @current == old @current
+  claim identical(self, Tool { ..old self, finished: @finished })
 
   @finished.retain((other, _) => other != number)
 }

@@ -13,6 +13,7 @@ pub fn Shop.new() -> Shop { Shop {} }
 pub fn Shop.add(edit self, tool: Tool) -> ignorable Int {
   claim not old @tools.has(result) and @tools.get(result) == tool
   claim every id, other in old @tools { @tools.get(id) == other }
+  claim identical(@tools.values(), old @tools.values() + [tool]) and result > old @last_id
 
   @last_id += 1
   @tools[@last_id] = tool
@@ -21,22 +22,42 @@ pub fn Shop.add(edit self, tool: Tool) -> ignorable Int {
 
 // Does nothing if the tool has been deleted.
 pub fn Shop.change(edit self, id: Int, make_change: pure fn(edit Tool)) {
+  claim @tools.has(id) == old @tools.has(id)
+  claim every other: Int {
+    other == id or identical(@tools.get(other), old @tools.get(other))
+  }
+
   if edit @tools.get(id) is some(tool) { make_change(edit tool) }
 }
 
-pub fn Shop.delete(edit self, id: Int) { @tools.retain((other, _) => other != id) }
+pub fn Shop.delete(edit self, id: Int) {
+  claim not @tools.has(id) and @last_id == old @last_id
+  claim every other: Int {
+    other == id or identical(@tools.get(other), old @tools.get(other))
+  }
+
+  @tools.retain((other, _) => other != id)
+}
 
 pub fn Shop.add_examples(edit self) {
+  claim every id, tool in old @tools { @tools.get(id) == tool }
+
   for tool in example.tools() { @add(tool) }
 }
 
 pub fn Shop.remove_examples(edit self) {
   claim every id, tool in old @tools { tool.is_example or @tools.get(id) == tool }
+  claim every id, tool in @tools { not tool.is_example and old @tools.get(id) == tool }
 
   @tools.retain((_, tool) => not tool.is_example)
 }
 
 pub fn Shop.replace_tools(edit self, backup: Shop) {
+  claim identical(@tools.values(), backup.tools.values())
+
+  // A form that's open in another tab can't change a restored tool in place of the one it showed.
+  claim every id, _ in @tools { id > old @last_id }
+
   @tools.clear()
   for _, tool in backup.tools { @add(tool) }
 }
