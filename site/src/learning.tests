@@ -1,4 +1,4 @@
-// What the whole page makes of an edge that broke in the cut, and of edges that cut a set batch.
+// What the whole page makes of each way that an edge ends, and of edges that cut a set batch.
 import test_tabs { BrowserTab, css, wait }
 import ./rules/logbook { Edge }
 import ./rules/samples {
@@ -182,4 +182,17 @@ test "the start of the next job is run though every edge ended at the same part"
   expect verdict(tab) == "Run it"
   tab.click(css("#log"))
   expect verdict(tab) == "Run it"
+}
+
+test "logging parts one at a time shows the same figures as logging them together" {
+  (count, headline) = each((3, "Run it"), (7, "Change the edge first"))
+  tab = open_with([tool_with(batch_six() + plain_six(), current: [steel_parts(8)])])
+  plan_part(tab, "304", "150", "1.5")
+  tab.type("Parts cut", "{count}")
+  tab.click(css("#log"))
+  together = figures(tab)
+  expect verdict(tab) == headline and tab.count(css(".jobs li")) == 2
+  tab.click("Undo")
+  for _ in 0..count { tab.click(css("#log")) }
+  expect figures(tab) == together and tab.count(css(".jobs li")) == 1 + count
 }

@@ -1,7 +1,7 @@
 import ./advice { Adviser }
 import ./example
 import ./logbook { Caution, Edge, Grade, Outcome }
-import ./samples { Sketch, edge, edges_of, part_by_part }
+import ./samples { Sketch, edge, edges_of, job, known_tool, part_by_part }
 
 test "whatever the log, advice keeps to its speeds and stops short of a typical life" (
   sketches: List<(Outcome, Sketch, Sketch?)>,
@@ -79,6 +79,41 @@ test "parts that are logged one at a time give the same advice as a batch" (
 
   expect advice_from(batched.map(part_by_part), next.job(), grade)
     == advice_from(batched, next.job(), grade)
+}
+
+// Adding up parts and multiplying by their count round differently, in the last digit or two.
+fn is_same_figure(a: F64, b: F64) -> Bool { a.is_near(b, 1e-9 * b) }
+
+test "parts that are logged one at a time on the edge in the machine count as a batch does" (
+  sketches: List<(Outcome, Sketch, Sketch?)>,
+  done: (Sketch, Sketch),
+  count: u8,
+  next: Sketch,
+  caution: Caution,
+) {
+  // The known tool's edges give both materials a curve, so that every job counts.
+  edges = known_tool().finished.values() + edges_of(sketches)
+  learned = model.learn(evidence.trials_of(edges), :carbide)
+
+  // Each job takes up to half a life, so that the edge may be on either side of its limit.
+  parts = 2 + Int(count) % 9
+  jobs = [done.0, done.1].map(sketch => {
+    cut = sketch.job()
+    life = learned.life(cut.material, cut.speed, caution) else panic("it's known")
+    minutes = life.typical * F64(sketch.minutes) / 510.0 / F64(parts)
+    job(cut.material, cut.speed, minutes.clamp(0.01, 1000.0), parts: parts)
+  })
+
+  (singles, part) = (part_by_part(edge(:worn, jobs)).jobs, next.job())
+  (batch, single) = (Adviser(learned, jobs, caution), Adviser(learned, singles, caution))
+  expect single.verdict(part) == batch.verdict(part)
+  expect single.parts_left(part) == batch.parts_left(part)
+  expect single.slowed_to_finish(part) == batch.slowed_to_finish(part)
+
+  (found, meant) = (single.outlook([part]), batch.outlook([part]))
+  expect meant.used > 0.0 and is_same_figure(found.used, meant.used)
+  expect is_same_figure(found.limit(), meant.limit())
+  expect is_same_figure(found.chance_worn(), meant.chance_worn())
 }
 
 // These come from a separate implementation, which searches a grid and has no derivatives.
