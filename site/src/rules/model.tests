@@ -167,6 +167,20 @@ fn random_shop(edit rng: random.Rng, edge_count: Int, scatter: F64) -> List<Edge
   edges
 }
 
+test "an edge that came out good almost at once shortens no life and no limit" (seed: Int) {
+  var rng = random.new(seed)
+  var edges = random_shop(edit rng, rng.below(12), 0.2)
+  for _ in 0..2 + rng.below(10) { edges.push(random_career(edit rng, 0.2)) }
+  barely_used = List.filled(1 + rng.below(5), edge(:still_good, random_mix(edit rng, 0.01)))
+  (before, after) = (model_of(edges), model_of(edges + barely_used))
+  for (material, speed) in [("Steel", 200), ("Iron", 100)] {
+    was = before.life(material, speed, :general) else continue
+    now = after.life(material, speed, :general) else panic("it's still known")
+    expect now.typical > 0.98 * was.typical
+    expect now.usable() > 0.98 * was.usable()
+  }
+}
+
 test "about one edge in ten wears out before its allowance, in shops that pull many early" {
   var rng = random.new(7), chances = 0.0
   for _ in 0..150 {
