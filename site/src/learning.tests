@@ -32,6 +32,20 @@ test "an edge that broke before half a life changes no figure" {
   expect figures(open_after(plain_six() + [broke_after(each(0.2, 15.0))])) == before
 }
 
+test "a collision changes no figure, in any material" {
+  edges = plain_six() + [edge(:worn, [stainless_parts(10)])]
+  crashed = edge(:collision, [job("304", 400, 50.0), job("4140", 90, 0.2)])
+  [plain, after] = [edges, edges + [crashed]].map(log => {
+    tab = open_after(log)
+    in_steel = figures(tab)
+    tab.click(css("[role=tab]", text: "304"))
+    in_steel + figures(tab)
+  }) else panic("there are two")
+
+  expect plain.has("$2.45") and plain.has("$2.26")
+  expect after == plain
+}
+
 test "an edge that broke after half a life counts as a whole one" {
   tab = open_after(plain_six() + [broke_after(17.0)])
   expect typical_life(tab) == "29 min" and not tab.screen().contains("early")

@@ -52,9 +52,10 @@ pub view SpeedCard(tool: Tool, model: Model, materials: List<Name>, next: Job?, 
   }
 }
 
-// The last job in a material, apart from any that an early break cut short.
+// The last job in a material, apart from any that a collision or an early break cut short.
 fn job_to_cost(tool: Tool, model: Model, material: Str) -> Job? {
-  edges = tool.finished.values().filter(edge => not model.broke_early(edge))
+  edges = tool.finished.values()
+    .filter(edge => edge.outcome != :collision and not model.broke_early(edge))
   (edges.flat_map(edge => edge.jobs) + tool.current).last_where(job => job.material == material)
 }
 
