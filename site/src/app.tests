@@ -1,6 +1,6 @@
 import test_tabs { css, open_tab }
-import ./rules/samples { edge, job, tool_with }
-import ./steps { add_tool, open_empty, open_with }
+import ./rules/samples { edge, job, known_tool, tool_with }
+import ./steps { add_tool, change_edge, open_empty, open_with }
 
 with test_tabs
 
@@ -51,6 +51,34 @@ test "Undo can't erase what another tab did" {
   add_tool(open_tab("/"), "Drill")
   expect first.texts(css(".rack strong")) == ["Rougher", "Drill"]
   expect first.texts(css("h1")) == ["Rougher"] and first.is_disabled("Undo")
+}
+
+test "each tool's advice comes from its own edges, and its own jobs go on it alone" {
+  var drill = tool_with([edge(:worn, [job("Steel", 30, 40.0)])], current: [job("Steel", 30, 4.0)])
+  drill.setup.name = "Drill"
+  tab = open_with([known_tool([job("Steel", 200, 5.0)]), drill])
+  tab.type("Speed, m/min", "30")
+  expect tab.texts(css(".verdict h3, .cost h3"))
+    == ["Outside your logged speeds", "Cheapest at 194 m/min"]
+
+  tab.click(css("[role=tab]", showing: "Drill"))
+  expect tab.texts(css(".verdict h3, .cost h3")) == ["Run it", "Cheapest at 30 m/min"]
+  tab.click(css("#log"))
+  expect tab.texts(css(".rack small")) == ["25% used", "20% used"]
+  tab.type("Speed, m/min", "200")
+  tab.type("Minutes in the cut", "0.01")
+  expect tab.texts(css(".verdict h3")) != ["Run it"]
+  expect tab.is_visible("Or slow to 30 m/min to finish it")
+
+  change_edge(tab, "Broke in a collision")
+  expect tab.texts(css(".rack small")) == ["25% used", "Fresh edge"]
+}
+
+test "two tabs that log on one edge both count every job" {
+  first = open_with([known_tool([job("Steel", 200, 2.0)])])
+  second = open_tab("/")
+  for tab in [first, second, second, first] { tab.click(css("#log")) }
+  expect first.texts(css("#used")) == ["50%"] and second.texts(css("#used")) == ["50%"]
 }
 
 test "a damaged log is reported" {
