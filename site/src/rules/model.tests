@@ -167,18 +167,33 @@ fn random_shop(edit rng: random.Rng, edge_count: Int, scatter: F64) -> List<Edge
   edges
 }
 
-test "an edge that came out good almost at once shortens no life and no limit" (seed: Int) {
+// Adds good edges that did about 1% of a life to a random shop, and returns each typical life and
+// limit as a fraction of what it was.
+fn changes_by_barely_used(seed: Int) -> List<F64> {
   var rng = random.new(seed)
   var edges = random_shop(edit rng, rng.below(12), 0.2)
   for _ in 0..2 + rng.below(10) { edges.push(random_career(edit rng, 0.2)) }
-  barely_used = List.filled(1 + rng.below(5), edge(:still_good, random_mix(edit rng, 0.01)))
+  barely_used = List.filled(1 + rng.below(5), edge(:still_good, random_mix(edit rng, 0.012)))
   (before, after) = (model_of(edges), model_of(edges + barely_used))
+
+  var changes = List<F64>()
   for (material, speed) in [("Steel", 200), ("Iron", 100)] {
     was = before.life(material, speed, :general) else continue
     now = after.life(material, speed, :general) else panic("it's still known")
-    expect now.typical > 0.98 * was.typical
-    expect now.usable() > 0.98 * was.usable()
+    changes.extend([now.typical / was.typical, now.usable() / was.usable()])
   }
+
+  changes
+}
+
+test "an edge that came out good almost at once shortens no life and no limit" (seed: Int) {
+  changes = changes_by_barely_used(seed)
+  expect not changes.is_empty() and changes.all(change => change > 0.99)
+}
+
+// In these shops it once brought a limit forward by 2% to 4%, by its hold on the rivals.
+test "the rivals don't answer to an edge that came out good almost at once" {
+  expect changes_by_barely_used(each(526, 910, 3273)).all(change => change.is_near(1.0, 0.001))
 }
 
 test "about one edge in ten wears out before its allowance, in shops that pull many early" {

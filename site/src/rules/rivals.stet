@@ -12,6 +12,9 @@ import ./taylor { Cut, Tangent, tangent_of }
 
 const least_pairs = 64
 
+// A good edge that came out this many scatters short of a typical life could hardly have worn out.
+const far_short = 4.0
+
 // An edge that the rivals have to answer to, and its share by the best fit.
 data Witness { sample: Sample, best: Tangent }
 
@@ -56,13 +59,21 @@ fn witnesses_among(best: Fit, samples: [Sample]) -> List<Witness> {
   var kept = List<Witness>(), precision = fitting.starting_precision(best.curves.size)
   var factored = precision.factor()
   for witness in all {
-    if witness.is_pinned_by(factored, best.scatter) { continue }
+    if witness.is_idle(best) or witness.is_pinned_by(factored, best.scatter) { continue }
     precision.add_outer(witness.best.ln_gradient(), 1.0 / best.scatter.powi(2))
     factored = precision.factor()
     kept.push(witness)
   }
 
   kept
+}
+
+// A good edge that's known to have been far short of its life says nothing, so holding the rivals
+// to its mix of work would only move the limit for no reason.
+fn Witness.is_idle(self, best: Fit) -> Bool {
+  @sample.lesson == :at_least
+    and @best.share.ln() < -far_short * best.scatter
+    and @is_pinned_by(best.precision, best.scatter)
 }
 
 // Whether the doubt about its share is within the scatter, as one edge like it would make it.
