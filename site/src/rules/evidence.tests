@@ -22,3 +22,20 @@ test "a range has only that material's speeds, and none from a collision" {
   expect tried_speeds(mixed_log(), "Brass") == SpeedRange { slowest: 500, fastest: 500 }
   expect tried_speeds(mixed_log(), "Titanium") is none
 }
+
+test "a least life is the longest that one good edge cut that material at one speed" {
+  trials = trials_of([
+    edge(:still_good, [job("Brass", 300, 9.0)]),
+    edge(:still_good, [
+      job("Brass", 400, 7.0),
+      job("Nylon", 400, 50.0),
+      job("Brass", 400, 2.0, parts: 3),
+      job("Brass", 300, 8.0),
+    ]),
+    edge(:still_good, [job("Brass", 400, 10.0)]),
+    edge(:collision, [job("Brass", 400, 90.0)]),
+  ])
+
+  expect longest_survived(trials, "Brass") == Survival { speed: 400, minutes: 13.0 }
+  expect longest_survived(trials, "Steel") is none
+}

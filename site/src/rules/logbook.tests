@@ -1,4 +1,4 @@
-import ./samples { day, edge, job, tool_with }
+import ./samples { day, edge, job, singly, tool_with }
 
 test "changing the edge files its jobs, and doing it twice files nothing more" {
   jobs = [job("Steel", 200, 5.0), job("Brass", 300, 2.5, parts: 4)]
@@ -33,3 +33,24 @@ test "a material keeps its first spelling" {
   expect spell_like(" Bronze ", known) == "Bronze"
   expect spell_like("  ", known) is none
 }
+
+test "merging jobs keeps every part, in order, and leaves no two alike in a row" (
+  picks: List<(Bool, Bool, Bool, Bool)>,
+) {
+  jobs = picks.map(
+    ((is_steel, is_fast, is_long, is_pair)) => job(
+      if is_steel { "Steel" } else { "Iron" },
+      if is_fast { 200 } else { 100 },
+      if is_long { 2.0 } else { 1.0 },
+      parts: if is_pair { 2 } else { 1 },
+    )
+  )
+
+  runs = merged(jobs)
+  expect singly(runs) == singly(jobs)
+  for i in 1..runs.size {
+    expect Job { ..runs[i - 1], parts: runs[i].parts } != runs[i]
+  }
+}
+
+expect merged(List.filled(2, job("Steel", 200, 1.0, parts: 60_000))).size == 2

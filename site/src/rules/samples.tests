@@ -43,10 +43,12 @@ pub fn batch_six() -> List<Edge> {
 
 pub fn five_times(edges: [Edge]) -> List<Edge> { edges.flat_map(it => List.filled(5, it)) }
 
-// The same edge, with each part logged as a job of its own.
-pub fn part_by_part(whole: Edge) -> Edge {
-  edge(whole.outcome, whole.jobs.flat_map(it => List.filled(it.parts, Job { ..it, parts: 1 })))
+// The same work, with each part logged as a job of its own.
+pub fn singly(jobs: [Job]) -> List<Job> {
+  jobs.flat_map(it => List.filled(it.parts, Job { ..it, parts: 1 }))
 }
+
+pub fn part_by_part(whole: Edge) -> Edge { edge(whole.outcome, singly(whole.jobs)) }
 
 // Generated names seldom repeat and generated numbers are mostly wild, so these stand in for a job.
 pub data Sketch { is_steel: Bool, speed: u8, minutes: u8 }

@@ -1,7 +1,7 @@
 import ./advice { Adviser }
 import ./example
 import ./logbook { Caution, Edge, Grade, Outcome }
-import ./samples { Sketch, edge, edges_of, job, known_tool, part_by_part }
+import ./samples { Sketch, edge, edges_of, job, known_tool, part_by_part, singly }
 
 test "whatever the log, advice keeps to its speeds and stops short of a typical life" (
   sketches: List<(Outcome, Sketch, Sketch?)>,
@@ -104,8 +104,8 @@ test "parts that are logged one at a time on the edge in the machine count as a 
     job(cut.material, cut.speed, minutes.clamp(0.01, 1000.0), parts: parts)
   })
 
-  (singles, part) = (part_by_part(edge(:worn, jobs)).jobs, next.job())
-  (batch, single) = (Adviser(learned, jobs, caution), Adviser(learned, singles, caution))
+  part = next.job()
+  (batch, single) = (Adviser(learned, jobs, caution), Adviser(learned, singly(jobs), caution))
   expect single.verdict(part) == batch.verdict(part)
   expect single.parts_left(part) == batch.parts_left(part)
   expect single.slowed_to_finish(part) == batch.slowed_to_finish(part)

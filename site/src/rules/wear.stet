@@ -79,3 +79,10 @@ fn widening(offsets: [F64]) -> F64 {
 }
 
 fn mean(numbers: [F64], value: fn(F64) -> F64) -> F64 { numbers.sum(value) / F64(numbers.size) }
+
+test "hopeful rivals don't make an edge look safer than the best curves do" {
+  // By the best curves, this is one scatter short of a typical life.
+  hopeful = Wear { share: F64(-0.2).exp(), rivals: [0.1, 0.2], scatter: 0.2 }
+  expect hopeful.chance_worn().is_near(0.1587, 1e-4) and not hopeful.is_tolerable(:general)
+  expect hopeful.limit(:general).is_near(0.7739, 1e-4)
+}

@@ -1,4 +1,5 @@
 import test_tabs { BrowserTab, css }
+import ../rules/logbook { Caution }
 import ../rules/samples { edge, job, known_tool }
 import ../steps { open_with, plan_part }
 
@@ -126,4 +127,14 @@ test "what the tool is made of sets the curve until there are two speeds" {
   tab.type("Made of", "High-speed steel")
   tab.click("Save tool")
   expect tab.texts(css(".life h3")) == ["10% faster costs 53% of the life"]
+}
+
+// The spread for steel at 200 is 0.193, so an edge is changed after 13.5 or 17.6 of its 20 minutes.
+// A part is 2 minutes at $1, and 2 of those minutes of an edge that costs $6.
+test "the time to change after, and the cost of a part, follow the tool's caution" {
+  (caution, change_after, cost) =
+    each((Caution.finishing, "13 min", "$2.89"), (:roughing, "18 min", "$2.68"))
+  var tool = known_tool([job("Steel", 200, 2.0)])
+  tool.setup.caution = caution
+  expect open_with([tool]).texts(css(".readout dd")) == ["200 m/min", "20 min", change_after, cost]
 }
