@@ -86,9 +86,6 @@ proof fn with_batches(careers: [Career], samples: [Sample], batches: [Sample]) {
   require is_permutation(samples.map(sample_outline), careers.map(edge_outline))
   require samples.size == careers.size and are_batches(batches, careers)
   claim is_true_to(samples + batches, careers)
-
-  prove identical((samples + batches)[..careers.size], samples)
-  prove identical((samples + batches)[careers.size..], batches)
 }
 
 // The first fit takes each edge as it was logged. It finds how long a last job usually runs, but
