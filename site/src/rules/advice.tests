@@ -197,6 +197,17 @@ test "a set batch is run, and neither it nor the work after it is promised twice
   expect verdict_after(learned, batch + batch) != :run
 }
 
+test "the job that wears edges out isn't called harmless for having run at two speeds" {
+  // No edge got through more than 16.5 minutes of stainless, at either speed.
+  faster = [5, 7, 8, 8, 9, 11].map(count => edge(:worn, [
+    steel_parts(8),
+    Job { ..stainless_parts(count), speed: 200 },
+  ]))
+  learned = model_of(samples.five_times(batch_six() + faster))
+  expect verdict_after(learned, [job("304", 150, each(35.0, 120.0))]) == :too_long
+  expect verdict_after(learned, [steel_parts(8), stainless_parts(2)]) == :run
+}
+
 test "a set batch, and then another speed until the end, leave n near the handbook's" (seed: Int) {
   var rng = random.new(seed)
   speed = 150 + rng.below(100)
