@@ -208,6 +208,32 @@ test "the job that wears edges out isn't called harmless for having run at two s
   expect verdict_after(learned, [steel_parts(8), stainless_parts(2)]) == :run
 }
 
+test "whatever speed does to the last job, it isn't promised twice over at any that it ran at" (
+  seed: Int,
+) {
+  var rng = random.new(seed), edges = List<Edge>()
+  batch = job("Steel", 200, 5.0 + 10.0 * rng.float())
+  speeds = [150, 151 + rng.below(45), 150 + rng.below(45)]
+
+  // The handbook's power is 4. These run from no effect at all to twice that.
+  (power, minutes) = (8.0 * rng.float(), 5.0 + 25.0 * rng.float())
+  (width, good_chance) = (0.3 * F64(rng.below(4)), 0.2 * F64(rng.below(3)))
+  for i in 0..[6, 30, 150][rng.below(3)] {
+    speed = speeds[i % 3]
+    run = minutes * (150.0 / F64(speed)).pow(power) * (1.0 + width * (rng.float() - 0.5))
+    is_good = i >= 6 and rng.float() < good_chance
+    edges.push(edge(if is_good { :still_good } else { :worn }, [batch, job("Other", speed, run)]))
+  }
+
+  learned = model_of(edges)
+  longest = minutes * (1.0 + width / 2.0)
+  for speed in speeds {
+    twice = 2.0 * longest * (150.0 / F64(speed)).pow(power)
+    expect verdict_after(learned, [job("Other", speed, twice)]) != :run
+    expect verdict_after(learned, [batch, job("Other", speed, twice / 20.0)]) == :run
+  }
+}
+
 test "a set batch, and then another speed until the end, leave n near the handbook's" (seed: Int) {
   var rng = random.new(seed)
   speed = 150 + rng.below(100)
