@@ -104,6 +104,10 @@ pub fn read_edges(careers: [Career], usual: [F64]) -> Reading {
   rest = others.map(career => career.as_logged())
   batches = heaviest_batches(sure.filter(career => career.lesson == :whole_life), first.curves)
 
+  // As luck, a last job that's called harmless agrees with any power of speed. So if its lengths
+  // dispute the handbook's, believing the handbook would be a reason to call it that.
+  believed = fitting.with_powers_near(usual, first.curves, new_at_end(sure))
+
   // An edge's luck depends on the split, so the split is found first, and then the scatter.
   rough = rest + sure.map(career => career.as_luck(first.curves, first.curves))
   prove every career in sure { careers.count_of(career) > 0 }
@@ -111,13 +115,13 @@ pub fn read_edges(careers: [Career], usual: [F64]) -> Reading {
   prove identical(rest.map(sample_outline), others.map(edge_outline))
   proof regrouped(careers, others, sure, rough)
   proof with_batches(careers, rough, batches)
-  split = fitting.refit(rough + batches, usual, first.scatter)
+  split = fitting.refit(rough + batches, believed, first.scatter)
   samples = rest + sure.map(career => career.as_luck(first.curves, split))
   proof regrouped(careers, others, sure, samples)
   proof with_batches(careers, samples, batches)
 
   // A batch bounds the split from one side only, so it doesn't count toward how well that's known.
-  fit = fitting.fit(samples + batches, usual).resting_on(samples)
+  fit = fitting.fit(samples + batches, believed).resting_on(samples)
 
   // As luck, a good edge that came out early no longer shows all of its earlier jobs.
   survived = sure.filter(career => career.lesson == :at_least).map(career => career.batch())
@@ -146,6 +150,14 @@ fn split_by_sureness(careers: [Career], first: Fit) -> (List<Career>, List<Caree
 
 fn Career.starts_within(self, share: F64, fit: Fit) -> Bool {
   not @earlier.is_empty() and share_of(fit.curves, @earlier) < share
+}
+
+// The materials that edges ended in without having cut them before. The first fit's power for these
+// doesn't come from the split, as it does where a batch and a last job differ only in speed.
+fn new_at_end(careers: [Career]) -> List<Size> {
+  careers
+    .filter(career => career.earlier.all(cut => cut.material != career.last.material))
+    .map(career => career.last.material)
 }
 
 fn Career.batch(self) -> Sample { Sample { cuts: @earlier, lesson: :at_least } }

@@ -20,6 +20,9 @@ const usual_life = 30.0
 const life_doubt = 2.0
 const power_doubt = 0.4
 
+// A power whose logarithm is within this of the one that's believed hardly disputes it.
+const slight_dispute = 0.25
+
 const least_scatter = 0.03
 const most_scatter = 3.0
 const max_steps = 60
@@ -44,6 +47,18 @@ pub fn usual_curves(material_count: Size, usual_exponent: F64) -> List<F64> {
   } else {
     -usual_exponent.ln()
   })
+}
+
+// Moves some materials' usual powers just far enough that they hardly dispute those that were
+// found.
+pub fn with_powers_near(usual: [F64], found: [F64], materials: [Size]) -> List<F64> {
+  var curves: List<F64> = usual
+  for material in materials {
+    i = 2 * material + 1
+    curves[i] = min(max(usual[i], found[i] - slight_dispute), found[i] + slight_dispute)
+  }
+
+  curves
 }
 
 pub fn fit(samples: [Sample], usual: [F64]) -> Fit {
