@@ -252,3 +252,10 @@ test "a good edge vouches for its own batch, though it went on to the job that e
   expect verdict_after(learned, [cut_to(0.7, iron)]) == :run
   expect verdict_after(learned, [steel_parts(8), stainless_parts(2)]) == :run
 }
+
+test "a good edge that only touched a faster speed doesn't vouch for minutes of it" {
+  touch = edge(:still_good, [steel_parts(8), job("304", 250, 0.01)])
+  part = job("304", 250, 1.2)
+  expect verdict_after(model_of(batch_six()), [part]) == :too_long
+  expect verdict_after(model_of(batch_six() + [touch]), [part]) == :too_long
+}
