@@ -196,6 +196,35 @@ test "the rivals don't answer to an edge that came out good almost at once" {
   expect changes_by_barely_used(each(526, 910, 3273)).all(change => change.is_near(1.0, 0.001))
 }
 
+test "good edges that only touched a job don't lengthen its limit, whatever they cut first" (
+  seed: Int,
+) {
+  var rng = random.new(seed), worn = List.filled(3, edge(:worn, [job("Brass", 300, 30.0)]))
+  (batch, run) = (5.0 + 25.0 * rng.float(), 5.0 + 25.0 * rng.float())
+  for _ in 0..[3, 6, 30][rng.below(3)] {
+    last = job("Iron", 150, run * (0.7 + 0.6 * rng.float()))
+    worn.push(edge(:worn, [job("Steel", 200, batch), last]))
+  }
+
+  // They began with the worn edges' batch, with some of it, or with another material.
+  first = [
+    job("Steel", 200, batch),
+    job("Steel", 200, batch * (0.1 + 0.9 * rng.float())),
+    job("Brass", 300, 3.0 + 20.0 * rng.float()),
+  ][rng.below(3)]
+  touch = job("Iron", [150, 100 + rng.below(150)][rng.below(2)], 0.01)
+  count = [1, 6, 30][rng.below(3)]
+  [alone, untouched, touched] = [
+    worn,
+    worn + List.filled(count, edge(:still_good, [first])),
+    worn + List.filled(count, edge(:still_good, [first, touch])),
+  ].map(
+    edges => model_of(edges).life("Iron", touch.speed, :general)?.usable() else panic("it's known")
+  ) else panic("there are three")
+
+  expect touched < 1.05 * max(alone, untouched) + 3.0 * touch.total_minutes()
+}
+
 test "about one edge in ten wears out before its allowance, in shops that pull many early" {
   var rng = random.new(7), chances = 0.0
   for _ in 0..150 {
