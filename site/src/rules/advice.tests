@@ -259,3 +259,12 @@ test "a good edge that only touched a faster speed doesn't vouch for minutes of 
   expect verdict_after(model_of(batch_six()), [part]) == :too_long
   expect verdict_after(model_of(batch_six() + [touch]), [part]) == :too_long
 }
+
+test "good edges that went on at another speed don't get either job promised twice over" {
+  (speed, minutes) = each((140, 10.0), (151, 7.3), (170, 9.0))
+  good = edge(:still_good, [steel_parts(8), job("304", speed, minutes)])
+  learned = model_of(batch_six() + List.filled(each(6, 100), good))
+  expect verdict_after(learned, [steel_parts(8), job("304", speed, 0.7 * minutes)]) == :run
+  expect verdict_after(learned, [steel_parts(16)]) == :too_long
+  expect verdict_after(learned, [job("304", speed, 2.0 * minutes)]) == :too_long
+}

@@ -102,21 +102,22 @@ pub fn read_edges(careers: [Career], usual: [F64]) -> Reading {
   if sure.is_empty() { return Reading { fit: first, samples: logged, batches: [] } }
 
   rest = others.map(career => career.as_logged())
-  batches = heaviest_batches(sure.filter(career => career.lesson == :whole_life), first.curves)
+  worn = sure.filter(career => career.lesson == :whole_life)
+  (batches, precedents) = (heaviest_batches(worn, first.curves), precedents_of(worn))
 
   // As luck, a last job that's called harmless agrees with any power of speed. So if its lengths
   // dispute the handbook's, believing the handbook would be a reason to call it that.
   believed = fitting.with_powers_near(usual, first.curves, new_at_end(sure))
 
   // An edge's luck depends on the split, so the split is found first, and then the scatter.
-  rough = rest + sure.map(career => career.as_luck(first.curves, first.curves))
+  rough = rest + sure.map(career => career.reread(first.curves, first.curves, precedents))
   prove every career in sure { careers.count_of(career) > 0 }
   prove are_batches(batches, careers)
   prove identical(rest.map(sample_outline), others.map(edge_outline))
   proof regrouped(careers, others, sure, rough)
   proof with_batches(careers, rough, batches)
   split = fitting.refit(rough + batches, believed, first.scatter)
-  samples = rest + sure.map(career => career.as_luck(first.curves, split))
+  samples = rest + sure.map(career => career.reread(first.curves, split, precedents))
   proof regrouped(careers, others, sure, samples)
   proof with_batches(careers, samples, batches)
 
@@ -170,15 +171,62 @@ fn Career.as_logged(self) -> Sample {
   Sample { cuts: @cuts(), lesson: @lesson, fatal: if is_fatal { some(@last) } else { none } }
 }
 
-// The work that a typical edge would have done after the same earlier jobs, by the `first` curves,
-// all scaled to this edge's share by the `latest`. Edges with one batch then have one mix.
+// As luck, an edge may be given minutes that it never cut. For a good edge, that's only harmless
+// if worn edges have shown how much of such work an edge takes.
+fn Career.reread(self, first: [F64], latest: [F64], precedents: Precedents) -> Sample {
+  claim identical(sample_outline(result), edge_outline(self))
+
+  if @lesson == :whole_life or precedents.cover(self) { return @as_luck(first, latest) }
+  @as_typical(first, min(1.0, @last.minutes / @typical_last(first).minutes))
+}
+
+// A typical edge's work, scaled to this edge's share by the `latest` curves.
 fn Career.as_luck(self, first: [F64], latest: [F64]) -> Sample {
   claim identical(sample_outline(result), edge_outline(self))
 
+  typical = @earlier + [@typical_last(first)]
+  @as_typical(first, share_of(latest, @cuts()) / share_of(latest, typical))
+}
+
+// The work that a typical edge would have done after the same earlier jobs, by the `first` curves,
+// all scaled alike. Edges with one batch then have one mix.
+fn Career.as_typical(self, first: [F64], scale: F64) -> Sample {
+  claim identical(sample_outline(result), edge_outline(self))
+
+  typical = @earlier + [@typical_last(first)]
+  Sample { cuts: typical.map(cut => Cut { ..cut, minutes: cut.minutes * scale }), lesson: @lesson }
+}
+
+fn Career.typical_last(self, first: [F64]) -> Cut {
   minutes = @last.minutes * (1.0 - share_of(first, @earlier)) / share_of(first, [@last])
-  typical = @earlier + [Cut { ..@last, minutes }]
-  luck = share_of(latest, @cuts()) / share_of(latest, typical)
-  Sample { cuts: typical.map(cut => Cut { ..cut, minutes: cut.minutes * luck }), lesson: @lesson }
+  Cut { ..@last, minutes }
+}
+
+// The materials of an edge's earlier jobs, in no matter what order, and that of its last.
+data Materials { earlier: List<Size>, last: Size }
+
+fn Career.materials(self) -> Materials {
+  earlier = Set.of(@earlier.map(cut => cut.material)).keys().sorted()
+  Materials { earlier, last: @last.material }
+}
+
+// The speeds at which edges wore out, by the materials that they cut.
+data Precedents { ln_speeds: Map<Materials, List<F64>> }
+
+fn precedents_of(worn: [Career]) -> Precedents {
+  var ln_speeds = Map<Materials, List<F64>>()
+  for career in worn {
+    ln_speeds.get_or_insert(career.materials(), []).push(career.last.ln_speed)
+  }
+
+  Precedents { ln_speeds }
+}
+
+// Whether edges that cut the same materials wore out both as slowly as this one ended and as fast.
+fn Precedents.cover(self, career: Career) -> Bool {
+  speeds = @ln_speeds.get(career.materials()) else return false
+  speeds.any(speed => speed <= career.last.ln_speed)
+    and speeds.any(speed => speed >= career.last.ln_speed)
 }
 
 // For each material that these edges ended in, the most work that one got through before it.
