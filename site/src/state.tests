@@ -87,3 +87,16 @@ test "another tab's save neither drops unsaved jobs in silence nor is erased by 
   second.reload()
   expect second.texts(css(".rack strong")) == ["Rougher", "Drill"]
 }
+
+test "Undo in a tab with unsaved jobs doesn't erase what another tab has saved since" {
+  first = open_full()
+  first.click(css("#log"))
+  first.set_storage_full(false)
+  second = open_tab("/")
+  steps.add_tool(second, "Drill")
+  first.click(css("#log"))
+  first.click("Undo")
+  second.reload()
+  expect second.texts(css(".rack strong")) == ["Rougher", "Drill"]
+  expect life_used(first) == "20%" and is_warned(first)
+}
