@@ -100,3 +100,41 @@ test "Undo in a tab with unsaved jobs doesn't erase what another tab has saved s
   expect second.texts(css(".rack strong")) == ["Rougher", "Drill"]
   expect life_used(first) == "20%" and is_warned(first)
 }
+
+test "nothing that an unsaved tab does erases what another has saved, or ends the warning" {
+  set_time_limit(240s)
+  first = open_full()
+  first.click(css("#log"))
+  first.set_storage_full(false)
+  second = open_tab("/")
+  steps.add_tool(second, "Drill")
+  theirs = second.stored(:unsent, "shop")
+
+  // These go through each of the functions that change the log.
+  first.click(css("#log"))
+  match each("undo", "redo", "add", "delete", "examples", "restore") {
+    "undo" => first.click("Undo")
+    "redo" => for target in ["Undo", "Redo"] { first.click(target) }
+    "add" => steps.add_tool(first, "Tap")
+    "delete" => for target in ["Settings", "Delete tool", "Delete"] { first.click(target) }
+    "examples" => for target in [
+      "Settings",
+      "Delete tool",
+      "Delete",
+      "Show the examples",
+      "Remove the examples",
+      "Remove",
+    ] {
+      first.click(target)
+    }
+    else => {
+      first.click("Backup")
+      first.click("Download a backup")
+      first.add_file("log.json", "application/json", first.downloads()[0].body)
+      first.type(css("input[type=file]"), "log.json")
+      first.click("Replace")
+    }
+  }
+
+  expect second.stored(:unsent, "shop") == theirs and is_warned(first)
+}
