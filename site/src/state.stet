@@ -88,6 +88,9 @@ pub fn redo() {
 // Opens the tool that differs, so that nothing is undone out of sight.
 fn go_to(shop: Shop) {
   changed = shop.tools.keys().first_where(id => shop.tools.get(id) != @tools.get(id))
-  @saved.set(shop)
+
+  // The slot's `set` would write over whatever another tab has saved.
+  seen = copy @saved.value
+  @saved.change(latest => if latest == seen { latest = copy shop })
   if changed is some(id) { open(id) }
 }
