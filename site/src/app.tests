@@ -53,6 +53,21 @@ test "Undo can't erase what another tab did" {
   expect first.texts(css("h1")) == ["Rougher"] and first.is_disabled("Undo")
 }
 
+test "settings that were left open don't take back another tab's" {
+  first = open_with([known_tool()])
+  first.click("Settings")
+  first.type("Price of one edge", "9")
+  second = open_tab("/")
+  second.click("Settings")
+  second.type("Change edges for", "Finishing: before 2% would wear out")
+  second.click("Save tool")
+
+  first.click("Save tool")
+  expect second.texts(css("#setup")) == ["Carbide · Finishing · $4.00 an edge · $60.00 an hour"]
+  expect first.has_text(css("dialog [role=alert]"), "changed in another tab")
+  expect first.value("Price of one edge").to_float() == 9.0
+}
+
 test "each tool's advice comes from its own edges, and its own jobs go on it alone" {
   var drill = tool_with([edge(:worn, [job("Steel", 30, 40.0)])], current: [job("Steel", 30, 4.0)])
   drill.setup.name = "Drill"

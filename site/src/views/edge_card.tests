@@ -75,15 +75,17 @@ test "an edge isn't changed until its ending is chosen, and Undo puts it back" {
 }
 
 test "two tabs that change the same edge don't file the next one too" {
+  // The next edge may have cut just what the last one did.
+  minutes = each("1", "19")
   first = open_with([known_tool([job("Steel", 200, 19.0)])])
   first.click("Change edge")
   first.click("Worn out")
   second = open_tab("/")
   change_edge(second, "Worn out")
-  log_job(second, "Steel", "200", "1")
+  log_job(second, "Steel", "200", minutes)
   first.click("Start a fresh edge")
   expect first.is_visible("This edge was changed in another tab, so nothing was filed.")
-  expect first.texts(css(".jobs .cut")) == ["1 min at 200 m/min"]
+  expect first.texts(css(".jobs .cut")) == ["{minutes} min at 200 m/min"]
 }
 
 test "Enter in the part's fields only asks, and Enter in the count logs" {

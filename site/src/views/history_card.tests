@@ -1,4 +1,4 @@
-import test_tabs { BrowserTab, css, wait }
+import test_tabs { BrowserTab, css, open_tab, wait }
 import ../rules/logbook { Edge }
 import ../rules/samples { edge, job, known_tool, tool_with }
 import ../steps { change_edge, open_with }
@@ -80,6 +80,21 @@ test "a correction that's canceled changes nothing" {
   expect tab.is_disabled("Undo")
   tab.click("Correct edge 4")
   expect tab.value("Minutes of job 1") == "60.00"
+}
+
+test "a form that was left open doesn't turn another tab's collision back into wear" {
+  first = open_with([known_tool()])
+  first.click("Correct edge 4")
+  first.type("Note", "Flank wear")
+  second = open_tab("/")
+  second.click("Correct edge 4")
+  second.click("Broke in a collision")
+  second.click("Save edge")
+
+  first.click(each("Save edge", "Delete edge"))
+  expect second.texts(css(".ending"))[0] == "Broke in a collision"
+  expect first.has_text(css("dialog [role=alert]"), "changed or deleted in another tab")
+  expect first.value("Note") == "Flank wear"
 }
 
 test "edges can be found by their note or their ending" {
