@@ -1,5 +1,5 @@
 import test_tabs { css, open_tab }
-import ./rules/samples { edge, job, known_tool, tool_with }
+import ./rules/samples { edge, job, known_tool, tool_with, with_setup }
 import ./steps { add_tool, change_edge, open_empty, open_with }
 
 with test_tabs
@@ -69,8 +69,8 @@ test "settings that were left open don't take back another tab's" {
 }
 
 test "each tool's advice comes from its own edges, and its own jobs go on it alone" {
-  var drill = tool_with([edge(:worn, [job("Steel", 30, 40.0)])], current: [job("Steel", 30, 4.0)])
-  drill.setup.name = "Drill"
+  slow = tool_with([edge(:worn, [job("Steel", 30, 40.0)])], current: [job("Steel", 30, 4.0)])
+  drill = with_setup(slow, Setup { name: "Drill" })
   tab = open_with([known_tool([job("Steel", 200, 5.0)]), drill])
   tab.type("Speed, m/min", "30")
   expect tab.texts(css(".verdict h3, .cost h3"))
@@ -118,9 +118,13 @@ test "the first visit has examples, and removing them leaves one's own tools" {
 
 test "the page fits a phone, even with long names" {
   long = "Precipitation-hardened 17-4PH stainless, condition H900"
-  var tool = tool_with([edge(:worn, [job(long, 1200, 30.0)])], current: [job(long, 1200, 9.0)])
-  tool.setup.name = long
-  tab = if each(true, false) { open_tab("/") } else { open_with([tool]) }
+  tool = tool_with([edge(:worn, [job(long, 1200, 30.0)])], current: [job(long, 1200, 9.0)])
+  tab = if each(true, false) {
+    open_tab("/")
+  } else {
+    open_with([with_setup(tool, Setup { name: long })])
+  }
+
   tab.resize(360, 740)
   expect tab.count(css(".gauge")) == 1 and not tab.overflows_horizontally(css("html"))
 }

@@ -79,8 +79,10 @@ pub data Setup {
   change_minutes: Amount = 2,
 }
 
+// Another tab may change a tool while a form is open. So whatever replaces or removes a part of one
+// is told what its caller saw there, and does nothing and returns false if that's gone.
 pub type Tool {
-  pub setup: Setup,
+  pub readonly setup: Setup,
   pub is_example: Bool = false,
   // The jobs of the edge that's in the machine, oldest first.
   pub readonly current: List<Job> = [],
@@ -94,6 +96,14 @@ pub Tool is Json
 
 pub fn Tool.new(setup: Setup) -> Tool { Tool { setup } }
 
+pub fn Tool.change_setup(edit self, seen: Setup, setup: Setup) -> Bool {
+  claim result == (old @setup == seen)
+  claim identical(self, if result { Tool { ..old self, setup } } else { old self })
+
+  @setup = setup
+  true
+}
+
 pub fn Tool.log(edit self, job: Job) {
   claim @current == old @current + [job]
   claim identical(self, Tool { ..old self, current: @current })
@@ -101,7 +111,6 @@ pub fn Tool.log(edit self, job: Job) {
   @current.push(job)
 }
 
-// Another tab may have changed the list, so the caller says which job it saw at that position.
 pub fn Tool.remove_job(edit self, position: Size, seen: Job) -> Bool {
   claim result == (old @current.get(position) == seen)
   claim if not result { identical(self, old self) }
@@ -116,10 +125,17 @@ pub fn Tool.remove_job(edit self, position: Size, seen: Job) -> Bool {
   true
 }
 
-// Files the current edge, and starts a fresh one. Returns false if it hasn't cut anything.
-pub fn Tool.change_edge(edit self, outcome: Outcome, day: time.Date, note: Str) -> Bool {
-  claim result == not old @current.is_empty()
-  claim @current.is_empty()
+// Files the current edge, and starts a fresh one. Returns false too if it hasn't cut anything.
+pub fn Tool.change_edge(
+  edit self,
+  seen: Tool,
+  outcome: Outcome,
+  day: time.Date,
+  note: Str,
+) -> Bool {
+  // Its jobs alone don't tell it from the next edge, which may have cut the same.
+  claim result == (old self == seen and not old @current.is_empty())
+  claim if result { @current.is_empty() } else { identical(self, old self) }
   claim every number, edge in old @finished { @finished.get(number) == edge }
   claim @finished.size == old @finished.size + (if result { 1 } else { 0 })
   claim if result {
@@ -147,9 +163,8 @@ pub fn Tool.add_edge(edit self, edge: Edge) {
   @finished[@last_number] = edge
 }
 
-// Returns false if the edge has been deleted.
-pub fn Tool.correct_edge(edit self, number: Int, edge: Edge) -> Bool {
-  claim result == old @finished.has(number)
+pub fn Tool.correct_edge(edit self, number: Int, seen: Edge, edge: Edge) -> Bool {
+  claim result == (old @finished.get(number) == seen)
   claim if result { @finished.get(number) == edge } else { identical(self, old self) }
   claim every other: Int {
     other == number or @finished.get(other) == old @finished.get(other)
@@ -162,8 +177,9 @@ pub fn Tool.correct_edge(edit self, number: Int, edge: Edge) -> Bool {
   true
 }
 
-pub fn Tool.delete_edge(edit self, number: Int) {
-  claim not @finished.has(number)
+pub fn Tool.delete_edge(edit self, number: Int, seen: Edge) -> Bool {
+  claim result == (old @finished.get(number) == seen)
+  claim if result { not @finished.has(number) } else { identical(self, old self) }
   claim every other: Int {
     other == number or @finished.get(other) == old @finished.get(other)
   }
@@ -171,6 +187,7 @@ pub fn Tool.delete_edge(edit self, number: Int) {
   claim identical(self, Tool { ..old self, finished: @finished })
 
   @finished.retain((other, _) => other != number)
+  true
 }
 
 // Every job of this tool, oldest first.

@@ -3,8 +3,8 @@ import ./samples { day, edge, job, singly, tool_with }
 test "changing the edge files its jobs, and doing it twice files nothing more" {
   jobs = [job("Steel", 200, 5.0), job("Brass", 300, 2.5, parts: 4)]
   var tool = tool_with([], current: jobs)
-  expect tool.change_edge(:worn, day(), "")
-  expect not tool.change_edge(:worn, day(), "")
+  expect tool.change_edge(copy tool, :worn, day(), "")
+  expect not tool.change_edge(copy tool, :worn, day(), "")
   expect tool.finished.values() == [edge(:worn, jobs)]
   expect tool.jobs().map(logged => logged.total_minutes()) == [5.0, 10.0]
 }
@@ -12,10 +12,10 @@ test "changing the edge files its jobs, and doing it twice files nothing more" {
 test "a deleted edge's number isn't used again, and it can't be corrected" {
   worn = edge(:worn, [job("Steel", 200, 5.0)])
   var tool = tool_with([worn, worn])
-  tool.delete_edge(2)
+  expect tool.delete_edge(2, worn)
   tool.add_edge(worn)
   expect tool.finished.keys() == [1, 3]
-  expect not tool.correct_edge(2, worn)
+  expect not tool.correct_edge(2, worn, worn)
 }
 
 test "a job is removed only if it's still where it was seen" {

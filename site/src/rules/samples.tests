@@ -27,6 +27,12 @@ pub fn known_tool(current: [Job] = []) -> Tool {
   tool_with(lives.map(only => edge(:worn, [only])), current: current)
 }
 
+pub fn with_setup(take tool: Tool, setup: Setup) -> Tool {
+  var changed = tool
+  _ = changed.change_setup(copy changed.setup, setup)
+  changed
+}
+
 pub fn steel_parts(count: Int) -> Job { job("4140", 200, 2.0, parts: count) }
 
 pub fn stainless_parts(count: Int) -> Job { job("304", 150, 1.5, parts: count) }

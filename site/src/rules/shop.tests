@@ -1,14 +1,13 @@
 import ./logbook { Edge, Job, Setup }
-import ./samples { job, known_tool, tool_with }
+import ./samples { job, known_tool, tool_with, with_setup }
 
 test "any log reads back from its backup as it was" (
   setup: Setup,
   edges: List<Edge>,
   current: List<Job>,
 ) {
-  var tool = tool_with(edges, current: current), shop = Shop()
-  tool.setup = setup
-  tool.delete_edge(1)
+  var tool = with_setup(tool_with(edges, current: current), setup), shop = Shop()
+  if edges.first() is some(oldest) { expect tool.delete_edge(1, oldest) }
   shop.add_examples()
   shop.add(tool)
   shop.delete(1)

@@ -12,13 +12,13 @@ import ./material { MaterialName }
 import ./words
 
 pub view EdgeCard(id: Int, tool: Tool, model: Model, materials: [Name], part: Job?) {
-  // The jobs as they stood when the dialog opened.
-  var finishing: List<Job>? = none
+  // The tool as it stood when the dialog opened.
+  var finishing: Tool? = none
 
   <section class="card edge" aria-labelledby="edge-title">
     <header class="heading">
       <h2 id="edge-title">"Edge in the machine"</h2>
-      <button disabled={tool.current.is_empty()} on.click={@finishing = tool.current}>
+      <button disabled={tool.current.is_empty()} on.click={@finishing = tool}>
         <Icon name={icons.refresh_cw}/>"Change edge"
       </button>
     </header>
@@ -33,8 +33,8 @@ pub view EdgeCard(id: Int, tool: Tool, model: Model, materials: [Name], part: Jo
       <JobList id={id} tool={tool} model={model} materials={materials}/>
     }
   </section>
-  if @finishing is some(jobs) {
-    <ChangeDialog id={id} jobs={jobs} on.close={@finishing = none}/>
+  if @finishing is some(seen) {
+    <ChangeDialog id={id} seen={seen} on.close={@finishing = none}/>
   }
 }
 
@@ -98,22 +98,22 @@ view JobList(id: Int, tool: Tool, model: Model, materials: [Name]) {
   </ol>
 }
 
-view ChangeDialog(id: Int, jobs: List<Job>, on.close) {
+view ChangeDialog(id: Int, seen: Tool, on.close) {
   var ending = Ending.today()
 
   fn file_edge() {
     (outcome, day, note) = (@ending.outcome else return, @ending.day else return, @ending.note)
-    seen = copy jobs
-    is_filed = state.change_tool(id, tool => {
-      if tool.current == seen { _ = tool.change_edge(outcome, day, note.trim()) }
-    })
-
+    opened = copy seen
+    is_filed =
+      state.change_tool(id, tool => _ = tool.change_edge(opened, outcome, day, note.trim()))
     if not is_filed {
       toasts.show("This edge was changed in another tab, so nothing was filed.", kind: :warning)
     }
 
     on.close()
   }
+
+  jobs = seen.current
 
   <dialog.AlertDialog aria-label="Change the edge" on.close={on.close()}>
     <form on.submit={file_edge()}>

@@ -43,7 +43,7 @@ pub view EdgeDialog(
     }
 
     if original is some(before) {
-      correct(before.0, edge)
+      correct(before.0, before.1, edge)
     } else {
       state.change_tool(id, tool => tool.add_edge(edge))
     }
@@ -51,15 +51,15 @@ pub view EdgeDialog(
     on.close()
   }
 
-  fn correct(number: Int, edge: Edge) {
-    state.change_tool(id, tool => _ = tool.correct_edge(number, edge))
+  fn correct(number: Int, seen: Edge, edge: Edge) {
+    state.change_tool(id, tool => _ = tool.correct_edge(number, seen, edge))
     if state.tools.get(id)?.finished.has(number) != true {
       toasts.show("Edge {number} was deleted in another tab.", kind: :warning)
     }
   }
 
-  fn delete(number: Int) {
-    state.change_tool(id, tool => tool.delete_edge(number))
+  fn delete(number: Int, seen: Edge) {
+    state.change_tool(id, tool => _ = tool.delete_edge(number, seen))
     toasts.show("Deleted edge {number}. Undo brings it back.")
     on.close()
   }
@@ -77,8 +77,8 @@ pub view EdgeDialog(
         <p class="danger" role="alert">"Give each job a material, a speed and its minutes."</p>
       }
       <footer>
-        if original is some((number, _)) {
-          <button type="button" class="ghost danger apart" on.click={delete(number)}>
+        if original is some((number, seen)) {
+          <button type="button" class="ghost danger apart" on.click={delete(number, seen)}>
             "Delete edge"
           </button>
         }

@@ -1,6 +1,6 @@
 import test_tabs { BrowserTab, css }
-import ../rules/logbook { Caution }
-import ../rules/samples { edge, job, known_tool }
+import ../rules/logbook { Caution, Setup }
+import ../rules/samples { edge, job, known_tool, with_setup }
 import ../steps { open_with, plan_part }
 
 with test_tabs
@@ -134,7 +134,6 @@ test "what the tool is made of sets the curve until there are two speeds" {
 test "the time to change after, and the cost of a part, follow the tool's caution" {
   (caution, change_after, cost) =
     each((Caution.finishing, "13 min", "$2.89"), (:roughing, "18 min", "$2.68"))
-  var tool = known_tool([job("Steel", 200, 2.0)])
-  tool.setup.caution = caution
+  tool = with_setup(known_tool([job("Steel", 200, 2.0)]), Setup { name: "Rougher", caution })
   expect open_with([tool]).texts(css(".readout dd")) == ["200 m/min", "20 min", change_after, cost]
 }

@@ -48,11 +48,12 @@ pub view ToolPage(id: Int, tool: Tool) {
 }
 
 view Heading(id: Int, setup: Setup) {
-  var is_editing = false
+  // The settings as they stood when their dialog opened.
+  var editing: Setup? = none
 
-  fn save(changed: Setup) {
-    state.change_tool(id, tool => tool.setup = changed)
-    @is_editing = false
+  fn save(seen: Setup, changed: Setup) {
+    state.change_tool(id, tool => _ = tool.change_setup(seen, changed))
+    @editing = none
   }
 
   action delete() {
@@ -76,15 +77,15 @@ view Heading(id: Int, setup: Setup) {
         "{words.money(as_float(setup.hourly_rate), setup)} an hour"
       </p>
     </hgroup>
-    <button on.click={@is_editing = true}><Icon name={icons.settings_2}/>"Settings"</button>
+    <button on.click={@editing = setup}><Icon name={icons.settings_2}/>"Settings"</button>
   </header>
-  if @is_editing {
+  if @editing is some(seen) {
     <SetupDialog
-      like={setup}
+      like={seen}
       is_new={false}
-      on.save={save(value)}
+      on.save={save(seen, value)}
       on.delete={delete()}
-      on.close={@is_editing = false}
+      on.close={@editing = none}
     />
   }
 }
