@@ -86,7 +86,7 @@ pub type Tool {
   pub is_example: Bool = false,
   // The jobs of the edge that's in the machine, oldest first.
   pub readonly current: List<Job> = [],
-  // Each finished edge has a number, which no other edge of this tool is ever given.
+  // Each finished edge has a number, which isn't given out again unless Undo takes it back.
   pub readonly finished: Map<Int, Edge> = Map(),
   last_number: Int = 0,
 }
@@ -100,6 +100,7 @@ pub fn Tool.change_setup(edit self, seen: Setup, setup: Setup) -> Bool {
   claim result == (old @setup == seen)
   claim identical(self, if result { Tool { ..old self, setup } } else { old self })
 
+  if @setup != seen { return false }
   @setup = setup
   true
 }
@@ -147,6 +148,7 @@ pub fn Tool.change_edge(
 
   claim @setup == old @setup
 
+  if self != seen { return false }
   jobs = Jobs.of(@current) else return false
   @add_edge(Edge { jobs, outcome, day, note })
   @current = []
@@ -172,7 +174,7 @@ pub fn Tool.correct_edge(edit self, number: Int, seen: Edge, edge: Edge) -> Bool
 
   claim identical(self, Tool { ..old self, finished: @finished })
 
-  if not @finished.has(number) { return false }
+  if @finished.get(number) != seen { return false }
   @finished[number] = edge
   true
 }
@@ -186,6 +188,7 @@ pub fn Tool.delete_edge(edit self, number: Int, seen: Edge) -> Bool {
 
   claim identical(self, Tool { ..old self, finished: @finished })
 
+  if @finished.get(number) != seen { return false }
   @finished.retain((other, _) => other != number)
   true
 }

@@ -1,4 +1,4 @@
-// All that's saved: every tool, under an id that's never used again.
+// All that's saved: every tool, under an id that isn't used again unless Undo takes it back.
 import json { Json }
 import ./example
 import ./logbook { Tool }

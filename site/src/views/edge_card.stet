@@ -107,7 +107,7 @@ view ChangeDialog(id: Int, seen: Tool, on.close) {
     is_filed =
       state.change_tool(id, tool => _ = tool.change_edge(opened, outcome, day, note.trim()))
     if not is_filed {
-      toasts.show("This edge was changed in another tab, so nothing was filed.", kind: :warning)
+      toasts.show("This tool was changed in another tab, so nothing was filed.", kind: :warning)
     }
 
     on.close()

@@ -84,7 +84,7 @@ test "two tabs that change the same edge don't file the next one too" {
   change_edge(second, "Worn out")
   log_job(second, "Steel", "200", minutes)
   first.click("Start a fresh edge")
-  expect first.is_visible("This edge was changed in another tab, so nothing was filed.")
+  expect first.is_visible("This tool was changed in another tab, so nothing was filed.")
   expect first.texts(css(".jobs .cut")) == ["{minutes} min at 200 m/min"]
 }
 

@@ -42,24 +42,19 @@ pub view EdgeDialog(
       return
     }
 
-    if original is some(before) {
-      correct(before.0, before.1, edge)
-    } else {
-      state.change_tool(id, tool => tool.add_edge(edge))
-    }
-
+    if original is some(before) { return correct(before.0, before.1, edge) }
+    state.change_tool(id, tool => tool.add_edge(edge))
     on.close()
   }
 
+  // If the correction is refused, the form stays open with what was typed.
   fn correct(number: Int, seen: Edge, edge: Edge) {
     state.change_tool(id, tool => _ = tool.correct_edge(number, seen, edge))
-    if state.tools.get(id)?.finished.has(number) != true {
-      toasts.show("Edge {number} was deleted in another tab.", kind: :warning)
-    }
+    if logged_edge(id, number) == edge { on.close() }
   }
 
   fn delete(number: Int, seen: Edge) {
-    state.change_tool(id, tool => _ = tool.delete_edge(number, seen))
+    if not state.change_tool(id, tool => _ = tool.delete_edge(number, seen)) { return }
     toasts.show("Deleted edge {number}. Undo brings it back.")
     on.close()
   }
@@ -76,6 +71,12 @@ pub view EdgeDialog(
       if @is_incomplete {
         <p class="danger" role="alert">"Give each job a material, a speed and its minutes."</p>
       }
+      if original is some((number, seen)) and logged_edge(id, number) != seen {
+        <p class="danger" role="alert">
+          "This edge was changed or deleted in another tab, so this form can't be saved. "
+          "Cancel to see how it stands."
+        </p>
+      }
       <footer>
         if original is some((number, seen)) {
           <button type="button" class="ghost danger apart" on.click={delete(number, seen)}>
@@ -88,6 +89,8 @@ pub view EdgeDialog(
     </form>
   </dialog.AlertDialog>
 }
+
+fn logged_edge(id: Int, number: Int) -> Edge? { (try state.tools.get(id)).finished.get(number) }
 
 view JobRows(edit drafts: List<JobDraft>, setup: Setup, materials: List<Name>) {
   <div class="job-rows">

@@ -3,8 +3,16 @@ import unicode
 import widgets/dialog
 import ../rules/logbook { Amount, Caution, Grade, Name, Setup, SpeedUnit }
 
-// The form starts as `like`, but a new tool's name starts blank.
-pub view SetupDialog(like: Setup, is_new: Bool, on.save: Setup, on.delete, on.close) {
+// The form starts as `like`, but a new tool's name starts blank. It's outdated once the
+// tool's settings are no longer those that it started as.
+pub view SetupDialog(
+  like: Setup,
+  is_new: Bool,
+  is_outdated: Bool = false,
+  on.save: Setup,
+  on.delete,
+  on.close,
+) {
   var name: Text = if is_new { "" } else { like.name }
   var draft = like
   var edge_price: Amount? = like.edge_price
@@ -78,6 +86,12 @@ pub view SetupDialog(like: Setup, is_new: Bool, on.save: Setup, on.delete, on.cl
         <label>"Currency sign" <input maxlength="4" value={edit @draft.currency}/></label>
       </div>
       <small class="muted">"An $18 insert with four corners costs $4.50 an edge."</small>
+      if is_outdated {
+        <p class="danger" role="alert">
+          "These settings were changed in another tab, so this form can't be saved. "
+          "Cancel to see how they stand."
+        </p>
+      }
       <footer>
         if not is_new {
           <button type="button" class="ghost danger apart" on.click={on.delete()}>

@@ -53,7 +53,7 @@ view Heading(id: Int, setup: Setup) {
 
   fn save(seen: Setup, changed: Setup) {
     state.change_tool(id, tool => _ = tool.change_setup(seen, changed))
-    @editing = none
+    if state.tools.get(id)?.setup == changed { @editing = none }
   }
 
   action delete() {
@@ -83,6 +83,7 @@ view Heading(id: Int, setup: Setup) {
     <SetupDialog
       like={seen}
       is_new={false}
+      is_outdated={setup != seen}
       on.save={save(seen, value)}
       on.delete={delete()}
       on.close={@editing = none}
