@@ -46,6 +46,12 @@ test "a collision changes no figure, in any material" {
   expect after == plain
 }
 
+test "a fresh edge isn't advised on the job that a collision cut short" {
+  tab = open_with([tool_with(plain_six() + [edge(:collision, [job("4140", 200, 0.2)])])])
+  expect tab.has_text(css(".verdict p"), "This edge is good for 13 such parts.")
+  expect tab.texts(css(".readout dd"))[3] == "$2.45"
+}
+
 test "an edge that broke after half a life counts as a whole one" {
   tab = open_after(plain_six() + [broke_after(17.0)])
   expect typical_life(tab) == "29 min" and not tab.screen().contains("early")
