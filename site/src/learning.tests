@@ -1,6 +1,6 @@
 // What the whole page makes of each way that an edge ends, and of edges that cut a set batch.
 import test_tabs { BrowserTab, css, wait }
-import ./rules/logbook { Edge }
+import ./rules/logbook { Edge, Outcome }
 import ./rules/samples {
   batch_six, broke_after, edge, five_times, job, mixed_edges, part_by_part, plain_six,
   stainless_parts, steel_parts, tool_with,
@@ -50,6 +50,24 @@ test "a fresh edge isn't advised on the job that a collision cut short" {
   tab = open_with([tool_with(plain_six() + [edge(:collision, [job("4140", 200, 0.2)])])])
   expect tab.has_text(css(".verdict p"), "This edge is good for 13 such parts.")
   expect tab.texts(css(".readout dd"))[3] == "$2.45"
+}
+
+test "wherever the page chooses the part, an edge that isn't counted has no say in it" {
+  set_time_limit(120s)
+  edges = [edge(:worn, [stainless_parts(10)])] + plain_six()
+  uncounted = edge(each(Outcome.collision, :broke), [job("304", 170, 0.1), job("4140", 90, 0.2)])
+  [plain, after] = [edges, edges + [uncounted]].map(log => {
+    tab = open_with([tool_with(log)])
+    opened = figures(tab)
+    tab.click(css("[role=tab]", text: "304"))
+    charted = figures(tab)
+    tab.type("Material", "30")
+    tab.click(css("[role=option]", text: "304"))
+    (opened, charted, figures(tab))
+  }) else panic("there are two")
+
+  expect plain.0.has("$2.45") and plain.1.has("$2.26") and plain.2.has("+10%")
+  expect after == plain
 }
 
 test "an edge that broke after half a life counts as a whole one" {
