@@ -196,10 +196,6 @@ pub fn Tool.delete_edge(edit self, number: Int, seen: Edge) -> Bool {
 // Every job of this tool, oldest first.
 pub fn Tool.jobs(self) -> List<Job> { @finished.values().flat_map(edge => edge.jobs) + @current }
 
-pub fn Tool.last_job_in(self, material: Str) -> Job? {
-  @jobs().last_where(job => job.material == material)
-}
-
 // Each material once, in the order that they were first cut.
 pub fn materials_of(jobs: [Job]) -> List<Name> {
   claim every material in result {

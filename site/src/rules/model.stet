@@ -2,7 +2,7 @@
 import ./career { Career, Reading, read_edges }
 import ./evidence { Trial }
 import ./fitting { Fit }
-import ./logbook { Caution, Edge, Grade, Job, Name }
+import ./logbook { Caution, Edge, Grade, Job, Name, Tool }
 import ./rivals { rivals_of }
 import ./taylor { Cut }
 import ./wear { Wear }
@@ -175,6 +175,20 @@ pub fn Model.knows(self, material: Str) -> Bool {
 // An edge is judged by its jobs alone, so they're enough to find it by.
 pub fn Model.broke_early(self, edge: Edge) -> Bool {
   edge.outcome == :broke and @early_breaks.any(trial => trial.jobs == edge.jobs)
+}
+
+pub fn Model.counts(self, edge: Edge) -> Bool {
+  edge.outcome != :collision and not @broke_early(edge)
+}
+
+// The jobs that a next part may be modeled on, oldest first. A collision or an early break cuts a
+// job short, and may have come of its speed.
+pub fn Model.sound_jobs(self, tool: Tool) -> List<Job> {
+  tool.finished.values().filter(edge => @counts(edge)).flat_map(edge => edge.jobs) + tool.current
+}
+
+pub fn Model.last_sound_job(self, tool: Tool, material: Str) -> Job? {
+  @sound_jobs(tool).last_where(job => job.material == material)
 }
 
 // Of the finished edges that cut a material and didn't collide, how many broke early.

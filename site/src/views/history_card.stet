@@ -32,13 +32,12 @@ Row is fields.Fields
 // A collision or an early break has no share, since it isn't wear.
 fn row_of(number: Int, edge: Edge, model: Model) -> Row {
   share = model.share_of(edge.jobs)
-  broke_early = model.broke_early(edge)
-  is_counted = edge.outcome != :collision and not broke_early
+  is_counted = model.counts(edge)
   Row {
     number,
     day: edge.day,
     outcome: edge.outcome,
-    ending: if broke_early { "Broke early" } else { edge.outcome.label },
+    ending: if model.broke_early(edge) { "Broke early" } else { edge.outcome.label },
     is_counted,
     jobs: edge.jobs.map(job => "{job.material} {job.speed}").join(", "),
     minutes: edge.jobs.sum(job => job.total_minutes()),

@@ -18,7 +18,7 @@ pub view PartCard(id: Int, tool: Tool, model: Model, materials: List<Name>, edit
   <section class="card part" aria-labelledby="part-title">
     <header class="heading"><h2 id="part-title">"Next part"</h2></header>
     <form on.submit={log()}>
-      <PartFields draft={edit @draft} tool={tool} materials={materials}/>
+      <PartFields draft={edit @draft} tool={tool} model={model} materials={materials}/>
       <div role="status">
         if @draft.part(materials) is some(part) {
           <VerdictBox
@@ -51,9 +51,9 @@ pub view PartCard(id: Int, tool: Tool, model: Model, materials: List<Name>, edit
   </section>
 }
 
-view PartFields(edit draft: JobDraft, tool: Tool, materials: List<Name>) {
+view PartFields(edit draft: JobDraft, tool: Tool, model: Model, materials: List<Name>) {
   fn recall(material: Str) {
-    if tool.last_job_in(material) is some(last) { @draft = JobDraft.following(last) }
+    if model.last_sound_job(tool, material) is some(last) { @draft = JobDraft.following(last) }
   }
 
   // Someone who presses Enter here is asking about the part, and may not have cut it.

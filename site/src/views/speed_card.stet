@@ -16,7 +16,12 @@ pub view SpeedCard(tool: Tool, model: Model, materials: List<Name>, next: Job?, 
   live shown = [@picked, @next_material, materials.first()]
     .filter_map(it => it)
     .first_where(name => materials.has(name))
-  live part = if @shown == @next_material { next } else { job_to_cost(tool, model, @shown else "") }
+  live part = if @shown == @next_material {
+    next
+  } else {
+    model.last_sound_job(tool, @shown else "")
+  }
+
   live study = if @part is some(costed) { Study.of(model, tool.setup, costed) } else { none }
 
   task follow_next_part {
@@ -50,13 +55,6 @@ pub view SpeedCard(tool: Tool, model: Model, materials: List<Name>, next: Job?, 
       </tabs.Panel>
     </section>
   }
-}
-
-// The last job in a material, apart from any that a collision or an early break cut short.
-fn job_to_cost(tool: Tool, model: Model, material: Str) -> Job? {
-  edges = tool.finished.values()
-    .filter(edge => edge.outcome != :collision and not model.broke_early(edge))
-  (edges.flat_map(edge => edge.jobs) + tool.current).last_where(job => job.material == material)
 }
 
 view Charts(study: Study, on.use: Job) {

@@ -13,9 +13,10 @@ import ./speed_card { SpeedCard }
 import ./words
 
 pub view ToolPage(id: Int, tool: Tool) {
-  var draft = JobDraft.following(tool.jobs().last())
-
   live knowledge = learning(tool)
+
+  var draft = JobDraft.following(@knowledge.learned.sound_jobs(tool).last())
+
   live materials = materials_of(tool.jobs())
   live part = @draft.part(@materials)
 
