@@ -53,6 +53,16 @@ test "Undo can't erase what another tab did" {
   expect first.texts(css("h1")) == ["Rougher"] and first.is_disabled("Undo")
 }
 
+test "a tool that another tab brings back doesn't take the place of the one that's open" {
+  first = open_with([known_tool(), with_setup(known_tool(), Setup { name: "Drill" })])
+  for target in ["Settings", "Delete tool", "Delete"] { first.click(target) }
+  second = open_tab("/")
+  first.click("Undo")
+  second.click(css("#log"))
+  expect second.texts(css(".rack strong")) == ["Rougher", "Drill"]
+  expect second.texts(css(".rack small")) == ["Fresh edge", "100% used, change it"]
+}
+
 test "settings that were left open don't take back another tab's" {
   first = open_with([known_tool()])
   first.click("Settings")
