@@ -63,6 +63,26 @@ test "a tool that another tab brings back doesn't take the place of the one that
   expect second.texts(css(".rack small")) == ["Fresh edge", "100% used, change it"]
 }
 
+test "however a tab came to its tool, it keeps it and its open form as the rack changes" {
+  set_time_limit(120s)
+  first =
+    open_with(["Tap", "Reamer", "Drill"].map(name => with_setup(known_tool(), Setup { name })))
+  second = open_tab("/")
+  if each(true, false) {
+    second.click(css("[role=tab]", showing: each("Tap", "Drill")))
+  }
+
+  for _ in 0..2 {
+    for target in ["Settings", "Delete tool", "Delete"] { first.click(target) }
+  }
+
+  second.click("Add a past edge")
+  for target in ["Undo", "Undo", "Redo"] {
+    first.click(target)
+    expect second.texts(css("h1")) == ["Drill"] and second.count(css("dialog form")) == 1
+  }
+}
+
 test "settings that were left open don't take back another tab's" {
   first = open_with([known_tool()])
   first.click("Settings")
