@@ -43,6 +43,13 @@ fn first_shop() -> Shop {
 
 pub fn open(id: Int) { @chosen.set(id) }
 
+// A tool that opened for being first stays open, though another tab puts one before it.
+task keep_open {
+  restart on @open_id
+
+  if @open_id is some(id) and id != @chosen.value { open(id) }
+}
+
 // Returns whether anything changed.
 fn change(make_change: pure fn(edit Shop)) -> ignorable Bool {
   before = @saved.change(shop => {
