@@ -82,6 +82,19 @@ test "a correction that's canceled changes nothing" {
   expect tab.value("Minutes of job 1") == "60.00"
 }
 
+test "a second Escape, after the one that closed the suggestions, doesn't lose a typed edge" {
+  tab = open_with([known_tool()])
+  tab.click("Add a past edge")
+  type_job(tab, 1, "Steel", "200", "12")
+  tab.click("Add another job")
+  tab.type("Material of job 2", "Ir")
+  tab.press("escape")
+  tab.press("escape")
+  expect tab.is_visible("Discard what you've typed?")
+  tab.click("Keep it")
+  expect tab.value("Speed of job 1") == "200" and tab.value("Material of job 2") == "Ir"
+}
+
 test "a form that was left open doesn't turn another tab's collision back into wear" {
   first = open_with([known_tool()])
   first.click("Correct edge 4")
