@@ -67,6 +67,13 @@ test "once there's room, the next change saves those that came before it too" {
   expect life_used(tab) == "30%"
 }
 
+test "a reload asks first, just if there are changes that couldn't be saved" {
+  (tab, is_changed) = (open_full(), each(true, false))
+  if is_changed { tab.click(css("#log")) }
+  tab.reload()
+  expect tab.browser_messages().has("Leave site?") == is_changed
+}
+
 test "a backup has the changes that couldn't be saved" {
   tab = open_full()
   tab.click(css("#log"))

@@ -95,6 +95,30 @@ test "a second Escape, after the one that closed the suggestions, doesn't lose a
   expect tab.value("Speed of job 1") == "200" and tab.value("Material of job 2") == "Ir"
 }
 
+test "leaving an edge's form by Escape or a reload asks first, just if something was entered" {
+  set_time_limit(240s)
+  tab = open_with([known_tool()])
+  (form, entry) = each(
+    ("Add a past edge", "nothing"),
+    ("Add a past edge", "job"),
+    ("Correct edge 4", "nothing"),
+    ("Correct edge 4", "ending"),
+  )
+
+  tab.click(form)
+  if entry == "job" { tab.type("Speed of job 1", "210") }
+  if entry == "ending" { tab.click("Removed still good") }
+  if each(true, false) {
+    tab.reload()
+    expect tab.browser_messages().has("Leave site?") == (entry != "nothing")
+    return
+  }
+
+  tab.press_in("Note", "escape")
+  if entry != "nothing" { tab.click("Discard") }
+  expect tab.count(css("dialog form")) == 0 and tab.is_disabled("Undo")
+}
+
 test "a form that was left open doesn't turn another tab's collision back into wear" {
   first = open_with([known_tool()])
   first.click("Correct edge 4")
