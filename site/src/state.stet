@@ -1,5 +1,6 @@
 // The saved log, the tool that's open, and Undo. Every change goes through `change`.
 import json
+import router
 import storage
 import extra/undo
 import ./rules/logbook { Setup, Tool }
@@ -34,6 +35,12 @@ pub live is_unreadable = @saved.is_unreadable
 pub live is_unsaved = @saved.has_failed
 pub live can_undo = @history.can_undo()
 pub live can_redo = @history.can_redo()
+
+task guard_unsaved {
+  run while @is_unsaved
+
+  await router.ask_before_leaving("Leave, and lose the changes that couldn't be saved?")
+}
 
 fn first_shop() -> Shop {
   var shop = Shop()

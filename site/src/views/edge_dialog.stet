@@ -1,5 +1,6 @@
 // The form for copying in an old edge, or for correcting one.
 import icons { Icon }
+import router
 import widgets/dialog
 import widgets/toasts
 import ../rules/job_draft { JobDraft, jobs_of }
@@ -7,6 +8,8 @@ import ../rules/logbook { Edge, Name, Setup }
 import ../state
 import ./ending_fields { Ending, EndingFields }
 import ./material { MaterialField }
+
+const discard_question = "Discard what you've typed?"
 
 // `original` is the edge that's being corrected, with its number.
 pub view EdgeDialog(
@@ -24,11 +27,29 @@ pub view EdgeDialog(
 
   var ending = if original is some((_, edge)) { Ending.of(edge) } else { Ending.today() }
   var is_incomplete = false
+  var at_first = (@drafts, @ending)
 
+  live has_entries = (@drafts, @ending) != @at_first
   live title = if original is some((number, _)) {
     "Correct edge {number}"
   } else {
     "Add a past edge"
+  }
+
+  task guard_entries {
+    run while @has_entries
+
+    await router.ask_before_leaving(discard_question)
+  }
+
+  // Escape also closes a material's suggestions, so it's easily pressed once too often.
+  action escape() {
+    skip if running
+
+    if not @has_entries
+        or await dialog.confirm(discard_question, accept: "Discard", decline: "Keep it") {
+      await on.close()
+    }
   }
 
   fn typed_edge() -> Edge? {
@@ -59,7 +80,7 @@ pub view EdgeDialog(
     on.close()
   }
 
-  <dialog.AlertDialog class="roomy" aria-label={@title} on.close={on.close()}>
+  <dialog.AlertDialog class="roomy" aria-label={@title} on.close={escape()}>
     <form on.submit={save()}>
       <h2>{@title}</h2>
       <p>
