@@ -96,3 +96,9 @@ test "Enter in the part's fields only asks, and Enter in the count logs" {
   tab.press_in("Parts cut", "enter")
   expect tab.count(css(".jobs li")) == 1
 }
+
+test "Shift and Enter in the speed doesn't log a part that hasn't been cut" {
+  tab = open_with([known_tool()])
+  tab.press_in("Speed, m/min", "shift+enter")
+  expect tab.count(css(".jobs li")) == 0
+}
