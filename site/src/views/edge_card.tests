@@ -102,3 +102,15 @@ test "Shift and Enter in the speed doesn't log a part that hasn't been cut" {
   tab.press_in("Speed, m/min", "shift+enter")
   expect tab.count(css(".jobs li")) == 0
 }
+
+test "no kind of Enter in any of the part's fields logs it" {
+  tab = open_with([known_tool()])
+  for field in ["Material", "Speed, m/min", "Minutes in the cut"] {
+    for held in ["", "shift+", "ctrl+", "alt+", "meta+", "ctrl+shift+"] {
+      tab.press_in(field, "{held}enter")
+      expect tab.count(css(".jobs li")) == 0
+    }
+  }
+
+  expect tab.texts(css("#log")) == ["Log 60 min on this edge"]
+}
