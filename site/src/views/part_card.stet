@@ -57,7 +57,7 @@ view PartFields(edit draft: JobDraft, tool: Tool, model: Model, materials: List<
   }
 
   // Someone who presses Enter here is asking about the part, and may not have cut it.
-  <div class="stack" on.keydown.enter.prevent={}>
+  <div class="stack" on.keydown={if event.key == "Enter" { event.prevent_default() }}>
     <label>
       "Material"
       <MaterialField
