@@ -34,6 +34,12 @@ test "a material keeps its first spelling" {
   expect spell_like("  ", known) is none
 }
 
+test "any kind of space in a material's name is ignored" {
+  space = each("\u{a0}", "\t", "\u{202f}", "\u{3000}")
+  expect spell_like("4140{space}steel", ["4140 steel"]) == "4140 steel"
+  expect spell_like("4140 steel", ["4140{space}steel"]) == "4140{space}steel"
+}
+
 test "merging jobs keeps every part, in order, and leaves no two alike in a row" (
   picks: List<(Bool, Bool, Bool, Bool)>,
 ) {
