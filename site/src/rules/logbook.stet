@@ -236,4 +236,4 @@ pub fn spell_like(typed: Str, known: [Name]) -> Name? {
   Name.of(unicode.trim(typed))
 }
 
-fn spelling_key(name: Str) -> Text { unicode.name_key(name).replace(" ", "") }
+fn spelling_key(name: Str) -> Text { unicode.words(unicode.name_key(name)).join("") }
