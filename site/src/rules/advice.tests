@@ -212,7 +212,10 @@ test "whatever speed does to the last job, it isn't promised twice over at any t
   seed: Int,
 ) {
   var rng = random.new(seed), edges = List<Edge>()
-  batch = job("Steel", 200, 5.0 + 10.0 * rng.float())
+
+  // The batch may begin with some of the last job's material.
+  steel = job("Steel", 200, 5.0 + 10.0 * rng.float())
+  batch = List.filled(rng.below(2), job("Other", 150, 0.1 + rng.float())) + [steel]
   speeds = [150, 151 + rng.below(45), 150 + rng.below(45)]
 
   // The handbook's power is 4. These run from no effect at all to twice that.
@@ -222,7 +225,7 @@ test "whatever speed does to the last job, it isn't promised twice over at any t
     speed = speeds[i % 3]
     run = minutes * (150.0 / F64(speed)).pow(power) * (1.0 + width * (rng.float() - 0.5))
     is_good = i >= 6 and rng.float() < good_chance
-    edges.push(edge(if is_good { :still_good } else { :worn }, [batch, job("Other", speed, run)]))
+    edges.push(edge(if is_good { :still_good } else { :worn }, batch + [job("Other", speed, run)]))
   }
 
   learned = model_of(edges)
@@ -230,7 +233,7 @@ test "whatever speed does to the last job, it isn't promised twice over at any t
   for speed in speeds {
     twice = 2.0 * longest * (150.0 / F64(speed)).pow(power)
     expect verdict_after(learned, [job("Other", speed, twice)]) != :run
-    expect verdict_after(learned, [batch, job("Other", speed, twice / 20.0)]) == :run
+    expect verdict_after(learned, batch + [job("Other", speed, twice / 20.0)]) == :run
   }
 }
 
@@ -242,6 +245,12 @@ test "a set batch, and then another speed until the end, leave n near the handbo
   minutes = 16.0 * (200.0 / F64(speed)).powi(4) * (0.5 + 1.5 * rng.float())
   routine = random_routine(edit rng, [job("Steel", 200, 16.0)], job("Steel", speed, minutes))
   expect 0.15 < (model_of(routine.edges).exponent("Steel") else 0.0) < 0.4
+}
+
+test "nor does one edge that came to that speed from another material move it" {
+  routine = List.filled(150, edge(:worn, [steel_parts(8), job("4140", 170, 31.2)]))
+  odd = edge(:worn, [job("Zinc", 300, 15.0), job("4140", 185, 22.0)])
+  expect 0.15 < (model_of(routine + [odd]).exponent("4140") else 0.0) < 0.4
 }
 
 test "a good edge vouches for its own batch, though it went on to the job that ends the others" {
