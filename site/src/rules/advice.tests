@@ -237,6 +237,16 @@ test "whatever speed does to the last job, it isn't promised twice over at any t
   }
 }
 
+test "nor is it when the batch is mostly in its own material" {
+  batch = [job("304", 170, 12.0), job("Zinc", 300, each(0.2, 2.0, 8.0))]
+  edges = [150, 200].flat_map(speed => [5, 7, 8, 8, 9, 11].map(count => {
+    edge(:worn, batch + [Job { ..stainless_parts(count), speed }])
+  }))
+
+  // No edge cut more than 28.5 minutes of it in all.
+  expect verdict_after(model_of(samples.five_times(edges)), [job("304", 150, 57.0)]) == :too_long
+}
+
 test "a set batch, and then another speed until the end, leave n near the handbook's" (seed: Int) {
   var rng = random.new(seed)
   speed = 150 + rng.below(100)
@@ -248,7 +258,8 @@ test "a set batch, and then another speed until the end, leave n near the handbo
 }
 
 test "nor does one edge that came to that speed from another material move it" {
-  routine = List.filled(150, edge(:worn, [steel_parts(8), job("4140", 170, 31.2)]))
+  zinc = List.filled(each(0, 1), job("Zinc", 300, 8.0))
+  routine = List.filled(150, edge(:worn, zinc + [steel_parts(8), job("4140", 170, 31.2)]))
   odd = edge(:worn, [job("Zinc", 300, 15.0), job("4140", 185, 22.0)])
   expect 0.15 < (model_of(routine + [odd]).exponent("4140") else 0.0) < 0.4
 }

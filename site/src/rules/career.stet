@@ -63,6 +63,15 @@ spec fn are_batches(samples: [Sample], careers: [Career]) -> Bool {
   }
 }
 
+// Each of these has an edge's last material and speed, and that edge's own lesson.
+spec fn are_last_jobs(samples: [Sample], careers: [Career]) -> Bool {
+  every sample in samples {
+    any career in careers {
+      sample.lesson == career.lesson and identical(work_in(sample.cuts), work_in([career.last]))
+    }
+  }
+}
+
 // Each edge is there once, with its own lesson, and nothing else is there but batches. So a good
 // edge is never a whole life, and a worn one is never dropped or counted twice.
 spec fn is_true_to(samples: [Sample], careers: [Career]) -> Bool {
@@ -94,6 +103,7 @@ proof fn with_batches(careers: [Career], samples: [Sample], batches: [Sample]) {
 pub fn read_edges(careers: [Career], usual: [F64]) -> Reading {
   claim before fitting.fit(given, _) { is_true_to(given, careers) }
   claim before fitting.refit(given, _, _) { is_true_to(given, careers) }
+  claim before fitting.with_powers_of(given, _) { are_last_jobs(given, careers) }
   claim is_true_to(result.samples, careers) and are_batches(result.batches, careers)
 
   logged = careers.map(career => career.as_logged())
@@ -107,7 +117,7 @@ pub fn read_edges(careers: [Career], usual: [F64]) -> Reading {
 
   // As luck, a last job that's called harmless agrees with any power of speed. So if its lengths
   // dispute the handbook's, believing the handbook would be a reason to call it that.
-  believed = fitting.with_powers_near(usual, first.curves, new_at_end(sure))
+  believed = fitting.with_powers_of(last_jobs_alone(sure, first.curves, precedents), usual)
 
   // An edge's luck depends on the split, so the split is found first, and then the scatter.
   rough = rest + sure.map(career => career.reread(first.curves, first.curves, precedents))
@@ -153,12 +163,15 @@ fn Career.starts_within(self, share: F64, fit: Fit) -> Bool {
   not @earlier.is_empty() and share_of(fit.curves, @earlier) < share
 }
 
-// The materials that edges ended in without having cut them before. The first fit's power for these
-// doesn't come from the split, as it does where a batch and a last job differ only in speed.
-fn new_at_end(careers: [Career]) -> List<Size> {
-  careers
-    .filter(career => career.earlier.all(cut => cut.material != career.last.material))
-    .map(career => career.last.material)
+// How long edges would have lasted on their last jobs alone. That depends on the split, but how it
+// differs between speeds after one batch doesn't. So only the commonest materials are compared.
+fn last_jobs_alone(sure: [Career], first: [F64], precedents: Precedents) -> List<Sample> {
+  claim are_last_jobs(result, sure)
+
+  sure.filter(career => precedents.is_commonest(career.materials())).map(career => {
+    minutes = career.last.minutes / (1.0 - share_of(first, career.earlier))
+    Sample { cuts: [Cut { ..career.last, minutes }], lesson: career.lesson }
+  })
 }
 
 fn Career.batch(self) -> Sample { Sample { cuts: @earlier, lesson: :at_least } }
@@ -220,6 +233,14 @@ fn precedents_of(worn: [Career]) -> Precedents {
   }
 
   Precedents { ln_speeds }
+}
+
+// Whether as many edges wore out on these materials as on any others that end in the same one.
+fn Precedents.is_commonest(self, materials: Materials) -> Bool {
+  count = @ln_speeds.get(materials)?.size else 0
+  @ln_speeds.all(
+    (other, speeds) => other == materials or other.last != materials.last or speeds.size <= count
+  )
 }
 
 // Whether edges that cut the same materials wore out both as slowly as this one ended and as fast.

@@ -49,29 +49,29 @@ pub fn usual_curves(material_count: Size, usual_exponent: F64) -> List<F64> {
   })
 }
 
-// Moves some materials' usual powers just far enough that they hardly dispute those that were
-// found.
-pub fn with_powers_near(usual: [F64], found: [F64], materials: [Size]) -> List<F64> {
-  var curves: List<F64> = usual
-  for material in materials {
-    i = 2 * material + 1
-    curves[i] = min(max(usual[i], found[i] - slight_dispute), found[i] + slight_dispute)
-  }
-
-  curves
+// Moves the usual powers just far enough that they hardly dispute those that some samples show.
+pub fn with_powers_of(samples: [Sample], usual: [F64]) -> List<F64> {
+  shown = Problem { samples, beliefs: beliefs_in(usual) }.solve(usual).curves
+  List.filled_by(usual.size, i => if i % 2 == 0 {
+    usual[i]
+  } else {
+    min(max(usual[i], shown[i] - slight_dispute), shown[i] + slight_dispute)
+  })
 }
 
 pub fn fit(samples: [Sample], usual: [F64]) -> Fit {
-  problem = Problem { samples, beliefs: beliefs_in(usual) }
+  Problem { samples, beliefs: beliefs_in(usual) }.solve(usual)
+}
 
+fn Problem.solve(self, start: [F64]) -> Fit {
   // Each fit starts from the last, which is usually close.
-  var latest = problem.fit_at(1.0, usual)
+  var latest = @fit_at(1.0, start)
   ln_scatter = lowest_point(least_scatter.ln(), most_scatter.ln(), tried => {
-    latest = problem.fit_at(tried.exp(), latest.curves)
-    problem.surprise_of(latest)
+    latest = @fit_at(tried.exp(), latest.curves)
+    @surprise_of(latest)
   })
 
-  problem.fit_at(ln_scatter.exp(), latest.curves)
+  @fit_at(ln_scatter.exp(), latest.curves)
 }
 
 // Fits as if the starting beliefs had been these curves.
