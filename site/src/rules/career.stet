@@ -135,7 +135,9 @@ pub fn read_edges(careers: [Career], usual: [F64]) -> Reading {
   fit = fitting.fit(samples + batches, believed).resting_on(samples)
 
   // As luck, a good edge that came out early no longer shows all of its earlier jobs.
-  survived = sure.filter(career => career.lesson == :at_least).map(career => career.batch())
+  good = sure.filter(career => career.lesson == :at_least)
+  survived = good.map(career => career.batch())
+  prove every career in good { careers.count_of(career) > 0 }
   proof with_batches(careers, samples, survived)
   Reading { fit, samples: samples + survived, batches }
 }
