@@ -2,8 +2,8 @@
 import test_tabs { BrowserTab, css, wait }
 import ./rules/logbook { Edge, Outcome }
 import ./rules/samples {
-  batch_six, broke_after, edge, five_times, job, mixed_edges, part_by_part, plain_six,
-  stainless_parts, steel_parts, tool_with,
+  batch_six, broke_after, broke_in_titanium, edge, five_times, job, mixed_edges, part_by_part,
+  plain_six, seven, stainless_parts, steel_parts, tool_with,
 }
 import ./steps { change_edge, open_with, plan_part }
 
@@ -142,6 +142,19 @@ fn lives_in(tab: BrowserTab, material: Str) -> (F64, F64) {
   tab.click(css("[role=tab]", text: material))
   minutes = tab.texts(css(".readout dd")).filter_map(it => it.strip_suffix(" min")?.to_float())
   (minutes[0], minutes[1])
+}
+
+test "edges that broke further into a material than any other got are whole lives" {
+  tab = open_with([tool_with(seven() + broke_in_titanium(each(6, 1)))])
+  plan_part(tab, "Titanium", "60", "4")
+  expect verdict(tab) == "Too much for one edge" and not tab.screen().contains("early")
+}
+
+test "six such breaks give that material a short life, and leave the other's as it was" {
+  tab = open_with([tool_with(seven() + broke_in_titanium(6))])
+  plan_part(tab, "Titanium", "60", "0.5")
+  expect verdict(tab) == "Run it" and 0.9 <= lives_in(tab, "Titanium").0 <= 1.1
+  expect lives_in(tab, "4140").1 == 27.0
 }
 
 fn batch_log() -> List<Edge> {
