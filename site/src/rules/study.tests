@@ -1,7 +1,10 @@
+import random
 import ./advice { Adviser }
 import ./example
 import ./logbook { Caution, Edge, Grade, Outcome }
-import ./samples { Sketch, edge, edges_of, job, known_tool, part_by_part, singly }
+import ./samples {
+  Sketch, edge, edges_of, job, known_tool, part_by_part, plain_six, singly, steel_parts, titanium,
+}
 
 test "whatever the log, advice keeps to its speeds and stops short of a typical life" (
   sketches: List<(Outcome, Sketch, Sketch?)>,
@@ -44,7 +47,24 @@ fn advice_from(edges: [Edge], part: Job, grade: Grade) -> Text {
     """
 }
 
-test "a break changes nothing if it's before half a life, and is a whole life otherwise" (
+// An edge's minutes in a material with a curve, as they'd be at 100 by Taylor's equation.
+fn minutes_at_100(judge: Model, finished: Edge, material: Str) -> F64 {
+  n = judge.exponent(material) else panic("it has no curve")
+  finished.jobs
+    .filter(it => it.material == material)
+    .sum(it => it.total_minutes() * (F64(it.speed) / 100.0).pow(1.0 / n))
+}
+
+// Whether an edge cut more of its last job's material than each of the others.
+fn got_furthest(judge: Model, finished: Edge, others: [Edge]) -> Bool {
+  material = finished.jobs[finished.jobs.size - 1].material
+  own = minutes_at_100(judge, finished, material)
+  others
+    .map(it => minutes_at_100(judge, it, material))
+    .all(other => own > other and not is_same_figure(own, other))
+}
+
+test "a break is a whole life, unless it's before half of one and a sound edge got as far" (
   sketches: List<(Outcome, Sketch, Sketch?)>,
   next: Sketch,
   grade: Grade,
@@ -59,12 +79,53 @@ test "a break changes nothing if it's before half a life, and is a whole life ot
     used = finished.jobs.sum(it => judge.share(it) else F64.infinity())
     if finished.outcome != :broke {
       as_meant.push(finished)
-    } else if (100.0 * used).round() >= 50.0 {
+    } else if (100.0 * used).round() >= 50.0 or got_furthest(judge, finished, sound) {
       as_meant.push(Edge { ..finished, outcome: :worn })
     }
   }
 
   expect advice_from(edges, part, grade) == advice_from(as_meant, part, grade)
+}
+
+// Up to three short cuts in titanium, and perhaps some steel before or between them.
+fn random_touches(edit rng: random.Rng) -> List<Job> {
+  var jobs = List<Job>()
+  for _ in 0..1 + rng.below(3) {
+    if rng.below(3) == 0 { jobs.push(steel_parts(1)) }
+    jobs.push(titanium(0.1 * F64(1 + rng.below(5)), speed: [60, 60, 50, 75][rng.below(4)]))
+  }
+
+  jobs
+}
+
+// Here the curve is a guess, by which nearly every break is far short of half a life.
+test "no break is called early that got further in its material than every sound edge" (seed: Int) {
+  var rng = random.new(seed), sound = plain_six(), others = List<Edge>()
+  sound.push(edge(:worn, random_touches(edit rng) + [steel_parts(15)]))
+  for _ in 0..rng.below(3) { sound.push(edge(:still_good, random_touches(edit rng))) }
+  for _ in 0..rng.below(2) { others.push(edge(:collision, [titanium(60.0)])) }
+  for _ in 0..1 + rng.below(6) { others.push(edge(:broke, random_touches(edit rng))) }
+
+  judge = model.learn(evidence.trials_of(sound), :carbide)
+  learned = model.learn(evidence.trials_of(others + sound), :carbide)
+  for chipped in others.filter(it => it.outcome == :broke) {
+    is_short = (100.0 * judge.share_of(chipped.jobs)).round() < 50.0
+    expect learned.broke_early(chipped) == (is_short and not got_furthest(judge, chipped, sound))
+  }
+}
+
+test "a material in which edges keep breaking isn't run for twice as long as any lasted" (
+  seed: Int,
+) {
+  var rng = random.new(seed), edges = plain_six()
+  (touch, life) = (0.01 + 0.5 * rng.float(), 0.7 + 5.0 * rng.float())
+  edges.push(edge(:worn, [titanium(touch), steel_parts(12 + rng.below(6))]))
+  for _ in 0..1 + rng.below(10) {
+    edges.push(edge(:broke, [titanium(life * (0.8 + 0.2 * rng.float()))]))
+  }
+
+  learned = model.learn(evidence.trials_of(edges), :carbide)
+  expect Adviser(learned, [], :general).verdict(titanium(2.0 * life)) == :too_long
 }
 
 test "parts that are logged one at a time give the same advice as a batch" (
