@@ -3,7 +3,7 @@ import test_tabs { BrowserTab, css, wait }
 import ./rules/logbook { Edge, Outcome }
 import ./rules/samples {
   batch_six, broke_after, broke_in_titanium, edge, five_times, job, mixed_edges, part_by_part,
-  plain_six, seven, stainless_parts, steel_parts, tool_with,
+  plain_six, seven, stainless_parts, steel_parts, titanium, tool_with,
 }
 import ./steps { change_edge, open_with, plan_part }
 
@@ -155,6 +155,23 @@ test "six such breaks give that material a short life, and leave the other's as 
   plan_part(tab, "Titanium", "60", "0.5")
   expect verdict(tab) == "Run it" and 0.9 <= lives_in(tab, "Titanium").0 <= 1.1
   expect lives_in(tab, "4140").1 == 27.0
+}
+
+test "a good edge that got further makes them early, until it's corrected to a collision" {
+  edges = seven() + broke_in_titanium(6)
+  plain = open_with([tool_with(edges)])
+  plan_part(plain, "Titanium", "60", "4")
+  without = figures(plain)
+  plain.close()
+
+  tab = open_with([tool_with(edges + [edge(:still_good, [titanium(10.0)])])])
+  plan_part(tab, "Titanium", "60", "4")
+  expect verdict(tab) == "Run it"
+  expect tab.has_text(css(".breaks"), "6 of 8 edges in Titanium broke early")
+  tab.click("Correct edge 14")
+  tab.click("Broke in a collision")
+  tab.click("Save edge")
+  expect figures(tab) == without and not tab.screen().contains("early")
 }
 
 fn batch_log() -> List<Edge> {

@@ -11,12 +11,15 @@ import ./wear { Wear }
 // half to the nearest percent, so that the fit's last digits can't make an exact half early.
 const early_share = 0.495
 
+// Equal work adds up a little differently by how it was logged, but by far less than this fraction.
+const rounding = 1e-9
+
 // A material that has a curve. Speeds are measured from the one at which most of its wear was
 // seen, since that's where its life is known best.
 data Learned { material: Name, ln_reference_speed: F64 }
 
-// The curves that best explain some trials.
-data Estimate { learned: List<Learned>, reading: Reading }
+// The curves that best explain some trials, and the most that one of them cut of each material.
+data Estimate { learned: List<Learned>, reading: Reading, most_cut: Map<Name, F64> }
 
 // `trials` are those that it learned from, which leaves out the early breaks.
 pub type Model {
@@ -65,9 +68,22 @@ fn judge_among(trials: [Trial], grade: Grade) -> Estimate {
 
 fn Estimate.finds_early(self, trial: Trial) -> Bool {
   if not trial.is_break { return false }
-  cuts = cuts_of(@learned, trial.jobs)
-  cuts.size == trial.jobs.size and taylor.share_of(@reading.fit.curves, cuts) < early_share
+  (curves, cuts) = (@reading.fit.curves, cuts_of(@learned, trial.jobs))
+  is_short = cuts.size == trial.jobs.size and taylor.share_of(curves, cuts) < early_share
+
+  // Beyond what any edge has cut, the curve is a guess, and the break may be all of a short life.
+  is_short
+    and trial.jobs.last() is some(last)
+    and @most_cut.get(last.material) is some(most)
+    and not is_more(amount_cut(@learned, curves, trial.jobs, last.material), most)
 }
+
+// How much of one material some jobs cut. It's a share of a life, which puts all speeds on a par.
+fn amount_cut(learned: [Learned], curves: [F64], jobs: [Job], material: Str) -> F64 {
+  taylor.share_of(curves, cuts_of(learned, jobs.filter(job => job.material == material)))
+}
+
+fn is_more(amount: F64, other: F64) -> Bool { amount > other * (1.0 + rounding) }
 
 spec fn counted_by(judge: Estimate, trials: [Trial]) -> [Trial] {
   trials.filter(trial => not judge.finds_early(trial))
@@ -120,7 +136,15 @@ fn estimate(trials: [Trial], grade: Grade) -> Estimate {
   learned = evidence.worn_materials(trials)
     .map(material => Learned { material, ln_reference_speed: ln_usual_speed(trials, material) })
   usual = fitting.usual_curves(learned.size, grade.usual_exponent)
-  Estimate { learned, reading: read_edges(careers_of(learned, trials), usual) }
+  reading = read_edges(careers_of(learned, trials), usual)
+  Estimate { learned, reading, most_cut: most_cut_by(trials, learned, reading.fit.curves) }
+}
+
+fn most_cut_by(trials: [Trial], learned: [Learned], curves: [F64]) -> Map<Name, F64> {
+  Map.of(learned, known => {
+    amounts = trials.map(trial => amount_cut(learned, curves, trial.jobs, known.material))
+    (known.material, amounts.max() else panic("an edge wore out in it"))
+  })
 }
 
 spec fn has_curve(learned: [Learned], material: Str) -> Bool {

@@ -1,7 +1,9 @@
 import random
 import ./logbook { Edge, Outcome }
 import ./normal
-import ./samples { edge, job }
+import ./samples {
+  batch_six, edge, job, plain_six, seven, singly, stainless_parts, steel_parts, titanium,
+}
 
 fn model_of(edges: [Edge], grade: Grade = :carbide) -> Model {
   learn(evidence.trials_of(edges), grade)
@@ -103,6 +105,54 @@ test "a break is a whole life if the sound edges give no curve for something tha
   chipped = edge(:broke, [job("Steel", 200, 0.1), job("Brass", 300, 0.1)])
   in_brass = edge(each(Outcome.still_good, :broke, :collision), [job("Brass", 300, 50.0)])
   expect model_of(steel_edges() + [in_brass, chipped]).early_breaks.is_empty()
+}
+
+fn is_early_beside(others: [Edge], jobs: [Job]) -> Bool {
+  chipped = edge(:broke, jobs)
+  model_of(others + [chipped]).broke_early(chipped)
+}
+
+test "a short break is early if a sound edge cut as much of what it broke in" {
+  expect is_early_beside(seven(), [titanium(0.5)])
+  expect not is_early_beside(seven(), [titanium(0.51)])
+  expect is_early_beside(batch_six(), [steel_parts(2), job("304", 150, 0.2)])
+}
+
+test "amounts are compared at one speed, and not by the clock" {
+  // No edge ran for over 36 minutes, but this is like 12.7 at 200.
+  expect is_early_beside(plain_six(), [job("4140", 150, 40.0)])
+
+  // And this is like 0.95 minutes at 60.
+  expect not is_early_beside(seven(), [titanium(0.3, speed: 80)])
+}
+
+test "it's the last job's material that's compared, with all of the edge's minutes in it" {
+  expect is_early_beside(seven(), [titanium(1.0), steel_parts(1)])
+  expect not is_early_beside(seven(), [steel_parts(1), titanium(1.0)])
+  expect not is_early_beside(seven(), [titanium(0.3), steel_parts(1), titanium(0.3)])
+}
+
+test "equal work is a tie, however either edge's was logged" {
+  parts = job("Titanium", 60, each(0.01, 0.07, 0.1), parts: each(3, 7, 10))
+  minutes = parts.total_minutes()
+  ways: List<List<Job>> = [
+    [parts],
+    singly([parts]),
+    [titanium(0.01), job("4140", 200, 0.01), titanium(minutes - 0.01)],
+  ]
+  sound = plain_six() + [edge(:worn, each(ways) + [steel_parts(15)])]
+
+  // By the handbook's n, half the speed gives 16 times the life.
+  for jobs in ways + [[titanium(16.0 * minutes, speed: 30)]] {
+    expect is_early_beside(sound, jobs)
+    expect not is_early_beside(sound, jobs + [titanium(0.01, speed: 30)])
+  }
+}
+
+test "only an edge that wore out or was still good shows that a break was early" {
+  outcome = each(Outcome.all)
+  further = edge(outcome, [titanium(10.0)])
+  expect is_early_beside(seven() + [further], [titanium(1.0)]) == (outcome is :worn | :still_good)
 }
 
 test "good edges and collisions alone give no life" {

@@ -14,7 +14,7 @@ pub fn Ending.of(edge: Edge) -> Ending {
 
 table meaning(outcome: Outcome) -> Str {
   :worn       => "You looked, and it was spent. That's one whole life."
-  :broke      => "It chipped or snapped by itself. That's a whole life, unless other edges show that it broke before half of one."
+  :broke      => "It chipped or snapped by itself. That's a whole life, unless it broke before half of one, and a worn or good edge cut as much of that material."
   :collision  => "It was hit or crashed. This never counts as wear."
   :still_good => "It shows only that an edge lasts at least this long."
 }

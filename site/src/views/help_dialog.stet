@@ -31,9 +31,10 @@ pub view HelpDialog(on.close) {
         <dt>"An early break isn't counted"</dt>
         <dd>
           "An edge that broke in the cut shows a whole life too, unless it broke early: before half "
-          "a typical life, going by the edges that wore out or were still good. Then it's left out "
-          "of the curves, the limit and the speeds. The log can't tell a flawed edge from a cut "
-          "that's too hard, so if many break early, look at the setup."
+          "a typical life, going by the edges that wore out or were still good, one of which cut at "
+          "least as much of the material that it broke in. Then it's left out of the curves, the "
+          "limit and the speeds. The log can't tell a flawed edge from a cut that's too hard, so if "
+          "many break early, look at the setup."
         </dd>
         <dt>"The limit leaves a margin"</dt>
         <dd>
