@@ -100,6 +100,15 @@ pub fn Adviser.verdict(self, part: Job) -> Verdict {
   if @has_tried(part) { :run } else { :untried_speed }
 }
 
+// If the go-ahead would take the edge further in the part's material than any other has gone,
+// returns the most that one has cut, in minutes at the part's speed.
+pub fn Adviser.record_passed_by(self, part: Job) -> F64? {
+  claim result is none or @verdict(part) == :run
+
+  if @verdict(part) != :run { return none }
+  @model.record_passed_by(@jobs + [part], part.material, part.speed)
+}
+
 // How many of these parts the edge can finish before its limit.
 pub fn Adviser.parts_left(self, part: Job) -> Int {
   one = @model.wear([part])

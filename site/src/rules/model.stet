@@ -28,6 +28,7 @@ pub type Model {
   learned: List<Learned>,
   fit: Fit,
   rivals: List<List<F64>>,
+  most_cut: Map<Name, F64>,
 }
 
 pub fn learn(trials: [Trial], grade: Grade) -> Model {
@@ -43,10 +44,11 @@ pub fn learn(trials: [Trial], grade: Grade) -> Model {
     trial.lesson == :at_least or every job in trial.jobs { has_curve(result.learned, job.material) }
   }
 
-  // The curves and their rivals come from just those trials.
+  // The curves, their rivals and the most that's been cut come from just those trials.
   spec meant = estimate(result.trials, grade)
   claim identical(result.learned, meant.learned) and identical(result.fit, meant.reading.fit)
   claim identical(result.rivals, rivals_of(meant.reading))
+  claim identical(result.most_cut, meant.most_cut)
 
   judge = judge_among(trials, grade)
   counted = trials.filter(trial => not judge.finds_early(trial))
@@ -58,6 +60,7 @@ pub fn learn(trials: [Trial], grade: Grade) -> Model {
     learned: best.learned,
     fit: best.reading.fit,
     rivals: rivals_of(best.reading),
+    most_cut: best.most_cut,
   }
 }
 
@@ -221,6 +224,14 @@ pub data BreakCount { early: Int, all: Int }
 pub fn Model.breaks_in(self, material: Str) -> BreakCount {
   early = @early_breaks.count(trial => trial.cuts(material))
   BreakCount { early, all: early + @trials.count(trial => trial.cuts(material)) }
+}
+
+// If these jobs cut more of a material than any edge that was learned from, returns the most that
+// one did cut, in minutes at this speed.
+pub fn Model.record_passed_by(self, jobs: [Job], material: Str, speed: Int) -> F64? {
+  most = try @most_cut.get(material)
+  if not is_more(amount_cut(@learned, @fit.curves, jobs, material), most) { return none }
+  most / taylor.share_of(@fit.curves, [try cut_of(@learned, material, speed, 1.0)])
 }
 
 // Adds up the jobs' shares of a typical edge's life, apart from those in unknown materials.

@@ -49,6 +49,9 @@ pub fn batch_six() -> List<Edge> {
 
 pub fn five_times(edges: [Edge]) -> List<Edge> { edges.flat_map(it => List.filled(5, it)) }
 
+// By its one edge of steel alone, this log promises more stainless than the 16.5 minutes it has.
+pub fn hopeful_log() -> List<Edge> { five_times(batch_six()) + [edge(:worn, [steel_parts(10)])] }
+
 // The same work, with each part logged as a job of its own.
 pub fn singly(jobs: [Job]) -> List<Job> {
   jobs.flat_map(it => List.filled(it.parts, Job { ..it, parts: 1 }))

@@ -3,7 +3,8 @@ import ./advice { Adviser }
 import ./example
 import ./logbook { Caution, Edge, Grade, Outcome }
 import ./samples {
-  Sketch, edge, edges_of, job, known_tool, part_by_part, plain_six, singly, steel_parts, titanium,
+  Sketch, edge, edges_of, job, known_tool, part_by_part, plain_six, seven, singly, steel_parts,
+  titanium,
 }
 
 test "whatever the log, advice keeps to its speeds and stops short of a typical life" (
@@ -126,6 +127,41 @@ test "a material in which edges keep breaking isn't run for twice as long as any
 
   learned = model.learn(evidence.trials_of(edges), :carbide)
   expect Adviser(learned, [], :general).verdict(titanium(2.0 * life)) == :too_long
+}
+
+test "a go-ahead gives the most that a counted edge has cut, just when it would pass that" (
+  seed: Int,
+) {
+  var rng = random.new(seed), edges = plain_six()
+  edges.push(edge(:worn, random_touches(edit rng) + [steel_parts(15)]))
+  for _ in 0..rng.below(5) {
+    ending = [Outcome.still_good, :broke, :collision][rng.below(3)]
+    edges.push(edge(ending, random_touches(edit rng) + List.filled(rng.below(2), steel_parts(1))))
+  }
+
+  learned = model.learn(evidence.trials_of(edges), :carbide)
+  counted = edges.filter(it => learned.counts(it))
+  jobs = random_touches(edit rng) + random_touches(edit rng)
+  for done, part in jobs {
+    adviser = Adviser(learned, jobs[..done], :roughing)
+    passes = got_furthest(learned, edge(:still_good, jobs[..done + 1]), counted)
+    found = adviser.record_passed_by(part)
+    expect (found is not none) == (passes and adviser.verdict(part) == :run)
+
+    // As a cut at the part's speed, it's just as much as the furthest edge's.
+    minutes = found else continue
+    one_minute = edge(:worn, [job(part.material, part.speed, 1.0)])
+    most = counted.map(it => minutes_at_100(learned, it, part.material)).max() else 0.0
+    expect is_same_figure(minutes * minutes_at_100(learned, one_minute, part.material), most)
+  }
+}
+
+test "an early break is never the most that an edge has cut" {
+  // It got further in titanium than any other, but broke in steel.
+  chipped = edge(:broke, [titanium(3.0), steel_parts(1)])
+  learned = model.learn(evidence.trials_of(seven() + [chipped]), :carbide)
+  most = Adviser(learned, [], :general).record_passed_by(titanium(2.0)) else 0.0
+  expect learned.broke_early(chipped) and is_same_figure(most, 0.5)
 }
 
 test "parts that are logged one at a time give the same advice as a batch" (

@@ -41,6 +41,12 @@ pub view VerdictBox(tool: Tool, model: Model, part: Job, on.slow_down: Job) {
       {headline(verdict)}
     </h3>
     <p>{reason(verdict, adviser, tool, part)}</p>
+    if adviser.record_passed_by(part) is some(most) {
+      <p class="record">
+        "No edge has cut this much {part.material}. "
+        "The most was {words.minutes(most)} at this speed."
+      </p>
+    }
     if model.knows(part.material) and adviser.outlook([part]).wear.spread() > thin_spread {
       <p class="thin">"The log says little about this work so far, so the limit is cautious."</p>
     }

@@ -1,6 +1,8 @@
 import test_tabs { BrowserTab, css }
+import ../rules/logbook { Job }
 import ../rules/samples {
-  edge, job, known_tool, mixed_edges, stainless_parts, steel_parts, tool_with,
+  edge, hopeful_log, job, known_tool, mixed_edges, plain_six, singly, stainless_parts, steel_parts,
+  tool_with,
 }
 import ../steps { change_edge, open_with, plan_part }
 
@@ -106,4 +108,33 @@ test "a short part of the second job is no riskier than a longer one" {
   tab = open_with([tool_with(mixed_edges(6), current: [steel_parts(3)])])
   plan_part(tab, "304", "150", each("4.5", "1.5"))
   expect said(tab)[0] == "Run it" and said(tab)[1].contains("Under 1 edge in 100")
+}
+
+const most_stainless = "No edge has cut this much 304. The most was 16.5 min at this speed."
+
+test "a go-ahead for more than any edge has cut says so, whatever a collision cut" {
+  crashed = List.filled(each(0, 1), edge(:collision, [job("304", 150, 60.0)]))
+  tab = open_with([tool_with(hopeful_log() + crashed)])
+  plan_part(tab, "304", "150", "35")
+  expect said(tab)[0] == "Run it" and tab.texts(css(".record")) == [most_stainless]
+  plan_part(tab, "304", "150", "9000")
+  expect said(tab)[0] == "Too much for one edge" and tab.count(css(".record")) == 0
+}
+
+test "what the edge has already cut counts toward that, and a tie isn't more" {
+  batch: List<Job> = [stainless_parts(10)]
+  tab = open_with([tool_with(hopeful_log(), current: each(batch, singly(batch)))])
+  expect said(tab)[0] == "Run it" and tab.count(css(".record")) == 0
+  tab.click(css("#log"))
+  expect said(tab)[0] == "Run it" and tab.texts(css(".record")) == [most_stainless]
+}
+
+test "it's never said of an edge that's changed before others wore out" {
+  tab = open_with([tool_with(plain_six())])
+  for _ in 0..20 {
+    expect tab.count(css(".record")) == 0
+    tab.click(css("#log"))
+  }
+
+  expect said(tab)[0] == "Change the edge first"
 }

@@ -15,7 +15,7 @@ pub fn speeds(range: SpeedRange, setup: Setup) -> Text {
   "{locale.number(range.slowest)}–{speed(range.fastest, setup)}"
 }
 
-// A time that was logged, in full.
+// A time that an edge has cut, to the hundredth that it's logged in.
 pub fn minutes(time: F64) -> Text { "{locale.number(time, max_decimals: 2)} min" }
 
 pub fn cut(job: Job, setup: Setup) -> Text {
