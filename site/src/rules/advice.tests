@@ -288,3 +288,26 @@ test "good edges that went on at another speed don't get either job promised twi
   expect verdict_after(learned, [steel_parts(16)]) == :too_long
   expect verdict_after(learned, [job("304", speed, 2.0 * minutes)]) == :too_long
 }
+
+fn change_after(learned: Model, material: Str, speed: Int) -> F64 {
+  (learned.life(material, speed, :general) else panic("it has no curve")).usable().round()
+}
+
+test "a good edge that ran long at a new speed doesn't vouch for more of its batch than it cut" {
+  learned = model_of(batch_six() + [edge(:still_good, [steel_parts(8), job("304", 170, 20.0)])])
+  expect change_after(learned, "4140", 200) == 20.0
+  expect verdict_after(learned, [job("4140", 200, 24.0)]) == :too_long
+}
+
+test "a good edge that only touched a slower speed doesn't vouch for minutes of it" {
+  learned = model_of(batch_six() + [edge(:still_good, [steel_parts(8), job("304", 75, 0.01)])])
+  expect change_after(learned, "304", 75) == 114.0
+  expect verdict_after(learned, [job("304", 75, 150.0)]) == :too_long
+}
+
+test "a last job that's short because its batch was long isn't blamed on its speed" {
+  slow = [6.0, 7.5, 9.0].map(minutes => edge(:worn, [steel_parts(11), job("304", 150, minutes)]))
+  fast = [9.0, 10.0, 11.0].map(minutes => edge(:worn, [steel_parts(2), job("304", 180, minutes)]))
+  learned = model_of((slow + fast).flat_map(it => List.filled(6, it)))
+  expect 0.2 <= (learned.exponent("304") else 0.0) <= 0.4
+}
