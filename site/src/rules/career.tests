@@ -46,3 +46,47 @@ test "an edge wasn't sure to get through a batch if another wore out on less" {
   (sure, _) = split_by_sureness([batched, career(lesson, [cut(0, minutes)])], curves)
   expect sure.size == sure_count
 }
+
+test "a good edge is given no minutes that it didn't cut, unless worn edges did such work" (
+  seed: Int,
+) {
+  var rng = random.new(seed), worn = List<Career>()
+  (batch, run) = (cut(0, 5.0 + 20.0 * rng.float()), 5.0 + 20.0 * rng.float())
+  speeds = [0.0, 0.2 * F64(rng.below(2))]
+  for i in 0..6 + rng.below(6) {
+    last = cut(1, run * (0.7 + 0.6 * rng.float()), ln_speed: speeds[i % 2])
+    worn.push(career(:whole_life, [batch, last]))
+  }
+
+  // It went slower or faster than they all did, or came from another material. It may have only
+  // touched its last job, or outlasted them all.
+  (material, ln_speed) =
+    [(0, -0.01 - rng.float()), (0, speeds[1] + 0.01 + rng.float()), (2, 0.0)][rng.below(3)]
+  good = career(:at_least, [
+    cut(material, batch.minutes * (0.2 + 0.8 * rng.float())),
+    cut(1, 0.01 + 3.0 * run * rng.float().powi(3), ln_speed: ln_speed),
+  ])
+
+  reading = read_edges(worn + [good], fitting.usual_curves(3, 0.25))
+  logged = good.cuts()
+  for sample in reading.samples.filter(it => it.lesson == :at_least) {
+    for i, given in sample.cuts { expect given.minutes <= logged[i].minutes * (1.0 + 1e-9) }
+  }
+}
+
+test "a typical edge's last job, taken alone, is a whole life however long its batch was" (
+  seed: Int,
+) {
+  var rng = random.new(seed), sure = List<Career>()
+
+  // By these curves, a life is 30 minutes at the reference speed, and falls with the fourth power.
+  curves = fitting.usual_curves(2, 0.25)
+  for _ in 0..6 {
+    (batch, ln_speed) = (0.05 + 0.75 * rng.float(), 0.4 * rng.float() - 0.2)
+    last = cut(1, (1.0 - batch) * 30.0 * (-4.0 * ln_speed).exp(), ln_speed: ln_speed)
+    sure.push(career(:whole_life, [cut(0, 30.0 * batch), last]))
+  }
+
+  alone = last_jobs_alone(sure, curves, precedents_of(sure))
+  expect alone.size == 6 and alone.all(it => share_of(curves, it.cuts).is_near(1.0, 0.005))
+}
