@@ -191,6 +191,15 @@ fn Career.as_logged(self) -> Sample {
 fn Career.reread(self, first: [F64], latest: [F64], precedents: Precedents) -> Sample {
   claim identical(sample_outline(result), edge_outline(self))
 
+  // A good edge gets more of an earlier job than it cut only if worn edges bracket its last speed.
+  claim every i, cut in @earlier {
+    if @lesson == :at_least and result.cuts[i].minutes > cut.minutes >= 0.0 {
+      precedents.ln_speeds.get(@materials()) is some(speeds)
+        and (any slower in speeds { slower <= @last.ln_speed })
+        and (any faster in speeds { faster >= @last.ln_speed })
+    }
+  }
+
   if @lesson == :whole_life or precedents.cover(self) { return @as_luck(first, latest) }
   @as_typical(first, min(1.0, @last.minutes / @typical_last(first).minutes))
 }
@@ -207,6 +216,10 @@ fn Career.as_luck(self, first: [F64], latest: [F64]) -> Sample {
 // all scaled alike. Edges with one batch then have one mix.
 fn Career.as_typical(self, first: [F64], scale: F64) -> Sample {
   claim identical(sample_outline(result), edge_outline(self))
+  claim every i, cut in @earlier { identical(result.cuts[i].minutes, cut.minutes * scale) }
+  claim every i, cut in @earlier {
+    if result.cuts[i].minutes > cut.minutes >= 0.0 { scale > 1.0 }
+  }
 
   typical = @earlier + [@typical_last(first)]
   Sample { cuts: typical.map(cut => Cut { ..cut, minutes: cut.minutes * scale }), lesson: @lesson }
