@@ -44,6 +44,11 @@ pub fn learn(trials: [Trial], grade: Grade) -> Model {
     trial.lesson == :at_least or every job in trial.jobs { has_curve(result.learned, job.material) }
   }
 
+  // No break is early that got further in its last material than every sound edge did.
+  claim every trial in result.early_breaks {
+    was_matched(trial, trials, judge_among(trials, grade))
+  }
+
   // The curves, their rivals and the most that's been cut come from just those trials.
   spec meant = estimate(result.trials, grade)
   claim identical(result.learned, meant.learned) and identical(result.fit, meant.reading.fit)
@@ -51,6 +56,20 @@ pub fn learn(trials: [Trial], grade: Grade) -> Model {
   claim identical(result.most_cut, meant.most_cut)
 
   judge = judge_among(trials, grade)
+  prove every material, most in judge.most_cut {
+    any other in trials {
+      not other.is_break
+        and identical(
+          most,
+          amount_cut(judge.learned, judge.reading.fit.curves, other.jobs, material),
+        )
+    }
+  }
+
+  prove every trial in trials {
+    if judge.finds_early(trial) { was_matched(trial, trials, judge) }
+  }
+
   counted = trials.filter(trial => not judge.finds_early(trial))
   best = if counted.any(trial => trial.is_break) { estimate(counted, grade) } else { judge }
   prove identical(best, estimate(counted, grade))
@@ -87,6 +106,18 @@ fn amount_cut(learned: [Learned], curves: [F64], jobs: [Job], material: Str) -> 
 }
 
 fn is_more(amount: F64, other: F64) -> Bool { amount > other * (1.0 + rounding) }
+
+// Whether an edge that didn't break cut as much of the material that this one ended in.
+spec fn was_matched(trial: Trial, trials: [Trial], judge: Estimate) -> Bool {
+  last = trial.jobs.last() else return false
+  any other in trials {
+    not other.is_break
+      and not is_more(
+        amount_cut(judge.learned, judge.reading.fit.curves, trial.jobs, last.material),
+        amount_cut(judge.learned, judge.reading.fit.curves, other.jobs, last.material),
+      )
+  }
+}
 
 spec fn counted_by(judge: Estimate, trials: [Trial]) -> [Trial] {
   trials.filter(trial => not judge.finds_early(trial))
@@ -136,6 +167,8 @@ fn estimate(trials: [Trial], grade: Grade) -> Estimate {
     ),
   )
 
+  claim identical(result.most_cut, most_cut_by(trials, result.learned, result.reading.fit.curves))
+
   learned = evidence.worn_materials(trials)
     .map(material => Learned { material, ln_reference_speed: ln_usual_speed(trials, material) })
   usual = fitting.usual_curves(learned.size, grade.usual_exponent)
@@ -144,6 +177,13 @@ fn estimate(trials: [Trial], grade: Grade) -> Estimate {
 }
 
 fn most_cut_by(trials: [Trial], learned: [Learned], curves: [F64]) -> Map<Name, F64> {
+  // Each amount is one that an edge really cut.
+  claim every material, most in result {
+    any trial in trials {
+      identical(most, amount_cut(learned, curves, trial.jobs, material))
+    }
+  }
+
   Map.of(learned, known => {
     amounts = trials.map(trial => amount_cut(learned, curves, trial.jobs, known.material))
     (known.material, amounts.max() else panic("an edge wore out in it"))

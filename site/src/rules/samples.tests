@@ -83,7 +83,9 @@ pub fn broke_after(minutes: F64, speed: Int = 200) -> Edge {
 pub fn titanium(minutes: F64, speed: Int = 60) -> Job { job("Titanium", speed, minutes) }
 
 // The seventh only touched titanium, so that material's curve is a guess.
-pub fn seven() -> List<Edge> { plain_six() + [edge(:worn, [titanium(0.5), steel_parts(15)])] }
+pub fn seven() -> List<Edge> {
+  plain_six() + [edge(:worn, [titanium(0.5), steel_parts(15)])]
+}
 
 pub fn broke_in_titanium(count: Size) -> List<Edge> {
   List.filled(count, edge(:broke, [titanium(1.0)]))
