@@ -1,5 +1,5 @@
-// What the machinist writes down about one tool: the jobs on the edge that's in the machine, and
-// the edges that came before it.
+// What the machinist writes down about one tool: the jobs on the edge that's in the machine, the
+// edges that came before it, and the order that it's working on.
 import json { Json }
 import time
 import unicode
@@ -79,6 +79,38 @@ pub data Setup {
   change_minutes: Amount = 2,
 }
 
+pub type Made = Int where 0 <= it <= 100_000, "Enter a whole number from 0 to 100,000."
+
+// So many of one part. `first` is that part as it was first ordered, and `speed` is the one that
+// it's now planned at. Every conversion starts from `first`, so that rounding doesn't pile up.
+pub data Order { first: Job, speed: Speed, total: Parts, made: Made = 0 }
+  where first.parts == 1 and made <= total and first.at_speed(speed) is not none
+
+pub fn Order.new(part: Job, total: Parts) -> Order {
+  claim result.part() == Job { ..part, parts: 1 } and result.first == result.part()
+  claim result.total == total and result.made == 0
+
+  Order { first: Job { ..part, parts: 1 }, speed: part.speed, total }
+}
+
+pub fn Order.part(self) -> Job {
+  @first.at_speed(@speed) else panic("an order's speed converts")
+}
+
+pub fn Order.left(self) -> Int { @total - @made }
+
+pub fn Order.is_done(self) -> Bool { @made == @total }
+
+// Whether a job's parts are the order's, at any speed.
+pub fn Order.is_for(self, job: Job) -> Bool {
+  spec length = @first.minutes.units * @first.speed
+  claim result
+    == (job.material == @first.material
+      and length <= job.minutes.units * job.speed < length + job.speed)
+
+  @first.at_speed(job.speed) == Job { ..job, parts: 1 }
+}
+
 // Another tab may change a tool while a form is open. So whatever replaces or removes a part of one
 // is told what its caller saw there, and does nothing and returns false if that's gone.
 pub type Tool {
@@ -89,6 +121,7 @@ pub type Tool {
   // Each finished edge has a number, which isn't given out again unless Undo takes it back.
   pub readonly finished: Map<Int, Edge> = Map(),
   last_number: Int = 0,
+  pub readonly order: Order? = none,
 }
   claim every number, _ in @finished { number <= @last_number }
 
@@ -105,11 +138,31 @@ pub fn Tool.change_setup(edit self, seen: Setup, setup: Setup) -> Bool {
   true
 }
 
+// Places, corrects, moves or cancels the order. Nothing that the advice goes by is touched.
+pub fn Tool.change_order(edit self, seen: Order?, order: Order?) -> Bool {
+  claim result == (old @order == seen)
+  claim identical(self, if result { Tool { ..old self, order } } else { old self })
+
+  if @order != seen { return false }
+  @order = order
+  true
+}
+
 pub fn Tool.log(edit self, job: Job) {
   claim @current == old @current + [job]
-  claim identical(self, Tool { ..old self, current: @current })
+  claim identical(self, Tool { ..old self, current: @current, order: @order })
+
+  // The order's own parts count toward it, up to its total, and nothing else about it changes.
+  claim (@order is none) == (old @order is none)
+  claim if old @order is some(before) and @order is some(after) {
+    (after.first, after.speed, after.total) == (before.first, before.speed, before.total)
+      and after.left() == max(0, before.left() - (if before.is_for(job) { job.parts } else { 0 }))
+  }
 
   @current.push(job)
+  if @order is some(order) and order.is_for(job) {
+    @order = Order { ..order, made: min(order.made + job.parts, order.total) }
+  }
 }
 
 pub fn Tool.remove_job(edit self, position: Size, seen: Job) -> Bool {
@@ -146,7 +199,7 @@ pub fn Tool.change_edge(
       and not (old @finished).has(@last_number)
   }
 
-  claim @setup == old @setup
+  claim @setup == old @setup and @order == old @order
 
   if self != seen { return false }
   jobs = Jobs.of(@current) else return false

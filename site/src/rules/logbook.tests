@@ -1,4 +1,4 @@
-import ./samples { day, edge, job, singly, tool_with }
+import ./samples { day, edge, job, singly, steel_parts, tool_with, with_order }
 
 test "changing the edge files its jobs, and doing it twice files nothing more" {
   jobs = [job("Steel", 200, 5.0), job("Brass", 300, 2.5, parts: 4)]
@@ -60,3 +60,50 @@ test "merging jobs keeps every part, in order, and leaves no two alike in a row"
 }
 
 expect merged(List.filled(2, job("Steel", 200, 1.0, parts: 60_000))).size == 2
+
+fn made_after(order: Order, jobs: [Job]) -> Int? {
+  var tool = with_order(tool_with([]), order)
+  for logged in jobs { tool.log(logged) }
+  tool.order?.made
+}
+
+test "an order counts its own part at any speed, and stops at its total" {
+  order = Order(steel_parts(7), 40)
+  expect made_after(order, []) == 0
+  expect made_after(order, [steel_parts(5), job("4140", 270, 1.49, parts: 2)]) == 7
+  expect made_after(order, [steel_parts(5), steel_parts(50), steel_parts(100_000)]) == 40
+
+  others = [job("4140", 200, 4.0), job("304", 200, 2.0), job("4140", 270, each(1.48, 1.5, 2.0))]
+  expect made_after(order, others) == 0
+}
+
+test "an order that has moved still converts from the part as first ordered" {
+  moved = Order { ..Order(job("4140", 200, 10.0), 20), speed: 223 }
+  expect moved.part() == job("4140", 223, 8.97)
+  expect made_after(moved, [moved.part(), job("4140", 200, 10.0)]) == 2
+
+  // This is 8.97 minutes at 223, converted back.
+  expect made_after(moved, [job("4140", 200, 10.01)]) == 0
+}
+
+test "removing a job, and changing, adding, correcting or deleting an edge, leave the count alone" {
+  var tool = with_order(tool_with([]), Order(steel_parts(1), 40))
+  for count in [2, 3] { tool.log(steel_parts(count)) }
+  expect tool.remove_job(0, steel_parts(2))
+  expect tool.change_edge(copy tool, :worn, day(), "")
+  past = edge(:worn, [steel_parts(9)])
+  tool.add_edge(past)
+  expect tool.correct_edge(2, past, edge(:worn, [steel_parts(11)]))
+  expect tool.delete_edge(1, edge(:worn, [steel_parts(3)]))
+  expect tool.order?.made == 5
+}
+
+test "an order is changed only if it's still as it was seen" {
+  order = Order(steel_parts(1), 40)
+  var tool = tool_with([])
+  expect tool.change_order(none, order)
+  expect not tool.change_order(none, Order(steel_parts(1), 9))
+  tool.log(steel_parts(1))
+  expect not tool.change_order(order, none)
+  expect tool.order == Order { ..order, made: 1 }
+}

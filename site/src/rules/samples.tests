@@ -1,6 +1,6 @@
 // Short ways to write a log in a test.
 import time
-import ./logbook { Edge, Hundredths, Job, Outcome, Setup, Tool }
+import ./logbook { Edge, Hundredths, Job, Order, Outcome, Setup, Tool }
 
 pub fn day() -> time.Date { time.Date.of(2026, 3, 9) else panic("that's a date") }
 
@@ -30,6 +30,12 @@ pub fn known_tool(current: [Job] = []) -> Tool {
 pub fn with_setup(take tool: Tool, setup: Setup) -> Tool {
   var changed = tool
   _ = changed.change_setup(copy changed.setup, setup)
+  changed
+}
+
+pub fn with_order(take tool: Tool, order: Order) -> Tool {
+  var changed = tool
+  _ = changed.change_order(copy changed.order, order)
   changed
 }
 

@@ -1,13 +1,19 @@
-import ./logbook { Edge, Job, Setup }
-import ./samples { job, known_tool, tool_with, with_setup }
+import ./logbook { Edge, Job, Order, Parts, Setup }
+import ./samples { job, known_tool, tool_with, with_order, with_setup }
 
 test "any log reads back from its backup as it was" (
   setup: Setup,
   edges: List<Edge>,
   current: List<Job>,
+  ordered: (Job, Parts)?,
 ) {
   var tool = with_setup(tool_with(edges, current: current), setup), shop = Shop()
   if edges.first() is some(oldest) { expect tool.delete_edge(1, oldest) }
+  if ordered is some((part, total)) {
+    tool = with_order(tool, Order(part, total))
+    tool.log(part)
+  }
+
   shop.add_examples()
   shop.add(tool)
   shop.delete(1)
@@ -20,4 +26,28 @@ test "a backup that would give a number or an id out twice is refused" {
   backup = json.encode(shop)
   (sound, stale) = each((`"last_number":4`, `"last_number":3`), (`"last_id":1`, `"last_id":0`))
   expect backup.contains(sound) and read_backup(backup.replace(sound, stale)) is none
+}
+
+test "a backup with an order that can't be is refused" {
+  var shop = Shop()
+  shop.add(with_order(known_tool(), Order { ..Order(job("Steel", 300, 900.0), 40), speed: 222 }))
+  backup = json.encode(shop)
+  (sound, unsound) = each((`"made":0`, `"made":41`), (`"speed":222`, `"speed":2`))
+  expect read_backup(backup) == shop
+  expect backup.contains(sound) and read_backup(backup.replace(sound, unsound)) is none
+}
+
+test "a backup from before there were orders still opens" {
+  old_backup = [
+    `{"tools":[[1,{"setup":{"name":"Rougher","grade":"carbide","unit":"meters",`,
+    `"caution":"general","currency":"$","edge_price":4.00,"hourly_rate":60.00,`,
+    `"change_minutes":2.00},"is_example":false,`,
+    `"current":[{"material":"Steel","speed":200,"minutes":2.00,"parts":3}],`,
+    `"finished":[[1,{"jobs":[{"material":"Steel","speed":200,"minutes":20.00,"parts":1}],`,
+    `"outcome":"worn","day":"2026-03-09","note":""}]],"last_number":1}]],"last_id":1}`,
+  ].join("")
+
+  worn = samples.edge(:worn, [job("Steel", 200, 20.0)])
+  expect read_backup(old_backup)?.tools.values()
+    == [tool_with([worn], current: [job("Steel", 200, 2.0, parts: 3)])]
 }
