@@ -109,15 +109,41 @@ pub fn Adviser.record_passed_by(self, part: Job) -> F64? {
   @model.record_passed_by(@jobs + [part], part.material, part.speed)
 }
 
-// How many of these parts the edge can finish before its limit.
-pub fn Adviser.parts_left(self, part: Job) -> Int {
+// Whether the edge would still be within its limit after this many more of a part.
+pub spec fn Adviser.would_last(self, part: Job, count: Int) -> Bool {
+  @model.wear(@jobs).plus(@model.wear([part]), F64(count)).is_tolerable(@caution)
+}
+
+// How many of these parts the edge can finish before its limit, up to `most`.
+pub fn Adviser.parts_left(self, part: Job, most: Size = most_parts_counted) -> Size {
+  require most >= 1
+  claim result <= most and (result > 0) == @outlook([part]).fits()
+  claim result == 0 or @would_last(part, result)
+  claim result == most or not @would_last(part, result + 1)
+
   one = @model.wear([part])
-  nothing = @model.wear([])
-  for count in 0..most_parts_counted {
-    if not @outlook_after(nothing.plus(one, F64(count + 1))).fits() { return count }
+  first = @outlook_after(one)
+  if not first.fits() { return 0 }
+
+  // More work only raises the chance, so the search can close in from both sides. It steps out from
+  // a guess by the limit, which is seldom more than a part off.
+  var enough: Int = 1, too_many: Int = most + 1, step: Int = 1
+  var guess = ((first.limit() - first.used) / first.needed).to_int_clamped(2, too_many)
+  while too_many - enough > 1 {
+    invariant 1 <= enough < too_many <= most + 1 and @would_last(part, enough)
+    invariant too_many == most + 1 or not @would_last(part, too_many)
+
+    count = if enough < guess < too_many { guess } else { (enough + too_many) / 2 }
+    if @used.plus(one, F64(count)).is_tolerable(@caution) {
+      (enough, guess) = (count, count + step)
+    } else {
+      (too_many, guess) = (count, count - step)
+    }
+
+    step = min(2 * step, most)
   }
 
-  most_parts_counted
+  enough
 }
 
 // Returns the part at the fastest speed below its own that would get the go-ahead.

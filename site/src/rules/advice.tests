@@ -62,6 +62,29 @@ test "the parts that are left each get the go-ahead, and the next doesn't" {
   expect promised > 0 and jobs.size - 1 == promised
 }
 
+test "parts are counted as far as is asked for, and to 999 otherwise" {
+  learned = model_of(samples.plain_six())
+  (fresh, tiny) = (Adviser(learned, [], :general), job("4140", 200, 0.01))
+  expect fresh.parts_left(tiny) == 999
+  for most in [1, 2, 3, 2_662, 2_663, 2_664, 1_000_000] {
+    expect fresh.parts_left(tiny, most) == min(most, 2_663)
+  }
+}
+
+test "the search for the parts that are left agrees with counting them one by one" (
+  sketches: List<(Outcome, Sketch, Sketch?)>,
+  done: Sketch?,
+  next: Sketch,
+  caution: Caution,
+) {
+  learned = model_of(edges_of(sketches))
+  jobs = [done].filter_map(it => it?.job())
+  (adviser, part) = (Adviser(learned, jobs, caution), cut_to(0.1, next.job()))
+  var count = 0
+  while count < 200 and adviser.outlook([Job { ..part, parts: count + 1 }]).fits() { count += 1 }
+  expect adviser.parts_left(part, 200) == count
+}
+
 test "slowing down saves an edge, but only within the logged speeds" {
   learned = shop_model()
   part = job("Steel", 250, 3.0)
