@@ -96,3 +96,11 @@ pub fn seven() -> List<Edge> {
 pub fn broke_in_titanium(count: Size) -> List<Edge> {
   List.filled(count, edge(:broke, [titanium(1.0)]))
 }
+
+pub fn twelve() -> List<Edge> {
+  slow = [55.0, 61.0, 68.0].map(minutes => edge(:worn, [job("4140", 170, minutes)]))
+  fast = [9.0, 10.0, 11.0].map(minutes => edge(:worn, [job("4140", 270, minutes)]))
+  plain_six() + slow + fast
+}
+
+pub fn job_shop() -> Setup { Setup { name: "Rougher", edge_price: 4.50, hourly_rate: 75 } }
