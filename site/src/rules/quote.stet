@@ -1,9 +1,11 @@
 // What a part costs when edges are changed only between whole parts, as they are in an order.
-import ./advice { Adviser }
-import ./logbook { Job, Setup }
+import ./advice { Adviser, is_between_tried }
+import ./evidence { tried_speeds }
+import ./logbook { Job, Setup, Speed }
 import ./model { Model }
 
-// A float can't count much further, and an edge that finishes this many costs a part next to nothing.
+// A float can't count much further, and an edge that finishes this many costs a part next to
+// nothing.
 pub const most_per_edge = 1_000_000_000_000_000
 
 // A fresh edge finishes `per_edge` of the part, and each costs `cost`.
@@ -37,4 +39,42 @@ fn cost_of(setup: Setup, part: Job, per_edge: Int) -> F64 {
   minutes = F64(part.minutes.units) * F64(per_edge) + F64(setup.change_minutes.units)
   (minutes * F64(setup.hourly_rate.units) + 6_000.0 * F64(setup.edge_price.units))
     / (600_000.0 * F64(per_edge))
+}
+
+// The quote for the same cut at another speed.
+pub fn Quote.at_speed(model: Model, setup: Setup, part: Job, speed: Speed) -> Quote? {
+  Quote.of(model, setup, try part.at_speed(speed))
+}
+
+// Returns the quote at the cheapest whole speed that has one. Ties go to the `own` speed, and then
+// to the slower.
+pub fn cheapest_quote(model: Model, setup: Setup, part: Job, own: Speed) -> Quote? {
+  claim if result is some(best) {
+    identical(result, Quote.at_speed(model, setup, part, best.part.speed))
+      and is_between_tried(model, part.material, best.part.speed)
+  }
+
+  claim every speed: Speed {
+    if Quote.at_speed(model, setup, part, speed) returns some(other) {
+      result is some(best) and not beats(other, best, own)
+    }
+  }
+
+  if not model.knows(part.material) { return none }
+  range = try tried_speeds(model.trials, part.material)
+  var best: Quote? = none
+  for speed in range.slowest..=range.fastest {
+    converted = part.at_speed(Speed(speed)) else continue
+    quote = quote_by_curve(model, setup, converted) else continue
+    least = best?.cost else F64.infinity()
+    if quote.cost < least or (speed == own and quote.cost == least) { best = quote }
+  }
+
+  best
+}
+
+spec fn beats(quote: Quote, other: Quote, own: Speed) -> Bool {
+  (speed, other_speed) = (quote.part.speed, other.part.speed)
+  quote.cost < other.cost
+    or (quote.cost == other.cost and other_speed != own and (speed == own or speed < other_speed))
 }
