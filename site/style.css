@@ -1,6 +1,7 @@
 @import "stet/look";
 @import "./styles/frame.css";
 @import "./styles/edge.css";
+@import "./styles/order.css";
 @import "./styles/charts.css";
 @import "./styles/history.css";
 @import "./styles/forms.css";

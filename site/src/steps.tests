@@ -39,3 +39,8 @@ pub fn change_edge(tab: BrowserTab, outcome: Str) {
   tab.click(outcome)
   tab.click("Start a fresh edge")
 }
+
+pub fn plan_order(tab: BrowserTab, count: Str) {
+  tab.type("Parts ordered", count)
+  tab.click("Plan an order")
+}

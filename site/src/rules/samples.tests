@@ -104,3 +104,7 @@ pub fn twelve() -> List<Edge> {
 }
 
 pub fn job_shop() -> Setup { Setup { name: "Rougher", edge_price: 4.50, hourly_rate: 75 } }
+
+pub fn shop_tool(edges: [Edge], current: [Job] = []) -> Tool {
+  with_setup(tool_with(edges, current: current), job_shop())
+}

@@ -7,6 +7,7 @@ import ../rules/logbook { Job, Setup, Tool, as_float, materials_of }
 import ../state
 import ./edge_card { EdgeCard }
 import ./history_card { HistoryCard }
+import ./order_card { OrderCard }
 import ./part_card { PartCard }
 import ./setup_dialog { SetupDialog }
 import ./speed_card { SpeedCard }
@@ -17,7 +18,11 @@ pub view ToolPage(id: Int, tool: Tool) {
 
   var draft = JobDraft.following(@knowledge.learned.sound_jobs(tool).last())
 
-  live materials = materials_of(tool.jobs())
+  live jobs = tool.jobs()
+  live logged = materials_of(@jobs)
+
+  // An order's material sets its spelling too, or its parts might be logged under another.
+  live materials = if tool.order is some(order) { materials_of(@jobs + [order.first]) } else { @logged }
   live part = @draft.part(@materials)
 
   fn plan(part: Job) {
@@ -37,10 +42,11 @@ pub view ToolPage(id: Int, tool: Tool) {
         draft={edit @draft}
       />
     </div>
+    <OrderCard id={id} tool={tool} materials={@materials} next={@part} on.use={plan(value)}/>
     <SpeedCard
       tool={tool}
       model={@knowledge.learned}
-      materials={@materials}
+      materials={@logged}
       next={@part}
       on.use={plan(value)}
     />

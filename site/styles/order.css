@@ -1,0 +1,41 @@
+/* The order, and its plan. */
+
+.order { outline: none }
+.order :is(p, h3) { margin: 0 }
+.order p { overflow-wrap: anywhere }
+.order > .heading { flex-wrap: wrap }
+.order > .heading .row { --gap: 0.4rem }
+
+.place {
+  display: grid;
+  grid-template-columns: minmax(0, 1fr) 8rem auto;
+  align-items: end;
+  gap: 0.75rem;
+  max-width: none;
+  margin: 0;
+}
+
+.place input {
+  width: 100%;
+  min-width: 0;
+}
+
+.order-progress {
+  display: flex;
+  flex-wrap: wrap;
+  align-items: baseline;
+  justify-content: space-between;
+  gap: 0.4rem 1.5rem;
+}
+
+.order-progress strong {
+  font-size: 1.35rem;
+  font-variant-numeric: tabular-nums;
+}
+
+.order-progress .meter { flex: 0 0 100% }
+
+@media (max-width: 40rem) {
+  .place { grid-template-columns: 8rem minmax(0, 1fr) }
+  .place p { grid-column: 1 / -1 }
+}
