@@ -35,7 +35,36 @@
 
 .order-progress .meter { flex: 0 0 100% }
 
+.plan {
+  display: grid;
+  align-content: start;
+  gap: 0.6rem;
+}
+
+.plan h3 { font-size: 1.35rem }
+.plan .no-plan { color: var(--unsure) }
+
+.plan dl {
+  display: grid;
+  grid-template-columns: repeat(4, minmax(0, 1fr));
+  gap: 0.5rem 1rem;
+  margin: 0;
+}
+
+.plan dt {
+  color: var(--muted-foreground);
+  font-weight: 400;
+}
+
+.plan dd {
+  margin: 0;
+  font-size: 1.35rem;
+  font-variant-numeric: tabular-nums;
+  overflow-wrap: anywhere;
+}
+
 @media (max-width: 40rem) {
+  .plan dl { grid-template-columns: repeat(2, minmax(0, 1fr)) }
   .place { grid-template-columns: 8rem minmax(0, 1fr) }
   .place p { grid-column: 1 / -1 }
 }

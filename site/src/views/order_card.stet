@@ -2,12 +2,14 @@
 import locale
 import widgets/dialog
 import ../rules/logbook { Job, Made, Name, Order, Parts, Setup, Tool }
+import ../rules/model { Model }
 import ../state
 import ./material { MaterialName }
+import ./order_plan { OrderPlan }
 import ./words
 
 // `next` is the part in "Next part", and `on.use` puts another there.
-pub view OrderCard(id: Int, tool: Tool, materials: [Name], next: Job?, on.use: Job) {
+pub view OrderCard(id: Int, tool: Tool, model: Model, materials: [Name], next: Job?, on.use: Job) {
   // The order as it stood when its dialog opened.
   var correcting: Order? = none
 
@@ -38,7 +40,9 @@ pub view OrderCard(id: Int, tool: Tool, materials: [Name], next: Job?, on.use: J
     if tool.order is some(order) {
       <Progress order={order} setup={tool.setup} materials={materials}/>
     }
-    if tool.order?.is_done() else true {
+    if tool.order is some(order) and not order.is_done() {
+      <OrderPlan tool={tool} model={model} order={order}/>
+    } else {
       <OrderForm next={next} setup={tool.setup} on.place={change(tool.order, value)}/>
     }
   </section>

@@ -42,7 +42,7 @@ pub view ToolPage(id: Int, tool: Tool) {
         draft={edit @draft}
       />
     </div>
-    <OrderCard id={id} tool={tool} materials={@materials} next={@part} on.use={plan(value)}/>
+    <OrderCard id={id} tool={tool} model={@knowledge.learned} materials={@materials} next={@part} on.use={plan(value)}/>
     <SpeedCard
       tool={tool}
       model={@knowledge.learned}

@@ -17,7 +17,7 @@ table tone_of(verdict: Verdict) -> Tone {
   else                       => :unsure
 }
 
-table headline(verdict: Verdict) -> Str {
+pub table headline(verdict: Verdict) -> Str {
   :run                                  => "Run it"
   :change_first                         => "Change the edge first"
   :too_long                             => "Too much for one edge"
@@ -29,7 +29,6 @@ pub view VerdictBox(tool: Tool, model: Model, part: Job, on.slow_down: Job) {
   adviser = Adviser(model, tool.current, tool.setup.caution)
   verdict = adviser.verdict(part)
   tone = tone_of(verdict)
-  breaks = model.breaks_in(part.material)
 
   <div class="verdict {tone.name}">
     <h3>
@@ -42,20 +41,12 @@ pub view VerdictBox(tool: Tool, model: Model, part: Job, on.slow_down: Job) {
     </h3>
     <p>{reason(verdict, adviser, tool, part)}</p>
     if adviser.record_passed_by(part) is some(most) {
-      <p class="record">
-        "No edge has cut this much {part.material}. "
-        "The most was {words.minutes(most)} at this speed."
-      </p>
+      <RecordNote material={part.material} most={most}/>
     }
     if model.knows(part.material) and adviser.outlook([part]).wear.spread() > thin_spread {
       <p class="thin">"The log says little about this work so far, so the limit is cautious."</p>
     }
-    if breaks.early > 0 {
-      <small class="breaks">
-        "{breaks.early} of {breaks.all} edges in {part.material} broke early. "
-        "That risk isn't in these figures."
-      </small>
-    }
+    <BreaksNote model={model} material={part.material}/>
     if verdict != :run and adviser.slowed_to_finish(part) is some(slowed) {
       <button type="button" class="small" on.click={on.slow_down(slowed)}>
         "Or slow to {words.speed(slowed.speed, tool.setup)} to finish it"
@@ -64,18 +55,37 @@ pub view VerdictBox(tool: Tool, model: Model, part: Job, on.slow_down: Job) {
   </div>
 }
 
-fn reason(verdict: Verdict, adviser: Adviser, tool: Tool, part: Job) -> Text {
+pub view RecordNote(material: Str, most: F64) {
+  <p class="record">
+    "No edge has cut this much {material}. The most was {words.minutes(most)} at this speed."
+  </p>
+}
+
+pub view BreaksNote(model: Model, material: Str) {
+  breaks = model.breaks_in(material)
+
+  if breaks.early > 0 {
+    <small class="breaks">
+      "{breaks.early} of {breaks.all} edges in {material} broke early. "
+      "That risk isn't in these figures."
+    </small>
+  }
+}
+
+pub fn reason(verdict: Verdict, adviser: Adviser, tool: Tool, part: Job) -> Text {
   match verdict {
     :run => "{parts_left(adviser.parts_left(part))} {risk(adviser, part)}"
     :change_first => "This part would end past the edge's limit. {risk(adviser, part)}"
     :too_long => "Even a fresh edge would pass its limit. Plan to change it during the part."
     :untried_speed => untried(adviser.model, tool, part)
     :unknown_material => unknown(adviser.model, tool, part)
-    :unknown_history => {
-      unlearned = logbook.materials_of(tool.current).filter(name => not adviser.model.knows(name))
-      "This edge has cut {unlearned.join(" and ")}, where no edge has worn out yet. Check it by eye."
-    }
+    :unknown_history => "{unknown_history(adviser)} Check it by eye."
   }
+}
+
+pub fn unknown_history(adviser: Adviser) -> Text {
+  unlearned = logbook.materials_of(adviser.jobs).filter(name => not adviser.model.knows(name))
+  "This edge has cut {unlearned.join(" and ")}, where no edge has worn out yet."
 }
 
 fn parts_left(count: Int) -> Text {
