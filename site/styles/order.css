@@ -63,6 +63,18 @@
   overflow-wrap: anywhere;
 }
 
+.offer {
+  display: grid;
+  align-content: start;
+  justify-items: start;
+  gap: 0.4rem;
+  padding: 0.85rem 1rem;
+  border-radius: var(--radius);
+  background: color-mix(in srgb, var(--gold) 13%, transparent);
+}
+
+.offer button { background: var(--card) }
+
 @media (max-width: 40rem) {
   .plan dl { grid-template-columns: repeat(2, minmax(0, 1fr)) }
   .place { grid-template-columns: 8rem minmax(0, 1fr) }

@@ -6,6 +6,7 @@ import ../rules/model { Model }
 import ../state
 import ./material { MaterialName }
 import ./order_plan { OrderPlan }
+import ./order_speed { OrderSpeed }
 import ./words
 
 // `next` is the part in "Next part", and `on.use` puts another there.
@@ -20,6 +21,11 @@ pub view OrderCard(id: Int, tool: Tool, model: Model, materials: [Name], next: J
   fn correct(seen: Order, corrected: Order) {
     change(seen, corrected)
     if state.tools.get(id)?.order == corrected { @correcting = none }
+  }
+
+  fn move(seen: Order, part: Job) {
+    change(seen, Order { ..seen, speed: part.speed })
+    on.use(part)
   }
 
   <section class="card order" aria-labelledby="order-title" tabindex="-1">
@@ -41,7 +47,10 @@ pub view OrderCard(id: Int, tool: Tool, model: Model, materials: [Name], next: J
       <Progress order={order} setup={tool.setup} materials={materials}/>
     }
     if tool.order is some(order) and not order.is_done() {
-      <OrderPlan tool={tool} model={model} order={order}/>
+      <div class="bench">
+        <OrderPlan tool={tool} model={model} order={order}/>
+        <OrderSpeed model={model} setup={tool.setup} first={order.first} own={order.speed} on.move={move(order, value)}/>
+      </div>
     } else {
       <OrderForm next={next} setup={tool.setup} on.place={change(tool.order, value)}/>
     }

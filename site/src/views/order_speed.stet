@@ -1,0 +1,54 @@
+// An order's cheapest speed, and why the cost chart's may be another.
+import locale
+import ../rules/economy
+import ../rules/logbook { Job, Setup, Speed, as_float }
+import ../rules/model { Model }
+import ../rules/quote { Quote, cheapest_quote }
+import ./words
+
+// Finding it tries every logged speed. So this isn't given the order's count or the edge's jobs,
+// and doesn't search again when a part is logged.
+pub view OrderSpeed(model: Model, setup: Setup, first: Job, own: Speed, on.move: Job) {
+  live best = cheapest_quote(model, setup, first, own)
+  live charted = economy.cheapest_speed(model, setup, first)
+
+  <div class="offer">
+    match @best {
+      none => {
+        <h3>"No speed will do"</h3>
+        <p>"A fresh edge wouldn't get “Run it” for this part at any speed."</p>
+      }
+      some(offer) if offer.part.speed == own => {
+        <h3>"Already at its cheapest speed"</h3>
+        <p>"{price(offer, setup)}."</p>
+      }
+      some(offer) => {
+        <h3>"Cheapest for this order: {words.speed(offer.part.speed, setup)}"</h3>
+        <p>"{price(offer, setup)}."</p>
+        <button class="small" on.click={on.move(offer.part)}>
+          "Move the order to {words.speed(offer.part.speed, setup)}"
+        </button>
+      }
+    }
+    if @charted is some(speed) and speed != @best?.part.speed {
+      <small class="muted">
+        "The chart's cheapest is {words.speed(speed, setup)}, but it changes edges partway through "
+        "a part, and doesn't round times. "
+        {why_not(Quote.at_speed(model, setup, first, speed), @best, setup)}
+      </small>
+    }
+  </div>
+}
+
+fn price(quote: Quote, setup: Setup) -> Text {
+  "{words.money(quote.cost, setup)} a part, at {words.minutes(as_float(quote.part.minutes))} each and {locale.number(quote.per_edge)} to an edge"
+}
+
+fn why_not(charted: Quote?, best: Quote?, setup: Setup) -> Text {
+  quote = charted else return "A fresh edge wouldn't get “Run it” for a whole part there."
+  if quote.cost == best?.cost {
+    "In whole parts the two cost the same, and a tie goes to the order's own speed, and then to the slower."
+  } else {
+    "In whole parts it's {price(quote, setup)}."
+  }
+}

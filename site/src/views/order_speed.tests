@@ -1,0 +1,68 @@
+import test_tabs { BrowserTab, css }
+import ../rules/logbook { Order }
+import ../rules/samples {
+  broke_after, edge, job, job_shop, plain_six, shop_tool, steel_parts, twelve, with_order,
+  with_setup,
+}
+import ../steps { log_job, open_with, plan_order, plan_part }
+
+with test_tabs
+
+fn offer(tab: BrowserTab) -> List<Text> { tab.texts(css(".offer :is(h3, p, button)")) }
+
+fn chart_note(tab: BrowserTab) -> Text { tab.texts(css(".offer small")).join("") }
+
+test "it moves the order and the next part to the speed that's cheapest in whole parts" {
+  tab = open_with([shop_tool(twelve())])
+  plan_part(tab, "4140", "200", "10")
+  plan_order(tab, "20")
+  price = "$14.71 a part, at 8.97 min each and 2 to an edge."
+  expect offer(tab) == ["Cheapest for this order: 223 m/min", price, "Move the order to 223 m/min"]
+  expect tab.texts(css(".cost h3")) == ["Cheapest at 228 m/min"]
+  expect chart_note(tab).starts_with("The chart's cheapest is 228 m/min, but ")
+  expect chart_note(tab).ends_with("it's $17.98 a part, at 8.78 min each and 1 to an edge.")
+
+  tab.click("Move the order to 223 m/min")
+  expect (tab.value("Speed, m/min"), tab.value("Minutes in the cut")) == ("223", "8.97")
+  expect tab.texts(css(".plan dd")) == ["9", "197.4 min", "$14.71", "$294.25"]
+  expect offer(tab) == ["Already at its cheapest speed", price]
+  tab.click(css("#log"))
+  log_job(tab, "4140", "200", "10")
+  expect tab.texts(css("#made, #ordered")) == ["2 of 20 made", "4140, 8.97 min at 223 m/min"]
+}
+
+test "a speed is offered where the order's own has no plan" {
+  (part, speed, cost) =
+    each((job("4140", 200, 30.0), 194, "$45.66"), (job("4140", 150, 12.0), 231, "$13.25"))
+  tab = open_with([with_order(shop_tool(twelve()), Order(part, 20))])
+  expect tab.count(css(".no-plan")) == 1 and offer(tab)[1].starts_with("{cost} a part")
+  tab.click("Move the order to {speed} m/min")
+  expect tab.texts(css(".plan dd"))[2] == cost and tab.texts(css(".verdict h3")) == ["Run it"]
+}
+
+test "it says when no speed will do, and what's wrong with the chart's if there is one" {
+  part = each(job("4140", 200, 60.0), job("Brass", 200, 1.0))
+  tab = open_with([with_order(shop_tool(twelve()), Order(part, 20))])
+  expect offer(tab)[0] == "No speed will do" and tab.count(css(".offer button")) == 0
+  expect chart_note(tab).contains("wouldn't get “Run it”") == (part.material == "4140")
+}
+
+test "a tie with the chart's speed is called one, and breaks at 400 don't widen the range" {
+  mishaps = [edge(:collision, [job("4140", 400, 1.0)]), broke_after(0.1, speed: 400)]
+  free = Setup { ..job_shop(), edge_price: 0, change_minutes: 0 }
+  tool = with_setup(shop_tool(twelve() + mishaps[..each(0, 2)]), free)
+  tab = open_with([with_order(tool, Order(steel_parts(1), 40))])
+  expect offer(tab)[0] == "Cheapest for this order: 269 m/min"
+  expect chart_note(tab).contains("is 270 m/min") and chart_note(tab).contains("cost the same")
+}
+
+test "the offer follows the settings, and has no note while the chart agrees" {
+  agreed = open_with([with_order(shop_tool(plain_six()), Order(steel_parts(1), 40))])
+  expect offer(agreed)[0] == "Already at its cheapest speed" and chart_note(agreed) == ""
+
+  tab = open_with([with_order(shop_tool(twelve()), Order(steel_parts(1), 40))])
+  tab.click("Settings")
+  for field in ["Price of one edge", "Minutes to change it"] { tab.type(field, "0") }
+  tab.click("Save tool")
+  expect offer(tab)[0] == "Cheapest for this order: 269 m/min"
+}
