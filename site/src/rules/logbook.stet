@@ -246,6 +246,23 @@ pub fn Tool.delete_edge(edit self, number: Int, seen: Edge) -> Bool {
   true
 }
 
+// A part at another speed. The order's part is converted from the one first ordered, so that it
+// still counts, and that never makes it longer.
+pub fn Tool.convert(self, part: Job, speed: Speed) -> Job? {
+  spec is_ordered = @order is some(order) and order.is_for(part)
+  claim is_ordered or result == part.at_speed(speed)
+  claim if is_ordered and result is some(job) { @order is some(order) and order.is_for(job) }
+  claim if part.at_speed(speed) is some(plain) {
+    result is some(job) and job.minutes <= plain.minutes and job == Job { ..plain, minutes: job.minutes }
+  }
+
+  if @order is some(order) and order.is_for(part) {
+    return Job { ..order.first, parts: part.parts }.at_speed(speed)
+  }
+
+  part.at_speed(speed)
+}
+
 // Every job of this tool, oldest first.
 pub fn Tool.jobs(self) -> List<Job> { @finished.values().flat_map(edge => edge.jobs) + @current }
 

@@ -49,7 +49,13 @@ pub view OrderCard(id: Int, tool: Tool, model: Model, materials: [Name], next: J
     if tool.order is some(order) and not order.is_done() {
       <div class="bench">
         <OrderPlan tool={tool} model={model} order={order}/>
-        <OrderSpeed model={model} setup={tool.setup} first={order.first} own={order.speed} on.move={move(order, value)}/>
+        <OrderSpeed
+          model={model}
+          setup={tool.setup}
+          first={order.first}
+          own={order.speed}
+          on.move={move(order, value)}
+        />
       </div>
     } else {
       <OrderForm next={next} setup={tool.setup} on.place={change(tool.order, value)}/>

@@ -92,3 +92,18 @@ test "two tabs' parts all count, and a correction that was left open doesn't tak
   expect first.has_text(css("dialog [role=alert]"), "changed in another tab")
   expect made(first) == ["4 of 40 made"] and made(second) == ["4 of 40 made"]
 }
+
+// From the rounded time at 223, each of these would come to 10.01 minutes, and wouldn't count.
+test "the verdict's and the chart's buttons convert its part from the one first ordered" {
+  (edges, minutes, button) = each(
+    (plain_six(), 10.0, "Or slow to 200 m/min to finish it"),
+    (samples.twelve(), 11.4, "Use for next part"),
+  )
+  moved = Order { ..Order(job("4140", 200, minutes), 20), speed: 223 }
+  tab = open_with([with_order(shop_tool(edges), moved)])
+  tab.click("Put in Next part")
+  tab.click(button)
+  expect tab.value("Minutes in the cut").to_float() == 10.0
+  tab.click(css("#log"))
+  expect made(tab) == ["1 of 20 made"]
+}

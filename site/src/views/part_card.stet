@@ -1,7 +1,7 @@
 // The form for the next part, which also logs it once it's been cut.
 import widgets/toasts
 import ../rules/job_draft { JobDraft }
-import ../rules/logbook { Name, Tool }
+import ../rules/logbook { Job, Name, Speed, Tool }
 import ../rules/model { Model }
 import ../state
 import ./material { MaterialField }
@@ -15,6 +15,11 @@ pub view PartCard(id: Int, tool: Tool, model: Model, materials: List<Name>, edit
     @draft = JobDraft.following(job)
   }
 
+  fn slow_down(part: Job, speed: Speed) {
+    slowed = tool.convert(part, speed) else panic("the verdict converted it")
+    (@draft.speed, @draft.minutes) = (slowed.speed, slowed.minutes)
+  }
+
   <section class="card part" aria-labelledby="part-title">
     <header class="heading"><h2 id="part-title">"Next part"</h2></header>
     <form on.submit={log()}>
@@ -25,7 +30,7 @@ pub view PartCard(id: Int, tool: Tool, model: Model, materials: List<Name>, edit
             tool={tool}
             model={model}
             part={part}
-            on.slow_down={(@draft.speed, @draft.minutes) = (value.speed, value.minutes)}
+            on.slow_down={slow_down(part, value.speed)}
           />
         } else {
           <div class="verdict">

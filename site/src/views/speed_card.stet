@@ -1,6 +1,6 @@
 // What speed does in each material.
 import widgets/tabs
-import ../rules/logbook { Job, Name, Tool }
+import ../rules/logbook { Job, Name, Speed, Tool }
 import ../rules/model { Model }
 import ../rules/study { Study }
 import ./cost_chart { CostChart }
@@ -30,6 +30,10 @@ pub view SpeedCard(tool: Tool, model: Model, materials: List<Name>, next: Job?, 
     @picked = none
   }
 
+  fn use_speed(costed: Job, speed: Speed) {
+    on.use(tool.convert(costed, speed) else panic("the chart converted it"))
+  }
+
   if @shown is some(material) {
     <section class="card speed metal-{color_of(material, materials)}" aria-labelledby="speed-title">
       <header class="heading">
@@ -46,7 +50,11 @@ pub view SpeedCard(tool: Tool, model: Model, materials: List<Name>, next: Job?, 
       </header>
       <tabs.Panel id="materials">
         if @study is some(study) {
-          <Charts key="{material} {study.part.speed}" study={study} on.use={on.use(value)}/>
+          <Charts
+            key="{material} {study.part.speed}"
+            study={study}
+            on.use={use_speed(study.part, value.speed)}
+          />
         } else {
           <p class="placeholder">
             "There's no curve for {material} until an edge that has cut it wears out."
