@@ -1,5 +1,6 @@
 import test_tabs { css, open_tab }
-import ./rules/samples { edge, job, known_tool, tool_with, with_setup }
+import ./rules/logbook { Amount, Order }
+import ./rules/samples { edge, job, known_tool, tool_with, with_order, with_setup }
 import ./steps { add_tool, change_edge, open_empty, open_with }
 
 with test_tabs
@@ -146,13 +147,25 @@ test "the first visit has examples, and removing them leaves one's own tools" {
   expect tab.texts(css(".rack strong")) == ["Mine"]
 }
 
+test "the example's rougher has an order under way, and the end mill has none" {
+  tab = open_tab("/")
+  expect tab.texts(css("#made, #ordered")) == ["4 of 40 made", "4140 steel, 2 min at 200 m/min"]
+  schedule = tab.texts(css(".plan h3"))
+  expect schedule[0].starts_with("Change after parts ")
+  tab.click(css("#log"))
+  expect tab.is_visible("5 of 40 made") and tab.texts(css(".plan h3")) == schedule
+  tab.click(css("[role=tab]", showing: "end mill"))
+  expect tab.count(css("#made")) == 0 and tab.is_visible("Plan an order")
+}
+
 test "the page fits a phone, even with long names" {
   long = "Precipitation-hardened 17-4PH stainless, condition H900"
   tool = tool_with([edge(:worn, [job(long, 1200, 30.0)])], current: [job(long, 1200, 9.0)])
   tab = if each(true, false) {
     open_tab("/")
   } else {
-    open_with([with_setup(tool, Setup { name: long })])
+    ordered = with_order(tool, Order(job(long, 1200, 3.0), 100_000))
+    open_with([with_setup(each(tool, ordered), Setup { name: long })])
   }
 
   tab.resize(360, 740)
@@ -170,6 +183,18 @@ test "the wildest log that can be typed still draws, with no broken numbers" {
 
   tab = open_with([tool_with(edges, current: [job("Steel", 20_000, 500.0)])])
   expect tab.count(css(".plot")) == 2 and tab.count(css(".verdict h3")) == 1
+  expect not tab.screen().contains("NaN") and not tab.screen().contains("∞")
+}
+
+test "so does the wildest order" {
+  set_time_limit(120s)
+  edges =
+    [90, 110].map(speed => edge(:worn, List.filled(9, job("Steel", speed, 1e5, parts: 100_000))))
+  most: Amount = each(0, 10_000_000)
+  setup = Setup { name: "Wild", edge_price: most, hourly_rate: most, change_minutes: most }
+  order = Order(job("Steel", 100, each(0.01, 100_000.0)), 100_000)
+  tab = open_with([with_order(with_setup(tool_with(edges), setup), order)])
+  expect tab.count(css(".plan dd")) == 4 and tab.count(css(".offer h3")) == 1
   expect not tab.screen().contains("NaN") and not tab.screen().contains("∞")
 }
 

@@ -1,6 +1,6 @@
 // A made-up shop, so that the first visit has something to show.
 import time
-import ./logbook { Edge, Job, Jobs, Minutes, Name, Outcome, Parts, Setup, Speed, Tool }
+import ./logbook { Edge, Job, Jobs, Minutes, Name, Order, Outcome, Parts, Setup, Speed, Tool }
 
 const steel = "4140 steel"
 const stainless = "304 stainless"
@@ -29,7 +29,11 @@ fn rougher() -> Tool {
     edge(61, :worn, [job(steel, 230, 1.7, 3), job(stainless, 160, 1.2, 4), job(iron, 320, 1.8, 2)]),
   ]
 
-  tool(setup, edges, [job(stainless, 160, 1.2, 4), job(iron, 260, 2.2, 2), job(steel, 200, 2.0, 4)])
+  var made = tool(setup, edges, [job(stainless, 160, 1.2, 4), job(iron, 260, 2.2, 2)])
+  batch = job(steel, 200, 2.0, 4)
+  _ = made.change_order(none, Order(batch, 40))
+  made.log(batch)
+  made
 }
 
 fn end_mill() -> Tool {

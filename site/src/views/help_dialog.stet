@@ -46,6 +46,19 @@ pub view HelpDialog(on.close) {
           "The cheapest speed weighs machine time against edges, each used up to its limit. It's "
           "always within the speeds at which that tool's finished edges cut that material."
         </dd>
+        <dt>"An order counts its own parts"</dt>
+        <dd>
+          "Plan an order takes the next part and a count. Parts that you log count toward it at any "
+          "speed, if their minutes are what the part as first ordered converts to, rounded up. Other "
+          "jobs only wear the edge. Removing a job leaves the count alone, so use Undo or Correct."
+        </dd>
+        <dt>"Its plan changes edges between whole parts"</dt>
+        <dd>
+          "It starts on the edge in the machine, and gives each edge as many parts as would get “Run "
+          "it”. It follows the log, so it may shift when you change an edge. A part costs its machine "
+          "time, and its share of a fresh edge and of changing it. The chart uses every edge right up "
+          "to its limit, so an order's cheapest speed may not be the chart's."
+        </dd>
         <dt>"What it can't see"</dt>
         <dd>
           "It takes feed, depth and coolant to stay the same. If they change much, log the work "
