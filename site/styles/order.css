@@ -3,7 +3,12 @@
 .order { outline: none }
 .order :is(p, h3) { margin: 0 }
 .order p { overflow-wrap: anywhere }
-.order > .heading { flex-wrap: wrap }
+
+.order > .heading {
+  flex-wrap: wrap;
+  margin: 0;
+}
+
 .order > .heading .row { --gap: 0.4rem }
 
 .place {
@@ -14,6 +19,9 @@
   max-width: none;
   margin: 0;
 }
+
+.place p { align-self: center }
+.place button { align-self: end }
 
 .place input {
   width: 100%;
@@ -45,9 +53,9 @@
 .plan .no-plan { color: var(--unsure) }
 
 .plan dl {
-  display: grid;
-  grid-template-columns: repeat(4, minmax(0, 1fr));
-  gap: 0.5rem 1rem;
+  display: flex;
+  flex-wrap: wrap;
+  gap: 0.5rem 2.5rem;
   margin: 0;
 }
 
@@ -76,7 +84,13 @@
 .offer button { background: var(--card) }
 
 @media (max-width: 40rem) {
-  .plan dl { grid-template-columns: repeat(2, minmax(0, 1fr)) }
+  .plan dl {
+    display: grid;
+    grid-template-columns: repeat(2, minmax(0, 1fr));
+    column-gap: 1rem;
+  }
+
+  .plan :is(h3, dd) { font-size: 1.15rem }
   .place { grid-template-columns: 8rem minmax(0, 1fr) }
   .place p { grid-column: 1 / -1 }
 }

@@ -253,7 +253,9 @@ pub fn Tool.convert(self, part: Job, speed: Speed) -> Job? {
   claim is_ordered or result == part.at_speed(speed)
   claim if is_ordered and result is some(job) { @order is some(order) and order.is_for(job) }
   claim if part.at_speed(speed) is some(plain) {
-    result is some(job) and job.minutes <= plain.minutes and job == Job { ..plain, minutes: job.minutes }
+    result is some(job)
+      and job.minutes <= plain.minutes
+      and job == Job { ..plain, minutes: job.minutes }
   }
 
   if @order is some(order) and order.is_for(part) {

@@ -9,8 +9,17 @@ import ./order_plan { OrderPlan }
 import ./order_speed { OrderSpeed }
 import ./words
 
-// `next` is the part in "Next part", and `on.use` puts another there.
-pub view OrderCard(id: Int, tool: Tool, model: Model, materials: [Name], next: Job?, on.use: Job) {
+// `next` is the part in "Next part". `on.use` takes the person there with the order's part, and
+// `on.move` changes it while they go on reading the plan.
+pub view OrderCard(
+  id: Int,
+  tool: Tool,
+  model: Model,
+  materials: [Name],
+  next: Job?,
+  on.use: Job,
+  on.move: Job,
+) {
   // The order as it stood when its dialog opened.
   var correcting: Order? = none
 
@@ -25,7 +34,7 @@ pub view OrderCard(id: Int, tool: Tool, model: Model, materials: [Name], next: J
 
   fn move(seen: Order, part: Job) {
     change(seen, Order { ..seen, speed: part.speed })
-    on.use(part)
+    on.move(part)
   }
 
   <section class="card order" aria-labelledby="order-title" tabindex="-1">

@@ -20,11 +20,11 @@ pub view OrderSpeed(model: Model, setup: Setup, first: Job, own: Speed, on.move:
       }
       some(offer) if offer.part.speed == own => {
         <h3>"Already at its cheapest speed"</h3>
-        <p>"{price(offer, setup)}."</p>
+        <p>{price(offer, setup)}</p>
       }
       some(offer) => {
         <h3>"Cheapest for this order: {words.speed(offer.part.speed, setup)}"</h3>
-        <p>"{price(offer, setup)}."</p>
+        <p>{price(offer, setup)}</p>
         <button class="small" on.click={on.move(offer.part)}>
           "Move the order to {words.speed(offer.part.speed, setup)}"
         </button>
@@ -32,8 +32,8 @@ pub view OrderSpeed(model: Model, setup: Setup, first: Job, own: Speed, on.move:
     }
     if @charted is some(speed) and speed != @best?.part.speed {
       <small class="muted">
-        "The chart's cheapest is {words.speed(speed, setup)}, but it changes edges partway through "
-        "a part, and doesn't round times. "
+        "The chart's cheapest is {words.speed(speed, setup)}, as it counts on changing edges partway "
+        "through a part, and doesn't round times. "
         {why_not(Quote.at_speed(model, setup, first, speed), @best, setup)}
       </small>
     }
@@ -41,7 +41,8 @@ pub view OrderSpeed(model: Model, setup: Setup, first: Job, own: Speed, on.move:
 }
 
 fn price(quote: Quote, setup: Setup) -> Text {
-  "{words.money(quote.cost, setup)} a part, at {words.minutes(as_float(quote.part.minutes))} each and {locale.number(quote.per_edge)} to an edge"
+  (cost, time) = (words.money(quote.cost, setup), words.minutes(as_float(quote.part.minutes)))
+  "{cost} a part. Each takes {time}, and an edge finishes {locale.number(quote.per_edge)}."
 }
 
 fn why_not(charted: Quote?, best: Quote?, setup: Setup) -> Text {
@@ -49,6 +50,6 @@ fn why_not(charted: Quote?, best: Quote?, setup: Setup) -> Text {
   if quote.cost == best?.cost {
     "In whole parts the two cost the same, and a tie goes to the order's own speed, and then to the slower."
   } else {
-    "In whole parts it's {price(quote, setup)}."
+    "In whole parts, that speed costs {price(quote, setup)}"
   }
 }

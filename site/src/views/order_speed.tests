@@ -16,11 +16,11 @@ test "it moves the order and the next part to the speed that's cheapest in whole
   tab = open_with([shop_tool(twelve())])
   plan_part(tab, "4140", "200", "10")
   plan_order(tab, "20")
-  price = "$14.71 a part, at 8.97 min each and 2 to an edge."
+  price = "$14.71 a part. Each takes 8.97 min, and an edge finishes 2."
   expect offer(tab) == ["Cheapest for this order: 223 m/min", price, "Move the order to 223 m/min"]
   expect tab.texts(css(".cost h3")) == ["Cheapest at 228 m/min"]
-  expect chart_note(tab).starts_with("The chart's cheapest is 228 m/min, but ")
-  expect chart_note(tab).ends_with("it's $17.98 a part, at 8.78 min each and 1 to an edge.")
+  expect chart_note(tab).starts_with("The chart's cheapest is 228 m/min, as ")
+  expect chart_note(tab).ends_with("$17.98 a part. Each takes 8.78 min, and an edge finishes 1.")
 
   tab.click("Move the order to 223 m/min")
   expect (tab.value("Speed, m/min"), tab.value("Minutes in the cut")) == ("223", "8.97")

@@ -22,7 +22,12 @@ pub view ToolPage(id: Int, tool: Tool) {
   live logged = materials_of(@jobs)
 
   // An order's material sets its spelling too, or its parts might be logged under another.
-  live materials = if tool.order is some(order) { materials_of(@jobs + [order.first]) } else { @logged }
+  live materials = if tool.order is some(order) {
+    materials_of(@jobs + [order.first])
+  } else {
+    @logged
+  }
+
   live part = @draft.part(@materials)
 
   fn plan(part: Job) {
@@ -42,7 +47,15 @@ pub view ToolPage(id: Int, tool: Tool) {
         draft={edit @draft}
       />
     </div>
-    <OrderCard id={id} tool={tool} model={@knowledge.learned} materials={@materials} next={@part} on.use={plan(value)}/>
+    <OrderCard
+      id={id}
+      tool={tool}
+      model={@knowledge.learned}
+      materials={@materials}
+      next={@part}
+      on.use={plan(value)}
+      on.move={@draft = JobDraft.following(value)}
+    />
     <SpeedCard
       tool={tool}
       model={@knowledge.learned}
