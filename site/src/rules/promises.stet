@@ -2,8 +2,9 @@
 // files' claims each cover one step of the way, and these see that the steps join up.
 import ./advice { Adviser, is_between_tried }
 import ./evidence { as_meant, trials_of }
-import ./logbook { Edge, Grade, Job, Setup }
+import ./logbook { Edge, Grade, Job, Order, Setup }
 import ./model { Model, learn }
+import ./quote { cheapest_quote }
 import ./study { Study }
 
 spec fn was_logged(edges: [Edge], material: Str, speed: Int) -> Bool {
@@ -37,6 +38,16 @@ pub proof fn advice_keeps_to_the_log(edges: [Edge], setup: Setup, jobs: [Job], p
   }
 
   tried_was_logged(edges, setup.grade, part.material)
+}
+
+// Nor is one for an order.
+pub proof fn an_order_keeps_to_the_log(edges: [Edge], setup: Setup, order: Order) {
+  claim if learn(trials_of(edges), setup.grade) returns model
+      and cheapest_quote(model, setup, order.first, order.speed) returns some(offer) {
+    is_within_log(edges, order.first.material, offer.part.speed)
+  }
+
+  tried_was_logged(edges, setup.grade, order.first.material)
 }
 
 proof fn tried_was_logged(edges: [Edge], grade: Grade, material: Str) {

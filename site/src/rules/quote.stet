@@ -28,6 +28,9 @@ pub fn Quote.of(model: Model, setup: Setup, part: Job) -> Quote? {
 
 // The same, without asking whether the log vouches for the material and the speed.
 fn quote_by_curve(model: Model, setup: Setup, part: Job) -> Quote? {
+  claim (result is not none) == Adviser(model, [], setup.caution).outlook([part]).fits()
+  claim if result is some(quote) { quote.part == part }
+
   per_edge = Adviser(model, [], setup.caution).parts_left(part, most_per_edge)
   if per_edge == 0 { return none }
   Quote { part, per_edge, cost: cost_of(setup, part, per_edge) }
@@ -49,9 +52,10 @@ pub fn Quote.at_speed(model: Model, setup: Setup, part: Job, speed: Speed) -> Qu
 // Returns the quote at the cheapest whole speed that has one. Ties go to the `own` speed, and then
 // to the slower.
 pub fn cheapest_quote(model: Model, setup: Setup, part: Job, own: Speed) -> Quote? {
-  claim if result is some(best) {
-    identical(result, Quote.at_speed(model, setup, part, best.part.speed))
-      and is_between_tried(model, part.material, best.part.speed)
+  claim if result is some(best) { is_between_tried(model, part.material, best.part.speed) }
+  claim if result is some(best)
+      and Quote.at_speed(model, setup, part, best.part.speed) returns quote {
+    identical(result, quote)
   }
 
   claim every speed: Speed {
@@ -64,10 +68,28 @@ pub fn cheapest_quote(model: Model, setup: Setup, part: Job, own: Speed) -> Quot
   range = try tried_speeds(model.trials, part.material)
   var best: Quote? = none
   for speed in range.slowest..=range.fastest {
+    invariant if best is some(found) {
+      range.has(found.part.speed)
+        and found.part.speed < speed
+        and part.at_speed(found.part.speed) == found.part
+        and identical(best, quote_by_curve(model, setup, found.part))
+    }
+
+    invariant every slower in range.slowest..speed {
+      if part.at_speed(Speed(slower)) is some(job)
+          and quote_by_curve(model, setup, job) returns some(other) {
+        best is some(found) and not beats(other, found, own)
+      }
+    }
+
     converted = part.at_speed(Speed(speed)) else continue
     quote = quote_by_curve(model, setup, converted) else continue
-    least = best?.cost else F64.infinity()
-    if quote.cost < least or (speed == own and quote.cost == least) { best = quote }
+    if best is some(found)
+        and not (quote.cost < found.cost or (speed == own and quote.cost == found.cost)) {
+      continue
+    }
+
+    best = quote
   }
 
   best
