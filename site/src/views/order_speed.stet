@@ -32,8 +32,8 @@ pub view OrderSpeed(model: Model, setup: Setup, first: Job, own: Speed, on.move:
     }
     if @charted is some(speed) and speed != @best?.part.speed {
       <small class="muted">
-        "The chart's cheapest is {words.speed(speed, setup)}, as it counts on changing edges partway "
-        "through a part, and doesn't round times. "
+        "The chart's cheapest for {first.material} is {words.speed(speed, setup)}, as it counts on "
+        "changing edges partway through a part, and doesn't round times. "
         {why_not(Quote.at_speed(model, setup, first, speed), @best, setup)}
       </small>
     }

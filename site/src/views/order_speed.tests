@@ -19,7 +19,7 @@ test "it moves the order and the next part to the speed that's cheapest in whole
   price = "$14.71 a part. Each takes 8.97 min, and an edge finishes 2."
   expect offer(tab) == ["Cheapest for this order: 223 m/min", price, "Move the order to 223 m/min"]
   expect tab.texts(css(".cost h3")) == ["Cheapest at 228 m/min"]
-  expect chart_note(tab).starts_with("The chart's cheapest is 228 m/min, as ")
+  expect chart_note(tab).starts_with("The chart's cheapest for 4140 is 228 m/min, as ")
   expect chart_note(tab).ends_with("$17.98 a part. Each takes 8.78 min, and an edge finishes 1.")
 
   tab.click("Move the order to 223 m/min")
