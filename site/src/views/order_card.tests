@@ -107,3 +107,12 @@ test "the verdict's and the chart's buttons convert its part from the one first 
   tab.click(css("#log"))
   expect made(tab) == ["1 of 20 made"]
 }
+
+test "an order changes no estimate, verdict or chart" {
+  tool = shop_tool(samples.twelve(), [steel_parts(each(6, 13))])
+  order = Order(each(job("4140", 223, 10.0), job("Brass", 300, 1.0)), 20)
+  advice = css(".rack, .edge, .part, .speed")
+  without = open_with([tool]).texts(advice)
+  tab = open_with([with_order(tool, order)])
+  expect without.size == 4 and tab.texts(advice) == without and made(tab) == ["0 of 20 made"]
+}
