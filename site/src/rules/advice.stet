@@ -130,6 +130,7 @@ pub fn Adviser.parts_left(self, part: Job, most: Size = most_parts_counted) -> S
   var enough: Int = 1, too_many: Int = most + 1, step: Int = 1
   var guess = ((first.limit() - first.used) / first.needed).to_int_clamped(2, too_many)
   while too_many - enough > 1 {
+    // The answer is at least `enough`, and short of `too_many`.
     invariant 1 <= enough < too_many <= most + 1 and @would_last(part, enough)
     invariant too_many == most + 1 or not @would_last(part, too_many)
 
