@@ -44,3 +44,16 @@ pub fn plan_order(tab: BrowserTab, count: Str) {
   tab.type("Parts ordered", count)
   tab.click("Plan an order")
 }
+
+pub fn set_step(tab: BrowserTab, step: Str) {
+  tab.click("Settings")
+  tab.type("Speed step", step)
+  tab.click("Save tool")
+}
+
+pub fn saved_step(tab: BrowserTab) -> Text {
+  tab.click("Settings")
+  step = tab.value("Speed step")
+  tab.click("Cancel")
+  step
+}

@@ -8,6 +8,7 @@ pub const max_speed = 20_000
 
 pub type Name = Text where not it.is_blank(), "Give it a name."
 pub type Speed = Int where 1 <= it <= max_speed, "Enter a whole number from 1 to 20,000."
+pub type SpeedStep = Int where 1 <= it <= 100, "Enter a whole number from 1 to 100."
 pub type Parts = Int where 1 <= it <= 100_000, "Enter a whole number from 1 to 100,000."
 pub type Hundredths = Decimal(2)
 pub type Minutes = Hundredths where 0 < it <= 100_000, "Enter from 0.01 to 100,000 minutes."
@@ -77,6 +78,8 @@ pub data Setup {
   edge_price: Amount = 4,
   hourly_rate: Amount = 60,
   change_minutes: Amount = 2,
+  // A round speed is a multiple of this, and the page recommends no other.
+  speed_step: SpeedStep = 1,
 }
 
 pub type Made = Int where 0 <= it <= 100_000, "Enter a whole number from 0 to 100,000."

@@ -108,3 +108,8 @@ pub fn job_shop() -> Setup { Setup { name: "Rougher", edge_price: 4.50, hourly_r
 pub fn shop_tool(edges: [Edge], current: [Job] = []) -> Tool {
   with_setup(tool_with(edges, current: current), job_shop())
 }
+
+pub fn with_step(take tool: Tool, speed_step: Int) -> Tool {
+  setup = Setup { ..tool.setup, speed_step }
+  with_setup(tool, setup)
+}

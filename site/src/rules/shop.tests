@@ -1,5 +1,5 @@
 import ./logbook { Edge, Job, Order, Parts, Setup }
-import ./samples { job, known_tool, tool_with, with_order, with_setup }
+import ./samples { job, known_tool, tool_with, with_order, with_setup, with_step }
 
 test "any log reads back from its backup as it was" (
   setup: Setup,
@@ -50,4 +50,25 @@ test "a backup from before there were orders still opens" {
   worn = samples.edge(:worn, [job("Steel", 200, 20.0)])
   expect read_backup(old_backup)?.tools.values()
     == [tool_with([worn], current: [job("Steel", 200, 2.0, parts: 3)])]
+}
+
+test "a backup from before there were speed steps opens with a step of 1" {
+  old_backup = [
+    `{"tools":[[1,{"setup":{"name":"Rougher","grade":"carbide","unit":"meters",`,
+    `"caution":"general","currency":"$","edge_price":4.50,"hourly_rate":75.00,`,
+    `"change_minutes":2.00},"is_example":false,"current":[],"finished":[],"last_number":0,`,
+    `"order":{"first":{"material":"4140","speed":200,"minutes":10.00,"parts":1},`,
+    `"speed":223,"total":20,"made":3}}]],"last_id":1}`,
+  ].join("")
+
+  tool = read_backup(old_backup)?.tools.get(1) else panic("it should open")
+  expect tool.setup.speed_step == 1 and tool.order?.speed == 223
+}
+
+test "a backup with a step that can't be is refused" {
+  var shop = Shop()
+  shop.add(with_step(known_tool(), 10))
+  backup = json.encode(shop)
+  unsound = backup.replace(`"speed_step":10`, `"speed_step":` + each("0", "2.5", "101"))
+  expect read_backup(backup) == shop and read_backup(unsound) is none
 }

@@ -1,6 +1,6 @@
 import test_tabs { BrowserTab, css, open_tab }
-import ../rules/samples { job, known_tool }
-import ../steps { open_with }
+import ../rules/samples { job, known_tool, with_step }
+import ../steps { open_with, saved_step }
 
 with test_tabs
 
@@ -11,7 +11,7 @@ fn choose_file(tab: BrowserTab, contents: [u8]) {
 }
 
 fn backup_of_known_tool() -> List<u8> {
-  tab = open_with([known_tool([job("Steel", 200, 5.0)])])
+  tab = open_with([with_step(known_tool([job("Steel", 200, 5.0)]), 10)])
   tab.click("Backup")
   tab.click("Download a backup")
   tab.downloads()[0].body
@@ -22,6 +22,7 @@ test "a backup carries the log to another device, and Undo takes it back" {
   choose_file(phone, backup_of_known_tool())
   phone.click("Replace")
   expect phone.texts(css(".rack strong")) == ["Rougher"] and phone.texts(css("#used")) == ["25%"]
+  expect saved_step(phone) == "10"
   phone.click("Undo")
   expect phone.count(css(".rack strong")) == 2
 }

@@ -1,10 +1,10 @@
 // The form for a new tool, or for an old one's settings.
 import unicode
 import widgets/dialog
-import ../rules/logbook { Amount, Caution, Grade, Name, Setup, SpeedUnit }
+import ../rules/logbook { Amount, Caution, Grade, Name, Setup, SpeedStep, SpeedUnit }
 
-// The form starts as `like`, but a new tool's name starts blank. It's outdated once the
-// tool's settings are no longer those that it started as.
+// The form starts as `like`, but a new tool's name starts blank, and its speed step at 1. It's
+// outdated once the tool's settings are no longer those that it started as.
 pub view SetupDialog(
   like: Setup,
   is_new: Bool,
@@ -18,6 +18,7 @@ pub view SetupDialog(
   var edge_price: Amount? = like.edge_price
   var hourly_rate: Amount? = like.hourly_rate
   var change_minutes: Amount? = like.change_minutes
+  var speed_step: SpeedStep? = if is_new { 1 } else { like.speed_step }
   var lacks_name = false
 
   live title = if is_new { "Add a tool" } else { "Tool settings" }
@@ -34,6 +35,7 @@ pub view SetupDialog(
       edge_price: @edge_price else return,
       hourly_rate: @hourly_rate else return,
       change_minutes: @change_minutes else return,
+      speed_step: @speed_step else return,
     })
   }
 
@@ -61,6 +63,10 @@ pub view SetupDialog(
       if not is_new and @draft.unit != like.unit {
         <p class="alert warning">"Only the label changes. Logged speeds aren't converted."</p>
       }
+      <label>"Speed step" <input inputmode="numeric" required value={edit @speed_step}/></label>
+      <small class="muted">
+        "Recommended speeds are multiples of this many {@draft.unit.label}."
+      </small>
       <label>
         "Change edges for"
         <select value={edit @draft.caution}>

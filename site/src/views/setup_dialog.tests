@@ -1,0 +1,39 @@
+import test_tabs { css }
+import ../rules/samples { known_tool, with_setup, with_step }
+import ../steps { add_tool, open_with, saved_step, set_step }
+
+with test_tabs
+
+test "a speed step is a whole number from 1 to 100" {
+  tab = open_with([with_step(known_tool(), 5)])
+  for step in ["0", "2.5", "101", "-10", ""] {
+    set_step(tab, step)
+    expect tab.count(css("dialog form")) == 1
+    tab.click("Cancel")
+    expect saved_step(tab) == "5"
+  }
+
+  for step in ["1", "100"] {
+    set_step(tab, step)
+    expect saved_step(tab) == step
+  }
+}
+
+test "a step lasts through Undo, Redo and a reload, and the other tools keep theirs" {
+  drill = with_setup(known_tool(), Setup { name: "Drill", speed_step: 5 })
+  tab = open_with([known_tool(), drill])
+  set_step(tab, "10")
+  tab.click("Undo")
+  expect saved_step(tab) == "1"
+  tab.click("Redo")
+  tab.reload()
+  expect saved_step(tab) == "10"
+  tab.click(css("[role=tab]", showing: "Drill"))
+  expect saved_step(tab) == "5"
+}
+
+test "a new tool's step starts at 1, whatever the open tool's is" {
+  tab = open_with([with_step(known_tool(), 10)])
+  add_tool(tab, "Drill")
+  expect tab.texts(css("h1")) == ["Drill"] and saved_step(tab) == "1"
+}
