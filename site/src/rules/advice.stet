@@ -3,7 +3,7 @@
 // The test is on the edge's whole history, and not on the risk of one more part. That risk is
 // always small if the parts are, so going by it would run every edge until it failed.
 import ./evidence { tried_speeds, was_tried }
-import ./logbook { Caution, Job, Speed }
+import ./logbook { Caution, Job, Speed, SpeedStep }
 import ./model { Model }
 import ./wear { Wear }
 
@@ -147,19 +147,21 @@ pub fn Adviser.parts_left(self, part: Job, most: Size = most_parts_counted) -> S
   enough
 }
 
-// Returns the part at the fastest speed below its own that would get the go-ahead.
-pub fn Adviser.slowed_to_finish(self, part: Job) -> Job? {
+// Returns the part at the fastest round speed below its own that would get the go-ahead.
+pub fn Adviser.slowed_to_finish(self, part: Job, step: SpeedStep) -> Job? {
   claim if result is some(slowed) {
     slowed.material == part.material
       and slowed.speed < part.speed
+      and slowed.speed % step == 0
       and @verdict(slowed) == :run
       and is_between_tried(@model, part.material, slowed.speed)
   }
 
-  // It's the same cut, and no faster speed below the part's own would get the go-ahead.
+  // It's the same cut, and no faster round speed below the part's own would get the go-ahead.
   claim if result is some(slowed) { slowed == part.at_speed(slowed.speed) }
   claim every speed: Speed {
     if (result?.speed else 0) < speed < part.speed
+        and speed % step == 0
         and part.at_speed(speed) is some(other)
         and @verdict(other) returns verdict {
       verdict != :run
@@ -170,9 +172,11 @@ pub fn Adviser.slowed_to_finish(self, part: Job) -> Job? {
   range = try tried_speeds(@model.trials, part.material)
   for speed in reverse range.slowest..min(range.fastest + 1, part.speed) {
     invariant every faster in speed..min(range.fastest + 1, part.speed) {
-      part.at_speed(Speed(faster)) is some(other) and not @outlook([other]).fits()
+      faster % step != 0
+        or (part.at_speed(Speed(faster)) is some(other) and not @outlook([other]).fits())
     }
 
+    if speed % step != 0 { continue }
     slowed = try part.at_speed(Speed(speed))
     if @outlook([slowed]).fits() { return slowed }
   }

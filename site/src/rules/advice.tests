@@ -1,6 +1,6 @@
 import random
 import ./evidence
-import ./logbook { Edge, Grade, Outcome, as_float }
+import ./logbook { Edge, Grade, Outcome, as_float, SpeedStep }
 import ./samples {
   Sketch, batch_six, edge, edges_of, job, known_tool, stainless_parts, steel_parts,
 }
@@ -90,10 +90,25 @@ test "slowing down saves an edge, but only within the logged speeds" {
   part = job("Steel", 250, 3.0)
   (half_used, nearly_spent) = ([job("Steel", 200, 12.0)], [job("Steel", 200, 16.0)])
   adviser = Adviser(learned, half_used, :general)
-  slowed = adviser.slowed_to_finish(part) else panic("a slower speed would do")
+  slowed = adviser.slowed_to_finish(part, 1) else panic("a slower speed would do")
   expect slowed.total_minutes().is_near(750.0 / F64(slowed.speed), 0.01)
   expect adviser.verdict(part.at_speed(slowed.speed + 1) else part) == :change_first
-  expect Adviser(learned, nearly_spent, :general).slowed_to_finish(part) is none
+  expect Adviser(learned, nearly_spent, :general).slowed_to_finish(part, 1) is none
+}
+
+test "the slower speed is the first that gets the go-ahead, counting down in steps" (
+  tenths: (u8, u8),
+  faster: u8,
+  step: SpeedStep,
+) {
+  learned = shop_model()
+  adviser = Adviser(learned, [job("Steel", 200, 0.1 + F64(tenths.0 % 160) / 10.0)], :general)
+  part = job("Steel", 150 + Int(faster), 0.1 + F64(tenths.1) / 10.0)
+  meant = List
+    .filled_by((part.speed - 1) / step, i => (i + 1) * step)
+    .filter_map(speed => part.at_speed(speed))
+    .last_where(slower => adviser.verdict(slower) == :run)
+  expect adviser.slowed_to_finish(part, step) == meant
 }
 
 test "an edge at its limit has the chance of being worn that was asked for" {

@@ -28,7 +28,7 @@ pub proof fn advice_keeps_to_the_log(edges: [Edge], setup: Setup, jobs: [Job], p
   }
 
   claim if learn(trials_of(edges), setup.grade) returns model
-      and Adviser(model, jobs, setup.caution).slowed_to_finish(part) returns some(slowed) {
+      and Adviser(model, jobs, setup.caution).slowed_to_finish(part, setup.speed_step) returns some(slowed) {
     is_within_log(edges, part.material, slowed.speed)
   }
 

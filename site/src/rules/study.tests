@@ -24,7 +24,7 @@ test "whatever the log, advice keeps to its speeds and stops short of a typical 
     for cut in finished.jobs.filter(it => it.material == part.material) { logged.push(cut.speed) }
   }
 
-  for speed in [study?.cheapest, adviser.slowed_to_finish(part)?.speed].filter_map(it => it) {
+  for speed in [study?.cheapest, adviser.slowed_to_finish(part, 1)?.speed].filter_map(it => it) {
     expect logged.any(it => it <= speed) and logged.any(it => it >= speed)
   }
 
@@ -43,7 +43,7 @@ fn advice_from(edges: [Edge], part: Job, grade: Grade) -> Text {
   (life, cost) = (study.life(part.speed), study.cost(part.speed))
   """
     {adviser.verdict(part).name} {outlook.needed} {outlook.limit()} {outlook.chance_worn()}
-    {life.typical} {life.usable()} {cost.total()} {adviser.slowed_to_finish(part)?.speed else 0}
+    {life.typical} {life.usable()} {cost.total()} {adviser.slowed_to_finish(part, 1)?.speed else 0}
     {study.cheapest} in {study.range.slowest} to {study.range.fastest}
     """
 }
@@ -205,7 +205,7 @@ test "parts that are logged one at a time on the edge in the machine count as a 
   (batch, single) = (Adviser(learned, jobs, caution), Adviser(learned, singly(jobs), caution))
   expect single.verdict(part) == batch.verdict(part)
   expect single.parts_left(part) == batch.parts_left(part)
-  expect single.slowed_to_finish(part) == batch.slowed_to_finish(part)
+  expect single.slowed_to_finish(part, 1) == batch.slowed_to_finish(part, 1)
 
   (found, meant) = (single.outlook([part]), batch.outlook([part]))
   expect meant.used > 0.0 and is_same_figure(found.used, meant.used)

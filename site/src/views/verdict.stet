@@ -47,7 +47,7 @@ pub view VerdictBox(tool: Tool, model: Model, part: Job, on.slow_down: Job) {
       <p class="thin">"The log says little about this work so far, so the limit is cautious."</p>
     }
     <BreaksNote model={model} material={part.material}/>
-    if verdict != :run and adviser.slowed_to_finish(part) is some(slowed) {
+    if verdict != :run and adviser.slowed_to_finish(part, tool.setup.speed_step) is some(slowed) {
       <button type="button" class="small" on.click={on.slow_down(slowed)}>
         "Or slow to {words.speed(slowed.speed, tool.setup)} to finish it"
       </button>

@@ -1,10 +1,10 @@
 import test_tabs { BrowserTab, css }
 import ../rules/logbook { Job }
 import ../rules/samples {
-  edge, hopeful_log, job, known_tool, mixed_edges, plain_six, singly, stainless_parts, steel_parts,
-  tool_with,
+  edge, hopeful_log, job, known_tool, mixed_edges, plain_six, shop_tool, singly, stainless_parts,
+  steel_parts, tool_with, twelve, with_step,
 }
-import ../steps { change_edge, open_with, plan_part }
+import ../steps { change_edge, open_with, plan_part, set_step }
 
 with test_tabs
 
@@ -36,6 +36,25 @@ test "the slower speed that it offers goes in the form, with the longer time, an
   tab.click("Or slow to 197 m/min to finish it")
   expect (tab.value("Speed, m/min"), tab.value("Minutes in the cut")) == ("197", "3.81")
   expect said(tab)[0] == "Run it"
+}
+
+test "the slower speed is a round one, and the step leaves the verdict and the part alone" {
+  (step, speed, minutes) =
+    each(("1", "194", "30.93"), ("10", "190", "31.58"), ("25", "175", "34.29"))
+  tab = open_with([shop_tool(twelve())])
+  plan_part(tab, "4140", "200", "30")
+  set_step(tab, step)
+  expect said(tab)[0] == "Too much for one edge" and tab.value("Speed, m/min") == "200"
+  tab.click("Or slow to {speed} m/min to finish it")
+  expect (tab.value("Speed, m/min"), tab.value("Minutes in the cut")) == (speed, minutes)
+  expect said(tab)[0] == "Run it"
+}
+
+test "no slower speed is offered if the round ones that would do are below the log" {
+  (step, offers) = each((10, 1), (50, 0))
+  tab = open_with([with_step(shop_tool(twelve()), step)])
+  plan_part(tab, "4140", "200", "30")
+  expect said(tab)[0] == "Too much for one edge" and tab.count(css(".verdict button")) == offers
 }
 
 test "it gives no go-ahead outside the logged speeds, or for a part that no edge would finish" {
