@@ -23,30 +23,47 @@ fn total_at(model: Model, setup: Setup, part: Job, speed: Int) -> F64 {
   cost_at(model, setup, part, speed)?.total() else F64.infinity()
 }
 
-// Returns the logged range's cheapest whole speed, or none if the material has no curve yet.
+// Returns the logged range's cheapest round speed, or the slowest of those that tie. It's none if
+// the material has no curve yet, or if no round speed lies in the range.
 pub fn cheapest_speed(model: Model, setup: Setup, part: Job) -> Speed? {
-  claim (result is none)
-    == (not model.knows(part.material) or tried_speeds(model.trials, part.material) is none)
-  claim if result is some(best) { is_between_tried(model, part.material, best) }
-  claim if result is some(best) and tried_speeds(model.trials, part.material) is some(range) {
+  claim if result is some(best) {
+    model.knows(part.material)
+      and best % setup.speed_step == 0
+      and is_between_tried(model, part.material, best)
+  }
+
+  claim if model.knows(part.material) and tried_speeds(model.trials, part.material) is some(range) {
     every speed in range.slowest..=range.fastest {
-      not (total_at(model, setup, part, speed) < total_at(model, setup, part, best))
+      speed % setup.speed_step != 0
+        or (result is some(best) and not beats(model, setup, part, speed, best))
     }
   }
 
   if not model.knows(part.material) { return none }
   range = try tried_speeds(model.trials, part.material)
-  var best = range.slowest
-  var least = total_at(model, setup, part, best)
+  var best: Speed? = none
+  var least = F64.infinity()
   for speed in range.slowest..=range.fastest {
-    invariant identical(least, total_at(model, setup, part, best)) and range.has(best)
-    invariant every slower in range.slowest..speed {
-      not (total_at(model, setup, part, slower) < least)
+    invariant if best is some(found) {
+      range.slowest <= found < speed
+        and found % setup.speed_step == 0
+        and identical(least, total_at(model, setup, part, found))
     }
 
+    invariant every slower in range.slowest..speed {
+      slower % setup.speed_step != 0
+        or (best is some(found) and not beats(model, setup, part, slower, found))
+    }
+
+    if speed % setup.speed_step != 0 { continue }
     total = total_at(model, setup, part, speed)
-    if total < least { (best, least) = (Speed(speed), total) }
+    if best is none or total < least { (best, least) = (Speed(speed), total) }
   }
 
   best
+}
+
+spec fn beats(model: Model, setup: Setup, part: Job, speed: Int, other: Int) -> Bool {
+  (cost, other_cost) = (total_at(model, setup, part, speed), total_at(model, setup, part, other))
+  cost < other_cost or (cost == other_cost and speed < other)
 }

@@ -33,6 +33,19 @@ test "it stops at the ends of the logged range" {
   expect cheapest(steel_at([90])) == 90
 }
 
+test "a round speed is within the logged range too, so there may be none" {
+  tens = Setup { name: "Rougher", speed_step: 10 }
+  expect cheapest(steel_at([100, 129]), tens) == 120
+  expect cheapest(steel_at([281, 320]), tens) == 290
+  expect cheapest(steel_at([90]), tens) == 90
+  expect cheapest(steel_at([191, 199]), tens) is none and cheapest(steel_at([97]), tens) is none
+}
+
+test "ties go to the slower round speed" {
+  free = Setup { name: "Free", edge_price: 0, hourly_rate: 0, speed_step: 25 }
+  expect cheapest(steel_at([160, 250]), free) == 175
+}
+
 test "neither a collision nor another material widens the range" {
   others = [edge(:collision, [job("Steel", 200, 3.0)]), edge(:worn, [job("Iron", 200, 30.0)])]
   expect cheapest(steel_at([100, 120]) + others) == 120

@@ -23,8 +23,9 @@ spec fn is_within_log(edges: [Edge], material: Str, speed: Int) -> Bool {
 // No speed is recommended that lies outside the log.
 pub proof fn advice_keeps_to_the_log(edges: [Edge], setup: Setup, jobs: [Job], part: Job) {
   claim if learn(trials_of(edges), setup.grade) returns model
-      and Study.of(model, setup, part) returns some(study) {
-    is_within_log(edges, part.material, study.cheapest)
+      and Study.of(model, setup, part) returns some(study)
+      and study.cheapest is some(speed) {
+    is_within_log(edges, part.material, speed)
   }
 
   claim if learn(trials_of(edges), setup.grade) returns model
@@ -62,14 +63,20 @@ proof fn tried_was_logged(edges: [Edge], grade: Grade, material: Str) {
   }
 }
 
-// Once an edge has worn out in a material, there's always a cheapest speed for it.
+// Once an edge has worn out in a material, there's always a study of it. That has a cheapest speed
+// at a step of 1, and at any other step that has a multiple in its range.
 pub proof fn a_worn_edge_gets_advice(edges: [Edge], worn: Edge, setup: Setup, part: Job) {
   require edges.has(worn) and worn.outcome == :worn
   require any job in worn.jobs { job.material == part.material }
 
   claim if learn(trials_of(edges), setup.grade) returns model
       and Study.of(model, setup, part) returns study {
-    study is not none
+    study is some(found)
+      and (found.cheapest is not none
+        or (setup.speed_step > 1
+          and every speed in found.range.slowest..=found.range.fastest {
+            speed % setup.speed_step != 0
+          }))
   }
 
   prove trials_of(edges).has(as_meant(worn))

@@ -5,15 +5,16 @@ import ./evidence { SpeedRange }
 import ./logbook { Job, Setup, Speed }
 import ./model { Life, Model }
 
-// `part` is the one that's costed, and says which material this is.
+// `part` is the one that's costed, and says which material this is. There's no `cheapest` if the
+// range has no round speed.
 pub type Study {
   pub readonly model: Model,
   pub readonly setup: Setup,
   pub readonly part: Job,
   pub readonly range: SpeedRange,
-  pub readonly cheapest: Speed,
+  pub readonly cheapest: Speed?,
 }
-  claim @range.has(@cheapest)
+  claim if @cheapest is some(speed) { @range.has(speed) }
 
 pub fn Study.of(model: Model, setup: Setup, part: Job) -> Study? {
   spec was_cut = any trial in model.trials { trial.cuts(part.material) }
@@ -27,13 +28,13 @@ pub fn Study.of(model: Model, setup: Setup, part: Job) -> Study? {
       and study.range == evidence.tried_speeds(model.trials, part.material)
   }
 
-  cheapest = try economy.cheapest_speed(model, setup, part)
+  if not model.knows(part.material) { return none }
   Study {
     model,
     setup,
     part,
     range: try evidence.tried_speeds(model.trials, part.material),
-    cheapest,
+    cheapest: economy.cheapest_speed(model, setup, part),
   }
 }
 

@@ -1,7 +1,7 @@
 import random
 import ./advice { Adviser }
 import ./example
-import ./logbook { Caution, Edge, Grade, Outcome }
+import ./logbook { Caution, Edge, Grade, Outcome, SpeedStep }
 import ./samples {
   Sketch, edge, edges_of, job, known_tool, part_by_part, plain_six, seven, singly, steel_parts,
   titanium,
@@ -13,19 +13,24 @@ test "whatever the log, advice keeps to its speeds and stops short of a typical 
   next: Sketch,
   grade: Grade,
   caution: Caution,
+  step: SpeedStep,
 ) {
   (edges, jobs, part) = (edges_of(sketches), [done.job()], next.job())
   learned = model.learn(evidence.trials_of(edges), grade)
   adviser = Adviser(learned, jobs, caution)
-  study = Study.of(learned, Setup { name: "Any", grade, caution }, part)
 
   var logged = List<Int>()
   for finished in edges.filter(it => it.outcome != :collision) {
     for cut in finished.jobs.filter(it => it.material == part.material) { logged.push(cut.speed) }
   }
 
-  for speed in [study?.cheapest, adviser.slowed_to_finish(part, 1)?.speed].filter_map(it => it) {
-    expect logged.any(it => it <= speed) and logged.any(it => it >= speed)
+  for speed_step in [1, step] {
+    study = Study.of(learned, Setup { name: "Any", grade, caution, speed_step }, part)
+    slowed = adviser.slowed_to_finish(part, speed_step)
+    for speed in [study?.cheapest, slowed?.speed].filter_map(it => it) {
+      expect logged.any(it => it <= speed) and logged.any(it => it >= speed)
+      expect speed % speed_step == 0
+    }
   }
 
   if adviser.verdict(part) == :run {
@@ -44,7 +49,7 @@ fn advice_from(edges: [Edge], part: Job, grade: Grade) -> Text {
   """
     {adviser.verdict(part).name} {outlook.needed} {outlook.limit()} {outlook.chance_worn()}
     {life.typical} {life.usable()} {cost.total()} {adviser.slowed_to_finish(part, 1)?.speed else 0}
-    {study.cheapest} in {study.range.slowest} to {study.range.fastest}
+    {study.cheapest else panic("every speed is round")} in {study.range.slowest} to {study.range.fastest}
     """
 }
 

@@ -1,6 +1,6 @@
-// What a part costs across the logged speeds, and the cheapest of them.
+// What a part costs across the logged speeds, and the cheapest round one.
 import ../rules/axis { Axis }
-import ../rules/logbook { Job, as_float }
+import ../rules/logbook { Job, Speed, as_float }
 import ../rules/study { Study }
 import ./plot { Frame, Plot, samples, speed_axis }
 import ./words
@@ -11,11 +11,19 @@ const most_times_cheapest = 5.0
 pub view CostChart(study: Study, probe: Int, on.probe: Int, on.use: Job) {
   <figure class="cost">
     <figcaption>
-      <h3>"Cheapest at {words.speed(study.cheapest, study.setup)}"</h3>
-      if study.part.speed != study.cheapest and study.part.at_speed(study.cheapest) is some(part) {
-        <button class="small" on.click={on.use(part)}>"Use for next part"</button>
+      if study.cheapest is some(cheapest) {
+        <h3>"Cheapest at {words.speed(cheapest, study.setup)}{words.in_steps(study.setup)}"</h3>
+        if study.part.speed != cheapest and study.part.at_speed(cheapest) is some(part) {
+          <button class="small" on.click={on.use(part)}>"Use for next part"</button>
+        }
+        <p>{explain(study, cheapest)}</p>
+      } else {
+        <h3>"No speed to recommend{words.in_steps(study.setup)}"</h3>
+        <p>
+          "Advice stays within the logged {words.speeds(study.range, study.setup)}, where there's "
+          "no round speed. Try a smaller step in Settings."
+        </p>
       }
-      <p>{explain(study)}</p>
     </figcaption>
     if study.range.is_one_speed() {
       <p class="placeholder">
@@ -28,8 +36,14 @@ pub view CostChart(study: Study, probe: Int, on.probe: Int, on.use: Job) {
 }
 
 view CostCurve(study: Study, probe: Int, on.probe: Int) {
-  live least = study.cost(study.cheapest).total()
-  live speeds = (samples(study.range.slowest, study.range.fastest) + [Int(study.cheapest)])
+  live sampled = samples(study.range.slowest, study.range.fastest)
+
+  // The curve is drawn around the speed that's marked, or else around its own lowest point.
+  live center = study.cheapest.map(speed => Int(speed))
+    else @sampled.min_by(speed => study.cost(speed).total())
+    else panic("a range has speeds")
+  live least = study.cost(@center).total()
+  live speeds = (@sampled + [@center])
     .filter(speed => study.cost(speed).total() <= most_times_cheapest * @least)
     .sorted()
   live chart = Plot {
@@ -52,42 +66,50 @@ view CostCurve(study: Study, probe: Int, on.probe: Int) {
       points={@chart.band(@speeds, it => study.cost(it).machine, it => study.cost(it).total())}
     />
     <polyline class="curve" points={@chart.line(@speeds, it => study.cost(it).total())}/>
-    <circle class="cheapest" cx={@chart.x(study.cheapest)} cy={@chart.y(@least)} r="6"/>
+    if study.cheapest is some(cheapest) {
+      <circle class="cheapest" cx={@chart.x(cheapest)} cy={@chart.y(@least)} r="6"/>
+    }
   </Frame>
   <ul class="legend">
     <li><i class="key-machine"></i>"Machine time"</li>
     <li><i class="key-edges"></i>"Edges, and changing them"</li>
-    <li><i class="key-dot gold"></i>"Cheapest"</li>
+    if study.cheapest is not none { <li><i class="key-dot gold"></i>"Cheapest"</li> }
     <li><i class="key-untried"></i>"Not logged"</li>
   </ul>
 }
 
-fn explain(study: Study) -> Text {
-  [saving(study), range_note(study), length_note(study)].filter_map(it => it).join(" ")
+fn explain(study: Study, cheapest: Speed) -> Text {
+  notes = [saving(study, cheapest), range_note(study, cheapest), length_note(study, cheapest)]
+  notes.filter_map(it => it).join(" ")
 }
 
-fn saving(study: Study) -> Text? {
-  least = study.cost(study.cheapest).total()
+fn saving(study: Study, cheapest: Speed) -> Text? {
+  least = study.cost(cheapest).total()
   price = "{words.money(least, study.setup)} a part"
   own = study.cost(study.part.speed).total()
   if not study.range.has(study.part.speed) or own <= least { return "{price}." }
   "{price}, which saves {words.percent(1.0 - least / own)} on {words.speed(study.part.speed, study.setup)}."
 }
 
-fn range_note(study: Study) -> Text? {
+fn range_note(study: Study, cheapest: Speed) -> Text? {
+  step = study.setup.speed_step
+  (has_slower, has_faster) = (study.range.has(cheapest - step), study.range.has(cheapest + step))
+  among = if step == 1 { "in the log" } else { "round speed within the log" }
   if study.range.is_one_speed() {
     "It's the only speed so far, so there's nothing to compare."
-  } else if study.cheapest == study.range.fastest {
-    "That's the fastest in the log, and advice stops there."
-  } else if study.cheapest == study.range.slowest {
-    "That's the slowest in the log, and advice stops there."
+  } else if not has_slower and not has_faster {
+    "It's the only {among}."
+  } else if not has_faster {
+    "That's the fastest {among}, and advice stops there."
+  } else if not has_slower {
+    "That's the slowest {among}, and advice stops there."
   } else {
     none
   }
 }
 
-fn length_note(study: Study) -> Text? {
-  part = try study.part.at_speed(study.cheapest)
-  if as_float(part.minutes) <= study.life(study.cheapest).usable() { return none }
+fn length_note(study: Study, cheapest: Speed) -> Text? {
+  part = try study.part.at_speed(cheapest)
+  if as_float(part.minutes) <= study.life(cheapest).usable() { return none }
   "At that speed, this part takes more than one edge."
 }

@@ -1,7 +1,7 @@
 import test_tabs { BrowserTab, css }
-import ../rules/logbook { Caution, Setup }
-import ../rules/samples { edge, job, known_tool, with_setup }
-import ../steps { open_with, plan_part }
+import ../rules/logbook { Amount, Caution, Setup }
+import ../rules/samples { edge, job, known_tool, shop_tool, twelve, with_setup, with_step }
+import ../steps { open_with, plan_part, set_step }
 
 with test_tabs
 
@@ -99,6 +99,59 @@ test "whatever an edge costs, the advice stays within the logged speeds" {
   tab.click("Save tool")
   expect tab.texts(css(".cost h3")) == ["Cheapest at {speed} m/min"]
   expect tab.has_text(css(".cost p"), "That's the {end} in the log, and advice stops there.")
+}
+
+test "the cheapest round speed is named and can be used, and the slider reads any speed" {
+  (step, title, speed, minutes) = each(
+    ("1", "Cheapest at 228 m/min", "228", "1.76"),
+    ("10", "Cheapest at 230 m/min, in steps of 10", "230", "1.74"),
+    ("20", "Cheapest at 220 m/min, in steps of 20", "220", "1.82"),
+    ("25", "Cheapest at 225 m/min, in steps of 25", "225", "1.78"),
+  )
+  tab = open_with([shop_tool(twelve())])
+  plan_part(tab, "4140", "200", "2")
+  set_step(tab, step)
+  expect tab.texts(css(".cost h3")) == [title] and tab.value("Speed, m/min") == "200"
+  tab.type("Speed to read off", "223")
+  expect tab.texts(css(".readout dd"))[0] == "223 m/min"
+  tab.click("Use for next part")
+  expect (tab.value("Speed, m/min"), tab.value("Minutes in the cut")) == (speed, minutes)
+  expect not tab.is_visible("Use for next part")
+}
+
+test "the round speed is the one that's marked and priced, with no saving on a cheaper part" {
+  tab = open_with([with_step(shop_tool(twelve()), 10)])
+  plan_part(tab, "4140", "200", "2")
+  expect tab.texts(css(".cost p"))[0].starts_with("$2.94 a part, which saves ")
+  (left, right) = (place_of(tab, ".cost", "220"), place_of(tab, ".cost", "240"))
+  expect number_at(tab, css(".cheapest"), "cx").is_near((left + right) / 2.0, 0.2)
+  plan_part(tab, "4140", "228", "1.75")
+  expect tab.texts(css(".cost p")) == ["$2.93 a part."]
+}
+
+test "it says when the log has no round speed beyond the cheapest" {
+  (edge_price, speed_step, speed, note) = each(
+    (Amount(0), 20, 260, "That's the fastest round speed within the log, and advice stops there."),
+    (500, 20, 180, "That's the slowest round speed within the log, and advice stops there."),
+    (500, 100, 200, "It's the only round speed within the log."),
+  )
+  setup = Setup { name: "Rougher", edge_price, change_minutes: 0, speed_step }
+  tab = open_with([with_setup(shop_tool(twelve(), [job("4140", 200, 2.0)]), setup)])
+  expect tab.texts(css(".cost h3")) == ["Cheapest at {speed} m/min, in steps of {speed_step}"]
+  expect tab.has_text(css(".cost p"), note)
+}
+
+test "with no round speed within the log, none is recommended, and the charts still show" {
+  (fastest, logged, plots) = each((198, "194–198", 2), (194, "194", 1))
+  edges = [194, fastest].map(speed => edge(:worn, [job("4140", speed, 30.0)]))
+  tab = open_with([shop_tool(edges, [job("4140", 150, 2.0)])])
+  expect tab.is_visible("Use for next part") and tab.count(css(".cheapest")) == plots - 1
+  figures = tab.texts(css(".life, .readout dd"))
+  set_step(tab, "10")
+  expect tab.texts(css(".cost h3")) == ["No speed to recommend, in steps of 10"]
+  expect tab.has_text(css(".cost figcaption"), "within the logged {logged} m/min,")
+  expect not tab.is_visible("Use for next part") and tab.count(css(".cheapest")) == 0
+  expect tab.count(css(".plot")) == plots and tab.texts(css(".life, .readout dd")) == figures
 }
 
 test "it says when the cheapest speed needs more than one edge for a part" {

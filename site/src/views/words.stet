@@ -15,6 +15,11 @@ pub fn speeds(range: SpeedRange, setup: Setup) -> Text {
   "{locale.number(range.slowest)}–{speed(range.fastest, setup)}"
 }
 
+// What follows a recommendation, to say that it keeps to round speeds.
+pub fn in_steps(setup: Setup) -> Text {
+  if setup.speed_step == 1 { "" } else { ", in steps of {setup.speed_step}" }
+}
+
 // A time that an edge has cut, to the hundredth that it's logged in.
 pub fn minutes(time: F64) -> Text { "{locale.number(time, max_decimals: 2)} min" }
 
