@@ -49,17 +49,19 @@ pub fn Quote.at_speed(model: Model, setup: Setup, part: Job, speed: Speed) -> Qu
   Quote.of(model, setup, try part.at_speed(speed))
 }
 
-// Returns the quote at the cheapest whole speed that has one. Ties go to the `own` speed, and then
-// to the slower.
+// Returns the quote at the cheapest speed that has one, of the `own` speed and the round ones. Ties
+// go to the own speed, and then to the slower.
 pub fn cheapest_quote(model: Model, setup: Setup, part: Job, own: Speed) -> Quote? {
   claim if result is some(best) { is_between_tried(model, part.material, best.part.speed) }
+  claim if result is some(best) { is_open(best.part.speed, setup, own) }
   claim if result is some(best)
       and Quote.at_speed(model, setup, part, best.part.speed) returns quote {
     identical(result, quote)
   }
 
   claim every speed: Speed {
-    if Quote.at_speed(model, setup, part, speed) returns some(other) {
+    if is_open(speed, setup, own)
+        and Quote.at_speed(model, setup, part, speed) returns some(other) {
       result is some(best) and not beats(other, best, own)
     }
   }
@@ -71,17 +73,20 @@ pub fn cheapest_quote(model: Model, setup: Setup, part: Job, own: Speed) -> Quot
     invariant if best is some(found) {
       range.has(found.part.speed)
         and found.part.speed < speed
+        and is_open(found.part.speed, setup, own)
         and part.at_speed(found.part.speed) == found.part
         and identical(best, quote_by_curve(model, setup, found.part))
     }
 
     invariant every slower in range.slowest..speed {
-      if part.at_speed(Speed(slower)) is some(job)
+      if is_open(slower, setup, own)
+          and part.at_speed(Speed(slower)) is some(job)
           and quote_by_curve(model, setup, job) returns some(other) {
         best is some(found) and not beats(other, found, own)
       }
     }
 
+    if speed != own and speed % setup.speed_step != 0 { continue }
     converted = part.at_speed(Speed(speed)) else continue
     quote = quote_by_curve(model, setup, converted) else continue
     if best is some(found)
@@ -93,6 +98,11 @@ pub fn cheapest_quote(model: Model, setup: Setup, part: Job, own: Speed) -> Quot
   }
 
   best
+}
+
+// An order may stay at its own speed, or move to a round one.
+spec fn is_open(speed: Int, setup: Setup, own: Speed) -> Bool {
+  speed == own or speed % setup.speed_step == 0
 }
 
 spec fn beats(quote: Quote, other: Quote, own: Speed) -> Bool {

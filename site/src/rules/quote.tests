@@ -13,6 +13,8 @@ test "a part costs its machine time, and a share of an edge by the whole parts t
   expect Quote.of(learned, job_shop(), job("4140", 200, 10.0))?.cost == 10.0 * 1.25 + 7.0 / 2.0
   at_charts = Quote.at_speed(learned, job_shop(), job("4140", 200, 10.0), 228)
   expect at_charts?.per_edge == 1 and at_charts?.cost == 17.975
+  expect Quote.at_speed(learned, job_shop(), job("4140", 200, 10.0), 175)?.cost.to_fixed(2)
+    == "16.04"
 }
 
 test "the cheapest speed goes by whole parts, and is offered where the part's own won't do" {
@@ -27,6 +29,14 @@ test "ties go to the order's own speed, and then to the slower, and breaks don't
   mishaps: List<Edge> = [edge(:collision, [job("4140", 400, 1.0)]), broke_after(0.1, speed: 400)]
   learned = model_of(twelve() + mishaps[..each(0, 2)])
   for (own, cheapest) in [(200, 269), (269, 269), (270, 270), (400, 269)] {
+    expect cheapest_quote(learned, setup, steel_parts(1), own)?.part.speed == cheapest
+  }
+}
+
+test "an order's own speed wins a tie with a round one, and loses to one that's cheaper" {
+  setup = Setup { ..job_shop(), edge_price: 0, change_minutes: 0, speed_step: 10 }
+  learned = model_of(twelve())
+  for (own, cheapest) in [(268, 270), (269, 269), (271, 270)] {
     expect cheapest_quote(learned, setup, steel_parts(1), own)?.part.speed == cheapest
   }
 }
@@ -55,14 +65,17 @@ test "the cheapest speed is the one that trying each in turn finds" (
   own: u8,
   prices: (u8, u8, u8),
   caution: Caution,
+  step: u8,
 ) {
   learned = model_of([
     edge(:worn, [job("Steel", 40, 20.0 + F64(lives.0) / 8.0)]),
     edge(:worn, [job("Steel", 60, 4.0 + F64(lives.1) / 16.0)]),
   ])
+  speed_step = each(1, 2 + Int(step % 34))
   setup = Setup {
     ..job_shop(),
     caution,
+    speed_step,
     edge_price: Hundredths.units(5 * Int(prices.0)),
     hourly_rate: Hundredths.units(50 * Int(prices.1)),
     change_minutes: Hundredths.units(prices.2),
@@ -71,7 +84,7 @@ test "the cheapest speed is the one that trying each in turn finds" (
   (part, own_speed) = (job("Steel", 50, 0.5 + F64(tenths) / 10.0), 35 + Int(own % 30))
 
   var best: (Int, Int, Int)? = none
-  for speed in [own_speed] + List.filled_by(40, i => 30 + i) {
+  for speed in [own_speed] + List.filled_by(70 / speed_step, i => (i + 1) * speed_step) {
     converted = part.at_speed(speed) else panic("it's short")
     (cents, over) = slow_cost(learned, setup, converted) else continue
     if best is some((_, least, under)) and least * over <= cents * under { continue }

@@ -2,9 +2,9 @@ import test_tabs { BrowserTab, css }
 import ../rules/logbook { Order }
 import ../rules/samples {
   broke_after, edge, job, job_shop, plain_six, shop_tool, steel_parts, twelve, with_order,
-  with_setup,
+  with_setup, with_step,
 }
-import ../steps { log_job, open_with, plan_order, plan_part }
+import ../steps { log_job, open_with, plan_order, plan_part, set_step }
 
 with test_tabs
 
@@ -65,4 +65,66 @@ test "the offer follows the settings, and has no note while the chart agrees" {
   for field in ["Price of one edge", "Minutes to change it"] { tab.type(field, "0") }
   tab.click("Save tool")
   expect offer(tab)[0] == "Cheapest for this order: 269 m/min"
+}
+
+fn order_twenty(step: Int) -> BrowserTab {
+  tab = open_with([with_step(shop_tool(twelve()), step)])
+  plan_part(tab, "4140", "200", "10")
+  plan_order(tab, "20")
+  tab
+}
+
+test "in steps of 10, it's offered its cheapest round speed, and then no other" {
+  tab = order_twenty(10)
+  price = "$14.88 a part. Each takes 9.1 min, and an edge finishes 2."
+  expect tab.texts(css(".plan dd")) == ["9", "218 min", "$16.00", "$320.00"]
+  expect offer(tab)
+    == ["Cheapest for this order: 220 m/min, in steps of 10", price, "Move the order to 220 m/min"]
+  tab.click("Move the order to 220 m/min")
+  expect tab.texts(css("#ordered")) == ["4140, 9.1 min at 220 m/min"]
+  expect tab.texts(css(".plan dd")) == ["9", "200 min", "$14.88", "$297.50"]
+  expect offer(tab) == ["Already at its cheapest speed, in steps of 10", price]
+}
+
+test "in steps of 25, its own speed is cheaper than the chart's" {
+  tab = order_twenty(25)
+  expect offer(tab) == [
+    "Already at its cheapest speed, in steps of 25",
+    "$16.00 a part. Each takes 10 min, and an edge finishes 2.",
+  ]
+  expect chart_note(tab).starts_with("The chart's cheapest for 4140 is 225 m/min, as it counts on ")
+  expect chart_note(tab).contains("that speed costs $18.11 a part.")
+}
+
+test "an order stays at a speed that isn't round if none is cheaper, and its parts still count" {
+  tab = order_twenty(1)
+  tab.click("Move the order to 223 m/min")
+  set_step(tab, "10")
+  expect offer(tab) == [
+    "No cheaper speed, in steps of 10",
+    "$14.71 a part. Each takes 8.97 min, and an edge finishes 2.",
+  ]
+  expect chart_note(tab).contains("is 230 m/min, as it keeps to round speeds, counts on ")
+  expect (tab.value("Speed, m/min"), tab.value("Minutes in the cut")) == ("223", "8.97")
+  expect tab.texts(css(".verdict h3")) == ["Run it"]
+  tab.click(css("#log"))
+  expect tab.texts(css("#made, #ordered")) == ["1 of 20 made", "4140, 8.97 min at 223 m/min"]
+}
+
+test "where only speeds between the steps would do, none is offered, but one can be ordered" {
+  tool = with_step(shop_tool(twelve()), 50)
+  too_fast = open_with([with_order(tool, Order(job("4140", 200, 30.0), 20))])
+  expect offer(too_fast) == [
+    "No speed will do, in steps of 50",
+    "A fresh edge wouldn't get “Run it” for this part at its own speed, or at any round one.",
+  ]
+  slowed = open_with([with_order(tool, Order(job("4140", 194, 30.93), 20))])
+  expect offer(slowed)[0] == "No cheaper speed, in steps of 50"
+}
+
+test "with no round speed within the log, an order keeps its own, and the chart has no note" {
+  edges = [194, 198].map(speed => edge(:worn, [job("4140", speed, 30.0)]))
+  order = Order(job("4140", 195, 2.0), 20)
+  tab = open_with([with_order(with_step(shop_tool(edges), 10), order)])
+  expect offer(tab)[0] == "No cheaper speed, in steps of 10" and chart_note(tab) == ""
 }
