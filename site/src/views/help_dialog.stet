@@ -46,6 +46,13 @@ pub view HelpDialog(on.close) {
           "The cheapest speed weighs machine time against edges, each used up to its limit. It's "
           "always within the speeds at which that tool's finished edges cut that material."
         </dd>
+        <dt>"It recommends round speeds"</dt>
+        <dd>
+          "Set a Speed step in Settings, and the chart, “Or slow to” and an order recommend only its "
+          "multiples, or none if the logged speeds span none. An order stays at its own speed unless "
+          "a round one is cheaper, or its own has no plan. You can still type, log and order any "
+          "whole speed, and the step changes no estimate, verdict or plan."
+        </dd>
         <dt>"An order counts its own parts"</dt>
         <dd>
           "Plan an order takes the next part and a count. Parts that you log count toward it at any "

@@ -1,5 +1,8 @@
 import test_tabs { css }
-import ../rules/samples { known_tool, with_setup, with_step }
+import ../rules/logbook { Order }
+import ../rules/samples {
+  job, known_tool, shop_tool, steel_parts, twelve, with_order, with_setup, with_step,
+}
 import ../steps { add_tool, open_with, saved_step, set_step }
 
 with test_tabs
@@ -36,4 +39,20 @@ test "a new tool's step starts at 1, whatever the open tool's is" {
   tab = open_with([with_step(known_tool(), 10)])
   add_tool(tab, "Drill")
   expect tab.texts(css("h1")) == ["Drill"] and saved_step(tab) == "1"
+}
+
+test "a step changes no estimate, verdict or plan, and moves neither the part nor the order" {
+  tool = shop_tool(twelve(), [steel_parts(each(6, 13)), job("4140", 223, 1.0)])
+  tab = open_with([with_order(tool, Order(job("4140", 223, 8.97), 20))])
+  figures = css(".rack, .edge, .verdict :is(h3, p), #ordered, .plan, .life, .readout, .history")
+  before = tab.texts(figures)
+  set_step(tab, each("10", "100"))
+  expect tab.has_text(css(".cost h3"), "in steps of")
+  expect before.size >= 9 and tab.texts(figures) == before and tab.value("Speed, m/min") == "223"
+}
+
+test "the help covers the step" {
+  tab = open_with([known_tool()])
+  tab.click("How it works")
+  expect tab.has_text(css(".help"), "Speed step")
 }
