@@ -47,6 +47,8 @@ dialog.roomy { width: 38rem }
   gap: 0.4rem;
 }
 
+.job-caption { display: none }
+
 .job-row input {
   padding-inline: 0.4rem;
   width: 100%;
@@ -84,4 +86,19 @@ dialog.roomy { width: 38rem }
 .outcomes small {
   display: block;
   color: var(--muted-foreground);
+}
+
+/* A job's material has a line to itself, above its numbers. */
+@media (max-width: 40rem) {
+  .job-rows { gap: 1rem }
+  .job-row.muted { display: none }
+  .job-caption { display: block }
+  .job-row { grid-template-columns: minmax(0, 1fr) minmax(0, 1.4fr) minmax(0, 0.4fr) 2.25rem }
+  .job-row > div:first-child { grid-column: span 3 }
+  .job-row > div:last-of-type { grid-column: span 2 }
+
+  .job-row > button {
+    grid-row: 1;
+    grid-column: 4;
+  }
 }

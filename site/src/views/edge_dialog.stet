@@ -124,31 +124,37 @@ view JobRows(edit drafts: List<JobDraft>, setup: Setup, materials: List<Name>) {
     for i in 0..@drafts.size {
       number = i + 1
       <div class="job-row">
-        <div>
+        <JobField caption="Material">
           <MaterialField
             text={edit @drafts[i].material}
             label="Material of job {number}"
             materials={materials}
           />
-        </div>
-        <input
-          aria-label="Speed of job {number}"
-          inputmode="numeric"
-          required
-          value={edit @drafts[i].speed}
-        />
-        <input
-          aria-label="Minutes of job {number}"
-          inputmode="decimal"
-          required
-          value={edit @drafts[i].minutes}
-        />
-        <input
-          aria-label="Parts of job {number}"
-          inputmode="numeric"
-          required
-          value={edit @drafts[i].parts}
-        />
+        </JobField>
+        <JobField caption={setup.unit.label}>
+          <input
+            aria-label="Speed of job {number}"
+            inputmode="numeric"
+            required
+            value={edit @drafts[i].speed}
+          />
+        </JobField>
+        <JobField caption="Minutes each">
+          <input
+            aria-label="Minutes of job {number}"
+            inputmode="decimal"
+            required
+            value={edit @drafts[i].minutes}
+          />
+        </JobField>
+        <JobField caption="Parts">
+          <input
+            aria-label="Parts of job {number}"
+            inputmode="numeric"
+            required
+            value={edit @drafts[i].parts}
+          />
+        </JobField>
         <button
           type="button"
           class="ghost icon"
@@ -164,4 +170,9 @@ view JobRows(edit drafts: List<JobDraft>, setup: Setup, materials: List<Name>) {
       "Add another job"
     </button>
   </div>
+}
+
+// On a phone, a job takes two lines, so each field has a caption in place of its column's.
+view JobField(caption: Str, children: view()) {
+  <div><span class="job-caption muted" aria-hidden="true">{caption}</span> children()</div>
 }

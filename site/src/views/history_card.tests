@@ -144,3 +144,20 @@ test "edges can be found by their note or their ending" {
   wait(1s)
   expect tab.texts(css(".ending .badge")) == [found]
 }
+
+test "a past edge's job fields have room for what's typed, on a phone too" {
+  set_time_limit(120s)
+  tab = open_with([known_tool()])
+  tab.click("Add a past edge")
+  type_job(tab, 1, "304 stainless", "1200", "112.25")
+  tab.type("Parts of job 1", "1000")
+  for width in [320, 360, 430, 640, 641, 1200] {
+    tab.resize(width, 740)
+    expect not tab.overflows_horizontally(css("dialog:has(.job-rows)"))
+    captions = tab.texts(css(".job-row > span, .job-caption"))
+    expect captions == ["Material", "m/min", "Minutes each", "Parts"]
+    for field in ["Material", "Speed", "Minutes", "Parts"] {
+      expect not tab.overflows_horizontally("{field} of job 1")
+    }
+  }
+}
