@@ -1,9 +1,11 @@
 // What's promised of a tool's log as a whole, from its edges through to the advice. The other
 // files' claims each cover one step of the way, and these see that the steps join up.
 import ./advice { Adviser, is_between_tried }
+import ./economy { cost_at }
 import ./evidence { as_meant, trials_of }
-import ./logbook { Edge, Grade, Job, Order, Setup }
+import ./logbook { Edge, Grade, Job, Order, Setup, SpeedStep }
 import ./model { Model, learn }
+import ./plan { Plan }
 import ./quote { cheapest_quote }
 import ./study { Study }
 
@@ -29,7 +31,9 @@ pub proof fn advice_keeps_to_the_log(edges: [Edge], setup: Setup, jobs: [Job], p
   }
 
   claim if learn(trials_of(edges), setup.grade) returns model
-      and Adviser(model, jobs, setup.caution).slowed_to_finish(part, setup.speed_step) returns some(slowed) {
+      and Adviser(model, jobs, setup.caution).slowed_to_finish(part, setup.speed_step) returns some(
+        slowed
+      ) {
     is_within_log(edges, part.material, slowed.speed)
   }
 
@@ -73,13 +77,34 @@ pub proof fn a_worn_edge_gets_advice(edges: [Edge], worn: Edge, setup: Setup, pa
       and Study.of(model, setup, part) returns study {
     study is some(found)
       and (found.cheapest is not none
-        or (setup.speed_step > 1
-          and every speed in found.range.slowest..=found.range.fastest {
-            speed % setup.speed_step != 0
-          }))
+        or (setup.speed_step > 1 and every speed in found.range.slowest..=found.range.fastest {
+          speed % setup.speed_step != 0
+        }))
   }
 
   prove trials_of(edges).has(as_meant(worn))
   prove if learn(trials_of(edges), setup.grade) returns model { model.trials.has(as_meant(worn)) }
   prove if learn(trials_of(edges), setup.grade) returns model { model.knows(part.material) }
+  prove if learn(trials_of(edges), setup.grade) returns model
+      and Study.of(model, setup, part) returns some(study) {
+    study.cheapest is not none or study.range.slowest % setup.speed_step != 0
+  }
+}
+
+// The step changes no cost and no plan. The curves and the verdict are never given it.
+pub proof fn a_step_changes_no_figure(
+  model: Model,
+  setup: Setup,
+  speed_step: SpeedStep,
+  jobs: [Job],
+  order: Order,
+  part: Job,
+  speed: Int,
+) {
+  spec stepped = Setup { ..setup, speed_step }
+  claim identical(cost_at(model, stepped, part, speed), cost_at(model, setup, part, speed))
+  claim if Plan.of(model, setup, jobs, order) returns plan
+      and Plan.of(model, stepped, jobs, order) returns other {
+    identical(other, plan)
+  }
 }
