@@ -1,6 +1,6 @@
 import test_tabs { css, open_tab }
 import ./rules/logbook { Amount, Order }
-import ./rules/samples { edge, job, known_tool, tool_with, with_order, with_setup }
+import ./rules/samples { edge, job, known_tool, tool_with, with_order, with_setup, with_step }
 import ./steps { add_tool, change_edge, open_empty, open_with }
 
 with test_tabs
@@ -181,7 +181,8 @@ test "the wildest log that can be typed still draws, with no broken numbers" {
     edge(:still_good, [job("Steel", 20_000, 100_000.0, parts: 100_000)]),
   ]
 
-  tab = open_with([tool_with(edges, current: [job("Steel", 20_000, 500.0)])])
+  tool = tool_with(edges, current: [job("Steel", 20_000, 500.0)])
+  tab = open_with([with_step(tool, each(1, 100))])
   expect tab.count(css(".plot")) == 2 and tab.count(css(".verdict h3")) == 1
   expect not tab.screen().contains("NaN") and not tab.screen().contains("∞")
 }
