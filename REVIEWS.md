@@ -38,3 +38,52 @@ README.md didn't name the first two before this review. It did name the rest.
 7. **A good edge that lasted long can turn a go-ahead into a stop.** Beside six that lasted 28 to 36 minutes, one that was still good at 100 makes a 25-minute part "Too much for one edge". SPEC.md says that such an edge shows only that it lasts at least that long.
 8. **Changing the unit converts nothing.** The cheapest speed goes from 228 m/min to 228 ft/min. The form does warn of it.
 9. **A saved log that can't be read can't be downloaded.** The first change replaces it and ends the warning, and only the browser's developer tools can then reach the old text.
+
+## 2027-01-09, at 9cba44b
+
+A second review of the same code, which looked where the first didn't. It found two more bugs: one in the estimates, and one in how long they take. The bug and the cases above are still open.
+
+I tried these in the built site, in Chromium, and they were sound:
+
+- Killing the browser just after a save, a 5 MB log that fills the storage, and correcting an edge of 3,000 jobs.
+- Searching and sorting the table, the material's suggestions by keyboard, dropping a row beside a mistyped one, and pressing Escape over and over.
+- Five more languages, each in another time zone, markup and control characters in names and notes, and a phone in dark mode.
+
+Outside the browser, I ran the rules on some 20,000 logs that were made from known curves. I also ran 320 shops that do as the page says for 50 edges each, most of them moving to its cheapest speed. About 2, 7 and 18 edges in 100 wore out there, at the settings of 2%, 10% and 25%.
+
+As above, each tool is carbide on general work, the edge in the machine is fresh, and edges wore out unless it says otherwise.
+
+### Bug 1: if some edges wear out at the end of a batch, it runs the next job for three times any edge's life, with no warning
+
+**Input.** Every edge cuts six 2-minute parts of 4140 at 250. If it's still good, it goes on to 2-minute parts of 4140 at 200. Wear is found when a part is done. Log six edges that wore out after 0, 0, 0, 1, 2 and 3 parts at 200, five times over. So none cut for over 18 minutes in all, or over 6 at 200. Then ask about a part of 60 minutes at 200, and order 35 parts of 2 minutes at 200.
+
+**Right answer.** The part is too much for one edge, and the order needs changes. By the handbook's n, these edges did the work of 29 to 35 minutes at 200. After the first twelve of them, the page agrees: a typical life is 32, and "Change after" is 24. At the very least, a go-ahead needs the line "No edge has cut this much 4140".
+
+**What it did.** "Run it", and "Under 1 edge in 100", with no note of any kind. The order says "This edge finishes the order, with no change", also with no note. "Change after" at 200 climbs as the same six edges repeat: it's 21, 24, 31, 45 and 72 after 6, 12, 18, 24 and 30 edges. Without the edges that wore out soonest, it's 21.
+
+**Other inputs.**
+
+- With 304 as the second job, a 2-minute part of it gets "This edge is good for 42 such parts" and no note, where no edge made more than 3. The 60-minute part gets "Run it", with the line.
+- With three jobs, it can be the first that's overrated. Thirty edges cut 4140 for 42 minutes at 170, for 4 at 220, and then for 0, 0, 2, 4, 4, 6, 8, 8, 10 and 14 at 200, three times over. None cut for over 60 minutes. A 300-minute part at 170 gets "Run it", with no note.
+- It doesn't take a repeating log. Outside the browser, I drew 40 shops of 100 edges with the first input's jobs, from lives that follow the handbook's n and scatter by 15%. The right "Change after" at 200 was 26. It was over 48 in 15 shops, and reached 157. With wear found to the quarter minute, it stayed under 38.
+
+This differs from the open bug above, since no pass ends every part, and the last job here is the slower one. README.md admits that the page may promise far more "if even one edge cut just one of the jobs". But it also says that a go-ahead for more than any edge has cut says so, and the help says that such edges end the guessing.
+
+### Bug 2: with many materials, the page freezes for a minute or more each time that it's opened or an edge is changed
+
+**Input.** One tool has 100 materials, M0 to M99, and 200 edges. Edge i cut 15 minutes of M(i mod 100), and then 11 + (i mod 9) minutes of the next material, all at 200. That's a lot of names, but README.md and the help ask for a new one whenever the feed, depth or coolant differs.
+
+**Right answer.** A few seconds. The log has only 400 jobs, and the same rules fit it in 5 s outside the browser. README.md gives 3 s for 100 materials there, and says only that the page is slower.
+
+**What it did.** The page took 72 s to open, and froze for another 72 s at "Start a fresh edge". The same pattern took 11 s to open with 60 materials, and 3 minutes with 130.
+
+### For the owner to decide
+
+README.md didn't name 10 to 13.
+
+10. **Recent edges count no more than old ones.** Sixty edges lasted 28 to 36 minutes at 200, and the latest five lasted 14 to 16, as with a bad box of inserts. A 20-minute part gets "Run it" and "About 3 edges in 100", with no note. Should the page say when its last few edges all fell short?
+11. **One mistyped speed becomes the recommendation.** To the ticket's twelve edges, add one that wore out after 30 minutes at 2000, for 200. The chart says "Cheapest at 2,000 m/min", which "saves 61%", and a 0.2-minute part at 2000 gets "Run it". The only note says that the limit is cautious. Should the page query a speed that's far from all the others?
+12. **Restoring a backup moves every other tab to the first tool,** even if the backup is the same log. A tab that was on "Drill" went to "Rougher" with no notice, and its half-typed past edge was gone. Its next part could be logged on the wrong tool.
+13. **An unreadable log that's over half the storage stops all saving.** With one of 3 MB, or about 49,000 jobs, every change got "The log couldn't be saved", and so did restoring a backup. Nothing on the page clears it. README.md says that the next change is saved in its place, as it was at 2 MB.
+14. **A flawed insert in one material can stop work in another.** Six edges lasted 28 to 36 minutes in 4140, and five were still good after 100 minutes in 6061. One more breaks after 1 minute in 6061. No edge has worn out there, so that's a whole life. "Change after" for 4140 falls from 27 to 6.6, and a 10-minute part of it is "Too much for one edge".
+15. **A job far outside the logged speeds is trusted once it's on the edge.** With the ticket's twelve edges, which ran at 170 to 270, log 600 minutes at 60. A 10-minute part at 200 gets "Run it" and "Under 1 edge in 100", with no note. Should that be "Can't say yet"?
