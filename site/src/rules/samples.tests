@@ -113,3 +113,17 @@ pub fn with_step(take tool: Tool, speed_step: Int) -> Tool {
   setup = Setup { ..tool.setup, speed_step }
   with_setup(tool, setup)
 }
+
+// Each part is a roughing cut and a short, faster pass, so every edge wore out in a pass.
+pub fn finishing_log() -> List<Edge> {
+  part = [steel_parts(1), job("4140", 250, 0.25)]
+  five_times([14, 15, 16, 16, 17, 18].map(count => {
+    edge(:worn, List.filled(count, part).flat_map(it => it))
+  }))
+}
+
+// Half of these wore out at the end of their batch, and the rest went on to a few of another part.
+pub fn batch_end_log(other: Job) -> List<Edge> {
+  batch = job("4140", 250, 2.0, parts: 6)
+  five_times([0, 0, 0, 1, 2, 3].map(count => edge(:worn, [batch] + List.filled(count, other))))
+}

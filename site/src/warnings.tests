@@ -1,0 +1,93 @@
+// What the page says when its advice goes beyond what edges have done.
+import test_tabs { BrowserTab, css }
+import ./rules/logbook { Edge }
+import ./rules/samples {
+  batch_end_log, edge, finishing_log, job, plain_six, shop_tool, steel_parts, twelve,
+}
+import ./steps { open_with, plan_order, plan_part }
+
+with test_tabs
+
+fn said(tab: BrowserTab) -> List<Text> { tab.texts(css(".verdict :is(h3, .record)")) }
+
+fn planned(tab: BrowserTab) -> List<Text> { tab.texts(css(".plan :is(h3, .record)")) }
+
+fn usual_line(most: Str) -> Text {
+  "No edge has cut this much 4140. The most was {most} min at this speed."
+}
+
+const no_change = "This edge finishes the order, with no change"
+
+test "a finishing pass doesn't hide that a part or a plan passes the record" {
+  tab = open_with([shop_tool(finishing_log())])
+  plan_part(tab, "4140", "200", "100")
+  expect said(tab) == ["Run it", usual_line("46.99")]
+  plan_part(tab, "4140", "200", "2")
+  plan_order(tab, "50")
+  expect planned(tab) == [no_change, usual_line("46.99")]
+  plan_part(tab, "4140", "250", "0.25")
+  expect said(tab) == ["Run it"]
+}
+
+test "nor do edges that wore out at the end of a batch" {
+  tab = open_with([shop_tool(batch_end_log(steel_parts(1)))])
+  plan_part(tab, "4140", "200", "60")
+  expect said(tab) == ["Run it", usual_line("35.3")]
+  plan_part(tab, "4140", "200", "2")
+  plan_order(tab, "35")
+  expect planned(tab) == [no_change, usual_line("35.3")]
+}
+
+test "nor does a batch at two speeds" {
+  batch = [job("4140", 170, 42.0), job("4140", 220, 4.0)]
+  edges = [0, 0, 1, 2, 2, 3, 4, 4, 5, 7].flat_map(count => {
+    List.filled(3, edge(:worn, batch + List.filled(count, steel_parts(1))))
+  })
+
+  tab = open_with([shop_tool(edges)])
+  plan_part(tab, "4140", "170", "300")
+  expect said(tab) == ["Run it", usual_line("80.04")]
+}
+
+test "it says when the parts that an edge is good for pass the record, though the next doesn't" {
+  (edges, material, line) = each(
+    (
+      finishing_log(),
+      "4140",
+      "No edge has cut as much 4140 as those 63 parts. The most was 46.99 min at this speed.",
+    ),
+    (
+      batch_end_log(job("304", 200, 2.0)),
+      "304",
+      "No edge has cut as much 304 as those 42 parts. The most was 6 min at this speed.",
+    ),
+  )
+
+  tab = open_with([shop_tool(edges)])
+  plan_part(tab, material, "200", "2")
+  expect said(tab) == ["Run it", line]
+}
+
+test "“Change after” has the line at just the speeds where it passes the record" {
+  tab = open_with([shop_tool(finishing_log())])
+  plan_part(tab, "4140", "200", "2")
+  expect tab.texts(css(".readout dd"))[2] == "128 min"
+  expect tab.texts(css(".readout .record")) == [usual_line("46.99")]
+  tab.type("Speed to read off", "250")
+  expect tab.count(css(".readout .record")) == 0
+}
+
+test "a log that settles its curve has no false alarms" {
+  at_220 = [14.0, 15.0, 16.0, 16.0, 17.0, 18.0].map(it => edge(:worn, [job("4140", 220, it)]))
+  logs: List<(List<Edge>, List<Text>)> = [
+    (twelve(), ["170", "200", "228", "270"]),
+    (plain_six() + at_220, ["200", "210", "220"]),
+  ]
+  (edges, speeds) = each(logs)
+  tab = open_with([shop_tool(edges)])
+  for speed in speeds {
+    plan_part(tab, "4140", speed, "2")
+    expect tab.texts(css(".readout dd"))[0] == "{speed} m/min"
+    expect said(tab) == ["Run it"] and tab.count(css(".record")) == 0
+  }
+}
