@@ -1,0 +1,79 @@
+// The warnings, against plain models that are written from README.md's words.
+import random
+import ./advice { Adviser }
+import ./evidence
+import ./logbook { Edge, Grade, Job, Outcome }
+import ./model { Model }
+import ./samples { edge, job }
+
+fn model_of(edges: [Edge], grade: Grade = :carbide) -> Model {
+  model.learn(evidence.trials_of(edges), grade)
+}
+
+fn random_job(edit rng: random.Rng, longest: F64) -> Job {
+  material = if rng.below(4) == 0 { "Iron" } else { "Steel" }
+  job(material, 170 + 10 * rng.below(9), 0.1 + longest * rng.float())
+}
+
+// A shop with a routine, whose log can't settle the split. Each edge cuts a batch, and then some
+// parts, which may end in a short pass. A few of them collide, break or come out good.
+fn random_routine(edit rng: random.Rng) -> List<Edge> {
+  var batch = List<Job>(), part = [random_job(edit rng, 3.0)].map(it => it), edges = List<Edge>()
+  for _ in 0..rng.below(3) { batch.push(random_job(edit rng, 30.0)) }
+  if rng.below(2) == 0 { part.push(random_job(edit rng, 0.3)) }
+  fewest = if batch.is_empty() { 10 } else { 0 }
+  for i in 0..[6, 30, 60][rng.below(3)] {
+    parts = List.filled(fewest + max(0, rng.below(7) - 2), part).flat_map(it => it)
+    outcome = if i > 0 and rng.below(8) == 0 { Outcome.all[rng.below(4)] } else { :worn }
+    edges.push(edge(outcome, batch + parts))
+  }
+
+  edges
+}
+
+// Some jobs' minutes in a part's material, converted to its speed by Taylor's equation.
+fn converted(jobs: [Job], part: Job, exponent: F64) -> F64 {
+  jobs
+    .filter(it => it.material == part.material)
+    .sum(it => it.total_minutes() * (F64(it.speed) / F64(part.speed)).pow(1.0 / exponent))
+}
+
+fn most_converted(edges: [Edge], part: Job, exponent: F64) -> F64 {
+  edges.map(it => converted(it.jobs, part, exponent)).max() else panic("there are edges")
+}
+
+test "a go-ahead has the line just if it passes every counted edge, by the curve or the handbook" (
+  seed: Int,
+  grade: Grade,
+) {
+  var rng = random.new(seed)
+  edges = random_routine(edit rng)
+  learned = model_of(edges, grade)
+  counted = edges.filter(it => learned.counts(it))
+  for _ in 0..20 {
+    like = rng.sample(rng.sample(counted, 1)[0].jobs, 1)[0]
+    exponents = [learned.exponent(like.material) else continue, grade.usual_exponent]
+    most = exponents.map(it => most_converted(counted, like, it)).min() else panic("there are two")
+    part = job(like.material, like.speed, 0.01 + 2.0 * rng.float() * most)
+    jobs = List.filled(rng.below(2), random_job(edit rng, 3.0))
+    adviser = Adviser(learned, jobs, :roughing)
+    passes = exponents.any(
+      it => converted(jobs + [part], part, it) > 1.000000001 * most_converted(counted, part, it)
+    )
+
+    line = adviser.record_passed_by(part)
+    expect (line is not none) == (passes and adviser.verdict(part) == :run)
+    if line is some(minutes) { expect minutes.is_near(most, 1e-9 * most) }
+  }
+}
+
+test "work that a counted edge got through never has the line" (seed: Int, grade: Grade) {
+  var rng = random.new(seed)
+  edges = random_routine(edit rng)
+  learned = model_of(edges, grade)
+  for done in edges.filter(it => learned.counts(it)) {
+    for last in done.jobs {
+      expect learned.record_passed_by(done.jobs, last.material, last.speed) is none
+    }
+  }
+}
