@@ -21,6 +21,9 @@ data Learned { material: Name, ln_reference_speed: F64 }
 // The curves that best explain some trials, and the most that one of them cut of each material.
 data Estimate { learned: List<Learned>, reading: Reading, most_cut: Map<Name, F64> }
 
+// Curves that put a material's speeds on a par, and the most that one edge cut by that measure.
+data Yardstick { curves: List<F64>, most_cut: Map<Name, F64> }
+
 // `trials` are those that it learned from, which leaves out the early breaks.
 pub type Model {
   pub readonly trials: List<Trial>,
@@ -28,7 +31,7 @@ pub type Model {
   learned: List<Learned>,
   fit: Fit,
   rivals: List<List<F64>>,
-  most_cut: Map<Name, F64>,
+  yardsticks: List<Yardstick>,
 }
 
 pub fn learn(trials: [Trial], grade: Grade) -> Model {
@@ -53,7 +56,7 @@ pub fn learn(trials: [Trial], grade: Grade) -> Model {
   spec meant = estimate(result.trials, grade)
   claim identical(result.learned, meant.learned) and identical(result.fit, meant.reading.fit)
   claim identical(result.rivals, rivals_of(meant.reading))
-  claim identical(result.most_cut, meant.most_cut)
+  claim identical(result.yardsticks, yardsticks_of(result.trials, meant, grade))
 
   judge = judge_among(trials, grade)
   prove every material, most in judge.most_cut {
@@ -79,8 +82,18 @@ pub fn learn(trials: [Trial], grade: Grade) -> Model {
     learned: best.learned,
     fit: best.reading.fit,
     rivals: rivals_of(best.reading),
-    most_cut: best.most_cut,
+    yardsticks: yardsticks_of(counted, best, grade),
   }
+}
+
+// A log that can't settle the split may give a curve that's far too steep, by which no amount seems
+// much. So the handbook's n measures amounts too.
+fn yardsticks_of(trials: [Trial], best: Estimate, grade: Grade) -> List<Yardstick> {
+  usual = fitting.usual_curves(best.learned.size, grade.usual_exponent)
+  [
+    Yardstick { curves: best.reading.fit.curves, most_cut: best.most_cut },
+    Yardstick { curves: usual, most_cut: most_cut_by(trials, best.learned, usual) },
+  ]
 }
 
 // No break has a say in whether it or another was early.
@@ -266,12 +279,23 @@ pub fn Model.breaks_in(self, material: Str) -> BreakCount {
   BreakCount { early, all: early + @trials.count(trial => trial.cuts(material)) }
 }
 
-// If these jobs cut more of a material than any edge that was learned from, returns the most that
-// one did cut, in minutes at this speed.
+// The most of a material that an edge that was learned from has cut, in minutes at this speed. It's
+// by the yardstick that makes it least.
+fn Model.record(self, material: Str, speed: Int) -> F64? {
+  minute = try cut_of(@learned, material, speed, 1.0)
+  @yardsticks
+    .filter_map(it => (try it.most_cut.get(material)) / taylor.share_of(it.curves, [minute]))
+    .min()
+}
+
+// Returns that record if these jobs pass it by either yardstick.
 pub fn Model.record_passed_by(self, jobs: [Job], material: Str, speed: Int) -> F64? {
-  most = try @most_cut.get(material)
-  if not is_more(amount_cut(@learned, @fit.curves, jobs, material), most) { return none }
-  most / taylor.share_of(@fit.curves, [try cut_of(@learned, material, speed, 1.0)])
+  is_passed = @yardsticks.any(it => {
+    it.most_cut.get(material) is some(most)
+      and is_more(amount_cut(@learned, it.curves, jobs, material), most)
+  })
+
+  if is_passed { @record(material, speed) } else { none }
 }
 
 // Adds up the jobs' shares of a typical edge's life, apart from those in unknown materials.
