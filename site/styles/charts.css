@@ -206,6 +206,11 @@
   margin: 0;
 }
 
+.readout .record {
+  flex-basis: 100%;
+  margin: 0;
+}
+
 .readout dt {
   color: var(--muted-foreground);
   font-weight: 400;

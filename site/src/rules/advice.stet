@@ -100,13 +100,13 @@ pub fn Adviser.verdict(self, part: Job) -> Verdict {
   if @has_tried(part) { :run } else { :untried_speed }
 }
 
-// If the go-ahead would take the edge further in the part's material than any other has gone,
-// returns the most that one has cut, in minutes at the part's speed.
-pub fn Adviser.record_passed_by(self, part: Job) -> F64? {
+// If a part has the go-ahead, and this many of it would take the edge further in its material than
+// any other has gone, returns the most that one has cut, in minutes at the part's speed.
+pub fn Adviser.record_passed_by(self, part: Job, count: Int = 1) -> F64? {
   claim result is none or @verdict(part) == :run
 
   if @verdict(part) != :run { return none }
-  @model.record_passed_by(@jobs + [part], part.material, part.speed)
+  @model.record_passed_by(@jobs + List.filled(count, part), part.material, part.speed)
 }
 
 // Whether the edge would still be within its limit after this many more of a part.

@@ -298,6 +298,12 @@ pub fn Model.record_passed_by(self, jobs: [Job], material: Str, speed: Int) -> F
   if is_passed { @record(material, speed) } else { none }
 }
 
+// The same for a fresh edge that cuts for this long.
+pub fn Model.record_passed_in(self, minutes: F64, material: Str, speed: Int) -> F64? {
+  most = try @record(material, speed)
+  if is_more(minutes, most) { most } else { none }
+}
+
 // Adds up the jobs' shares of a typical edge's life, apart from those in unknown materials.
 pub fn Model.share_of(self, jobs: [Job]) -> F64 {
   taylor.share_of(@fit.curves, cuts_of(@learned, jobs))

@@ -4,7 +4,8 @@ import ./advice { Adviser }
 import ./evidence
 import ./logbook { Edge, Grade, Job, Outcome }
 import ./model { Model }
-import ./samples { edge, job }
+import ./samples { edge, job, job_shop }
+import ./study { Study }
 
 fn model_of(edges: [Edge], grade: Grade = :carbide) -> Model {
   model.learn(evidence.trials_of(edges), grade)
@@ -57,13 +58,22 @@ test "a go-ahead has the line just if it passes every counted edge, by the curve
     part = job(like.material, like.speed, 0.01 + 2.0 * rng.float() * most)
     jobs = List.filled(rng.below(2), random_job(edit rng, 3.0))
     adviser = Adviser(learned, jobs, :roughing)
-    passes = exponents.any(
-      it => converted(jobs + [part], part, it) > 1.000000001 * most_converted(counted, part, it)
-    )
+    for count in [1, 2 + rng.below(10)] {
+      work = jobs + [Job { ..part, parts: count }]
+      passes = exponents.any(
+        it => converted(work, part, it) > 1.000000001 * most_converted(counted, part, it)
+      )
 
-    line = adviser.record_passed_by(part)
-    expect (line is not none) == (passes and adviser.verdict(part) == :run)
-    if line is some(minutes) { expect minutes.is_near(most, 1e-9 * most) }
+      line = adviser.record_passed_by(part, count)
+      expect (line is not none) == (passes and adviser.verdict(part) == :run)
+      if line is some(minutes) { expect minutes.is_near(most, 1e-9 * most) }
+    }
+
+    // So has “Change after”.
+    charted = Study.of(learned, job_shop(), part) else panic("it has a curve")
+    beside = charted.record_passed_at(part.speed)
+    expect (beside is not none) == (charted.life(part.speed).usable() > most)
+    if beside is some(minutes) { expect minutes.is_near(most, 1e-9 * most) }
   }
 }
 

@@ -106,11 +106,13 @@ test "an order with no plan is kept, and says why as the verdict would" {
 test "it says when a later part would pass what any edge has cut, though the next wouldn't" {
   tab = open_order(hopeful_log(), stainless_parts(1), 40)
   plan_part(tab, "304", "150", "1.5")
-  expect said(tab)[0] == "Change after part 30" and tab.count(css(".verdict .record")) == 0
+  expect said(tab)[0] == "Change after part 30"
+  expect tab.texts(css(".verdict .record"))
+    == ["No edge has cut as much 304 as those 30 parts. The most was 16.5 min at this speed."]
   expect tab.texts(css(".plan .record"))
     == ["No edge has cut this much 304. The most was 16.5 min at this speed."]
   correct_total(tab, "11")
-  expect tab.count(css(".record, .breaks")) == 0
+  expect tab.count(css(".plan .record, .breaks")) == 0
 }
 
 test "it has the note on early breaks" {

@@ -6,6 +6,7 @@ import ../rules/study { Study }
 import ./cost_chart { CostChart }
 import ./life_chart { LifeChart }
 import ./material { MaterialName, color_of }
+import ./verdict { RecordNote }
 import ./words
 
 // It follows the next part's material, until another is picked here.
@@ -92,5 +93,8 @@ view Charts(study: Study, on.use: Job) {
         <dt>"Cost of a part"</dt><dd>{words.money(study.cost(@probe).total(), study.setup)}</dd>
       </div>
     </dl>
+    if study.record_passed_at(@probe) is some(most) {
+      <RecordNote material={study.part.material} most={most}/>
+    }
   </div>
 }

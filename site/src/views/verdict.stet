@@ -42,6 +42,11 @@ pub view VerdictBox(tool: Tool, model: Model, part: Job, on.slow_down: Job) {
     <p>{reason(verdict, adviser, tool, part)}</p>
     if adviser.record_passed_by(part) is some(most) {
       <RecordNote material={part.material} most={most}/>
+    } else if verdict == :run {
+      good_for = adviser.parts_left(part)
+      if adviser.record_passed_by(part, good_for) is some(most) {
+        <RecordNote material={part.material} most={most} parts={good_for}/>
+      }
     }
     if model.knows(part.material) and adviser.outlook([part]).wear.spread() > thin_spread {
       <p class="thin">"The log says little about this work so far, so the limit is cautious."</p>
@@ -55,9 +60,16 @@ pub view VerdictBox(tool: Tool, model: Model, part: Job, on.slow_down: Job) {
   </div>
 }
 
-pub view RecordNote(material: Str, most: F64) {
+// `parts` are those that the edge is good for, if it takes more than the next to pass the record.
+pub view RecordNote(material: Str, most: F64, parts: Int? = none) {
+  amount = if parts is some(count) {
+    "as much {material} as those {count} parts"
+  } else {
+    "this much {material}"
+  }
+
   <p class="record">
-    "No edge has cut this much {material}. The most was {words.minutes(most)} at this speed."
+    "No edge has cut {amount}. The most was {words.minutes(most)} at this speed."
   </p>
 }
 

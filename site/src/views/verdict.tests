@@ -135,17 +135,19 @@ test "a go-ahead for more than any edge has cut says so, whatever a collision cu
   crashed = List.filled(each(0, 1), edge(:collision, [job("304", 150, 60.0)]))
   tab = open_with([tool_with(hopeful_log() + crashed)])
   plan_part(tab, "304", "150", "35")
-  expect said(tab)[0] == "Run it" and tab.texts(css(".record")) == [most_stainless]
+  expect said(tab)[0] == "Run it" and tab.texts(css(".verdict .record")) == [most_stainless]
   plan_part(tab, "304", "150", "9000")
-  expect said(tab)[0] == "Too much for one edge" and tab.count(css(".record")) == 0
+  expect said(tab)[0] == "Too much for one edge" and tab.count(css(".verdict .record")) == 0
 }
 
 test "what the edge has already cut counts toward that, and a tie isn't more" {
   batch: List<Job> = [stainless_parts(10)]
   tab = open_with([tool_with(hopeful_log(), current: each(batch, singly(batch)))])
-  expect said(tab)[0] == "Run it" and tab.count(css(".record")) == 0
+  expect said(tab)[0] == "Run it"
+  expect tab.texts(css(".verdict .record"))
+    == ["No edge has cut as much 304 as those 20 parts. The most was 16.5 min at this speed."]
   tab.click(css("#log"))
-  expect said(tab)[0] == "Run it" and tab.texts(css(".record")) == [most_stainless]
+  expect said(tab)[0] == "Run it" and tab.texts(css(".verdict .record")) == [most_stainless]
 }
 
 test "it's never said of an edge that's changed before others wore out" {
