@@ -2,7 +2,8 @@
 import test_tabs { BrowserTab, css }
 import ./rules/logbook { Edge }
 import ./rules/samples {
-  batch_end_log, edge, finishing_log, job, plain_six, shop_tool, steel_parts, twelve,
+  batch_end_log, casting, edge, erratic_log, finishing_log, job, plain_six, shop_tool, singly,
+  steel_parts, twelve,
 }
 import ./steps { open_with, plan_order, plan_part }
 
@@ -88,6 +89,57 @@ test "a log that settles its curve has no false alarms" {
   for speed in speeds {
     plan_part(tab, "4140", speed, "2")
     expect tab.texts(css(".readout dd"))[0] == "{speed} m/min"
-    expect said(tab) == ["Run it"] and tab.count(css(".record")) == 0
+    expect said(tab) == ["Run it"] and tab.count(css(".record, .shortfall")) == 0
   }
+}
+
+fn disputed(tab: BrowserTab) -> List<Text> { tab.texts(css(".verdict :is(h3, .shortfall)")) }
+
+const three_of_ten = "3 of 10 edges wore out sooner on this same work."
+
+test "a go-ahead says when too many edges wore out sooner on the same work" {
+  tab = open_with([shop_tool(erratic_log())])
+  plan_part(tab, "Casting", "150", "12.5")
+  expect disputed(tab) == ["Run it", three_of_ten]
+  expect tab.has_text(css(".verdict"), "About 3 edges in 100")
+  plan_part(tab, "Casting", "150", "12")
+  expect disputed(tab) == ["Run it"]
+  plan_part(tab, "Casting", "150", "45")
+  expect disputed(tab) == ["Too much for one edge"]
+}
+
+test "what the edge has already cut of that work counts" {
+  tab = open_with([shop_tool(erratic_log(), singly([casting(1.0, parts: 12)]))])
+  plan_part(tab, "Casting", "150", "0.5")
+  expect disputed(tab) == ["Run it", three_of_ten]
+}
+
+test "a plan says so too, though its next part doesn't" {
+  tab = open_with([shop_tool(erratic_log())])
+  plan_part(tab, "Casting", "150", "1")
+  plan_order(tab, "40")
+  expect disputed(tab) == ["Run it"] and tab.texts(css(".plan .shortfall")) == [three_of_ten]
+  tab.click("Cancel order")
+  plan_order(tab, "12")
+  expect planned(tab) == [no_change] and tab.count(css(".shortfall")) == 0
+}
+
+test "collisions, early breaks and good edges that came out sooner are in neither number" {
+  set_time_limit(120s)
+  cases: List<(List<Edge>, List<Text>)> = [
+    ([edge(:collision, [casting(1.0)]), edge(:broke, [casting(1.0)])], ["Run it", three_of_ten]),
+    (List.filled(5, edge(:still_good, [casting(5.0)])), ["Run it", three_of_ten]),
+    (List.filled(5, edge(:still_good, [casting(12.0)])), ["Run it"]),
+  ]
+  (added, lines) = each(cases)
+  tab = open_with([shop_tool(erratic_log() + added)])
+  plan_part(tab, "Casting", "150", "12.5")
+  expect disputed(tab) == lines
+}
+
+test "it says so where a slower speed wore edges out sooner" {
+  slow = [14.0, 15.0, 16.0].map(minutes => edge(:worn, [job("4140", 150, minutes)]))
+  tab = open_with([shop_tool(plain_six() + plain_six() + plain_six() + slow)])
+  plan_part(tab, "4140", "150", "22")
+  expect disputed(tab) == ["Run it", "3 of 3 edges wore out sooner on this same work."]
 }

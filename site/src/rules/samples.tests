@@ -127,3 +127,11 @@ pub fn batch_end_log(other: Job) -> List<Edge> {
   batch = job("4140", 250, 2.0, parts: 6)
   five_times([0, 0, 0, 1, 2, 3].map(count => edge(:worn, [batch] + List.filled(count, other))))
 }
+
+pub fn casting(minutes: F64, parts: Int = 1) -> Job { job("Casting", 150, minutes, parts: parts) }
+
+// Sixty steady edges make the ten erratic ones look steady too.
+pub fn erratic_log() -> List<Edge> {
+  lives = [8.0, 10.0, 12.0, 15.0, 20.0, 20.0, 27.0, 33.0, 40.0, 50.0]
+  five_times(plain_six() + plain_six()) + lives.map(minutes => edge(:worn, [casting(minutes)]))
+}
