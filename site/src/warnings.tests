@@ -1,10 +1,12 @@
 // What the page says when its advice goes beyond what edges have done.
+import random
 import test_tabs { BrowserTab, css }
 import ./rules/logbook { Edge }
 import ./rules/samples {
   batch_end_log, casting, edge, erratic_log, finishing_log, job, plain_six, shop_tool, singly,
   steel_parts, twelve,
 }
+import ./rules/warnings { fell_short, model_of, random_erratic_log }
 import ./steps { open_with, plan_order, plan_part }
 
 with test_tabs
@@ -142,4 +144,24 @@ test "it says so where a slower speed wore edges out sooner" {
   tab = open_with([shop_tool(plain_six() + plain_six() + plain_six() + slow)])
   plan_part(tab, "4140", "150", "22")
   expect disputed(tab) == ["Run it", "3 of 3 edges wore out sooner on this same work."]
+}
+
+test "on drawn logs, no go-ahead that the same work disputes is given in silence" {
+  set_time_limit(120s)
+  var rng = random.new(each(1..=3))
+  edges = random_erratic_log(edit rng)
+  (tab, learned) = (open_with([shop_tool(edges, [casting(1.0)])]), model_of(edges))
+  var lines = 0
+  for minutes in 1..=16 {
+    plan_part(tab, "Casting", "150", "{minutes}")
+    meant = fell_short(edges, learned, F64(1 + minutes), 10)
+    if disputed(tab)[0] == "Run it" and meant is some((short, all)) {
+      expect disputed(tab)[1..] == ["{short} of {all} edges wore out sooner on this same work."]
+      lines += 1
+    } else {
+      expect disputed(tab).size == 1
+    }
+  }
+
+  expect lines > 0
 }

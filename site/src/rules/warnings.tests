@@ -7,7 +7,7 @@ import ./model { Model }
 import ./samples { edge, job, job_shop }
 import ./study { Study }
 
-fn model_of(edges: [Edge], grade: Grade = :carbide) -> Model {
+pub fn model_of(edges: [Edge], grade: Grade = :carbide) -> Model {
   model.learn(evidence.trials_of(edges), grade)
 }
 
@@ -86,4 +86,38 @@ test "work that a counted edge got through never has the line" (seed: Int, grade
       expect learned.record_passed_by(done.jobs, last.material, last.speed) is none
     }
   }
+}
+
+// Steady steel, and a few edges of any ending in an erratic casting. Some of those also cut at
+// another speed, or in steel. Whole minutes make ties common.
+pub fn random_erratic_log(edit rng: random.Rng) -> List<Edge> {
+  var edges = samples.five_times(samples.plain_six() + samples.plain_six())
+  for i in 0..4 + rng.below(12) {
+    var jobs = List.filled(1 + rng.below(2), samples.casting(F64(2 + rng.below(6))))
+    if rng.below(2) == 0 { jobs.push(samples.casting(1.0, parts: 1 + rng.below(40))) }
+    if rng.below(6) == 0 { jobs.push([job("Casting", 151, 1.0), job("4140", 150, 1.0)][i % 2]) }
+    edges.push(edge(if i % 2 == 0 { :worn } else { Outcome.all[rng.below(4)] }, jobs))
+  }
+
+  edges
+}
+
+// The two numbers of “3 of 10”, for an edge that would cut the casting for this long.
+pub fn fell_short(edges: [Edge], learned: Model, minutes: F64, percent: Int) -> (Int, Int)? {
+  var short = List<F64>(), others = 0, good = List<F64>()
+  for done in edges {
+    if done.outcome == :collision or learned.broke_early(done) { continue }
+    if done.jobs.any(it => it.material != "Casting" or it.speed != 150) { continue }
+    cut = done.jobs.sum(it => it.total_minutes())
+    if done.outcome == :still_good {
+      good.push(cut)
+    } else if cut < minutes {
+      short.push(cut)
+    } else {
+      others += 1
+    }
+  }
+
+  all = short.size + others + good.count(cut => short.all(life => cut >= life))
+  if short.size >= 2 and 50 * short.size > percent * all { (short.size, all) } else { none }
 }
