@@ -148,19 +148,23 @@ test "it says so where a slower speed wore edges out sooner" {
 
 test "on drawn logs, no go-ahead that the same work disputes is given in silence" {
   set_time_limit(120s)
-  var rng = random.new(each(1..=3))
-  edges = random_erratic_log(edit rng)
-  (tab, learned) = (open_with([shop_tool(edges, [casting(1.0)])]), model_of(edges))
   var lines = 0
-  for minutes in 1..=16 {
-    plan_part(tab, "Casting", "150", "{minutes}")
-    meant = fell_short(edges, learned, F64(1 + minutes), 10)
-    if disputed(tab)[0] == "Run it" and meant is some((short, all)) {
-      expect disputed(tab)[1..] == ["{short} of {all} edges wore out sooner on this same work."]
-      lines += 1
-    } else {
-      expect disputed(tab).size == 1
+  for seed in 1..=3 {
+    var rng = random.new(seed)
+    edges = random_erratic_log(edit rng)
+    (tab, learned) = (open_with([shop_tool(edges, [casting(1.0)])]), model_of(edges))
+    for minutes in 1..=16 {
+      plan_part(tab, "Casting", "150", "{minutes}")
+      meant = fell_short(edges, learned, F64(1 + minutes), 10)
+      if disputed(tab)[0] == "Run it" and meant is some((short, all)) {
+        expect disputed(tab)[1..] == ["{short} of {all} edges wore out sooner on this same work."]
+        lines += 1
+      } else {
+        expect disputed(tab).size == 1
+      }
     }
+
+    tab.close()
   }
 
   expect lines > 0

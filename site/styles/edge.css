@@ -198,7 +198,7 @@
 .verdict button { background: var(--card) }
 .verdict p { margin: 0 }
 
-.record, .breaks {
+.record, .shortfall, .breaks {
   font-size: 0.9em;
   font-weight: 600;
 }

@@ -5,6 +5,7 @@
 import ./evidence { tried_speeds, was_tried }
 import ./logbook { Caution, Job, Speed, SpeedStep }
 import ./model { Model }
+import ./shortfall { Shortfall, time_on }
 import ./wear { Wear }
 
 pub const most_parts_counted = 999
@@ -107,6 +108,15 @@ pub fn Adviser.record_passed_by(self, part: Job, count: Int = 1) -> F64? {
 
   if @verdict(part) != :run { return none }
   @model.record_passed_by(@jobs + List.filled(count, part), part.material, part.speed)
+}
+
+// If a part has the go-ahead, but too many counted edges wore out sooner on the same work, says how
+// many.
+pub fn Adviser.shortfall(self, part: Job) -> Shortfall? {
+  claim result is none or @verdict(part) == :run
+
+  if @verdict(part) != :run { return none }
+  Shortfall.among(@model.trials, part, time_on(part, @jobs + [part]), @caution)
 }
 
 // Whether the edge would still be within its limit after this many more of a part.

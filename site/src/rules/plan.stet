@@ -3,14 +3,17 @@ import ./advice { Adviser }
 import ./logbook { Job, Order, Setup, as_float }
 import ./model { Model }
 import ./quote { Quote }
+import ./shortfall { Shortfall, time_on }
 
 // The edge in the machine makes `on_this_edge` parts, which is 0 if it has to be changed first.
 // `record` is the most of the material that any edge has cut, if one in the plan would cut more.
+// `shortfall` goes by the edge in the plan that would cut the most of the part's work.
 pub type Plan {
   pub readonly order: Order,
   pub readonly quote: Quote,
   pub readonly on_this_edge: Size,
   pub readonly record: F64?,
+  pub readonly shortfall: Shortfall?,
 }
   claim @on_this_edge <= @order.left()
 
@@ -47,14 +50,22 @@ pub fn Plan.of(model: Model, setup: Setup, jobs: [Job], order: Order) -> Plan? {
 
   // No fresh edge cuts more than the first of them.
   on_next_edge = min(quote.per_edge, order.left() - on_this_edge)
-  record =
-    record_passed(model, jobs, part, on_this_edge) else record_passed(model, [], part, on_next_edge)
-  Plan { order, quote, on_this_edge, record }
+  (this_edge, next_edge) = (work_of(jobs, part, on_this_edge), work_of([], part, on_next_edge))
+  record = model.record_passed_by(this_edge, part.material, part.speed)
+    else model.record_passed_by(next_edge, part.material, part.speed)
+  longest = max(time_on(part, this_edge), time_on(part, next_edge))
+  Plan {
+    order,
+    quote,
+    on_this_edge,
+    record,
+    shortfall: Shortfall.among(model.trials, part, longest, setup.caution),
+  }
 }
 
-fn record_passed(model: Model, jobs: [Job], part: Job, count: Int) -> F64? {
-  if count == 0 { return none }
-  model.record_passed_by(jobs + [Job { ..part, parts: count }], part.material, part.speed)
+// All that an edge will have cut. One that makes no part isn't in the plan, whatever it has done.
+fn work_of(jobs: [Job], part: Job, count: Int) -> List<Job> {
+  if count == 0 { [] } else { jobs + [Job { ..part, parts: count }] }
 }
 
 // The number, in the whole order, of the part that comes just before a change. The first is 0.

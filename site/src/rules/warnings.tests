@@ -2,9 +2,10 @@
 import random
 import ./advice { Adviser }
 import ./evidence
-import ./logbook { Edge, Grade, Job, Outcome }
+import ./logbook { Caution, Edge, Grade, Job, Order, Outcome, Setup }
 import ./model { Model }
-import ./samples { edge, job, job_shop }
+import ./plan { Plan }
+import ./samples { casting, edge, job, job_shop }
 import ./study { Study }
 
 pub fn model_of(edges: [Edge], grade: Grade = :carbide) -> Model {
@@ -93,9 +94,12 @@ test "work that a counted edge got through never has the line" (seed: Int, grade
 pub fn random_erratic_log(edit rng: random.Rng) -> List<Edge> {
   var edges = samples.five_times(samples.plain_six() + samples.plain_six())
   for i in 0..4 + rng.below(12) {
-    var jobs = List.filled(1 + rng.below(2), samples.casting(F64(2 + rng.below(6))))
-    if rng.below(2) == 0 { jobs.push(samples.casting(1.0, parts: 1 + rng.below(40))) }
-    if rng.below(6) == 0 { jobs.push([job("Casting", 151, 1.0), job("4140", 150, 1.0)][i % 2]) }
+    var jobs = List.filled(1 + rng.below(2), casting(F64(2 + rng.below(6))))
+    if rng.below(2) == 0 { jobs.push(casting(1.0, parts: 1 + rng.below(40))) }
+    if rng.below(6) == 0 {
+      jobs.push([job("Casting", 151, 1.0), job("4140", 150, 1.0)][i % 2])
+    }
+
     edges.push(edge(if i % 2 == 0 { :worn } else { Outcome.all[rng.below(4)] }, jobs))
   }
 
@@ -120,4 +124,39 @@ pub fn fell_short(edges: [Edge], learned: Model, minutes: F64, percent: Int) -> 
 
   all = short.size + others + good.count(cut => short.all(life => cut >= life))
   if short.size >= 2 and 50 * short.size > percent * all { (short.size, all) } else { none }
+}
+
+// This follows the verdict a part at a time, so the plan's line is that of its longest edge.
+test "the verdict and the plan count the edges that fell short as the model does" (
+  seed: Int,
+  caution: Caution,
+) {
+  var rng = random.new(seed), jobs = List<Job>()
+  edges = random_erratic_log(edit rng)
+  learned = model_of(edges)
+  for _ in 0..rng.below(3) {
+    others = [job("Casting", 151, 1.0), job("4140", 150, 1.0)]
+    jobs.push((others[..] + [casting(1.0, parts: 1 + rng.below(30))])[rng.below(3)])
+  }
+
+  order = Order(casting(F64(1 + rng.below(3))), 1 + rng.below(30))
+  plan = Plan.of(learned, Setup { ..job_shop(), caution }, jobs, order) else return
+
+  var longest = 0.0
+  for _ in 0..order.total {
+    if Adviser(learned, jobs, caution).verdict(order.part()) != :run {
+      expect Adviser(learned, jobs, caution).shortfall(order.part()) is none
+      jobs.clear()
+    }
+
+    said = Adviser(learned, jobs, caution).shortfall(order.part())
+    jobs.push(order.part())
+    minutes = jobs.filter(it => it.material == "Casting" and it.speed == 150).sum(Job.total_minutes)
+    expect said.map(it => (it.short, it.all))
+      == fell_short(edges, learned, minutes, caution.percent)
+    longest = max(longest, minutes)
+  }
+
+  expect plan.shortfall.map(it => (it.short, it.all))
+    == fell_short(edges, learned, longest, caution.percent)
 }

@@ -4,7 +4,7 @@ import ../rules/advice { Adviser }
 import ../rules/logbook { Order, Setup, Tool }
 import ../rules/model { Model }
 import ../rules/plan { Plan }
-import ./verdict { BreaksNote, RecordNote }
+import ./verdict { BreaksNote, RecordNote, ShortfallNote }
 import ./words
 
 const most_changes_listed = 5
@@ -19,6 +19,7 @@ pub view OrderPlan(tool: Tool, model: Model, order: Order) {
       if plan.record is some(most) {
         <RecordNote material={order.first.material} most={most}/>
       }
+      if plan.shortfall is some(found) { <ShortfallNote found={found}/> }
     } else {
       fresh = Adviser(model, [], tool.setup.caution)
       said = fresh.verdict(order.part())

@@ -4,6 +4,7 @@ import ../rules/advice { Adviser, Verdict }
 import ../rules/evidence
 import ../rules/logbook { Job, Tool }
 import ../rules/model { Model }
+import ../rules/shortfall { Shortfall }
 import ./words
 
 // Past this spread, an edge's life isn't known to within about a factor of two.
@@ -48,6 +49,7 @@ pub view VerdictBox(tool: Tool, model: Model, part: Job, on.slow_down: Job) {
         <RecordNote material={part.material} most={most} parts={good_for}/>
       }
     }
+    if adviser.shortfall(part) is some(found) { <ShortfallNote found={found}/> }
     if model.knows(part.material) and adviser.outlook([part]).wear.spread() > thin_spread {
       <p class="thin">"The log says little about this work so far, so the limit is cautious."</p>
     }
@@ -71,6 +73,10 @@ pub view RecordNote(material: Str, most: F64, parts: Int? = none) {
   <p class="record">
     "No edge has cut {amount}. The most was {words.minutes(most)} at this speed."
   </p>
+}
+
+pub view ShortfallNote(found: Shortfall) {
+  <p class="shortfall">"{found.short} of {found.all} edges wore out sooner on this same work."</p>
 }
 
 pub view BreaksNote(model: Model, material: Str) {
