@@ -19,9 +19,21 @@ const job = (material, minutes, speed = 200) => ({
 });
 const edge = (jobs, outcome = "worn") => ({ jobs, outcome, day: "2026-03-09", note: "" });
 
-// Each of these gives a tool's edge by its number.
+let seed = 1;
+const below = (n) => (seed = (seed * 48271) % 2147483647) % n;
+const someJob = (material) => job(material, 5 + below(10), 170 + 10 * below(7));
+const someJobs = (count) => Array.from({ length: count }, () => someJob(below(materials)));
+const endings = ["worn", "worn", "still_good", "still_good", "broke", "collision"];
+
+// Each of these gives a tool's edge by its number. The fit's work depends on which materials share
+// an edge, so they differ in that.
 const logs = {
   "each material with the next": (i) => edge([job(i, 15), job(i + 1, 11 + (i % 9))]),
+  "each material alone": (i) => edge([someJob(i)]),
+  "one material before each other": (i) => edge([job(0, 10), someJob(i)]),
+  "any two materials": (i) => edge([...someJobs(1), someJob(i)]),
+  "any few materials, and every ending": (i) =>
+    edge([...someJobs(below(5)), someJob(i)], endings[below(endings.length)]),
 };
 
 function logOf(edgeAt) {
