@@ -8,6 +8,7 @@
 // An edge is also likelier to wear out in a given minute if that minute takes more of its life. So
 // curves that call its fatal job gentle are surprised, however well they make the sums agree.
 import ./evidence { Lesson }
+import ./layout { Layout, Order }
 import ./matrix { Factored, Symmetric }
 import ./normal
 import ./taylor { Cut, tangent_of }
@@ -27,6 +28,9 @@ const least_scatter = 0.03
 const most_scatter = 3.0
 const max_steps = 60
 
+// Up to this many materials, it's quick to solve for them in any order.
+const few_materials = 30
+
 // The search stops within about a hundredth of a standard deviation. This is the square of that.
 const close_enough = 1e-4
 
@@ -38,7 +42,27 @@ pub data Sample { cuts: List<Cut>, lesson: Lesson, fatal: Cut? = none, count: In
 // how firmly the log pins down the curves.
 pub data Fit { curves: List<F64>, scatter: F64, precision: Factored }
 
-data Problem { samples: [Sample], beliefs: List<Belief> }
+data Problem { samples: [Sample], beliefs: List<Belief>, layout: Frozen<Layout> }
+
+fn Problem.new(samples: [Sample], believed: [F64]) -> Problem {
+  Problem { samples, beliefs: beliefs_in(believed), layout: quick_layout(believed.size, samples) }
+}
+
+// The layout for fitting that many of the curves' numbers to samples that cut these materials.
+pub fn quick_layout(size: Size, samples: [Sample]) -> Frozen<Layout> {
+  layout_of(size, samples, if size <= 2 * few_materials { :as_given } else { :least_linked_first })
+}
+
+// A sample links the numbers of all the materials that it cut.
+fn layout_of(size: Size, samples: [Sample], order: Order) -> Frozen<Layout> {
+  groups = samples.map(sample => {
+    Set.of(sample.cuts.map(cut => cut.material))
+      .keys()
+      .flat_map(it => [Size(2 * it), Size(2 * it + 1)])
+  })
+
+  Frozen.of(Layout(size, groups, order))
+}
 
 // The curves that are believed before any edge is seen.
 pub fn usual_curves(material_count: Size, usual_exponent: F64) -> List<F64> {
@@ -51,7 +75,7 @@ pub fn usual_curves(material_count: Size, usual_exponent: F64) -> List<F64> {
 
 // Moves the usual powers just far enough that they hardly dispute those that some samples show.
 pub fn with_powers_of(samples: [Sample], usual: [F64]) -> List<F64> {
-  shown = Problem { samples, beliefs: beliefs_in(usual) }.solve(usual).curves
+  shown = Problem(samples, usual).solve(usual).curves
   List.filled_by(usual.size, i => if i % 2 == 0 {
     usual[i]
   } else {
@@ -60,7 +84,7 @@ pub fn with_powers_of(samples: [Sample], usual: [F64]) -> List<F64> {
 }
 
 pub fn fit(samples: [Sample], usual: [F64]) -> Fit {
-  Problem { samples, beliefs: beliefs_in(usual) }.solve(usual)
+  Problem(samples, usual).solve(usual).resting_on(samples)
 }
 
 fn Problem.solve(self, start: [F64]) -> Fit {
@@ -76,18 +100,30 @@ fn Problem.solve(self, start: [F64]) -> Fit {
 
 // Fits as if the starting beliefs had been these curves.
 pub fn refit(samples: [Sample], start: [F64], scatter: F64) -> List<F64> {
-  Problem { samples, beliefs: beliefs_in(start) }.fit_at(scatter, start).curves
+  refit_in(quick_layout(start.size, samples), samples, start, scatter)
 }
 
-// The same curves, pinned down by these samples alone.
+// The same, for many fits whose samples cut the same materials, and so can share a layout.
+pub fn refit_in(
+  layout: Frozen<Layout>,
+  samples: [Sample],
+  start: [F64],
+  scatter: F64,
+) -> List<F64> {
+  Problem { samples, beliefs: beliefs_in(start), layout }.fit_at(scatter, start).curves
+}
+
+// The same curves, pinned down by these samples alone. The rivals are drawn from this factoring, so
+// it keeps the materials' own order, or which are drawn would depend on what's quickest.
 pub fn Fit.resting_on(self, samples: [Sample]) -> Fit {
-  problem = Problem { samples, beliefs: beliefs_in(@curves) }
+  layout = layout_of(@curves.size, samples, :as_given)
+  problem = Problem { samples, beliefs: beliefs_in(@curves), layout }
   Fit { ..self, precision: problem.slopes(@curves, @scatter).1 }
 }
 
-// How firmly the starting beliefs alone pin down that many of the curves' numbers.
-pub fn starting_precision(size: Size) -> Symmetric {
-  Symmetric.diagonal(List.filled_by(size, i => 1.0 / doubt_of(i).powi(2)))
+// How firmly the starting beliefs alone pin down the curves' numbers.
+pub fn starting_precision(layout: Frozen<Layout>) -> Symmetric {
+  Symmetric.diagonal(layout, List.filled_by(layout.size, i => 1.0 / doubt_of(i).powi(2)))
 }
 
 fn beliefs_in(curves: [F64]) -> List<Belief> {
@@ -165,20 +201,20 @@ fn Problem.step_down(self, curves: [F64], uphill: [F64], scatter: F64) -> List<F
 fn Problem.slopes(self, curves: [F64], scatter: F64) -> (List<F64>, Factored) {
   firmness = @beliefs.map(belief => 1.0 / belief.doubt.powi(2))
   var gradient = List.filled_by(curves.size, i => (curves[i] - @beliefs[i].usual) * firmness[i])
-  var precision = Symmetric.diagonal(firmness)
+  var precision = Symmetric.diagonal(@layout, firmness)
   for sample in @samples {
     (tangent, count) = (tangent_of(curves, sample.cuts), F64(sample.count))
     (pull, weight) = influence(sample.lesson, tangent.share.ln() / scatter)
 
     // This turns the share's gradient into z's.
     scale = 1.0 / (tangent.share * scatter)
-    matrix.add_scaled(edit gradient, tangent.gradient, count * pull * scale)
+    tangent.gradient.add_to(edit gradient, count * pull * scale)
     precision.add_outer(tangent.gradient, count * weight * scale * scale)
 
     // This is how the logarithm of the fatal job's part of the sum changes.
     var rise = tangent_of(curves, [sample.fatal else continue]).ln_gradient()
-    matrix.add_scaled(edit rise, tangent.gradient, -1.0 / tangent.share)
-    matrix.add_scaled(edit gradient, rise, -count)
+    rise.add_scaled(tangent.gradient, -1.0 / tangent.share)
+    rise.add_to(edit gradient, -count)
     precision.add_outer(rise, count)
   }
 

@@ -45,7 +45,7 @@ test "the slopes are those of the surprise, for either lesson" (seed: Int) {
   var rng = random.new(seed)
   (curves, scatter) = (random_curves(edit rng), 0.1 + rng.float())
   samples = [random_sample(edit rng, :at_least), random_sample(edit rng, :whole_life)]
-  problem = Problem { samples, beliefs: beliefs_in(usual_curves(2, 0.25)) }
+  problem = Problem(samples, usual_curves(2, 0.25))
   for i, slope in problem.slopes(curves, scatter).0 {
     rise = problem.surprise(shifted(curves, i, 1e-5), scatter)
       - problem.surprise(shifted(curves, i, -1e-5), scatter)

@@ -331,3 +331,14 @@ test "any log at all gives finite lives that don't rise with speed" (
     expect 0.0 < life.usable() < life.typical and life.lucky().is_finite()
   }
 }
+
+// The figures come from a fit that solved for every material in order, with no cell passed over.
+test "solving for many materials in the quickest order moves no limit" {
+  model = model_of(List.filled_by(80, i => {
+    edge(:worn, [job("M{i % 40}", 200, 15.0), job("M{(i + 1) % 40}", 200, F64(11 + i % 9))])
+  }))
+
+  for (material, usable) in [("M0", 22.4758), ("M17", 21.9841), ("M39", 20.9962)] {
+    expect model.life(material, 200, :general)?.usable().round_to(4) == usable
+  }
+}

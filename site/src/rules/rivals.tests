@@ -11,11 +11,11 @@ test "a good edge holds a rival to the best fit's life, and never to its own min
   worn = [26.0, 30.0, 31.0, 35.0].map(minutes => at_reference_speed(minutes, :whole_life))
   good = at_reference_speed(1.0 + 39.0 * rng.float(), :at_least)
   best = fitting.fit(worn + [good], fitting.usual_curves(1, 0.25))
-  witness = Witness { sample: good, best: tangent_of(best.curves, good.cuts) }
+  witness = Witness.of(good, best)
 
   // The step lengthens life by this much, so the rival should too.
   longer = 0.2 * rng.normal()
-  asked = witness.after([longer, 0.0], best)
+  asked = witness.after([longer, 0.0])
   expect asked.lesson == :whole_life
   expect asked.cuts[0].minutes.is_near((best.curves[0] + longer).exp(), 1e-9)
 }

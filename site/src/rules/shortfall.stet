@@ -19,7 +19,8 @@ pub fn time_on(part: Job, jobs: [Job]) -> Int {
 // the trials fell short, and that's over twice the share that the setting allows.
 pub fn Shortfall.among(trials: [Trial], part: Job, time: Int, caution: Caution) -> Shortfall? {
   spec same = trials.filter(trial => every job in trial.jobs { is_same_work(job, part) })
-  spec sooner = same.count(trial => trial.lesson == :whole_life and time_on(part, trial.jobs) < time)
+  spec sooner =
+    same.count(trial => trial.lesson == :whole_life and time_on(part, trial.jobs) < time)
 
   // It tells of just the edges that wore out sooner, and leaves out none that reached its end.
   claim if result is some(found) {

@@ -4,6 +4,7 @@
 // A tool's curves are one list of numbers, two for each material: the logarithm of its life at a
 // reference speed, and the logarithm of the power. The second keeps the power above zero, so life
 // always falls with speed.
+import ./matrix { Sparse }
 
 // Keeps a wild speed from overflowing a float. No real life comes near it.
 const ln_life_limit = 200.0
@@ -12,7 +13,7 @@ const ln_life_limit = 200.0
 pub data Cut { material: Size, ln_speed: F64, minutes: F64 }
 
 // A share of an edge's life. `gradient` says how it changes with each number of the curves.
-pub data Tangent { share: F64, gradient: List<F64> }
+pub data Tangent { share: F64, gradient: Sparse }
 
 pub fn power(curves: [F64], material: Size) -> F64 { curves[2 * material + 1].exp() }
 
@@ -28,20 +29,20 @@ pub fn share_of(curves: [F64], cuts: [Cut]) -> F64 {
 }
 
 pub fn tangent_of(curves: [F64], cuts: [Cut]) -> Tangent {
-  var tangent = Tangent { share: 0.0, gradient: List.filled(curves.size, 0.0) }
+  var tangent = Tangent { share: 0.0, gradient: Sparse() }
   for cut in cuts {
     shortening = cut.shortening(curves)
     share = cut.share(curves, shortening)
     tangent.share += share
-    tangent.gradient[2 * cut.material] -= share
-    tangent.gradient[2 * cut.material + 1] += share * shortening
+    tangent.gradient.add(2 * cut.material, -share)
+    tangent.gradient.add(2 * cut.material + 1, share * shortening)
   }
 
   tangent
 }
 
 // How the share's logarithm changes with each number of the curves.
-pub fn Tangent.ln_gradient(self) -> List<F64> { @gradient.map(slope => slope / @share) }
+pub fn Tangent.ln_gradient(self) -> Sparse { @gradient.divided_by(@share) }
 
 test "shares of two materials add up" {
   // The first lasts 20 minutes and falls with the square of speed. The second lasts 40.
