@@ -53,20 +53,24 @@ fn advice_from(edges: [Edge], part: Job, grade: Grade) -> Text {
     """
 }
 
-// An edge's minutes in a material with a curve, as they'd be at 100 by Taylor's equation.
-fn minutes_at_100(judge: Model, finished: Edge, material: Str) -> F64 {
-  n = judge.exponent(material) else panic("it has no curve")
+// An edge's minutes in a material, as they'd be at 100 by Taylor's equation.
+fn minutes_at_100(n: F64, finished: Edge, material: Str) -> F64 {
   finished.jobs
     .filter(it => it.material == material)
     .sum(it => it.total_minutes() * (F64(it.speed) / 100.0).pow(1.0 / n))
 }
 
-// Whether an edge cut more of its last job's material than each of the others.
+// Whether an edge cut more of its last job's material than each of the others, by the curve.
 fn got_furthest(judge: Model, finished: Edge, others: [Edge]) -> Bool {
   material = finished.jobs[finished.jobs.size - 1].material
-  own = minutes_at_100(judge, finished, material)
+  got_furthest_by(judge.exponent(material) else panic("it has no curve"), finished, others)
+}
+
+fn got_furthest_by(n: F64, finished: Edge, others: [Edge]) -> Bool {
+  material = finished.jobs[finished.jobs.size - 1].material
+  own = minutes_at_100(n, finished, material)
   others
-    .map(it => minutes_at_100(judge, it, material))
+    .map(it => minutes_at_100(n, it, material))
     .all(other => own > other and not is_same_figure(own, other))
 }
 
@@ -149,15 +153,20 @@ test "a go-ahead gives the most that a counted edge has cut, just when it would 
   jobs = random_touches(edit rng) + random_touches(edit rng)
   for done, part in jobs {
     adviser = Adviser(learned, jobs[..done], :roughing)
-    passes = got_furthest(learned, edge(:still_good, jobs[..done + 1]), counted)
+    exponents = [learned.exponent(part.material) else panic("it has no curve"), 0.25]
+    passes = exponents.any(n => got_furthest_by(n, edge(:still_good, jobs[..done + 1]), counted))
     found = adviser.record_passed_by(part)
     expect (found is not none) == (passes and adviser.verdict(part) == :run)
 
-    // As a cut at the part's speed, it's just as much as the furthest edge's.
+    // As a cut at the part's speed, it's just as much as the furthest edge's, by the lesser figure.
     minutes = found else continue
     one_minute = edge(:worn, [job(part.material, part.speed, 1.0)])
-    most = counted.map(it => minutes_at_100(learned, it, part.material)).max() else 0.0
-    expect is_same_figure(minutes * minutes_at_100(learned, one_minute, part.material), most)
+    figures = exponents.map(n => {
+      most = counted.map(it => minutes_at_100(n, it, part.material)).max() else 0.0
+      most / minutes_at_100(n, one_minute, part.material)
+    })
+
+    expect is_same_figure(minutes, min(figures[0], figures[1]))
   }
 }
 
