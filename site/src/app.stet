@@ -8,11 +8,14 @@ import ./rules/logbook { Setup }
 import ./state
 import ./views/backup_dialog { BackupDialog }
 import ./views/help_dialog { HelpDialog }
-import ./views/rack_label { RackLabel }
+import ./views/rack_label { RackLabel, Standing }
 import ./views/setup_dialog { SetupDialog }
-import ./views/tool_page { ToolPage }
+import ./views/station { Station }
 
 var is_adding = false
+
+// How each tool's edge stands, as its station last said.
+var standings = Map<Int, Standing>()
 
 live open_tool = state.tools.get(state.open_id else 0)
 
@@ -30,10 +33,19 @@ view Page() {
         "The log that's saved in this browser couldn't be read. Restore a backup if you have one."
       </p>
     }
-    if state.open_id is some(id) and @open_tool is some(tool) {
-      if tool.is_example { <ExampleNotice/> }
-      <Rack open_id={id}/>
-      <tabs.Panel id="tools"><ToolPage key={id} id={id} tool={tool}/></tabs.Panel>
+    if state.open_id is some(open_id) {
+      if @open_tool?.is_example == true { <ExampleNotice/> }
+      <Rack open_id={open_id}/>
+      <tabs.Panel id="tools">
+        for id, tool in state.tools key id {
+          <Station
+            id={id}
+            tool={tool}
+            is_open={id == open_id}
+            on.standing={@standings[id] = value}
+          />
+        }
+      </tabs.Panel>
     } else {
       <Welcome/>
     }
@@ -111,7 +123,9 @@ view Rack(open_id: Int) {
       on.select={state.open(value)}
     >
       view label(id) {
-        if state.tools.get(id) is some(tool) { <RackLabel tool={tool}/> }
+        if state.tools.get(id) is some(tool) and @standings.get(id) is some(standing) {
+          <RackLabel name={tool.setup.name} standing={standing}/>
+        }
       }
     </tabs.Tabs>
     <button class="ghost" aria-label="Add a tool" on.click={@is_adding = true}>

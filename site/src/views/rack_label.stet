@@ -1,30 +1,33 @@
 // A tool's place in the rack, which shows how its edge stands.
-import ../learning { learning }
 import ../rules/advice { Adviser }
 import ../rules/logbook { Tool }
+import ../rules/model { Model }
 import ./gauge { across }
 import ./words
 
-pub view RackLabel(tool: Tool) {
-  live knowledge = learning(tool)
+pub data Standing { used: F64, is_due: Bool, summary: Text }
 
-  adviser = Adviser(@knowledge.learned, tool.current, tool.setup.caution)
+pub fn Standing.of(tool: Tool, model: Model) -> Standing {
+  adviser = Adviser(model, tool.current, tool.setup.caution)
   now = adviser.outlook([])
   used = words.share_used(now.used, adviser.knows_history())
+  summary: Text = if tool.current.is_empty() {
+    "Fresh edge"
+  } else if now.used == 0.0 {
+    "Still learning"
+  } else if now.fits() {
+    "{used} used"
+  } else {
+    "{used} used, change it"
+  }
 
-  <strong>{tool.setup.name}</strong>
-  <span class="meter" class.due={not now.fits()}>
-    <span style.width="{across(now.used, 1.0)}%"></span>
+  Standing { used: now.used, is_due: not now.fits(), summary }
+}
+
+pub view RackLabel(name: Str, standing: Standing) {
+  <strong>{name}</strong>
+  <span class="meter" class.due={standing.is_due}>
+    <span style.width="{across(standing.used, 1.0)}%"></span>
   </span>
-  <small>
-    if tool.current.is_empty() {
-      "Fresh edge"
-    } else if now.used == 0.0 {
-      "Still learning"
-    } else if now.fits() {
-      "{used} used"
-    } else {
-      "{used} used, change it"
-    }
-  </small>
+  <small>{standing.summary}</small>
 }

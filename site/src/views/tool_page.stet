@@ -1,9 +1,9 @@
 // Everything about the tool that's open.
 import icons { Icon }
 import widgets/dialog
-import ../learning { learning }
 import ../rules/job_draft { JobDraft }
 import ../rules/logbook { Job, Setup, Tool, as_float, materials_of }
+import ../rules/model { Model }
 import ../state
 import ./edge_card { EdgeCard }
 import ./history_card { HistoryCard }
@@ -13,10 +13,8 @@ import ./setup_dialog { SetupDialog }
 import ./speed_card { SpeedCard }
 import ./words
 
-pub view ToolPage(id: Int, tool: Tool) {
-  live knowledge = learning(tool)
-
-  var draft = JobDraft.following(@knowledge.learned.sound_jobs(tool).last())
+pub view ToolPage(id: Int, tool: Tool, model: Model) {
+  var draft = JobDraft.following(model.sound_jobs(tool).last())
 
   live jobs = tool.jobs()
   live logged = materials_of(@jobs)
@@ -38,32 +36,20 @@ pub view ToolPage(id: Int, tool: Tool) {
   <div class="tool-page">
     <Heading id={id} setup={tool.setup}/>
     <div class="bench">
-      <EdgeCard id={id} tool={tool} model={@knowledge.learned} materials={@materials} part={@part}/>
-      <PartCard
-        id={id}
-        tool={tool}
-        model={@knowledge.learned}
-        materials={@materials}
-        draft={edit @draft}
-      />
+      <EdgeCard id={id} tool={tool} model={model} materials={@materials} part={@part}/>
+      <PartCard id={id} tool={tool} model={model} materials={@materials} draft={edit @draft}/>
     </div>
     <OrderCard
       id={id}
       tool={tool}
-      model={@knowledge.learned}
+      model={model}
       materials={@materials}
       next={@part}
       on.use={plan(value)}
       on.move={@draft = JobDraft.following(value)}
     />
-    <SpeedCard
-      tool={tool}
-      model={@knowledge.learned}
-      materials={@logged}
-      next={@part}
-      on.use={plan(value)}
-    />
-    <HistoryCard id={id} tool={tool} model={@knowledge.learned} materials={@materials}/>
+    <SpeedCard tool={tool} model={model} materials={@logged} next={@part} on.use={plan(value)}/>
+    <HistoryCard id={id} tool={tool} model={model} materials={@materials}/>
   </div>
 }
 
