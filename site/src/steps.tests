@@ -4,11 +4,15 @@ import test_tabs { BrowserTab, css, open_tab }
 import ./rules/logbook { Tool }
 import ./rules/shop { Shop }
 
-pub fn open_with(tools: [Tool]) -> BrowserTab {
+fn saved_log(tools: [Tool]) -> Text {
   var saved = Shop()
   for tool in tools { saved.add(tool) }
+  json.encode(saved)
+}
+
+pub fn open_with(tools: [Tool]) -> BrowserTab {
   tab = open_tab("/")
-  tab.store(:unsent, "shop", json.encode(saved))
+  tab.store(:unsent, "shop", saved_log(tools))
   tab.reload()
   tab
 }
@@ -56,4 +60,19 @@ pub fn saved_step(tab: BrowserTab) -> Text {
   step = tab.value("Speed step")
   tab.click("Cancel")
   step
+}
+
+pub fn choose_backup(tab: BrowserTab, contents: [u8]) {
+  tab.click("Backup")
+  tab.add_file("log.json", "application/json", contents)
+  tab.type(css("input[type=file]"), "log.json")
+}
+
+pub fn restore(tab: BrowserTab, tools: [Tool]) {
+  choose_backup(tab, saved_log(tools))
+  tab.click("Replace")
+}
+
+pub fn delete_tool(tab: BrowserTab) {
+  for target in ["Settings", "Delete tool", "Delete"] { tab.click(target) }
 }

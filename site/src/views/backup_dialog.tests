@@ -1,14 +1,8 @@
 import test_tabs { BrowserTab, css, open_tab }
 import ../rules/samples { job, known_tool, with_step }
-import ../steps { open_with, saved_step }
+import ../steps { choose_backup, open_with, saved_step }
 
 with test_tabs
-
-fn choose_file(tab: BrowserTab, contents: [u8]) {
-  tab.click("Backup")
-  tab.add_file("log.json", "application/json", contents)
-  tab.type(css("input[type=file]"), "log.json")
-}
 
 fn backup_of_known_tool() -> List<u8> {
   tab = open_with([with_step(known_tool([job("Steel", 200, 5.0)]), 10)])
@@ -19,7 +13,7 @@ fn backup_of_known_tool() -> List<u8> {
 
 test "a backup carries the log to another device, and Undo takes it back" {
   phone = open_tab("/", browser: "phone")
-  choose_file(phone, backup_of_known_tool())
+  choose_backup(phone, backup_of_known_tool())
   phone.click("Replace")
   expect phone.texts(css(".rack strong")) == ["Rougher"] and phone.texts(css("#used")) == ["25%"]
   expect saved_step(phone) == "10"
@@ -29,7 +23,7 @@ test "a backup carries the log to another device, and Undo takes it back" {
 
 test "saying no to a backup keeps the log" {
   phone = open_tab("/", browser: "phone")
-  choose_file(phone, backup_of_known_tool())
+  choose_backup(phone, backup_of_known_tool())
   phone.click("Cancel")
   phone.click("Close")
   expect phone.count(css(".rack strong")) == 2
@@ -38,7 +32,10 @@ test "saying no to a backup keeps the log" {
 test "a file that isn't a sound backup changes nothing" {
   too_slow = backup_of_known_tool().replace(`"speed":200`, `"speed":0`)
   tab = open_tab("/", browser: "phone")
-  choose_file(tab, if each(true, false) { too_slow } else { concat([each("", "\{}", "shopping")]) })
+  choose_backup(
+    tab,
+    if each(true, false) { too_slow } else { concat([each("", "\{}", "shopping")]) },
+  )
   expect tab.is_visible("That file isn't a backup from this page, so nothing was changed.")
   expect tab.count(css(".rack strong")) == 2
 }

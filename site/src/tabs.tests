@@ -1,0 +1,82 @@
+// What a restore, or a change in another tab, does to the tool that a tab is on.
+import test_tabs { BrowserTab, css, open_tab }
+import ./rules/logbook { Setup, Tool }
+import ./rules/samples { known_tool, with_setup }
+import ./rules/shop
+import ./steps { delete_tool, open_with, restore }
+
+with test_tabs
+
+fn tools_named(names: [Str]) -> List<Tool> {
+  names.map(name => with_setup(known_tool(), Setup { name }))
+}
+
+fn pick(tab: BrowserTab, name: Str) { tab.click(css("[role=tab]", showing: name)) }
+
+// Both are on the drill.
+fn two_tabs() -> (BrowserTab, BrowserTab) {
+  (first, second) = (open_with(tools_named(["Rougher", "Drill"])), open_tab("/"))
+  for tab in [first, second] { pick(tab, "Drill") }
+  (first, second)
+}
+
+// The tool that's open, and whatever is said of having moved to it.
+fn whereabouts(tab: BrowserTab) -> List<Text> {
+  notices = tab.texts(css(".toast[data-kind=warning]"))
+  tab.texts(css("h1")) + notices.map(it => Text(it.cut_text("OK").0.trim()))
+}
+
+fn type_edge(tab: BrowserTab) {
+  tab.click("Add a past edge")
+  tab.type("Material of job 1", "Steel")
+  tab.type("Speed of job 1", "210")
+  tab.type("Minutes of job 1", "17")
+  tab.click("Worn out")
+}
+
+fn edge_counts(tab: BrowserTab) -> List<Int> {
+  saved = shop.read_backup(tab.stored(:unsent, "shop") else "") else return []
+  saved.tools.values().map(tool => tool.finished.size)
+}
+
+const drill_is_gone = "“Drill” is gone, so this tab opened the first tool, “Rougher”."
+
+test "after a restore, each tab stays on the tool of the same name, with what was typed" {
+  set_time_limit(120s)
+  (first, second) = two_tabs()
+  second.type("Minutes in the cut", "7")
+  type_edge(second)
+  restore(first, tools_named(["Rougher", "Drill"]))
+  expect whereabouts(first) == ["Drill"] and whereabouts(second) == ["Drill"]
+  expect second.value("Speed of job 1") == "210" and second.value("Material of job 1") == "Steel"
+  second.click("Save edge")
+  expect edge_counts(second) == [4, 5] and second.value("Minutes in the cut").to_float() == 7.0
+}
+
+test "a tab whose tool is gone says so, and what was typed stays in sight and isn't saved" {
+  set_time_limit(120s)
+  (first, second) = two_tabs()
+  type_edge(second)
+  if each(true, false) {
+    restore(first, tools_named(["Rougher"]))
+    expect whereabouts(first) == ["Rougher", drill_is_gone]
+  } else {
+    delete_tool(first)
+    expect whereabouts(first) == ["Rougher"]
+  }
+
+  expect whereabouts(second) == ["Rougher", drill_is_gone]
+  second.click("Save edge")
+  expect edge_counts(second) == [4] and second.value("Speed of job 1") == "210"
+  expect second.has_text(css("dialog form [role=alert]"), "“Drill” is gone")
+}
+
+test "if several tools of the backup have its name, a tab opens the first tool and says so" {
+  set_time_limit(120s)
+  (first, second) = two_tabs()
+  restore(first, tools_named(["Tap", "Drill", "Drill"]))
+  for tab in [first, second] {
+    expect whereabouts(tab)
+      == ["Tap", "Several tools are now called “Drill”, so this tab opened the first tool, “Tap”."]
+  }
+}
