@@ -1,14 +1,15 @@
 // What a restore, or a change in another tab, does to the tool that a tab is on.
+import random
 import test_tabs { BrowserTab, css, open_tab }
 import ./rules/logbook { Setup, Tool }
 import ./rules/samples { known_tool, with_setup }
 import ./rules/shop
-import ./steps { delete_tool, open_with, restore }
+import ./steps { add_tool, delete_tool, open_with, restore }
 
 with test_tabs
 
-fn tools_named(names: [Str]) -> List<Tool> {
-  names.map(name => with_setup(known_tool(), Setup { name }))
+fn tools_named(chosen: [Text]) -> List<Tool> {
+  chosen.map(name => with_setup(known_tool(), Setup { name }))
 }
 
 fn pick(tab: BrowserTab, name: Str) { tab.click(css("[role=tab]", showing: name)) }
@@ -78,5 +79,47 @@ test "if several tools of the backup have its name, a tab opens the first tool a
   for tab in [first, second] {
     expect whereabouts(tab)
       == ["Tap", "Several tools are now called “Drill”, so this tab opened the first tool, “Tap”."]
+  }
+}
+
+fn rack(tab: BrowserTab) -> List<Text> { tab.texts(css(".rack strong")) }
+
+fn dismiss_notices(tab: BrowserTab) {
+  while tab.is_visible("OK") { tab.click("OK") }
+}
+
+const names: List<Text> = ["Rougher", "Drill", "Tap", "Reamer"]
+
+// Changes the rack in any way but renaming, and never gives two tools one name.
+fn change_rack(tab: BrowserTab, edit rng: random.Rng) {
+  dismiss_notices(tab)
+  match rng.below(6) {
+    0 if rack(tab).size > 1 => {
+      pick(tab, rng.sample(rack(tab), 1)[0])
+      delete_tool(tab)
+    }
+    1 if names.first_where(name => not rack(tab).has(name)) is some(name) => add_tool(tab, name)
+    2 | 3 if not tab.is_disabled("Undo") => tab.click("Undo")
+    4 if not tab.is_disabled("Redo") => tab.click("Redo")
+    else => restore(tab, tools_named(rng.sample(names, 1 + rng.below(3))))
+  }
+}
+
+test "whatever another tab does to the rack, a tab keeps its tool, or says that it's gone" {
+  set_time_limit(240s)
+  var rng = random.new(each(1..=2))
+  (first, second) = two_tabs()
+  for _ in 0..12 {
+    dismiss_notices(second)
+    before = rng.sample(rack(second), 1)[0]
+    pick(second, before)
+    change_rack(first, edit rng)
+    after = rack(second)[0]
+    if rack(second).has(before) {
+      expect whereabouts(second) == [before]
+    } else {
+      expect whereabouts(second)
+        == [after, "“{before}” is gone, so this tab opened the first tool, “{after}”."]
+    }
   }
 }
