@@ -23,6 +23,9 @@ live saved = storage.slot(
 // Each tab has its own, since it may stand beside its own machine.
 live chosen = storage.slot("open tool", 0, area: :session, shows_notice: false)
 
+// How many backups this tab has restored. Each starts its page over.
+pub var restores = 0
+
 pub live tools = @saved.value.tools
 
 pub live open_id = if @tools.has(@chosen.value) {
@@ -87,7 +90,10 @@ pub fn remove_examples() { change(shop => shop.remove_examples()) }
 
 pub fn backup() -> Text { json.encode(@saved.value) }
 
-pub fn restore(take backup: Shop) { change(shop => shop.replace_tools(backup)) }
+pub fn restore(take backup: Shop) {
+  change(shop => shop.replace_tools(backup))
+  @restores += 1
+}
 
 pub fn undo() {
   var shop = copy @saved.value
@@ -99,12 +105,13 @@ pub fn redo() {
   if @history.redo(edit shop) { go_to(shop) }
 }
 
-// Opens the tool that differs, so that nothing is undone out of sight.
+// Opens a tool that differs, unless one is open, so that nothing is undone out of sight.
 fn go_to(shop: Shop) {
-  changed = shop.tools.keys().first_where(id => shop.tools.get(id) != @tools.get(id))
+  differing = shop.tools.keys().filter(id => shop.tools.get(id) != @tools.get(id))
+  changed = differing.first_where(id => id == @open_id) else differing.first()
 
   // The slot's `set` would write over whatever another tab has saved.
   seen = copy @saved.value
-  @saved.change(latest => if latest == seen { latest = copy shop })
+  @saved.change(latest => if latest == seen { latest.go_back_to(shop) })
   if changed is some(id) { open(id) }
 }

@@ -2,7 +2,7 @@
 import random
 import test_tabs { BrowserTab, css, open_tab }
 import ./rules/logbook { Setup, Tool }
-import ./rules/samples { known_tool, with_setup }
+import ./rules/samples { job, known_tool, with_setup }
 import ./rules/shop
 import ./steps { add_tool, delete_tool, open_with, restore }
 
@@ -121,5 +121,29 @@ test "whatever another tab does to the rack, a tab keeps its tool, or says that 
       expect whereabouts(second)
         == [after, "“{before}” is gone, so this tab opened the first tool, “{after}”."]
     }
+  }
+}
+
+test "the tab that restores takes its next part from the backup, and Undo leaves it on its tool" {
+  set_time_limit(120s)
+  tab = open_with(tools_named(["Rougher", "Drill"]))
+  pick(tab, "Drill")
+  used = known_tool([job("Steel", 200, 5.0)])
+  restore(tab, ["Rougher", "Drill"].map(name => with_setup(used, Setup { name })))
+  expect tab.value("Minutes in the cut") == "5.00"
+  for (step, life_used) in [("Undo", "0%"), ("Redo", "25%")] {
+    tab.click(step)
+    expect whereabouts(tab) == ["Drill"] and tab.texts(css("#used")) == [life_used]
+  }
+}
+
+test "a backup that differs only in its order is restored and undone in every tab" {
+  set_time_limit(120s)
+  (first, second) = two_tabs()
+  restore(first, tools_named(["Drill", "Rougher"]))
+  for tab in [first, second] { expect rack(tab) == ["Drill", "Rougher"] }
+  first.click("Undo")
+  for tab in [first, second] {
+    expect rack(tab) == ["Rougher", "Drill"] and whereabouts(tab) == ["Drill"]
   }
 }

@@ -1,4 +1,5 @@
-// All that's saved: every tool, under an id that isn't used again unless Undo takes it back.
+// All that's saved: every tool, under an id that's never given to another. Tabs and their forms
+// know a tool by it.
 import json { Json }
 import ./example
 import ./logbook { Tool }
@@ -52,14 +53,43 @@ pub fn Shop.remove_examples(edit self) {
   @tools.retain((_, tool) => not tool.is_example)
 }
 
+pub fn Shop.ids_named(self, name: Str) -> List<Int> {
+  claim every id in result { @tools.get(id)?.setup.name == name }
+  claim every id, tool in @tools { tool.setup.name != name or result.has(id) }
+
+  @tools.keys().filter(id => @tools[id].setup.name == name)
+}
+
+// A restored tool is taken for the one that had its name, unless either log has several of those.
 pub fn Shop.replace_tools(edit self, backup: Shop) {
   claim identical(@tools.values(), backup.tools.values())
 
-  // A form that's open in another tab can't change a restored tool in place of the one it showed.
-  claim every id, _ in @tools { id > old @last_id }
+  // Neither a tab nor its open form comes to a tool of another name in place of the one it showed.
+  claim every id, tool in @tools {
+    id > old @last_id or old @tools.get(id)?.setup.name == tool.setup.name
+  }
 
+  before = copy self
   @tools.clear()
-  for _, tool in backup.tools { @add(tool) }
+  for _, tool in backup.tools {
+    // Each takes up an id in any case, so that restoring the same log is a change for Undo.
+    @last_id += 1
+    if before.ids_named(tool.setup.name) is [id]
+        and backup.ids_named(tool.setup.name).size == 1
+        and not @tools.has(id) {
+      @tools[id] = tool
+    } else {
+      @tools[@last_id] = tool
+    }
+  }
+}
+
+// For Undo and Redo. The ids that have been given out since stay used.
+pub fn Shop.go_back_to(edit self, other: Shop) {
+  claim identical(@tools, other.tools) and @last_id >= old @last_id
+
+  @last_id = max(@last_id, other.last_id)
+  @tools = other.tools
 }
 
 // Any JSON object would read as a shop with no tools, so that isn't taken for a backup.

@@ -72,3 +72,31 @@ test "a backup with a step that can't be is refused" {
   unsound = backup.replace(`"speed_step":10`, `"speed_step":` + each("0", "2.5", "101"))
   expect read_backup(backup) == shop and read_backup(unsound) is none
 }
+
+// With so few names, they often repeat.
+type Label = rougher | drill | tap
+
+fn shop_of(labels: [Label]) -> Shop {
+  var shop = Shop()
+  for label in labels { shop.add(Tool(Setup { name: label.name })) }
+  shop
+}
+
+test "a restored tool has an old one's id just if each is the only one of its name" (
+  had: List<Label>,
+  restored: List<Label>,
+) {
+  var shop = shop_of(had)
+  shop.replace_tools(shop_of(restored))
+  for i, label in had {
+    is_kept = had.count(it => it == label) == 1 and restored.count(it => it == label) == 1
+    expect shop.tools.has(i + 1) == is_kept
+    if shop.tools.get(i + 1) is some(tool) { expect tool.setup.name == label.name }
+  }
+}
+
+test "a tool that's added after an Undo doesn't take the id of the one that was undone" {
+  var shop = shop_of([:rougher, :drill])
+  shop.go_back_to(shop_of([:rougher]))
+  expect shop.add(known_tool()) == 3
+}

@@ -3,6 +3,7 @@
 import ../rules/evidence
 import ../rules/logbook { Tool }
 import ../rules/model
+import ../state
 import ./rack_label { Standing }
 import ./tool_page { ToolPage }
 
@@ -20,6 +21,6 @@ pub view Station(id: Int, tool: Tool, is_open: Bool, on.standing: Standing) {
   }
 
   if is_open {
-    <ToolPage id={id} tool={tool} model={@learned}/>
+    <ToolPage key={state.restores} id={id} tool={tool} model={@learned}/>
   }
 }
