@@ -8,6 +8,7 @@ import ./rules/logbook { Setup }
 import ./state
 import ./views/backup_dialog { BackupDialog }
 import ./views/help_dialog { HelpDialog }
+import ./views/move_notice { MoveNotice }
 import ./views/rack_label { RackLabel, Standing }
 import ./views/setup_dialog { SetupDialog }
 import ./views/station { Station }
@@ -62,6 +63,7 @@ view Page() {
       on.close={@is_adding = false}
     />
   }
+  <MoveNotice/>
   <dialog.ConfirmDialog/>
   <toasts.ToastList/>
   <tooltips.Tooltips/>

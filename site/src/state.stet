@@ -4,6 +4,7 @@ import router
 import storage
 import extra/undo
 import ./rules/logbook { Setup, Tool }
+import ./rules/place { Place, read_place }
 import ./rules/shop { Shop }
 
 const undo_steps = 100
@@ -21,18 +22,17 @@ live saved = storage.slot(
 )
 
 // Each tab has its own, since it may stand beside its own machine.
-live chosen = storage.slot("open tool", 0, area: :session, shows_notice: false)
+live chosen =
+  storage.slot("open tool", Place {}, from_text: read_place, area: :session, shows_notice: false)
 
 // How many backups this tab has restored. Each starts its page over.
 pub var restores = 0
 
 pub live tools = @saved.value.tools
 
-pub live open_id = if @tools.has(@chosen.value) {
-  some(@chosen.value)
-} else {
-  @tools.keys().first()
-}
+live here = @chosen.value.within(@saved.value)
+pub live open_id = @here.id
+pub live move = @here.move
 
 pub live is_unreadable = @saved.is_unreadable
 pub live is_unsaved = @saved.has_failed
@@ -51,13 +51,16 @@ fn first_shop() -> Shop {
   shop
 }
 
-pub fn open(id: Int) { @chosen.set(id) }
+pub fn open(id: Int) { @chosen.set(Place { id }.within(@saved.value)) }
+
+// Ends the notice of a move, once it's been seen, or if the person asked for it in this tab.
+pub fn settle() { @chosen.set(Place { ..@here, move: none }) }
 
 // A tool that opened for being first stays open, though another tab puts one before it.
 task keep_open {
-  restart on @open_id
+  restart on @here
 
-  if @open_id is some(id) and id != @chosen.value { open(id) }
+  if @here != @chosen.value { @chosen.set(@here) }
 }
 
 // Returns whether anything changed.
@@ -82,11 +85,17 @@ pub fn add_tool(setup: Setup) {
   if @tools.keys().last() is some(newest) { open(newest) }
 }
 
-pub fn delete_tool(id: Int) { change(shop => shop.delete(id)) }
+pub fn delete_tool(id: Int) {
+  change(shop => shop.delete(id))
+  settle()
+}
 
 pub fn add_examples() { change(shop => shop.add_examples()) }
 
-pub fn remove_examples() { change(shop => shop.remove_examples()) }
+pub fn remove_examples() {
+  change(shop => shop.remove_examples())
+  settle()
+}
 
 pub fn backup() -> Text { json.encode(@saved.value) }
 
@@ -113,5 +122,5 @@ fn go_to(shop: Shop) {
   // The slot's `set` would write over whatever another tab has saved.
   seen = copy @saved.value
   @saved.change(latest => if latest == seen { latest.go_back_to(shop) })
-  if changed is some(id) { open(id) }
+  if changed is some(id) { open(id) } else { settle() }
 }

@@ -1,6 +1,6 @@
 // What a restore, or a change in another tab, does to the tool that a tab is on.
 import random
-import test_tabs { BrowserTab, css, open_tab }
+import test_tabs { BrowserTab, css, open_tab, wait }
 import ./rules/logbook { Setup, Tool }
 import ./rules/samples { job, known_tool, with_setup }
 import ./rules/shop
@@ -146,4 +146,53 @@ test "a backup that differs only in its order is restored and undone in every ta
   for tab in [first, second] {
     expect rack(tab) == ["Rougher", "Drill"] and whereabouts(tab) == ["Drill"]
   }
+}
+
+test "a tab that was away is told too, and the notice stays until it's been seen" {
+  set_time_limit(120s)
+  (first, second) = two_tabs()
+  place = second.stored(:session, "open tool") else panic("it's on the drill")
+  delete_tool(first)
+
+  // This is the tab as the browser would bring it back, having heard nothing.
+  second.store(:session, "open tool", place)
+  for _ in 0..2 {
+    second.reload()
+    wait(10m)
+    expect whereabouts(second) == ["Rougher", drill_is_gone]
+  }
+
+  if each(true, false) { second.click("OK") } else { add_tool(second, "Tap") }
+  expect whereabouts(second).size == 1
+  second.reload()
+  expect whereabouts(second).size == 1
+}
+
+test "a tab doesn't pass in silence from one tool to another of the same name" {
+  set_time_limit(120s)
+  (first, second) = (open_with(tools_named(["Rougher", "Drill", "Drill"])), open_tab("/"))
+  for tab in [first, second] { tab.click(css(".rack [role=tab]:last-of-type")) }
+  if each(true, false) {
+    delete_tool(first)
+    expect whereabouts(second) == ["Rougher", drill_is_gone]
+  } else {
+    restore(first, tools_named(["Rougher", "Drill"]))
+    expect whereabouts(second) == [
+      "Drill",
+      "This tab opened the only tool that's now called “Drill”. Check that it's yours.",
+    ]
+  }
+}
+
+test "a tab says so when the last tool is gone" {
+  (first, second) = (open_with(tools_named(["Drill"])), open_tab("/"))
+  delete_tool(first)
+  expect whereabouts(second) == ["Know when to change the edge", "“Drill” is gone."]
+}
+
+test "a tab keeps the tool that an older page had open" {
+  tab = open_with(tools_named(["Rougher", "Drill"]))
+  tab.store(:session, "open tool", "2")
+  tab.reload()
+  expect whereabouts(tab) == ["Drill"]
 }

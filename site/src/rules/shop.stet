@@ -4,7 +4,7 @@ import json { Json }
 import ./example
 import ./logbook { Tool }
 
-pub type Shop { pub readonly tools: Map<Int, Tool> = Map(), last_id: Int = 0 }
+pub type Shop { pub readonly tools: Map<Int, Tool> = Map(), pub readonly last_id: Int = 0 }
   claim every id, _ in @tools { id <= @last_id }
 
 pub Shop is Json
