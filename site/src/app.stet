@@ -7,6 +7,7 @@ import widgets/tooltips
 import ./rules/logbook { Setup }
 import ./state
 import ./views/backup_dialog { BackupDialog }
+import ./views/edge_dialog { EdgeDialog }
 import ./views/help_dialog { HelpDialog }
 import ./views/move_notice { MoveNotice }
 import ./views/rack_label { RackLabel, Standing }
@@ -63,6 +64,7 @@ view Page() {
       on.close={@is_adding = false}
     />
   }
+  <EdgeDialog/>
   <MoveNotice/>
   <dialog.ConfirmDialog/>
   <toasts.ToastList/>

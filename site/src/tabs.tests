@@ -2,7 +2,7 @@
 import random
 import test_tabs { BrowserTab, css, open_tab, wait }
 import ./rules/logbook { Setup, Tool }
-import ./rules/samples { job, known_tool, with_setup }
+import ./rules/samples { edge, job, known_tool, tool_with, with_setup }
 import ./rules/shop
 import ./steps { add_tool, delete_tool, open_with, restore }
 
@@ -69,7 +69,7 @@ test "a tab whose tool is gone says so, and what was typed stays in sight and is
   expect whereabouts(second) == ["Rougher", drill_is_gone]
   second.click("Save edge")
   expect edge_counts(second) == [4] and second.value("Speed of job 1") == "210"
-  expect second.has_text(css("dialog form [role=alert]"), "“Drill” is gone")
+  expect second.has_text(css("dialog form [role=alert]"), "for “Drill”, which was deleted")
 }
 
 test "if several tools of the backup have its name, a tab opens the first tool and says so" {
@@ -195,4 +195,28 @@ test "a tab keeps the tool that an older page had open" {
   tab.store(:session, "open tool", "2")
   tab.reload()
   expect whereabouts(tab) == ["Drill"]
+}
+
+test "an edge that was typed for a tool that's been undone isn't saved on the next one added" {
+  set_time_limit(120s)
+  (first, second) = (open_with(tools_named(["Rougher"])), open_tab("/"))
+  add_tool(first, "Drill")
+  pick(second, "Drill")
+  type_edge(second)
+  first.click("Undo")
+  add_tool(first, "Tap")
+  second.click("Save edge")
+  expect edge_counts(second) == [4, 0] and second.value("Speed of job 1") == "210"
+}
+
+test "a correction doesn't replace an edge that a backup has changed" {
+  set_time_limit(120s)
+  (first, second) = two_tabs()
+  second.click("Correct edge 1")
+  second.type("Note", "Flank wear")
+  other = tool_with([edge(:worn, [job("Brass", 300, 9.0)])])
+  restore(first, [with_setup(other, Setup { name: "Drill" })])
+  restored = second.stored(:unsent, "shop")
+  second.click(each("Save edge", "Delete edge"))
+  expect second.stored(:unsent, "shop") == restored and second.value("Note") == "Flank wear"
 }

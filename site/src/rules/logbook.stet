@@ -271,6 +271,11 @@ pub fn Tool.convert(self, part: Job, speed: Speed) -> Job? {
 // Every job of this tool, oldest first.
 pub fn Tool.jobs(self) -> List<Job> { @finished.values().flat_map(edge => edge.jobs) + @current }
 
+// An order's material sets its spelling too, or its parts might be logged under another.
+pub fn Tool.materials(self) -> List<Name> {
+  materials_of(if @order is some(order) { @jobs() + [order.first] } else { @jobs() })
+}
+
 // Each material once, in the order that they were first cut.
 pub fn materials_of(jobs: [Job]) -> List<Name> {
   claim every material in result {

@@ -4,21 +4,38 @@ import router
 import widgets/dialog
 import widgets/toasts
 import ../rules/job_draft { JobDraft, jobs_of }
-import ../rules/logbook { Edge, Name, Setup }
+import ../rules/logbook { Edge, Name, Setup, Tool }
 import ../state
 import ./ending_fields { Ending, EndingFields }
 import ./material { MaterialField }
 
 const discard_question = "Discard what you've typed?"
 
-// `original` is the edge that's being corrected, with its number.
-pub view EdgeDialog(
-  id: Int,
-  setup: Setup,
-  materials: List<Name>,
-  original: (Int, Edge)?,
-  on.close,
-) {
+// `tool` is as it stood when the form opened, and `original` is the edge that's being corrected,
+// with its number.
+data Opening { id: Int, tool: Tool, original: (Int, Edge)? }
+
+var opening: Opening? = none
+
+pub fn open(id: Int, tool: Tool, original: (Int, Edge)? = none) {
+  @opening = Opening { id, tool, original }
+}
+
+// It's drawn outside the tool's page, so that what's typed stays in sight if the tool goes.
+pub view EdgeDialog() {
+  if @opening is some(opened) {
+    tool = state.tools.get(opened.id) else opened.tool
+    <EdgeForm
+      id={opened.id}
+      setup={tool.setup}
+      materials={tool.materials()}
+      original={opened.original}
+      on.close={@opening = none}
+    />
+  }
+}
+
+view EdgeForm(id: Int, setup: Setup, materials: List<Name>, original: (Int, Edge)?, on.close) {
   var drafts: List<JobDraft> = if original is some((_, edge)) {
     edge.jobs.map(JobDraft.of)
   } else {
@@ -64,8 +81,7 @@ pub view EdgeDialog(
     }
 
     if original is some(before) { return correct(before.0, before.1, edge) }
-    state.change_tool(id, tool => tool.add_edge(edge))
-    on.close()
+    if state.change_tool(id, tool => tool.add_edge(edge)) { on.close() }
   }
 
   // If the correction is refused, the form stays open with what was typed.
@@ -92,7 +108,12 @@ pub view EdgeDialog(
       if @is_incomplete {
         <p class="danger" role="alert">"Give each job a material, a speed and its minutes."</p>
       }
-      if original is some((number, seen)) and logged_edge(id, number) != seen {
+      if not state.tools.has(id) {
+        <p class="danger" role="alert">
+          "This edge was for “{setup.name}”, which was deleted or replaced in another tab, so this "
+          "form can't be saved."
+        </p>
+      } else if original is some((number, seen)) and logged_edge(id, number) != seen {
         <p class="danger" role="alert">
           "This edge was changed or deleted in another tab, so this form can't be saved. "
           "Cancel to see how it stands."

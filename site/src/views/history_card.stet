@@ -6,7 +6,7 @@ import time
 import extra/data_table
 import ../rules/logbook { Edge, Name, Outcome, Setup, Tool }
 import ../rules/model { Model }
-import ./edge_dialog { EdgeDialog }
+import ./edge_dialog
 import ./gauge { ShareBar, across }
 import ./material { MaterialName }
 import ./words
@@ -62,9 +62,6 @@ fn columns() -> List<data_table.Column> {
 }
 
 pub view HistoryCard(id: Int, tool: Tool, model: Model, materials: List<Name>) {
-  var is_adding = false
-  var correcting: (Int, Edge)? = none
-
   live rows = tool.finished.map((number, edge) => row_of(number, edge, model))
   live table =
     data_table.table(@rows, row => "{row.number}", columns(), default_sort: "-day,-number")
@@ -72,7 +69,9 @@ pub view HistoryCard(id: Int, tool: Tool, model: Model, materials: List<Name>) {
   <section class="card history" aria-labelledby="history-title">
     <header class="heading">
       <h2 id="history-title">"Finished edges"</h2>
-      <button on.click={@is_adding = true}><Icon name={icons.plus}/>"Add a past edge"</button>
+      <button on.click={edge_dialog.open(id, tool)}>
+        <Icon name={icons.plus}/>"Add a past edge"
+      </button>
     </header>
     if @rows.is_empty() {
       <p class="placeholder">
@@ -92,7 +91,7 @@ pub view HistoryCard(id: Int, tool: Tool, model: Model, materials: List<Name>) {
             else => <button
               class="ghost icon small"
               aria-label="Correct edge {row.number}"
-              on.click={@correcting = (row.number, edge)}
+              on.click={edge_dialog.open(id, tool, (row.number, edge))}
             >
               <Icon name={icons.pencil}/>
             </button>
@@ -101,15 +100,6 @@ pub view HistoryCard(id: Int, tool: Tool, model: Model, materials: List<Name>) {
       </data_table.DataTable>
     }
   </section>
-  if @is_adding or @correcting is not none {
-    <EdgeDialog
-      id={id}
-      setup={tool.setup}
-      materials={materials}
-      original={@correcting}
-      on.close={(@is_adding, @correcting) = (false, none)}
-    />
-  }
 }
 
 view EndingCell(edge: Edge, label: Str) {

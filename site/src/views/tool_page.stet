@@ -16,16 +16,8 @@ import ./words
 pub view ToolPage(id: Int, tool: Tool, model: Model) {
   var draft = JobDraft.following(model.sound_jobs(tool).last())
 
-  live jobs = tool.jobs()
-  live logged = materials_of(@jobs)
-
-  // An order's material sets its spelling too, or its parts might be logged under another.
-  live materials = if tool.order is some(order) {
-    materials_of(@jobs + [order.first])
-  } else {
-    @logged
-  }
-
+  live logged = materials_of(tool.jobs())
+  live materials = tool.materials()
   live part = @draft.part(@materials)
 
   fn plan(part: Job) {
