@@ -206,9 +206,11 @@
   margin: 0;
 }
 
+/* It goes under "Change after", which is toward the end of the row, or starts a phone's last. */
 .readout .record {
   flex-basis: 100%;
   margin: 0;
+  text-align: end;
 }
 
 .readout dt {
@@ -225,4 +227,5 @@
 
 @media (max-width: 40rem) {
   .plot text { font-size: 15px }
+  .readout .record { text-align: start }
 }

@@ -20,8 +20,8 @@ pub view HelpDialog(on.close) {
         <dd>
           "It got through the earlier ones, so their order matters. If the last job ran longer on "
           "some edges than on others, that shows that edges differ, and not that the job is gentle. "
-          "If you always cut the same batch first, the split of the wear is a guess until some "
-          "edges cut just one of the jobs."
+          "If you always cut the same batch first, or end each part with a finishing pass, the "
+          "split of the wear is a guess, and may promise far more than any edge has done."
         </dd>
         <dt>"Each ending means something different"</dt>
         <dd>
@@ -40,6 +40,13 @@ pub view HelpDialog(on.close) {
         <dd>
           "No two edges are alike, and a short log is unsure, so the limit comes before 100%. "
           "Settings says how many edges you can afford to have wear out sooner."
+        </dd>
+        <dt>"It says when your edges don't bear it out"</dt>
+        <dd>
+          "“No edge has cut this much” compares speeds both by the curve and by the handbook's n, and "
+          "shows if the advice passes every counted edge either way. “3 of 10 edges wore out sooner” "
+          "goes by the edges that cut only this material at this speed, and shows if two or more fell "
+          "short, and that's over twice the share in Settings. Neither changes a figure."
         </dd>
         <dt>"Advice stays where you've been"</dt>
         <dd>

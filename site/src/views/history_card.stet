@@ -91,7 +91,7 @@ pub view HistoryCard(id: Int, tool: Tool, model: Model, materials: List<Name>) {
             else => <button
               class="ghost icon small"
               aria-label="Correct edge {row.number}"
-              on.click={edge_dialog.open(id, tool, (row.number, edge))}
+              on.click={edge_dialog.open(id, tool, (row.number, copy edge))}
             >
               <Icon name={icons.pencil}/>
             </button>
