@@ -1,5 +1,7 @@
 # Reviews
 
+Each review tells of the code as it was then. Since these two, their three bugs and cases 1, 3 and 12 have been dealt with: advice that edges don't bear out now has a warning, though its figures are the same. README.md gives the other cases as limits.
+
 ## 2027-01-09, at c7f5bf6
 
 One bug was found, in the estimates. None was found in round speeds, orders, saving or backups.
