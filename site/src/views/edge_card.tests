@@ -1,5 +1,5 @@
 import test_tabs { css, open_tab }
-import ../rules/samples { job, known_tool }
+import ../rules/samples { job, known_tool, plain_six, shop_tool, steel_parts }
 import ../steps { change_edge, log_job, open_with }
 
 with test_tabs
@@ -72,6 +72,12 @@ test "an edge isn't changed until its ending is chosen, and Undo puts it back" {
   expect tab.count(css(".jobs li")) == 0
   tab.click("Undo")
   expect tab.texts(css(".jobs .share")) == ["25%"]
+}
+
+test "Change edge adds up what the edge has cut" {
+  tab = open_with([shop_tool(plain_six(), [steel_parts(6), job("Brass", 400, 1.0)])])
+  tab.click("Change edge")
+  expect tab.has_text(css("dialog form"), "It cut for 13 min in 2 jobs.")
 }
 
 test "two tabs that change the same edge don't file the next one too" {

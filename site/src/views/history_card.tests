@@ -1,6 +1,6 @@
 import test_tabs { BrowserTab, css, open_tab, wait }
 import ../rules/logbook { Edge }
-import ../rules/samples { edge, job, known_tool, tool_with }
+import ../rules/samples { edge, job, known_tool, plain_six, shop_tool, tool_with }
 import ../steps { change_edge, open_with }
 
 with test_tabs
@@ -70,6 +70,25 @@ test "calling a worn edge a collision takes it out of what's learned, as deletin
   }
 
   expect tab.texts(css("#used")) == ["50%"] and tab.attribute("Speed to read off", "max") == "250"
+}
+
+test "a good edge in a material with no curve has no share, and deleting it says so" {
+  tab = open_with([shop_tool(plain_six() + [edge(:still_good, [job("Brass", 400, 30.0)])])])
+  expect tab.texts(css(".history .figure"))[0] == "Unknown"
+  tab.click("Correct edge 7")
+  tab.click("Delete edge")
+  expect tab.is_visible("Deleted edge 7. Undo brings it back.")
+  expect tab.count(css("dialog form")) == 0 and tab.count(css(".history .figure")) == 6
+}
+
+test "a correction whose material is only a space stays open, and says what's missing" {
+  tab = open_with([shop_tool(plain_six())])
+  tab.click("Correct edge 6")
+  tab.type("Material of job 1", " ")
+  tab.click("Save edge")
+  expect tab.texts(css("dialog form [role=alert]"))
+    == ["Give each job a material, a speed and its minutes."]
+  expect tab.is_disabled("Undo")
 }
 
 test "a correction that's canceled changes nothing" {

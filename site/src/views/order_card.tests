@@ -52,6 +52,16 @@ test "parts past the total all go on the edge, and a done order makes way for th
   expect made(tab) == ["0 of 9 made"]
 }
 
+test "a done order is cleared and not canceled, and its parts stay on the edge" {
+  tab = open_with([shop_tool(plain_six())])
+  plan_order(tab, "1")
+  expect tab.is_visible("Cancel order") and not tab.is_visible("Clear order")
+  tab.click(css("#log"))
+  expect made(tab) == ["1 of 1 made"] and not tab.is_visible("Cancel order")
+  tab.click("Clear order")
+  expect made(tab) == [] and tab.texts(css("#used")) == ["6%"]
+}
+
 test "either number can be corrected, so long as no more are made than ordered" {
   tab = open_forty()
   tab.click("Correct the order")

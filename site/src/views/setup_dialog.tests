@@ -1,7 +1,7 @@
 import test_tabs { css }
 import ../rules/logbook { Order }
 import ../rules/samples {
-  job, known_tool, shop_tool, steel_parts, twelve, with_order, with_setup, with_step,
+  job, known_tool, plain_six, shop_tool, steel_parts, twelve, with_order, with_setup, with_step,
 }
 import ../steps { add_tool, open_with, saved_step, set_step }
 
@@ -49,6 +49,18 @@ test "a step changes no estimate, verdict or plan, and moves neither the part no
   set_step(tab, each("10", "100"))
   expect tab.has_text(css(".cost h3"), "in steps of")
   expect before.size >= 9 and tab.texts(figures) == before and tab.value("Speed, m/min") == "223"
+}
+
+test "changing the unit changes only the label, and the form says so" {
+  tab = open_with([shop_tool(plain_six())])
+  warning = "Only the label changes. Logged speeds aren't converted."
+  tab.click("Settings")
+  expect not tab.is_visible(warning)
+  tab.type("Speeds are in", "ft/min")
+  expect tab.is_visible(warning)
+  tab.click("Save tool")
+  expect tab.texts(css(".cost h3")) == ["Cheapest at 200 ft/min"]
+  expect tab.has_text(css(".verdict p"), "This edge is good for 13 such parts.")
 }
 
 test "the help covers the step" {

@@ -1,6 +1,8 @@
 import test_tabs { BrowserTab, css }
 import ../rules/logbook { Amount, Caution, Setup }
-import ../rules/samples { edge, job, known_tool, shop_tool, twelve, with_setup, with_step }
+import ../rules/samples {
+  edge, job, known_tool, plain_six, shop_tool, twelve, with_setup, with_step,
+}
 import ../steps { open_with, plan_part, set_step }
 
 with test_tabs
@@ -180,6 +182,15 @@ test "what the tool is made of sets the curve until there are two speeds" {
   tab.type("Made of", "High-speed steel")
   tab.click("Save tool")
   expect tab.texts(css(".life h3")) == ["10% faster costs 53% of the life"]
+}
+
+test "a ceramic tool starts from an n of a half" {
+  tab = open_with([shop_tool(plain_six())])
+  tab.click("Settings")
+  tab.type("Made of", "Ceramic or CBN")
+  tab.click("Save tool")
+  expect tab.texts(css(".life h3")) == ["10% faster costs 17% of the life"]
+  expect tab.has_text(css(".life p"), "Taylor's n is 0.50,")
 }
 
 // The spread for steel at 200 is 0.193, so an edge is changed after 13.5 or 17.6 of its 20 minutes.

@@ -86,6 +86,26 @@ test "it names the material that hides how worn the edge is" {
   expect said(tab)[1] == "This edge has cut Brass, where no edge has worn out yet. Check it by eye."
 }
 
+test "a tiny part's share and cost don't round to nothing, and its count stops at 999" {
+  tab = open_with([shop_tool(plain_six())])
+  plan_part(tab, "4140", "200", "0.01")
+  expect tab.texts(css(".figures dd"))[1] == "+<1%" and tab.texts(css(".readout dd"))[3] == "$0.015"
+  expect said(tab)[1].starts_with("This edge is good for at least 999 such parts.")
+}
+
+test "the chance is a least value if the edge has cut a material with no curve" {
+  tab = open_with([shop_tool(plain_six(), [steel_parts(14), job("Brass", 400, 1.0)])])
+  plan_part(tab, "4140", "200", "2")
+  expect tab.texts(css("#used")) == ["≥88%"] and said(tab)[0] == "Change the edge first"
+  expect said(tab)[1].contains("At least 33 edges in 100")
+}
+
+test "an edge that's far past its life gets no exact figures" {
+  tab = open_with([shop_tool(plain_six(), [steel_parts(200)])])
+  expect tab.texts(css("#used")) == [">999%"]
+  expect said(tab)[1].ends_with("Nearly every edge would be worn out by the end of this one.")
+}
+
 test "it owns up when a material has only been seen in one mix" {
   mixed = edge(:worn, [job("Steel", 200, 10.0), job("Iron", 100, 10.0)])
   expect said(open_with([tool_with([mixed])])).last()
