@@ -2,7 +2,8 @@
 import ./career { Career, Reading, read_edges }
 import ./evidence { Trial }
 import ./fitting { Fit }
-import ./logbook { Caution, Edge, Grade, Job, Name, Tool }
+import ./life { Life }
+import ./logbook { Caution, Edge, Grade, Job, Name }
 import ./rivals { rivals_of }
 import ./taylor { Cut }
 import ./wear { Wear }
@@ -261,16 +262,6 @@ pub fn Model.counts(self, edge: Edge) -> Bool {
   edge.outcome != :collision and not @broke_early(edge)
 }
 
-// The jobs that a next part may be modeled on, oldest first. A collision or an early break cuts a
-// job short, and may have come of its speed.
-pub fn Model.sound_jobs(self, tool: Tool) -> List<Job> {
-  tool.finished.values().filter(edge => @counts(edge)).flat_map(edge => edge.jobs) + tool.current
-}
-
-pub fn Model.last_sound_job(self, tool: Tool, material: Str) -> Job? {
-  @sound_jobs(tool).last_where(job => job.material == material)
-}
-
 // Of the finished edges that cut a material and didn't collide, how many broke early.
 pub data BreakCount { early: Int, all: Int }
 
@@ -324,19 +315,9 @@ fn Model.wear_of(self, cuts: [Cut]) -> Wear {
   }
 }
 
-// Minutes at one speed in one material. Half of all edges outlast `typical`.
-pub type Life { pub readonly typical: F64, minute: Wear, caution: Caution }
-
 pub fn Model.life(self, material: Str, speed: Int, caution: Caution) -> Life? {
-  minute = @wear_of([try cut_of(@learned, material, speed, 1.0)])
-  Life { typical: 1.0 / minute.share, minute, caution }
+  Life(@wear_of([try cut_of(@learned, material, speed, 1.0)]), caution)
 }
-
-// When the page says to change an edge.
-pub fn Life.usable(self) -> F64 { @typical * @minute.limit(@caution) }
-
-// As few edges pass this as fall short of the usable life.
-pub fn Life.lucky(self) -> F64 { @typical * @minute.share_at(@caution.deviations) }
 
 // The n of Taylor's equation, V·Tⁿ = C.
 pub fn Model.exponent(self, material: Str) -> F64? {

@@ -2,8 +2,9 @@
 // again each time whether there is one.
 import ./economy { Cost }
 import ./evidence { SpeedRange }
+import ./life { Life }
 import ./logbook { Job, Setup, Speed }
-import ./model { Life, Model }
+import ./model { Model }
 
 // `part` is the one that's costed, and says which material this is. There's no `cheapest` if the
 // range has no round speed.

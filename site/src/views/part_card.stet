@@ -3,6 +3,7 @@ import widgets/toasts
 import ../rules/job_draft { JobDraft }
 import ../rules/logbook { Job, Name, Speed, Tool }
 import ../rules/model { Model }
+import ../rules/starting_job { starting_job_in }
 import ../state
 import ./material { MaterialField }
 import ./verdict { VerdictBox }
@@ -58,7 +59,7 @@ pub view PartCard(id: Int, tool: Tool, model: Model, materials: List<Name>, edit
 
 view PartFields(edit draft: JobDraft, tool: Tool, model: Model, materials: List<Name>) {
   fn recall(material: Str) {
-    if model.last_sound_job(tool, material) is some(last) { @draft = JobDraft.following(last) }
+    if starting_job_in(model, tool, material) is some(last) { @draft = JobDraft.following(last) }
   }
 
   // Someone who presses Enter here is asking about the part, and may not have cut it.

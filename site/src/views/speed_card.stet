@@ -2,6 +2,7 @@
 import widgets/tabs
 import ../rules/logbook { Job, Name, Speed, Tool }
 import ../rules/model { Model }
+import ../rules/starting_job { starting_job_in }
 import ../rules/study { Study }
 import ./cost_chart { CostChart }
 import ./life_chart { LifeChart }
@@ -20,7 +21,7 @@ pub view SpeedCard(tool: Tool, model: Model, materials: List<Name>, next: Job?, 
   live part = if @shown == @next_material {
     next
   } else {
-    model.last_sound_job(tool, @shown else "")
+    starting_job_in(model, tool, @shown else "")
   }
 
   live study = if @part is some(costed) { Study.of(model, tool.setup, costed) } else { none }

@@ -4,6 +4,7 @@ import widgets/dialog
 import ../rules/job_draft { JobDraft }
 import ../rules/logbook { Job, Setup, Tool, as_float, materials_of }
 import ../rules/model { Model }
+import ../rules/starting_job { starting_job }
 import ../state
 import ./edge_card { EdgeCard }
 import ./history_card { HistoryCard }
@@ -14,7 +15,7 @@ import ./speed_card { SpeedCard }
 import ./words
 
 pub view ToolPage(id: Int, tool: Tool, model: Model) {
-  var draft = JobDraft.following(model.sound_jobs(tool).last())
+  var draft = JobDraft.following(starting_job(model, tool))
 
   live logged = materials_of(tool.jobs())
   live materials = tool.materials()
