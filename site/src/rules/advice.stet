@@ -5,7 +5,6 @@
 import ./evidence { tried_speeds, was_tried }
 import ./logbook { Caution, Job, Speed, SpeedStep }
 import ./model { Model }
-import ./shortfall { Shortfall, time_on }
 import ./wear { Wear }
 
 pub const most_parts_counted = 999
@@ -35,7 +34,7 @@ pub fn Outlook.chance_worn(self) -> F64 { @wear.chance_worn() }
 pub type Adviser {
   pub readonly model: read Model,
   pub readonly jobs: [Job],
-  caution: Caution,
+  pub readonly caution: Caution,
   used: Wear,
 }
   // `used` is only kept to save working it out for each part.
@@ -99,24 +98,6 @@ pub fn Adviser.verdict(self, part: Job) -> Verdict {
   if not @model.knows(part.material) { return :unknown_material }
   if not @knows_history() { return :unknown_history }
   if @has_tried(part) { :run } else { :untried_speed }
-}
-
-// If a part has the go-ahead, and this many of it would take the edge further in its material than
-// any other has gone, returns the most that one has cut, in minutes at the part's speed.
-pub fn Adviser.record_passed_by(self, part: Job, count: Int = 1) -> F64? {
-  claim result is none or @verdict(part) == :run
-
-  if @verdict(part) != :run { return none }
-  @model.record_passed_by(@jobs + List.filled(count, part), part.material, part.speed)
-}
-
-// If a part has the go-ahead, but too many counted edges wore out sooner on the same work, says how
-// many.
-pub fn Adviser.shortfall(self, part: Job) -> Shortfall? {
-  claim result is none or @verdict(part) == :run
-
-  if @verdict(part) != :run { return none }
-  Shortfall.among(@model.trials, part, time_on(part, @jobs + [part]), @caution)
 }
 
 // Whether the edge would still be within its limit after this many more of a part.

@@ -103,25 +103,6 @@ pub fn Model.counts(self, edge: Edge) -> Bool {
   edge.outcome != :collision and not @broke_early(edge)
 }
 
-// Of the finished edges that cut a material and didn't collide, how many broke early.
-pub data BreakCount { early: Int, all: Int }
-
-pub fn Model.breaks_in(self, material: Str) -> BreakCount {
-  early = @early_breaks.count(trial => trial.cuts(material))
-  BreakCount { early, all: early + @trials.count(trial => trial.cuts(material)) }
-}
-
-// Returns the record, in minutes at this speed, if these jobs pass it.
-pub fn Model.record_passed_by(self, jobs: [Job], material: Str, speed: Int) -> F64? {
-  if @record.is_passed_by(jobs, material) { @record.minutes_at(material, speed) } else { none }
-}
-
-// The same for a fresh edge that cuts for this long.
-pub fn Model.record_passed_in(self, minutes: F64, material: Str, speed: Int) -> F64? {
-  most = try @record.minutes_at(material, speed)
-  if record.is_more(minutes, most) { most } else { none }
-}
-
 // Adds up the jobs' shares of a typical edge's life, apart from those in unknown materials.
 pub fn Model.share_of(self, jobs: [Job]) -> F64 {
   taylor.share_of(@fit.curves, cuts_of(@learned, jobs))

@@ -3,17 +3,14 @@ import ./advice { Adviser }
 import ./logbook { Job, Order, Setup, as_float }
 import ./model { Model }
 import ./quote { Quote }
-import ./shortfall { Shortfall, time_on }
+import ./warnings { Warnings, work_of }
 
 // The edge in the machine makes `on_this_edge` parts, which is 0 if it has to be changed first.
-// `record` is the most of the material that any edge has cut, if one in the plan would cut more.
-// `shortfall` goes by the edge in the plan that would cut the most of the part's work.
 pub type Plan {
   pub readonly order: Order,
   pub readonly quote: Quote,
   pub readonly on_this_edge: Size,
-  pub readonly record: F64?,
-  pub readonly shortfall: Shortfall?,
+  pub readonly warnings: Warnings,
 }
   claim @on_this_edge <= @order.left()
 
@@ -50,22 +47,9 @@ pub fn Plan.of(model: Model, setup: Setup, jobs: [Job], order: Order) -> Plan? {
 
   // No fresh edge cuts more than the first of them.
   on_next_edge = min(quote.per_edge, order.left() - on_this_edge)
-  (this_edge, next_edge) = (work_of(jobs, part, on_this_edge), work_of([], part, on_next_edge))
-  record = model.record_passed_by(this_edge, part.material, part.speed)
-    else model.record_passed_by(next_edge, part.material, part.speed)
-  longest = max(time_on(part, this_edge), time_on(part, next_edge))
-  Plan {
-    order,
-    quote,
-    on_this_edge,
-    record,
-    shortfall: Shortfall.among(model.trials, part, longest, setup.caution),
-  }
-}
-
-// All that an edge will have cut. One that makes no part isn't in the plan, whatever it has done.
-fn work_of(jobs: [Job], part: Job, count: Int) -> List<Job> {
-  if count == 0 { [] } else { jobs + [Job { ..part, parts: count }] }
+  edges = [work_of(jobs, part, on_this_edge), work_of([], part, on_next_edge)]
+  warnings = Warnings.for_work(model, setup.caution, part, edges)
+  Plan { order, quote, on_this_edge, warnings }
 }
 
 // The number, in the whole order, of the part that comes just before a change. The first is 0.

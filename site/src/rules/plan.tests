@@ -71,13 +71,13 @@ test "an edge may make more than 999 parts, and its cost is shared among more th
 test "it says if any of its edges would cut more of the material than any has" {
   part = stainless_parts(1)
   forty = plan_of(hopeful_log(), Order(part, 40))
-  expect changes(forty) == [30] and forty.record.map(most => most.round_to(2)) == 16.5
-  expect plan_of(hopeful_log(), Order(part, 11)).record is none
-  expect plan_of(hopeful_log(), Order(part, 11), [part]).record is not none
+  expect changes(forty) == [30] and forty.warnings.record?.most.round_to(2) == 16.5
+  expect plan_of(hopeful_log(), Order(part, 11)).warnings.record is none
+  expect plan_of(hopeful_log(), Order(part, 11), [part]).warnings.record is not none
 
   // What a spent edge has already cut is no part of the plan, but what the next one will cut is.
-  expect plan_of(hopeful_log(), Order(part, 11), [stainless_parts(90)]).record is none
-  expect plan_of(hopeful_log(), Order(part, 12), [stainless_parts(90)]).record is not none
+  expect plan_of(hopeful_log(), Order(part, 11), [stainless_parts(90)]).warnings.record is none
+  expect plan_of(hopeful_log(), Order(part, 12), [stainless_parts(90)]).warnings.record is not none
 }
 
 // This goes a part at a time, and asks for the verdict on each, as a machinist without a plan
@@ -110,9 +110,12 @@ test "a plan changes edges just where following the verdict would" (
 
     adviser = Adviser(learned, jobs, caution)
     expect adviser.verdict(part) == :run
-    if adviser.record_passed_by(part) is not none { passes_record = true }
+    if Warnings.for_verdict(adviser, part).record is some(line) and line.parts is none {
+      passes_record = true
+    }
+
     jobs.push(part)
   }
 
-  expect changes(plan) == needed and (plan.record is not none) == passes_record
+  expect changes(plan) == needed and (plan.warnings.record is not none) == passes_record
 }

@@ -43,11 +43,6 @@ pub fn Study.life(self, speed: Int) -> Life {
   @model.life(@part.material, speed, @setup.caution) else panic("a study has a curve")
 }
 
-// If an edge would pass the record before it's time to change it, returns the record.
-pub fn Study.record_passed_at(self, speed: Int) -> F64? {
-  @model.record_passed_in(@life(speed).usable(), @part.material, speed)
-}
-
 pub fn Study.cost(self, speed: Int) -> Cost {
   economy.cost_at(@model, @setup, @part, speed) else panic("a study has a curve")
 }

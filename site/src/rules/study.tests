@@ -6,6 +6,7 @@ import ./samples {
   Sketch, edge, edges_of, job, known_tool, part_by_part, plain_six, seven, singly, steel_parts,
   titanium,
 }
+import ./warnings { Warnings }
 
 test "whatever the log, advice keeps to its speeds and stops short of a typical life" (
   sketches: List<(Outcome, Sketch, Sketch?)>,
@@ -155,11 +156,12 @@ test "a go-ahead gives the most that a counted edge has cut, just when it would 
     adviser = Adviser(learned, jobs[..done], :roughing)
     exponents = [learned.exponent(part.material) else panic("it has no curve"), 0.25]
     passes = exponents.any(n => got_furthest_by(n, edge(:still_good, jobs[..done + 1]), counted))
-    found = adviser.record_passed_by(part)
-    expect (found is not none) == (passes and adviser.verdict(part) == :run)
+    found = Warnings.for_verdict(adviser, part).record
+    expect (found is some(line) and line.parts is none)
+      == (passes and adviser.verdict(part) == :run)
 
     // As a cut at the part's speed, it's just as much as the furthest edge's, by the lesser figure.
-    minutes = found else continue
+    minutes = found?.most else continue
     one_minute = edge(:worn, [job(part.material, part.speed, 1.0)])
     figures = exponents.map(n => {
       most = counted.map(it => minutes_at_100(n, it, part.material)).max() else 0.0
@@ -174,8 +176,9 @@ test "an early break is never the most that an edge has cut" {
   // It got further in titanium than any other, but broke in steel.
   chipped = edge(:broke, [titanium(3.0), steel_parts(1)])
   learned = model.learn(evidence.trials_of(seven() + [chipped]), :carbide)
-  most = Adviser(learned, [], :general).record_passed_by(titanium(2.0)) else 0.0
-  expect learned.broke_early(chipped) and is_same_figure(most, 0.5)
+  line = Warnings.for_verdict(Adviser(learned, [], :general), titanium(2.0)).record
+    else panic("it passes the record")
+  expect learned.broke_early(chipped) and line.parts is none and is_same_figure(line.most, 0.5)
 }
 
 test "parts that are logged one at a time give the same advice as a batch" (

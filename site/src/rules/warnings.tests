@@ -44,6 +44,12 @@ fn most_converted(edges: [Edge], part: Job, exponent: F64) -> F64 {
   edges.map(it => converted(it.jobs, part, exponent)).max() else panic("there are edges")
 }
 
+// Whether some jobs and so many of a part come to more than each of the edges, by either exponent.
+fn passes_all(edges: [Edge], exponents: [F64], jobs: [Job], part: Job, count: Int) -> Bool {
+  work = jobs + List.filled(count, part)
+  exponents.any(it => converted(work, part, it) > 1.000000001 * most_converted(edges, part, it))
+}
+
 test "a go-ahead has the line just if it passes every counted edge, by the curve or the handbook" (
   seed: Int,
   grade: Grade,
@@ -60,19 +66,24 @@ test "a go-ahead has the line just if it passes every counted edge, by the curve
     jobs = List.filled(rng.below(2), random_job(edit rng, 3.0))
     adviser = Adviser(learned, jobs, :roughing)
     for count in [1, 2 + rng.below(10)] {
-      work = jobs + [Job { ..part, parts: count }]
-      passes = exponents.any(
-        it => converted(work, part, it) > 1.000000001 * most_converted(counted, part, it)
-      )
-
-      line = adviser.record_passed_by(part, count)
-      expect (line is not none) == (passes and adviser.verdict(part) == :run)
-      if line is some(minutes) { expect minutes.is_near(most, 1e-9 * most) }
+      line = Warnings.for_work(learned, :roughing, part, [work_of(jobs, part, count)]).record
+      expect (line is not none) == passes_all(counted, exponents, jobs, part, count)
+      if line is some(found) { expect found.most.is_near(most, 1e-9 * most) }
     }
+
+    // The verdict tells of the next part if that passes it, and else of those that the edge is good
+    // for.
+    (said, good_for) = (Warnings.for_verdict(adviser, part).record, adviser.parts_left(part))
+    passing = [1, good_for].first_where(count => {
+      adviser.verdict(part) == :run and passes_all(counted, exponents, jobs, part, count)
+    })
+
+    expect said.map(it => it.parts else 1) == passing
+    if said is some(found) { expect found.most.is_near(most, 1e-9 * most) }
 
     // So has “Change after”.
     charted = Study.of(learned, job_shop(), part) else panic("it has a curve")
-    beside = charted.record_passed_at(part.speed)
+    beside = Warnings.for_change_after(charted, part.speed).record?.most
     expect (beside is not none) == (charted.life(part.speed).usable() > most)
     if beside is some(minutes) { expect minutes.is_near(most, 1e-9 * most) }
   }
@@ -84,7 +95,7 @@ test "work that a counted edge got through never has the line" (seed: Int, grade
   learned = model_of(edges, grade)
   for done in edges.filter(it => learned.counts(it)) {
     for last in done.jobs {
-      expect learned.record_passed_by(done.jobs, last.material, last.speed) is none
+      expect Warnings.for_work(learned, :general, last, [done.jobs]).record is none
     }
   }
 }
@@ -145,11 +156,11 @@ test "the verdict and the plan count the edges that fell short as the model does
   var longest = 0.0
   for _ in 0..order.total {
     if Adviser(learned, jobs, caution).verdict(order.part()) != :run {
-      expect Adviser(learned, jobs, caution).shortfall(order.part()) is none
+      expect Warnings.for_verdict(Adviser(learned, jobs, caution), order.part()).shortfall is none
       jobs.clear()
     }
 
-    said = Adviser(learned, jobs, caution).shortfall(order.part())
+    said = Warnings.for_verdict(Adviser(learned, jobs, caution), order.part()).shortfall
     jobs.push(order.part())
     minutes = jobs.filter(it => it.material == "Casting" and it.speed == 150).sum(Job.total_minutes)
     expect said.map(it => (it.short, it.all))
@@ -157,6 +168,6 @@ test "the verdict and the plan count the edges that fell short as the model does
     longest = max(longest, minutes)
   }
 
-  expect plan.shortfall.map(it => (it.short, it.all))
+  expect plan.warnings.shortfall.map(it => (it.short, it.all))
     == fell_short(edges, learned, longest, caution.percent)
 }

@@ -4,7 +4,9 @@ import ../rules/advice { Adviser }
 import ../rules/logbook { Order, Setup, Tool }
 import ../rules/model { Model }
 import ../rules/plan { Plan }
-import ./verdict { BreaksNote, RecordNote, ShortfallNote }
+import ../rules/warnings { Warnings }
+import ./verdict
+import ./warning_notes { WarningNotes }
 import ./words
 
 const most_changes_listed = 5
@@ -16,17 +18,14 @@ pub view OrderPlan(tool: Tool, model: Model, order: Order) {
       <h3>{schedule(plan)}</h3>
       if plan.on_this_edge == 0 { <p class="why">{why_change_first(tool, model, order)}</p> }
       <Figures plan={plan} setup={tool.setup}/>
-      if plan.record is some(most) {
-        <RecordNote material={order.first.material} most={most}/>
-      }
-      if plan.shortfall is some(found) { <ShortfallNote found={found}/> }
+      <WarningNotes warnings={plan.warnings}/>
     } else {
       fresh = Adviser(model, [], tool.setup.caution)
       said = fresh.verdict(order.part())
       <h3 class="no-plan">"No plan: {verdict.headline(said)}"</h3>
       <p class="why">{verdict.reason(said, fresh, tool, order.part())}</p>
+      <WarningNotes warnings={Warnings.for_material(model, order.first.material)}/>
     }
-    <BreaksNote model={model} material={order.first.material}/>
   </div>
 }
 

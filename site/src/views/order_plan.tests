@@ -120,3 +120,11 @@ test "it has the note on early breaks" {
   expect tab.texts(css(".plan .breaks"))
     == ["1 of 13 edges in 4140 broke early. That risk isn't in these figures."]
 }
+
+test "so has an order with no plan" {
+  tab = open_order(twelve() + [broke_after(0.1, speed: 400)], job("4140", 200, 30.0), 40)
+  expect tab.texts(css(".plan :is(h3, .breaks)")) == [
+    "No plan: Too much for one edge",
+    "1 of 13 edges in 4140 broke early. That risk isn't in these figures.",
+  ]
+}

@@ -4,10 +4,11 @@ import ../rules/logbook { Job, Name, Speed, Tool }
 import ../rules/model { Model }
 import ../rules/starting_job { starting_job_in }
 import ../rules/study { Study }
+import ../rules/warnings { Warnings }
 import ./cost_chart { CostChart }
 import ./life_chart { LifeChart }
 import ./material { MaterialName, color_of }
-import ./verdict { RecordNote }
+import ./warning_notes { WarningNotes }
 import ./words
 
 // It follows the next part's material, until another is picked here.
@@ -94,8 +95,6 @@ view Charts(study: Study, on.use: Job) {
         <dt>"Cost of a part"</dt><dd>{words.money(study.cost(@probe).total(), study.setup)}</dd>
       </div>
     </dl>
-    if study.record_passed_at(@probe) is some(most) {
-      <RecordNote material={study.part.material} most={most}/>
-    }
+    <WarningNotes warnings={Warnings.for_change_after(study, @probe)}/>
   </div>
 }

@@ -4,11 +4,9 @@ import ../rules/advice { Adviser, Verdict }
 import ../rules/evidence
 import ../rules/logbook { Job, Tool }
 import ../rules/model { Model }
-import ../rules/shortfall { Shortfall }
+import ../rules/warnings { Warnings }
+import ./warning_notes { WarningNotes }
 import ./words
-
-// Past this spread, an edge's life isn't known to within about a factor of two.
-const thin_spread = 0.5
 
 type Tone = go | stop | unsure
 
@@ -41,53 +39,13 @@ pub view VerdictBox(tool: Tool, model: Model, part: Job, on.slow_down: Job) {
       {headline(verdict)}
     </h3>
     <p>{reason(verdict, adviser, tool, part)}</p>
-    if adviser.record_passed_by(part) is some(most) {
-      <RecordNote material={part.material} most={most}/>
-    } else if verdict == :run {
-      good_for = adviser.parts_left(part)
-      if adviser.record_passed_by(part, good_for) is some(most) {
-        <RecordNote material={part.material} most={most} parts={good_for}/>
-      }
-    }
-    if adviser.shortfall(part) is some(found) { <ShortfallNote found={found}/> }
-    if model.knows(part.material) and adviser.outlook([part]).wear.spread() > thin_spread {
-      <p class="thin">"The log says little about this work so far, so the limit is cautious."</p>
-    }
-    <BreaksNote model={model} material={part.material}/>
+    <WarningNotes warnings={Warnings.for_verdict(adviser, part)}/>
     if verdict != :run and adviser.slowed_to_finish(part, tool.setup.speed_step) is some(slowed) {
       <button type="button" class="small" on.click={on.slow_down(slowed)}>
         "Or slow to {words.speed(slowed.speed, tool.setup)} to finish it"
       </button>
     }
   </div>
-}
-
-// `parts` are those that the edge is good for, if it takes more than the next to pass the record.
-pub view RecordNote(material: Str, most: F64, parts: Int? = none) {
-  amount = if parts is some(count) {
-    "as much {material} as those {count} parts"
-  } else {
-    "this much {material}"
-  }
-
-  <p class="record">
-    "No edge has cut {amount}. The most was {words.minutes(most)} at this speed."
-  </p>
-}
-
-pub view ShortfallNote(found: Shortfall) {
-  <p class="shortfall">"{found.short} of {found.all} edges wore out sooner on this same work."</p>
-}
-
-pub view BreaksNote(model: Model, material: Str) {
-  breaks = model.breaks_in(material)
-
-  if breaks.early > 0 {
-    <small class="breaks">
-      "{breaks.early} of {breaks.all} edges in {material} broke early. "
-      "That risk isn't in these figures."
-    </small>
-  }
 }
 
 pub fn reason(verdict: Verdict, adviser: Adviser, tool: Tool, part: Job) -> Text {
