@@ -3,7 +3,7 @@ import json
 import router
 import storage
 import extra/undo
-import ./rules/logbook { Setup, Tool }
+import ./rules/logbook { Edge, Job, Setup, Tool }
 import ./rules/place { Place, read_place }
 import ./rules/shop { Shop }
 
@@ -63,21 +63,36 @@ task keep_open {
   if @here != @chosen.value { @chosen.set(@here) }
 }
 
-// Returns whether anything changed.
-fn change(make_change: pure fn(edit Shop)) -> ignorable Bool {
-  before = @saved.change(shop => {
+// Returns what `make_change` does. A change that leaves the log as it was isn't a step for Undo.
+fn change<R: Owned>(make_change: pure fn(edit Shop) -> R) -> ignorable R {
+  (before, answer) = @saved.change(shop => {
     untouched = copy shop
-    make_change(edit shop)
-    untouched
+    (untouched, make_change(edit shop))
   })
 
-  if before == @saved.value { return false }
-  @history.record(before)
-  true
+  if before != @saved.value { @history.record(before) }
+  answer
 }
 
-pub fn change_tool(id: Int, make_change: pure fn(edit Tool)) -> ignorable Bool {
-  change(shop => shop.change(id, make_change))
+// Returns false if the change is refused, by its rule or because the tool is gone. Every form goes
+// by that answer.
+pub fn change_tool(id: Int, rule: pure fn(edit Tool) -> Bool) -> ignorable Bool {
+  change(shop => shop.change(id, rule))
+}
+
+// No rule refuses a job or a past edge, since they replace nothing.
+pub fn log(id: Int, job: Job) {
+  change_tool(id, tool => {
+    tool.log(job)
+    true
+  })
+}
+
+pub fn add_edge(id: Int, edge: Edge) -> Bool {
+  change_tool(id, tool => {
+    tool.add_edge(edge)
+    true
+  })
 }
 
 pub fn add_tool(setup: Setup) {

@@ -115,7 +115,8 @@ pub fn Order.is_for(self, job: Job) -> Bool {
 }
 
 // Another tab may change a tool while a form is open. So whatever replaces or removes a part of one
-// is told what its caller saw there, and does nothing and returns false if that's gone.
+// is told what its caller saw there, and does nothing if that's gone. It then returns false, which
+// is a refusal, unless what it was to put there is there already.
 pub type Tool {
   pub readonly setup: Setup,
   pub is_example: Bool = false,
@@ -133,20 +134,20 @@ pub Tool is Json
 pub fn Tool.new(setup: Setup) -> Tool { Tool { setup } }
 
 pub fn Tool.change_setup(edit self, seen: Setup, setup: Setup) -> Bool {
-  claim result == (old @setup == seen)
-  claim identical(self, if result { Tool { ..old self, setup } } else { old self })
+  claim result == (old @setup == seen or old @setup == setup)
+  claim identical(self, if old @setup == seen { Tool { ..old self, setup } } else { old self })
 
-  if @setup != seen { return false }
+  if @setup != seen { return @setup == setup }
   @setup = setup
   true
 }
 
 // Places, corrects, moves or cancels the order. Nothing that the advice goes by is touched.
 pub fn Tool.change_order(edit self, seen: Order?, order: Order?) -> Bool {
-  claim result == (old @order == seen)
-  claim identical(self, if result { Tool { ..old self, order } } else { old self })
+  claim result == (old @order == seen or old @order == order)
+  claim identical(self, if old @order == seen { Tool { ..old self, order } } else { old self })
 
-  if @order != seen { return false }
+  if @order != seen { return @order == order }
   @order = order
   true
 }
@@ -222,15 +223,16 @@ pub fn Tool.add_edge(edit self, edge: Edge) {
 }
 
 pub fn Tool.correct_edge(edit self, number: Int, seen: Edge, edge: Edge) -> Bool {
-  claim result == (old @finished.get(number) == seen)
-  claim if result { @finished.get(number) == edge } else { identical(self, old self) }
+  spec was = old @finished.get(number)
+  claim result == (was == seen or was == edge)
+  claim if was == seen { @finished.get(number) == edge } else { identical(self, old self) }
   claim every other: Int {
     other == number or @finished.get(other) == old @finished.get(other)
   }
 
   claim identical(self, Tool { ..old self, finished: @finished })
 
-  if @finished.get(number) != seen { return false }
+  if @finished.get(number) != seen { return @finished.get(number) == edge }
   @finished[number] = edge
   true
 }

@@ -107,3 +107,18 @@ test "an order is changed only if it's still as it was seen" {
   expect not tool.change_order(order, none)
   expect tool.order == Order { ..order, made: 1 }
 }
+
+test "a change that's been made already isn't refused, and does nothing" {
+  (worn, crashed) = (edge(:worn, [steel_parts(9)]), edge(:collision, [steel_parts(9)]))
+  var tool = tool_with([worn])
+  (seen, drill, order) = (copy tool.setup, Setup { name: "Drill" }, Order(steel_parts(1), 40))
+  expect tool.change_setup(seen, drill) and tool.change_order(none, order)
+  expect tool.correct_edge(1, worn, crashed)
+
+  changed = copy tool
+  expect tool.change_setup(seen, drill) and tool.change_order(none, order)
+  expect tool.correct_edge(1, worn, crashed) and tool == changed
+
+  // Putting back what was seen is a change like any other.
+  expect not tool.change_setup(seen, seen) and not tool.correct_edge(1, worn, worn)
+}

@@ -21,14 +21,16 @@ pub fn Shop.add(edit self, tool: Tool) -> ignorable Int {
   @last_id
 }
 
-// Does nothing if the tool has been deleted.
-pub fn Shop.change(edit self, id: Int, make_change: pure fn(edit Tool)) {
+// Returns the rule's answer, which is false if it refuses the change. Any change to a tool that has
+// been deleted is refused too.
+pub fn Shop.change(edit self, id: Int, rule: pure fn(edit Tool) -> Bool) -> Bool {
+  claim old @tools.has(id) or not result
   claim @tools.has(id) == old @tools.has(id)
   claim every other: Int {
     other == id or identical(@tools.get(other), old @tools.get(other))
   }
 
-  if edit @tools.get(id) is some(tool) { make_change(edit tool) }
+  if edit @tools.get(id) is some(tool) { rule(edit tool) } else { false }
 }
 
 pub fn Shop.delete(edit self, id: Int) {

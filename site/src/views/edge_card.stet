@@ -89,7 +89,7 @@ view JobList(id: Int, tool: Tool, model: Model, materials: [Name]) {
         <button
           class="ghost icon small"
           aria-label="Remove job {position + 1}"
-          on.click={state.change_tool(id, logged => _ = logged.remove_job(position, job))}
+          on.click={state.change_tool(id, logged => logged.remove_job(position, job))}
         >
           <Icon name={icons.x}/>
         </button>
@@ -104,8 +104,7 @@ view ChangeDialog(id: Int, seen: Tool, on.close) {
   fn file_edge() {
     (outcome, day, note) = (@ending.outcome else return, @ending.day else return, @ending.note)
     opened = copy seen
-    is_filed =
-      state.change_tool(id, tool => _ = tool.change_edge(opened, outcome, day, note.trim()))
+    is_filed = state.change_tool(id, tool => tool.change_edge(opened, outcome, day, note.trim()))
     if not is_filed {
       toasts.show("This tool was changed in another tab, so nothing was filed.", kind: :warning)
     }

@@ -81,17 +81,16 @@ view EdgeForm(id: Int, setup: Setup, materials: List<Name>, original: (Int, Edge
     }
 
     if original is some(before) { return correct(before.0, before.1, edge) }
-    if state.change_tool(id, tool => tool.add_edge(edge)) { on.close() }
+    if state.add_edge(id, edge) { on.close() }
   }
 
   // If the correction is refused, the form stays open with what was typed.
   fn correct(number: Int, seen: Edge, edge: Edge) {
-    state.change_tool(id, tool => _ = tool.correct_edge(number, seen, edge))
-    if logged_edge(id, number) == edge { on.close() }
+    if state.change_tool(id, tool => tool.correct_edge(number, seen, edge)) { on.close() }
   }
 
   fn delete(number: Int, seen: Edge) {
-    if not state.change_tool(id, tool => _ = tool.delete_edge(number, seen)) { return }
+    if not state.change_tool(id, tool => tool.delete_edge(number, seen)) { return }
     toasts.show("Deleted edge {number}. Undo brings it back.")
     on.close()
   }

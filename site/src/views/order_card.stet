@@ -23,13 +23,12 @@ pub view OrderCard(
   // The order as it stood when its dialog opened.
   var correcting: Order? = none
 
-  fn change(seen: Order?, order: Order?) {
-    state.change_tool(id, changed => _ = changed.change_order(seen, order))
+  fn change(seen: Order?, order: Order?) -> ignorable Bool {
+    state.change_tool(id, changed => changed.change_order(seen, order))
   }
 
   fn correct(seen: Order, corrected: Order) {
-    change(seen, corrected)
-    if state.tools.get(id)?.order == corrected { @correcting = none }
+    if change(seen, corrected) { @correcting = none }
   }
 
   fn move(seen: Order, part: Job) {

@@ -12,7 +12,7 @@ import ./words
 pub view PartCard(id: Int, tool: Tool, model: Model, materials: List<Name>, edit draft: JobDraft) {
   fn log() {
     job = @draft.job(materials) else return toasts.show("Name the material.", kind: :warning)
-    state.change_tool(id, logged => logged.log(job))
+    state.log(id, job)
     @draft = JobDraft.following(job)
   }
 

@@ -51,8 +51,7 @@ view Heading(id: Int, setup: Setup) {
   var editing: Setup? = none
 
   fn save(seen: Setup, changed: Setup) {
-    state.change_tool(id, tool => _ = tool.change_setup(seen, changed))
-    if state.tools.get(id)?.setup == changed { @editing = none }
+    if state.change_tool(id, tool => tool.change_setup(seen, changed)) { @editing = none }
   }
 
   action delete() {
