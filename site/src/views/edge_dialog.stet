@@ -8,50 +8,89 @@ import ../rules/logbook { Edge, Name, Setup, Tool }
 import ../state
 import ./ending_fields { Ending, EndingFields }
 import ./material { MaterialField }
+import ./outdated_alert { Outdated, OutdatedAlert }
 
 const discard_question = "Discard what you've typed?"
 
-// `tool` is as it stood when the form opened, and `original` is the edge that's being corrected,
-// with its number.
-data Opening { id: Int, tool: Tool, original: (Int, Edge)? }
+// `tool` is as it stood when the form opened, and `correcting` is the number of one of its edges.
+data Opening { id: Int, tool: Tool, correcting: Int? = none }
 
 var opening: Opening? = none
 
-pub fn open(id: Int, tool: Tool, original: (Int, Edge)? = none) {
-  @opening = Opening { id, tool, original }
+pub fn open_to_add(id: Int, tool: Tool) { @opening = Opening { id, tool } }
+
+pub fn open_to_correct(id: Int, tool: Tool, number: Int) {
+  @opening = Opening { id, tool, correcting: number }
 }
+
+fn close() { @opening = none }
 
 // It's drawn outside the tool's page, so that what's typed stays in sight if the tool goes.
 pub view EdgeDialog() {
   if @opening is some(opened) {
     tool = state.tools.get(opened.id) else opened.tool
-    <EdgeForm
-      id={opened.id}
-      setup={tool.setup}
-      materials={tool.materials()}
-      original={opened.original}
-      on.close={@opening = none}
-    />
+    outdated = what_changed(opened)
+    if opened.correcting is some(number) {
+      seen = opened.tool.finished[number]
+      <EdgeForm
+        title="Correct edge {number}"
+        like={seen}
+        tool={tool}
+        outdated={outdated}
+        on.save={correct(opened.id, number, seen, value)}
+        on.delete={delete(opened.id, number, seen)}
+        on.close={close()}
+      />
+    } else {
+      <EdgeForm
+        title="Add a past edge"
+        tool={tool}
+        outdated={outdated}
+        on.save={add(opened.id, value)}
+        on.close={close()}
+      />
+    }
   }
 }
 
-view EdgeForm(id: Int, setup: Setup, materials: List<Name>, original: (Int, Edge)?, on.close) {
-  var drafts: List<JobDraft> = if original is some((_, edge)) {
-    edge.jobs.map(JobDraft.of)
-  } else {
-    [JobDraft {}]
-  }
+fn what_changed(opened: Opening) -> Outdated? {
+  tool = state.tools.get(opened.id) else return :edges_tool(opened.tool.setup.name)
+  number = try opened.correcting
+  if tool.finished.get(number) != opened.tool.finished.get(number) { :edge } else { none }
+}
 
-  var ending = if original is some((_, edge)) { Ending.of(edge) } else { Ending.today() }
+// If one of these three is refused, the form stays open with what was typed.
+fn add(id: Int, edge: Edge) {
+  if state.add_edge(id, edge) { close() }
+}
+
+fn correct(id: Int, number: Int, seen: Edge, edge: Edge) {
+  if state.change_tool(id, tool => tool.correct_edge(number, seen, edge)) { close() }
+}
+
+fn delete(id: Int, number: Int, seen: Edge) {
+  if not state.change_tool(id, tool => tool.delete_edge(number, seen)) { return }
+  toasts.show("Deleted edge {number}. Undo brings it back.")
+  close()
+}
+
+// The form starts as the edge that it's `like`, which it offers to delete, or else starts blank.
+view EdgeForm(
+  title: Str,
+  like: Edge? = none,
+  tool: Tool,
+  outdated: Outdated?,
+  on.save: Edge,
+  on.delete,
+  on.close,
+) {
+  var drafts: List<JobDraft> = like?.jobs.map(JobDraft.of) else [JobDraft {}]
+  var ending = like.map(Ending.of) else Ending.today()
   var is_incomplete = false
   var at_first = (@drafts, @ending)
 
   live has_entries = (@drafts, @ending) != @at_first
-  live title = if original is some((number, _)) {
-    "Correct edge {number}"
-  } else {
-    "Add a past edge"
-  }
+  live materials = tool.materials()
 
   task guard_entries {
     run while @has_entries
@@ -70,57 +109,30 @@ view EdgeForm(id: Int, setup: Setup, materials: List<Name>, original: (Int, Edge
   }
 
   fn typed_edge() -> Edge? {
-    jobs = try jobs_of(@drafts, materials)
+    jobs = try jobs_of(@drafts, @materials)
     Edge { jobs, outcome: try @ending.outcome, day: try @ending.day, note: @ending.note.trim() }
   }
 
   fn save() {
-    edge = typed_edge() else {
-      @is_incomplete = true
-      return
-    }
-
-    if original is some(before) { return correct(before.0, before.1, edge) }
-    if state.add_edge(id, edge) { on.close() }
+    if typed_edge() is some(edge) { on.save(edge) } else { @is_incomplete = true }
   }
 
-  // If the correction is refused, the form stays open with what was typed.
-  fn correct(number: Int, seen: Edge, edge: Edge) {
-    if state.change_tool(id, tool => tool.correct_edge(number, seen, edge)) { on.close() }
-  }
-
-  fn delete(number: Int, seen: Edge) {
-    if not state.change_tool(id, tool => tool.delete_edge(number, seen)) { return }
-    toasts.show("Deleted edge {number}. Undo brings it back.")
-    on.close()
-  }
-
-  <dialog.AlertDialog class="roomy" aria-label={@title} on.close={escape()}>
+  <dialog.AlertDialog class="roomy" aria-label={title} on.close={escape()}>
     <form on.submit={save()}>
-      <h2>{@title}</h2>
+      <h2>{title}</h2>
       <p>
         "List the jobs in the order that they were cut. The order matters, since an edge is taken "
         "to have got through its earlier jobs and ended in its last."
       </p>
-      <JobRows drafts={edit @drafts} setup={setup} materials={materials}/>
+      <JobRows drafts={edit @drafts} setup={tool.setup} materials={@materials}/>
       <EndingFields ending={edit @ending}/>
       if @is_incomplete {
         <p class="danger" role="alert">"Give each job a material, a speed and its minutes."</p>
       }
-      if not state.tools.has(id) {
-        <p class="danger" role="alert">
-          "This edge was for “{setup.name}”, which was deleted or replaced in another tab, so this "
-          "form can't be saved."
-        </p>
-      } else if original is some((number, seen)) and logged_edge(id, number) != seen {
-        <p class="danger" role="alert">
-          "This edge was changed or deleted in another tab, so this form can't be saved. "
-          "Cancel to see how it stands."
-        </p>
-      }
+      if outdated is some(what) { <OutdatedAlert what={what}/> }
       <footer>
-        if original is some((number, seen)) {
-          <button type="button" class="ghost danger apart" on.click={delete(number, seen)}>
+        if like is not none {
+          <button type="button" class="ghost danger apart" on.click={on.delete()}>
             "Delete edge"
           </button>
         }
@@ -130,8 +142,6 @@ view EdgeForm(id: Int, setup: Setup, materials: List<Name>, original: (Int, Edge
     </form>
   </dialog.AlertDialog>
 }
-
-fn logged_edge(id: Int, number: Int) -> Edge? { (try state.tools.get(id)).finished.get(number) }
 
 view JobRows(edit drafts: List<JobDraft>, setup: Setup, materials: List<Name>) {
   <div class="job-rows">

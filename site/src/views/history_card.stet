@@ -69,7 +69,7 @@ pub view HistoryCard(id: Int, tool: Tool, model: Model, materials: List<Name>) {
   <section class="card history" aria-labelledby="history-title">
     <header class="heading">
       <h2 id="history-title">"Finished edges"</h2>
-      <button on.click={edge_dialog.open(id, tool)}>
+      <button on.click={edge_dialog.open_to_add(id, tool)}>
         <Icon name={icons.plus}/>"Add a past edge"
       </button>
     </header>
@@ -91,7 +91,7 @@ pub view HistoryCard(id: Int, tool: Tool, model: Model, materials: List<Name>) {
             else => <button
               class="ghost icon small"
               aria-label="Correct edge {row.number}"
-              on.click={edge_dialog.open(id, tool, (row.number, copy edge))}
+              on.click={edge_dialog.open_to_correct(id, tool, row.number)}
             >
               <Icon name={icons.pencil}/>
             </button>

@@ -7,6 +7,7 @@ import ../state
 import ./material { MaterialName }
 import ./order_plan { OrderPlan }
 import ./order_speed { OrderSpeed }
+import ./outdated_alert { OutdatedAlert }
 import ./words
 
 // `next` is the part in "Next part". `on.use` takes the person there with the order's part, and
@@ -138,12 +139,7 @@ view CorrectDialog(seen: Order, is_outdated: Bool, on.save: Order, on.close) {
       if @was_refused and @is_over {
         <p class="danger" role="alert">"The parts made can't be more than the parts in all."</p>
       }
-      if is_outdated {
-        <p class="danger" role="alert">
-          "This order was changed in another tab, so this form can't be saved. "
-          "Cancel to see how it stands."
-        </p>
-      }
+      if is_outdated { <OutdatedAlert what={:order}/> }
       <footer>
         <button type="button" on.click={on.close()}>"Cancel"</button>
         <button class="primary">"Save order"</button>

@@ -2,6 +2,7 @@
 import unicode
 import widgets/dialog
 import ../rules/logbook { Amount, Caution, Grade, Name, Setup, SpeedStep, SpeedUnit }
+import ./outdated_alert { OutdatedAlert }
 
 // The form starts as `like`, but a new tool's name starts blank, and its speed step at 1. It's
 // outdated once the tool's settings are no longer those that it started as.
@@ -92,12 +93,7 @@ pub view SetupDialog(
         <label>"Currency sign" <input maxlength="4" value={edit @draft.currency}/></label>
       </div>
       <small class="muted">"An $18 insert with four corners costs $4.50 an edge."</small>
-      if is_outdated {
-        <p class="danger" role="alert">
-          "These settings were changed in another tab, so this form can't be saved. "
-          "Cancel to see how they stand."
-        </p>
-      }
+      if is_outdated { <OutdatedAlert what={:settings}/> }
       <footer>
         if not is_new {
           <button type="button" class="ghost danger apart" on.click={on.delete()}>
