@@ -101,13 +101,13 @@ proof fn with_batches(careers: [Career], samples: [Sample], batches: [Sample]) {
 // it also reads a split into how evenly or unevenly those lengths fall, which the log can't bear
 // out. So the edges that were sure to reach their last job are fitted again, as luck alone.
 pub fn read_edges(careers: [Career], usual: [F64]) -> Reading {
-  claim before fitting.fit(given, _) { is_true_to(given, careers) }
-  claim before fitting.refit(given, _, _) { is_true_to(given, careers) }
+  claim before fitting.fit_curves_and_scatter(given, _) { is_true_to(given, careers) }
+  claim before fitting.fit_curves_only(given, _, _) { is_true_to(given, careers) }
   claim before fitting.with_powers_of(given, _) { are_last_jobs(given, careers) }
   claim is_true_to(result.samples, careers) and are_batches(result.batches, careers)
 
   logged = careers.map(career => career.as_logged())
-  first = fitting.fit(logged, usual)
+  first = fitting.fit_curves_and_scatter(logged, usual)
   (sure, others) = split_by_sureness(careers, first)
   if sure.is_empty() { return Reading { fit: first, samples: logged, batches: [] } }
 
@@ -126,13 +126,13 @@ pub fn read_edges(careers: [Career], usual: [F64]) -> Reading {
   prove identical(rest.map(sample_outline), others.map(edge_outline))
   proof regrouped(careers, others, sure, rough)
   proof with_batches(careers, rough, batches)
-  split = fitting.refit(rough + batches, believed, first.scatter)
+  split = fitting.fit_curves_only(rough + batches, believed, first.scatter)
   samples = rest + sure.map(career => career.reread(first.curves, split, precedents))
   proof regrouped(careers, others, sure, samples)
   proof with_batches(careers, samples, batches)
 
   // A batch bounds the split from one side only, so it doesn't count toward how well that's known.
-  fit = fitting.fit(samples + batches, believed).resting_on(samples)
+  fit = fitting.fit_curves_and_scatter(samples + batches, believed).resting_on(samples)
 
   // As luck, a good edge that came out early no longer shows all of its earlier jobs.
   good = sure.filter(career => career.lesson == :at_least)

@@ -39,7 +39,7 @@ test "an edge that's read as luck still has its own share of a life" (seed: Int,
 test "an edge wasn't sure to get through a batch if another wore out on less" {
   // By these curves, a life is 30 minutes in either material, so the batch takes half of one.
   usual = fitting.usual_curves(2, 0.25)
-  curves = Fit { ..fitting.fit([], usual), curves: usual, scatter: 0.1 }
+  curves = Fit { ..fitting.fit_curves_and_scatter([], usual), curves: usual, scatter: 0.1 }
   batched = career(:whole_life, [cut(0, 15.0), cut(1, 15.0)])
   (lesson, minutes, sure_count) =
     each((Lesson.whole_life, 14.0, 0), (:whole_life, 16.0, 1), (:at_least, 14.0, 1))

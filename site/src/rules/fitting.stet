@@ -7,6 +7,7 @@
 //
 // An edge is also likelier to wear out in a given minute if that minute takes more of its life. So
 // curves that call its fatal job gentle are surprised, however well they make the sums agree.
+import ./curve_numbers { Role, life_position, power_position, role_at }
 import ./evidence { Lesson }
 import ./layout { Layout, Order }
 import ./matrix { Factored, Symmetric }
@@ -18,8 +19,11 @@ data Belief { usual: F64, doubt: F64 }
 
 const scatter_belief = Belief { usual: F64(0.2).ln(), doubt: 0.4 }
 const usual_life = 30.0
-const life_doubt = 2.0
-const power_doubt = 0.4
+
+table doubt_of(role: Role) -> F64 {
+  :life  => 2.0
+  :power => 0.4
+}
 
 // A power whose logarithm is within this of the one that's believed hardly disputes it.
 const slight_dispute = 0.25
@@ -50,7 +54,8 @@ fn Problem.new(samples: [Sample], believed: [F64]) -> Problem {
 
 // The layout for fitting that many of the curves' numbers to samples that cut these materials.
 pub fn quick_layout(size: Size, samples: [Sample]) -> Frozen<Layout> {
-  layout_of(size, samples, if size <= 2 * few_materials { :as_given } else { :least_linked_first })
+  is_small = size <= curve_numbers.count_for(few_materials)
+  layout_of(size, samples, if is_small { :as_given } else { :least_linked_first })
 }
 
 // A sample links the numbers of all the materials that it cut.
@@ -58,7 +63,7 @@ fn layout_of(size: Size, samples: [Sample], order: Order) -> Frozen<Layout> {
   groups = samples.map(sample => {
     Set.of(sample.cuts.map(cut => cut.material))
       .keys()
-      .flat_map(it => [Size(2 * it), Size(2 * it + 1)])
+      .flat_map(it => [life_position(it), power_position(it)])
   })
 
   Frozen.of(Layout(size, groups, order))
@@ -66,28 +71,27 @@ fn layout_of(size: Size, samples: [Sample], order: Order) -> Frozen<Layout> {
 
 // The curves that are believed before any edge is seen.
 pub fn usual_curves(material_count: Size, usual_exponent: F64) -> List<F64> {
-  List.filled_by(2 * material_count, i => if i % 2 == 0 {
-    usual_life.ln()
-  } else {
-    -usual_exponent.ln()
+  List.filled_by(curve_numbers.count_for(material_count), i => match role_at(i) {
+    :life => usual_life.ln()
+    :power => -usual_exponent.ln()
   })
 }
 
 // Moves the usual powers just far enough that they hardly dispute those that some samples show.
 pub fn with_powers_of(samples: [Sample], usual: [F64]) -> List<F64> {
-  shown = Problem(samples, usual).solve(usual).curves
-  List.filled_by(usual.size, i => if i % 2 == 0 {
-    usual[i]
-  } else {
-    min(max(usual[i], shown[i] - slight_dispute), shown[i] + slight_dispute)
+  shown = Problem(samples, usual).fit_at_best_scatter(usual).curves
+  List.filled_by(usual.size, i => match role_at(i) {
+    :life => usual[i]
+    :power => min(max(usual[i], shown[i] - slight_dispute), shown[i] + slight_dispute)
   })
 }
 
-pub fn fit(samples: [Sample], usual: [F64]) -> Fit {
-  Problem(samples, usual).solve(usual).resting_on(samples)
+// Starts from the `usual` curves, which are also what it believes where the samples are silent.
+pub fn fit_curves_and_scatter(samples: [Sample], usual: [F64]) -> Fit {
+  Problem(samples, usual).fit_at_best_scatter(usual).resting_on(samples)
 }
 
-fn Problem.solve(self, start: [F64]) -> Fit {
+fn Problem.fit_at_best_scatter(self, start: [F64]) -> Fit {
   // Each fit starts from the last, which is usually close.
   var latest = @fit_at(1.0, start)
   ln_scatter = lowest_point(least_scatter.ln(), most_scatter.ln(), tried => {
@@ -98,13 +102,13 @@ fn Problem.solve(self, start: [F64]) -> Fit {
   @fit_at(ln_scatter.exp(), latest.curves)
 }
 
-// Fits as if the starting beliefs had been these curves.
-pub fn refit(samples: [Sample], start: [F64], scatter: F64) -> List<F64> {
-  refit_in(quick_layout(start.size, samples), samples, start, scatter)
+// Takes the scatter as given, and fits as if the starting beliefs had been the `start` curves.
+pub fn fit_curves_only(samples: [Sample], start: [F64], scatter: F64) -> List<F64> {
+  fit_curves_only_in(quick_layout(start.size, samples), samples, start, scatter)
 }
 
 // The same, for many fits whose samples cut the same materials, and so can share a layout.
-pub fn refit_in(
+pub fn fit_curves_only_in(
   layout: Frozen<Layout>,
   samples: [Sample],
   start: [F64],
@@ -123,15 +127,11 @@ pub fn Fit.resting_on(self, samples: [Sample]) -> Fit {
 
 // How firmly the starting beliefs alone pin down the curves' numbers.
 pub fn starting_precision(layout: Frozen<Layout>) -> Symmetric {
-  Symmetric.diagonal(layout, List.filled_by(layout.size, i => 1.0 / doubt_of(i).powi(2)))
+  Symmetric.diagonal(layout, List.filled_by(layout.size, i => 1.0 / doubt_of(role_at(i)).powi(2)))
 }
 
 fn beliefs_in(curves: [F64]) -> List<Belief> {
-  List.filled_by(curves.size, i => Belief { usual: curves[i], doubt: doubt_of(i) })
-}
-
-fn doubt_of(position: Int) -> F64 {
-  if position % 2 == 0 { life_doubt } else { power_doubt }
+  List.filled_by(curves.size, i => Belief { usual: curves[i], doubt: doubt_of(role_at(i)) })
 }
 
 // A surprise is minus the logarithm of a probability, so the best answer has the least.

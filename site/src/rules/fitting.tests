@@ -31,11 +31,11 @@ test "a good edge never objects to a longer life, and a worn one does" (seed: In
   var rng = random.new(seed)
   (curves, scatter) = (random_curves(edit rng), 0.03 + rng.float())
   good = random_sample(edit rng, :at_least)
-  longer = shifted(curves, 2 * rng.below(2), 0.01 + rng.float())
+  longer = shifted(curves, life_position(rng.below(2)), 0.01 + rng.float())
   expect good.surprise(longer, scatter) <= good.surprise(curves, scatter)
 
   // By these curves, the edge had barely begun.
-  endless = shifted(shifted(curves, 0, 15.0), 2, 15.0)
+  endless = shifted(shifted(curves, life_position(0), 15.0), life_position(1), 15.0)
   expect good.surprise(endless, scatter) < 1e-9
   expect Sample { ..good, lesson: :whole_life }.surprise(endless, scatter) > 10.0
 }

@@ -36,7 +36,12 @@ pub fn rivals_of(reading: Reading) -> List<List<F64>> {
     step = best.precision.solve_upper(draw)
     var start = best.curves
     matrix.add_scaled(edit start, step, 1.0)
-    fitting.refit_in(layout, witnesses.map(witness => witness.after(step)), start, best.scatter)
+    fitting.fit_curves_only_in(
+      layout,
+      witnesses.map(witness => witness.after(step)),
+      start,
+      best.scatter,
+    )
   })
 }
 

@@ -1,9 +1,8 @@
 // Taylor's law says that life falls as a power of speed. Miner's rule says that each cut uses its
 // minutes over that life, and that the shares add up.
 //
-// A tool's curves are one list of numbers, two for each material: the logarithm of its life at a
-// reference speed, and the logarithm of the power. The second keeps the power above zero, so life
-// always falls with speed.
+// A tool's curves are one list of numbers, which curve_numbers.stet lays out.
+import ./curve_numbers { life_position, power_position }
 import ./matrix { Sparse }
 
 // Keeps a wild speed from overflowing a float. No real life comes near it.
@@ -15,13 +14,14 @@ pub data Cut { material: Size, ln_speed: F64, minutes: F64 }
 // A share of an edge's life. `gradient` says how it changes with each number of the curves.
 pub data Tangent { share: F64, gradient: Sparse }
 
-pub fn power(curves: [F64], material: Size) -> F64 { curves[2 * material + 1].exp() }
+pub fn power(curves: [F64], material: Size) -> F64 { curves[power_position(material)].exp() }
 
 // How far a cut's speed takes the logarithm of life below the reference speed's.
 fn Cut.shortening(self, curves: [F64]) -> F64 { power(curves, @material) * @ln_speed }
 
 fn Cut.share(self, curves: [F64], shortening: F64) -> F64 {
-  @minutes / (curves[2 * @material] - shortening).clamp(-ln_life_limit, ln_life_limit).exp()
+  ln_life = curves[life_position(@material)] - shortening
+  @minutes / ln_life.clamp(-ln_life_limit, ln_life_limit).exp()
 }
 
 pub fn share_of(curves: [F64], cuts: [Cut]) -> F64 {
@@ -34,8 +34,8 @@ pub fn tangent_of(curves: [F64], cuts: [Cut]) -> Tangent {
     shortening = cut.shortening(curves)
     share = cut.share(curves, shortening)
     tangent.share += share
-    tangent.gradient.add(2 * cut.material, -share)
-    tangent.gradient.add(2 * cut.material + 1, share * shortening)
+    tangent.gradient.add(life_position(cut.material), -share)
+    tangent.gradient.add(power_position(cut.material), share * shortening)
   }
 
   tangent
