@@ -80,20 +80,14 @@ spec fn is_true_to(samples: [Sample], careers: [Career]) -> Bool {
     and are_batches(samples[careers.size..], careers)
 }
 
-// Taking the sure edges last, and adding their batches, keeps the samples true to the edges.
-proof fn regrouped(careers: [Career], others: [Career], sure: [Career], samples: [Sample]) {
-  require is_permutation(others + sure, careers)
-  require identical(samples.map(sample_outline), (others + sure).map(edge_outline))
-  claim is_permutation(samples.map(sample_outline), careers.map(edge_outline))
-  claim samples.size == careers.size
-
-  permutation_map(others + sure, careers, edge_outline)
-  permutation_size(others + sure, careers)
+// The same, with no batches.
+spec fn is_each_once(samples: [Sample], careers: [Career]) -> Bool {
+  samples.size == careers.size
+    and is_permutation(samples.map(sample_outline), careers.map(edge_outline))
 }
 
 proof fn with_batches(careers: [Career], samples: [Sample], batches: [Sample]) {
-  require is_permutation(samples.map(sample_outline), careers.map(edge_outline))
-  require samples.size == careers.size and are_batches(batches, careers)
+  require is_each_once(samples, careers) and are_batches(batches, careers)
   claim is_true_to(samples + batches, careers)
 }
 
@@ -106,40 +100,88 @@ pub fn read_edges(careers: [Career], usual: [F64]) -> Reading {
   claim before fitting.with_powers_of(given, _) { are_last_jobs(given, careers) }
   claim is_true_to(result.samples, careers) and are_batches(result.batches, careers)
 
-  logged = careers.map(career => career.as_logged())
-  first = fitting.fit_curves_and_scatter(logged, usual)
-  (sure, others) = split_by_sureness(careers, first)
-  if sure.is_empty() { return Reading { fit: first, samples: logged, batches: [] } }
-
-  rest = others.map(career => career.as_logged())
-  worn = sure.filter(career => career.lesson == :whole_life)
-  (batches, precedents) = (heaviest_batches(worn, first.curves), precedents_of(worn))
-
-  // As luck, a last job that's called harmless agrees with any power of speed. So if its lengths
-  // dispute the handbook's, believing the handbook would be a reason to call it that.
-  believed = fitting.with_powers_of(last_jobs_alone(sure, first.curves, precedents), usual)
+  as_logged = careers.map(career => career.as_logged())
+  first = fitting.fit_curves_and_scatter(as_logged, usual)
+  again = Rereading.of(careers, first)
+    else return Reading { fit: first, samples: as_logged, batches: [] }
 
   // An edge's luck depends on the split, so the split is found first, and then the scatter.
-  rough = rest + sure.map(career => career.reread(first.curves, first.curves, precedents))
+  believed = again.believe_powers(usual)
+  split = again.find_split(believed)
+  again.find_scatter(believed, split)
+}
+
+// The edges, sorted by the `first` fit into those that were `sure` to reach their last job, and the
+// others. `batches` and `precedents` come from the sure edges that wore out.
+type Rereading {
+  careers: [Career],
+  first: read Fit,
+  sure: List<Career>,
+  others: List<Career>,
+  batches: List<Sample>,
+  precedents: Precedents,
+}
+  claim is_permutation(@others + @sure, @careers)
+  claim are_batches(@batches, @careers)
+
+// Returns none if no edge was sure, since there's then nothing to read again.
+fn Rereading.of(careers: [Career], first: Fit) -> Rereading? {
+  claim if result is some(again) { identical(again.careers, careers) }
+
+  (sure, others) = split_by_sureness(careers, first)
+  if sure.is_empty() { return none }
+  worn = sure.filter(career => career.lesson == :whole_life)
+  (batches, precedents) = (heaviest_batches(worn, first.curves), precedents_of(worn))
   prove every career in sure { careers.count_of(career) > 0 }
-  prove are_batches(batches, careers)
-  prove identical(rest.map(sample_outline), others.map(edge_outline))
-  proof regrouped(careers, others, sure, rough)
-  proof with_batches(careers, rough, batches)
-  split = fitting.fit_curves_only(rough + batches, believed, first.scatter)
-  samples = rest + sure.map(career => career.reread(first.curves, split, precedents))
-  proof regrouped(careers, others, sure, samples)
-  proof with_batches(careers, samples, batches)
+  Rereading { careers, first, sure, others, batches, precedents }
+}
+
+// As luck, a last job that's called harmless agrees with any power of speed. So if its lengths
+// dispute the handbook's, believing the handbook would be a reason to call it that.
+fn Rereading.believe_powers(self, usual: [F64]) -> List<F64> {
+  fitting.with_powers_of(last_jobs_alone(@sure, @first.curves, @precedents), usual)
+}
+
+// Returns curves that say how the wear was split, with each edge's luck taken from the first fit.
+fn Rereading.find_split(self, believed: [F64]) -> List<F64> {
+  edges = @edges_by(@first.curves)
+  proof with_batches(@careers, edges, @batches)
+  fitting.fit_curves_only(edges + @batches, believed, @first.scatter)
+}
+
+// The last fit, with each edge's luck taken from the `split` curves.
+fn Rereading.find_scatter(self, believed: [F64], split: [F64]) -> Reading {
+  claim is_true_to(result.samples, @careers) and are_batches(result.batches, @careers)
+
+  (edges, good_batches) = (@edges_by(split), @good_edges_batches())
+  proof with_batches(@careers, edges, @batches)
+  proof with_batches(@careers, edges, good_batches)
 
   // A batch bounds the split from one side only, so it doesn't count toward how well that's known.
-  fit = fitting.fit_curves_and_scatter(samples + batches, believed).resting_on(samples)
+  fit = fitting.fit_curves_and_scatter(edges + @batches, believed).resting_on(edges)
+  Reading { fit, samples: edges + good_batches, batches: @batches }
+}
 
-  // As luck, a good edge that came out early no longer shows all of its earlier jobs.
-  good = sure.filter(career => career.lesson == :at_least)
-  survived = good.map(career => career.batch())
-  prove every career in good { careers.count_of(career) > 0 }
-  proof with_batches(careers, samples, survived)
-  Reading { fit, samples: samples + survived, batches }
+// A sample for each edge. The sure ones come last, and are read as luck by these curves.
+fn Rereading.edges_by(self, curves: [F64]) -> List<Sample> {
+  claim is_each_once(result, @careers)
+
+  as_logged = @others.map(career => career.as_logged())
+  prove identical(as_logged.map(sample_outline), @others.map(edge_outline))
+  samples = as_logged + @sure.map(career => career.reread(@first.curves, curves, @precedents))
+  prove identical(samples.map(sample_outline), (@others + @sure).map(edge_outline))
+  proof permutation_map(@others + @sure, @careers, edge_outline)
+  proof permutation_size(@others + @sure, @careers)
+  samples
+}
+
+// As luck, a good edge that came out early no longer shows all of its earlier jobs. These do.
+fn Rereading.good_edges_batches(self) -> List<Sample> {
+  claim are_batches(result, @careers)
+
+  good = @sure.filter(career => career.lesson == :at_least)
+  prove every career in good { @careers.count_of(career) > 0 }
+  good.map(career => career.batch())
 }
 
 // An edge was sure to reach its last job if the earlier ones were comfortably within a life, and
