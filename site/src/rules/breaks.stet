@@ -21,7 +21,14 @@ pub fn judge_among(trials: [Trial], grade: Grade) -> Judge {
 
   sound = trials.filter(trial => not trial.is_break)
   best = estimate(sound, grade)
-  Judge { estimate: best, yardstick: Yardstick.of(sound, best.learned, best.curves()) }
+  judge = Judge { estimate: best, yardstick: Yardstick.of(sound, best.learned, best.curves()) }
+  prove every trial in trials {
+    if judge.finds_early(trial) { was_matched(trial, trials, judge) }
+  } by {
+    matched_if_early(trial, trials, judge)
+  }
+
+  judge
 }
 
 pub fn Judge.finds_early(self, trial: Trial) -> Bool {
@@ -36,6 +43,8 @@ pub fn Judge.finds_early(self, trial: Trial) -> Bool {
 
 // Whether an edge that didn't break cut as much of the material that this one ended in.
 pub spec fn was_matched(trial: Trial, trials: [Trial], judge: Judge) -> Bool {
+  opaque
+
   last = trial.jobs.last() else return false
   any other in trials {
     not other.is_break
@@ -44,6 +53,22 @@ pub spec fn was_matched(trial: Trial, trials: [Trial], judge: Judge) -> Bool {
         amount_cut(judge.estimate.learned, judge.estimate.curves(), other.jobs, last.material),
       )
   }
+}
+
+proof fn matched_if_early(trial: Trial, trials: [Trial], judge: Judge) {
+  require identical(judge.yardstick.learned, judge.estimate.learned)
+  require identical(judge.yardstick.curves, judge.estimate.curves())
+  require every material, most in judge.yardstick.most_cut {
+    any other in trials {
+      not other.is_break
+        and identical(
+          most,
+          amount_cut(judge.estimate.learned, judge.estimate.curves(), other.jobs, material),
+        )
+    }
+  }
+
+  claim if judge.finds_early(trial) { was_matched(trial, trials, judge) }
 }
 
 pub spec fn counted_by(judge: Judge, trials: [Trial]) -> [Trial] {

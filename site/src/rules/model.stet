@@ -46,8 +46,10 @@ pub fn learn(trials: [Trial], grade: Grade) -> Model {
 
   judge = judge_among(trials, grade)
   counted = trials.filter(trial => not judge.finds_early(trial))
+  prove identical(counted, counted_by(judge, trials))
 
   // Unless a break is counted, the judge has already fitted just these trials.
+  prove counted.any(it => it.is_break) or identical(counted, trials.filter(it => not it.is_break))
   best = if counted.any(it => it.is_break) { estimate(counted, grade) } else { judge.estimate }
   prove identical(best, estimate(counted, grade))
   Model {

@@ -63,8 +63,8 @@ pub fn Record.of(trials: [Trial], best: Estimate, grade: Grade) -> Record {
   }
 }
 
-// The record as minutes at one speed, by the yardstick that makes it least. A material with no curve
-// has none.
+// The record as minutes at one speed, by the yardstick that makes it least. A material with no
+// curve has none.
 pub fn Record.minutes_at(self, material: Str, speed: Int) -> F64? {
   min(try @by_curve.minutes_at(material, speed), try @by_handbook.minutes_at(material, speed))
 }
