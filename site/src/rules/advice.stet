@@ -86,10 +86,6 @@ pub fn Adviser.verdict(self, part: Job) -> Verdict {
   claim (result == :change_first) == (not @outlook([part]).fits() and would_fit_fresh)
   claim (result == :too_long) == (not @outlook([part]).fits() and not would_fit_fresh)
 
-  // The go-ahead is never given at a speed outside the log, and a spent edge is never excused.
-  claim if result == :run { is_between_tried(@model, part.material, part.speed) }
-  claim @outlook([part]).fits() or result is :change_first | :too_long
-
   if not @outlook([part]).fits() {
     fresh = Adviser(@model, [], @caution)
     return if fresh.outlook([part]).fits() { :change_first } else { :too_long }

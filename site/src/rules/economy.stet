@@ -1,6 +1,6 @@
 // What a part costs at each speed. Going faster saves machine time and spends edges.
 import ./advice { is_between_tried }
-import ./evidence { SpeedRange, tried_speeds, was_tried }
+import ./evidence { tried_speeds }
 import ./logbook { Job, Setup, Speed, as_float }
 import ./model { Model }
 

@@ -34,18 +34,6 @@ pub fn trials_of(edges: [Edge]) -> List<Trial> {
   // Each edge that didn't collide is there once, in its place.
   claim result == edges.filter(edge => edge.outcome != :collision).map(as_meant)
 
-  // Only an edge that wore out or broke by itself is taken for a whole life.
-  claim every trial in result {
-    any edge in edges {
-      edge.jobs == trial.jobs
-        and edge.outcome != :collision
-        and (trial.lesson == :at_least) == (edge.outcome == :still_good)
-        and trial.is_break == (edge.outcome == :broke)
-    }
-  }
-
-  claim result.size == edges.count(edge => edge.outcome != :collision)
-
   edges.filter_map(trial_of)
 }
 

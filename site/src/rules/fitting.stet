@@ -9,7 +9,7 @@
 // curves that call its fatal job gentle are surprised, however well they make the sums agree.
 import ./curve_numbers { Role, life_position, power_position, role_at }
 import ./evidence { Lesson }
-import ./layout { Layout, Order }
+import ./layout { Layout, SolvingOrder }
 import ./matrix { Factored, Symmetric }
 import ./normal
 import ./taylor { Cut, tangent_of }
@@ -59,7 +59,7 @@ pub fn quick_layout(size: Size, samples: [Sample]) -> Frozen<Layout> {
 }
 
 // A sample links the numbers of all the materials that it cut.
-fn layout_of(size: Size, samples: [Sample], order: Order) -> Frozen<Layout> {
+fn layout_of(size: Size, samples: [Sample], order: SolvingOrder) -> Frozen<Layout> {
   groups = samples.map(sample => {
     Set.of(sample.cuts.map(cut => cut.material))
       .keys()

@@ -4,7 +4,7 @@
 // Solving for an unknown links all those that were linked to it, and each link is a cell. So the
 // order changes an answer only in its last digits, but it decides how much work that takes.
 
-pub type Order = as_given | least_linked_first
+pub type SolvingOrder = as_given | least_linked_first
 
 // Column k has the cells from `starts[k]` up to `starts[k + 1]`, with the diagonal's first. `rows`
 // has the unknown that each cell is in the row of.
@@ -17,7 +17,7 @@ pub type Layout {
 }
 
 // The unknowns in each group are linked to one another.
-pub fn Layout.new(size: Size, groups: [List<Size>], order: Order) -> Layout {
+pub fn Layout.new(size: Size, groups: [List<Size>], order: SolvingOrder) -> Layout {
   var links = Links {
     is_linked: List.filled(size, List.filled(size, false)),
     counts: List.filled(size, 0),

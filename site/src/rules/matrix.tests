@@ -1,5 +1,5 @@
 import random
-import ./layout { Order }
+import ./layout { SolvingOrder }
 
 test "a sparse system is solved in either order, and has the same determinant" (seed: Int) {
   var rng = random.new(seed), vectors = List<Sparse>()
@@ -16,7 +16,7 @@ test "a sparse system is solved in either order, and has the same determinant" (
   for vector in vectors { vector.add_to(edit product, vector.dot(answer)) }
 
   groups = vectors.map(vector => vector.entries.map(entry => entry.position))
-  determinants = Order.all.map(order => {
+  determinants = SolvingOrder.all.map(order => {
     var matrix = Symmetric.diagonal(Frozen.of(Layout(size, groups, order)), List.filled(size, 1.0))
     for vector in vectors { matrix.add_outer(vector, 1.0) }
     factored = matrix.factor()

@@ -3,10 +3,12 @@ import json { Json }
 import ./logbook { Name }
 import ./shop { Shop }
 
+// When a tab's tool is no longer in the log, the tools that now have its name decide where the tab
+// goes. It opens a namesake, which may not be the same tool, and otherwise the first tool, if any.
 pub type Reason =
-  | gone      // It opened the first tool, if there's any.
-  | several   // So it did, since several have the name.
-  | namesake  // It opened the only tool of that name, which is new, and may not be the same.
+  | gone      // No tool has the name, or just one does, and it isn't new since the tab last looked.
+  | several   // Two or more tools have the name.
+  | namesake  // Just one has the name, and it's new since the tab last looked, as after a restore.
 
 pub data Move { from: Name, to: Name?, reason: Reason }
 

@@ -1,6 +1,6 @@
 // What's promised of a tool's log as a whole, from its edges through to the advice. The other
 // files' claims each cover one step of the way, and these see that the steps join up.
-import ./advice { Adviser, is_between_tried }
+import ./advice { Adviser }
 import ./economy { cost_at }
 import ./evidence { as_meant, trials_of }
 import ./logbook { Edge, Grade, Job, Order, Setup, SpeedStep }

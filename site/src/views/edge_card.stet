@@ -25,7 +25,7 @@ pub view EdgeCard(id: Int, tool: Tool, model: Model, materials: [Name], part: Jo
     if model.materials().is_empty() {
       <FirstSteps/>
     } else {
-      <Standing tool={tool} model={model} materials={materials} part={part}/>
+      <LifeUsed tool={tool} model={model} materials={materials} part={part}/>
     }
     if tool.current.is_empty() {
       <p class="placeholder">"It hasn't cut anything yet. Log each job as you finish it."</p>
@@ -51,7 +51,7 @@ view FirstSteps() {
   </div>
 }
 
-view Standing(tool: Tool, model: Model, materials: [Name], part: Job?) {
+view LifeUsed(tool: Tool, model: Model, materials: [Name], part: Job?) {
   adviser = Adviser(model, tool.current, tool.setup.caution)
   outlook = if part is some(next) { adviser.outlook([next]) } else { adviser.outlook([]) }
 

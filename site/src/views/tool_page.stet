@@ -21,7 +21,7 @@ pub view ToolPage(id: Int, tool: Tool, model: Model) {
   live materials = tool.materials()
   live part = @draft.part(@materials)
 
-  fn plan(part: Job) {
+  fn fill_next_part(part: Job) {
     @draft = JobDraft.following(part)
     Window.focus("speed")
   }
@@ -38,10 +38,10 @@ pub view ToolPage(id: Int, tool: Tool, model: Model) {
       model={model}
       materials={@materials}
       next={@part}
-      on.use={plan(value)}
+      on.use={fill_next_part(value)}
       on.move={@draft = JobDraft.following(value)}
     />
-    <SpeedCard tool={tool} model={model} materials={@logged} next={@part} on.use={plan(value)}/>
+    <SpeedCard tool={tool} model={model} materials={@logged} next={@part} on.use={fill_next_part(value)}/>
     <HistoryCard id={id} tool={tool} model={model} materials={@materials}/>
   </div>
 }
