@@ -1,7 +1,7 @@
 import test_tabs { css, open_tab }
 import ./rules/logbook { Amount, Order }
 import ./rules/samples { edge, job, known_tool, tool_with, with_order, with_setup, with_step }
-import ./steps { add_tool, change_edge, open_empty, open_with }
+import ./steps { add_tool, change_edge, delete_tool, open_empty, open_with, remove_examples }
 
 with test_tabs
 
@@ -35,9 +35,7 @@ test "Undo brings back a deleted tool and opens it, and Redo deletes it again" {
   tab = open_empty()
   add_tool(tab, "Rougher")
   add_tool(tab, "Drill")
-  tab.click("Settings")
-  tab.click("Delete tool")
-  tab.click("Delete")
+  delete_tool(tab)
   expect tab.texts(css("h1")) == ["Rougher"]
   tab.click("Undo")
   expect tab.texts(css("h1")) == ["Drill"]
@@ -56,7 +54,7 @@ test "Undo can't erase what another tab did" {
 
 test "a tool that another tab brings back doesn't take the place of the one that's open" {
   first = open_with([known_tool(), with_setup(known_tool(), Setup { name: "Drill" })])
-  for target in ["Settings", "Delete tool", "Delete"] { first.click(target) }
+  delete_tool(first)
   second = open_tab("/")
   first.click("Undo")
   second.click(css("#log"))
@@ -73,9 +71,7 @@ test "however a tab came to its tool, it keeps it and its open form as the rack 
     second.click(css("[role=tab]", showing: each("Tap", "Drill")))
   }
 
-  for _ in 0..2 {
-    for target in ["Settings", "Delete tool", "Delete"] { first.click(target) }
-  }
+  for _ in 0..2 { delete_tool(first) }
 
   second.click("Add a past edge")
   for target in ["Undo", "Undo", "Redo"] {
@@ -141,8 +137,7 @@ test "the first visit has examples, and removing them leaves one's own tools" {
   expect tab.texts(css(".rack strong")) == ["CNMG 432 rougher", "12 mm end mill", "Mine"]
   expect not tab.is_visible("Remove the examples")
   tab.click(css("[role=tab]", showing: "end mill"))
-  tab.click("Remove the examples")
-  tab.click("Remove")
+  remove_examples(tab)
   tab.reload()
   expect tab.texts(css(".rack strong")) == ["Mine"]
 }

@@ -3,7 +3,7 @@ import test_tabs { BrowserTab, css, wait }
 import ./rules/logbook { Edge, Outcome }
 import ./rules/samples {
   batch_six, broke_after, broke_in_titanium, edge, five_times, job, mixed_edges, part_by_part,
-  plain_six, seven, stainless_parts, steel_parts, titanium, tool_with,
+  plain_six, stainless_parts, steel_parts, titanium, tool_with, touched_titanium_log,
 }
 import ./steps { change_edge, open_with, plan_part }
 
@@ -145,20 +145,20 @@ fn lives_in(tab: BrowserTab, material: Str) -> (F64, F64) {
 }
 
 test "edges that broke further into a material than any other got are whole lives" {
-  tab = open_with([tool_with(seven() + broke_in_titanium(each(6, 1)))])
+  tab = open_with([tool_with(touched_titanium_log() + broke_in_titanium(each(6, 1)))])
   plan_part(tab, "Titanium", "60", "4")
   expect verdict(tab) == "Too much for one edge" and not tab.screen().contains("early")
 }
 
 test "six such breaks give that material a short life, and leave the other's as it was" {
-  tab = open_with([tool_with(seven() + broke_in_titanium(6))])
+  tab = open_with([tool_with(touched_titanium_log() + broke_in_titanium(6))])
   plan_part(tab, "Titanium", "60", "0.5")
   expect verdict(tab) == "Run it" and 0.9 <= lives_in(tab, "Titanium").0 <= 1.1
   expect lives_in(tab, "4140").1 == 27.0
 }
 
 test "a good edge that got further makes them early, until it's corrected to a collision" {
-  edges = seven() + broke_in_titanium(6)
+  edges = touched_titanium_log() + broke_in_titanium(6)
   plain = open_with([tool_with(edges)])
   plan_part(plain, "Titanium", "60", "4")
   without = figures(plain)

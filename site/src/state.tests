@@ -1,7 +1,7 @@
 // What becomes of the log when the browser can't save it.
 import test_tabs { BrowserTab, css, open_tab, wait }
 import ./rules/samples { job, known_tool }
-import ./steps { change_edge, open_with }
+import ./steps { change_edge, download_backup, open_with, restore_backup }
 
 with test_tabs
 
@@ -77,9 +77,7 @@ test "a reload asks first, just if there are changes that couldn't be saved" {
 test "a backup has the changes that couldn't be saved" {
   tab = open_full()
   tab.click(css("#log"))
-  tab.click("Backup")
-  tab.click("Download a backup")
-  backup = shop.read_backup(tab.downloads()[0].body.utf8_lossy()) else panic("it's a backup")
+  backup = shop.read_backup(download_backup(tab).utf8_lossy()) else panic("it's a backup")
   expect backup.tools.values() == [known_tool(List.filled(2, job("Steel", 200, 2.0)))]
 }
 
@@ -123,24 +121,13 @@ test "nothing that an unsaved tab does erases what another has saved, or ends th
     "undo" => first.click("Undo")
     "redo" => for target in ["Undo", "Redo"] { first.click(target) }
     "add" => steps.add_tool(first, "Tap")
-    "delete" => for target in ["Settings", "Delete tool", "Delete"] { first.click(target) }
-    "examples" => for target in [
-      "Settings",
-      "Delete tool",
-      "Delete",
-      "Show the examples",
-      "Remove the examples",
-      "Remove",
-    ] {
-      first.click(target)
+    "delete" => steps.delete_tool(first)
+    "examples" => {
+      steps.delete_tool(first)
+      first.click("Show the examples")
+      steps.remove_examples(first)
     }
-    else => {
-      first.click("Backup")
-      first.click("Download a backup")
-      first.add_file("log.json", "application/json", first.downloads()[0].body)
-      first.type(css("input[type=file]"), "log.json")
-      first.click("Replace")
-    }
+    else => restore_backup(first, download_backup(first))
   }
 
   expect second.stored(:unsent, "shop") == theirs and is_warned(first)

@@ -62,17 +62,28 @@ pub fn saved_step(tab: BrowserTab) -> Text {
   step
 }
 
+pub fn download_backup(tab: BrowserTab) -> List<u8> {
+  for target in ["Backup", "Download a backup", "Close"] { tab.click(target) }
+  tab.downloads()[0].body
+}
+
 pub fn choose_backup(tab: BrowserTab, contents: [u8]) {
   tab.click("Backup")
   tab.add_file("log.json", "application/json", contents)
   tab.type(css("input[type=file]"), "log.json")
 }
 
-pub fn restore(tab: BrowserTab, tools: [Tool]) {
-  choose_backup(tab, saved_log(tools))
+pub fn restore_backup(tab: BrowserTab, contents: [u8]) {
+  choose_backup(tab, contents)
   tab.click("Replace")
 }
 
+pub fn restore(tab: BrowserTab, tools: [Tool]) { restore_backup(tab, saved_log(tools)) }
+
 pub fn delete_tool(tab: BrowserTab) {
   for target in ["Settings", "Delete tool", "Delete"] { tab.click(target) }
+}
+
+pub fn remove_examples(tab: BrowserTab) {
+  for target in ["Remove the examples", "Remove"] { tab.click(target) }
 }

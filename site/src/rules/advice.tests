@@ -1,12 +1,7 @@
 import random
-import ./evidence
-import ./logbook { Edge, Grade, Outcome, as_float, SpeedStep }
+import ./logbook { Edge, Grade, Outcome, SpeedStep, as_float }
 import ./samples {
-  Sketch, batch_six, edge, edges_of, job, known_tool, stainless_parts, steel_parts,
-}
-
-fn model_of(edges: [Edge], grade: Grade = :carbide) -> Model {
-  model.learn(evidence.trials_of(edges), grade)
+  Sketch, batch_six, edge, edges_of, job, known_tool, model_of, stainless_parts, steel_parts,
 }
 
 fn shop_model() -> Model { model_of(known_tool().finished.values()) }
@@ -204,7 +199,7 @@ test "the verdict, the chance, the limit and the time to change after all agree"
 data Routine { runs: List<F64>, edges: List<Edge> }
 
 // The runs may be all alike, or lean either way. Some edges come out good, or cut only brass.
-fn random_routine(edit rng: random.Rng, batch: [Job], other: Job) -> Routine {
+fn random_batch_routine(edit rng: random.Rng, batch: [Job], other: Job) -> Routine {
   (width, lean) = (0.3 * F64(rng.below(4)), (2.0 * rng.float() - 1.0).exp())
   good_chance = 0.2 * F64(rng.below(3))
   var routine = Routine { runs: [], edges: [] }
@@ -225,7 +220,7 @@ fn random_routine(edit rng: random.Rng, batch: [Job], other: Job) -> Routine {
 test "a set batch is run, and neither it nor the work after it is promised twice over" (seed: Int) {
   var rng = random.new(seed), batch = List<Job>()
   for i in 0..1 + rng.below(3) { batch.push(job("M{i}", 200, 5.0 + 10.0 * rng.float())) }
-  routine = random_routine(edit rng, batch, job("Other", 150, 5.0 + 25.0 * rng.float()))
+  routine = random_batch_routine(edit rng, batch, job("Other", 150, 5.0 + 25.0 * rng.float()))
   learned = model_of(routine.edges)
 
   (shortest, longest) = (routine.runs.min() else 0.0, routine.runs.max() else 0.0)
@@ -291,7 +286,7 @@ test "a set batch, and then another speed until the end, leave n near the handbo
 
   // By the handbook, this is from a half to twice the batch's wear.
   minutes = 16.0 * (200.0 / F64(speed)).powi(4) * (0.5 + 1.5 * rng.float())
-  routine = random_routine(edit rng, [job("Steel", 200, 16.0)], job("Steel", speed, minutes))
+  routine = random_batch_routine(edit rng, [job("Steel", 200, 16.0)], job("Steel", speed, minutes))
   expect 0.15 < (model_of(routine.edges).exponent("Steel") else 0.0) < 0.4
 }
 

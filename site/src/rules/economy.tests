@@ -1,6 +1,5 @@
-import ./evidence
 import ./logbook { Edge }
-import ./samples { edge, job }
+import ./samples { edge, job, model_of }
 
 // Steel lasts 20 minutes at 200, and falls with the fourth power of speed.
 fn steel_at(speeds: [Int]) -> List<Edge> {
@@ -8,11 +7,11 @@ fn steel_at(speeds: [Int]) -> List<Edge> {
 }
 
 fn cheapest(edges: [Edge], setup: Setup = Setup { name: "Rougher" }) -> Speed? {
-  cheapest_speed(model.learn(evidence.trials_of(edges), :carbide), setup, job("Steel", 200, 2.0))
+  cheapest_speed(model_of(edges), setup, job("Steel", 200, 2.0))
 }
 
 test "a part costs its machine time and its share of an edge" {
-  learned = model.learn(evidence.trials_of(steel_at([160, 200, 250])), :carbide)
+  learned = model_of(steel_at([160, 200, 250]))
   setup = Setup { name: "Rougher", hourly_rate: 90, edge_price: 5, change_minutes: 4 }
   usable = learned.life("Steel", 250, :general)?.usable() else 0.0
   cost = cost_at(learned, setup, job("Steel", 200, 2.5, parts: 7), 250) else panic("it's known")

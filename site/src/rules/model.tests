@@ -2,11 +2,7 @@ import random
 import ./logbook { Edge, Outcome }
 import ./normal
 import ./samples {
-  batch_six, edge, job, plain_six, seven, singly, stainless_parts, steel_parts, titanium,
-}
-
-fn model_of(edges: [Edge], grade: Grade = :carbide) -> Model {
-  learn(evidence.trials_of(edges), grade)
+  batch_six, edge, job, model_of, plain_six, singly, steel_parts, titanium, touched_titanium_log,
 }
 
 fn Model.typical(self, material: Str, speed: Int) -> F64 {
@@ -113,8 +109,8 @@ fn is_early_beside(others: [Edge], jobs: [Job]) -> Bool {
 }
 
 test "a short break is early if a sound edge cut as much of what it broke in" {
-  expect is_early_beside(seven(), [titanium(0.5)])
-  expect not is_early_beside(seven(), [titanium(0.51)])
+  expect is_early_beside(touched_titanium_log(), [titanium(0.5)])
+  expect not is_early_beside(touched_titanium_log(), [titanium(0.51)])
   expect is_early_beside(batch_six(), [steel_parts(2), job("304", 150, 0.2)])
 }
 
@@ -123,13 +119,13 @@ test "amounts are compared at one speed, and not by the clock" {
   expect is_early_beside(plain_six(), [job("4140", 150, 40.0)])
 
   // And this is like 0.95 minutes at 60.
-  expect not is_early_beside(seven(), [titanium(0.3, speed: 80)])
+  expect not is_early_beside(touched_titanium_log(), [titanium(0.3, speed: 80)])
 }
 
 test "it's the last job's material that's compared, with all of the edge's minutes in it" {
-  expect is_early_beside(seven(), [titanium(1.0), steel_parts(1)])
-  expect not is_early_beside(seven(), [steel_parts(1), titanium(1.0)])
-  expect not is_early_beside(seven(), [titanium(0.3), steel_parts(1), titanium(0.3)])
+  expect is_early_beside(touched_titanium_log(), [titanium(1.0), steel_parts(1)])
+  expect not is_early_beside(touched_titanium_log(), [steel_parts(1), titanium(1.0)])
+  expect not is_early_beside(touched_titanium_log(), [titanium(0.3), steel_parts(1), titanium(0.3)])
 }
 
 test "equal work is a tie, however either edge's was logged" {
@@ -152,7 +148,8 @@ test "equal work is a tie, however either edge's was logged" {
 test "only an edge that wore out or was still good shows that a break was early" {
   outcome = each(Outcome.all)
   further = edge(outcome, [titanium(10.0)])
-  expect is_early_beside(seven() + [further], [titanium(1.0)]) == (outcome is :worn | :still_good)
+  expect is_early_beside(touched_titanium_log() + [further], [titanium(1.0)])
+    == (outcome is :worn | :still_good)
 }
 
 test "good edges and collisions alone give no life" {

@@ -1,11 +1,8 @@
-import ./evidence
 import ./logbook { Caution, Edge, Outcome }
 import ./samples {
-  Sketch, batch_six, edges_of, hopeful_log, job, job_shop, plain_six, stainless_parts, steel_parts,
-  twelve,
+  Sketch, batch_six, edges_of, hopeful_log, job, job_shop, model_of, plain_six, stainless_parts,
+  steel_parts, three_speed_log,
 }
-
-fn model_of(edges: [Edge]) -> Model { model.learn(evidence.trials_of(edges), :carbide) }
 
 fn plan_of(edges: [Edge], order: Order, jobs: [Job] = []) -> Plan {
   Plan.of(model_of(edges), job_shop(), jobs, order) else panic("there's a plan")
@@ -48,7 +45,7 @@ test "it covers the parts still to make, by their numbers in the whole order" {
 }
 
 test "there's no plan if a fresh edge wouldn't get the go-ahead, or the order is done" {
-  learned = model_of(twelve())
+  learned = model_of(three_speed_log())
   for part in [job("4140", 200, 30.0), job("4140", 150, 12.0), job("Brass", 200, 1.0)] {
     expect Plan.of(learned, job_shop(), [], Order(part, 20)) is none
   }

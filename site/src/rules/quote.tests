@@ -1,15 +1,13 @@
-import ./logbook { Caution, Edge, Hundredths, Outcome }
-import ./samples { Sketch, broke_after, edge, edges_of, job, job_shop, steel_parts, twelve }
-
-fn model_of(edges: [Edge]) -> Model { model.learn(evidence.trials_of(edges), :carbide) }
+import ./logbook { Caution, Edge, Hundredths }
+import ./samples { broke_after, edge, job, job_shop, model_of, steel_parts, three_speed_log }
 
 fn offer_for(part: Job) -> Text? {
-  best = try cheapest_quote(model_of(twelve()), job_shop(), part, part.speed)
+  best = try cheapest_quote(model_of(three_speed_log()), job_shop(), part, part.speed)
   "{best.part.minutes} min at {best.part.speed}, {best.per_edge} an edge, {best.cost.to_fixed(2)}"
 }
 
 test "a part costs its machine time, and a share of an edge by the whole parts that one finishes" {
-  learned = model_of(twelve())
+  learned = model_of(three_speed_log())
   expect Quote.of(learned, job_shop(), job("4140", 200, 10.0))?.cost == 10.0 * 1.25 + 7.0 / 2.0
   at_charts = Quote.at_speed(learned, job_shop(), job("4140", 200, 10.0), 228)
   expect at_charts?.per_edge == 1 and at_charts?.cost == 17.975
@@ -27,7 +25,7 @@ test "the cheapest speed goes by whole parts, and is offered where the part's ow
 test "ties go to the order's own speed, and then to the slower, and breaks don't widen the range" {
   setup = Setup { ..job_shop(), edge_price: 0, change_minutes: 0 }
   mishaps: List<Edge> = [edge(:collision, [job("4140", 400, 1.0)]), broke_after(0.1, speed: 400)]
-  learned = model_of(twelve() + mishaps[..each(0, 2)])
+  learned = model_of(three_speed_log() + mishaps[..each(0, 2)])
   for (own, cheapest) in [(200, 269), (269, 269), (270, 270), (400, 269)] {
     expect cheapest_quote(learned, setup, steel_parts(1), own)?.part.speed == cheapest
   }
@@ -35,7 +33,7 @@ test "ties go to the order's own speed, and then to the slower, and breaks don't
 
 test "an order's own speed wins a tie with a round one, and loses to one that's cheaper" {
   setup = Setup { ..job_shop(), edge_price: 0, change_minutes: 0, speed_step: 10 }
-  learned = model_of(twelve())
+  learned = model_of(three_speed_log())
   for (own, cheapest) in [(268, 270), (269, 269), (271, 270)] {
     expect cheapest_quote(learned, setup, steel_parts(1), own)?.part.speed == cheapest
   }

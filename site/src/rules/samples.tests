@@ -1,6 +1,8 @@
 // Short ways to write a log in a test.
 import time
-import ./logbook { Edge, Hundredths, Job, Order, Outcome, Setup, Tool }
+import ./evidence
+import ./logbook { Edge, Grade, Hundredths, Job, Order, Outcome, Setup, Tool }
+import ./model { Model }
 
 pub fn day() -> time.Date { time.Date.of(2026, 3, 9) else panic("that's a date") }
 
@@ -10,6 +12,10 @@ pub fn job(material: Str, speed: Int, minutes: F64, parts: Int = 1) -> Job {
 }
 
 pub fn edge(outcome: Outcome, jobs: [Job]) -> Edge { Edge { jobs, outcome, day: day() } }
+
+pub fn model_of(edges: [Edge], grade: Grade = :carbide) -> Model {
+  model.learn(evidence.trials_of(edges), grade)
+}
 
 pub fn tool_with(edges: [Edge], current: [Job] = []) -> Tool {
   var tool = Tool(Setup { name: "Rougher" })
@@ -78,6 +84,7 @@ pub fn edges_of(sketches: [(Outcome, Sketch, Sketch?)]) -> List<Edge> {
   })
 }
 
+// One material at one speed, where a typical life is 32 minutes and an edge is good for 13 parts.
 pub fn plain_six() -> List<Edge> {
   [14, 15, 16, 16, 17, 18].map(count => edge(:worn, [steel_parts(count)]))
 }
@@ -88,8 +95,8 @@ pub fn broke_after(minutes: F64, speed: Int = 200) -> Edge {
 
 pub fn titanium(minutes: F64, speed: Int = 60) -> Job { job("Titanium", speed, minutes) }
 
-// The seventh only touched titanium, so that material's curve is a guess.
-pub fn seven() -> List<Edge> {
+// Beside the plain six, one edge only touched titanium, so that material's curve is a guess.
+pub fn touched_titanium_log() -> List<Edge> {
   plain_six() + [edge(:worn, [titanium(0.5), steel_parts(15)])]
 }
 
@@ -97,7 +104,8 @@ pub fn broke_in_titanium(count: Size) -> List<Edge> {
   List.filled(count, edge(:broke, [titanium(1.0)]))
 }
 
-pub fn twelve() -> List<Edge> {
+// The plain six, and edges at a slower and a faster speed, so that there are speeds to choose from.
+pub fn three_speed_log() -> List<Edge> {
   slow = [55.0, 61.0, 68.0].map(minutes => edge(:worn, [job("4140", 170, minutes)]))
   fast = [9.0, 10.0, 11.0].map(minutes => edge(:worn, [job("4140", 270, minutes)]))
   plain_six() + slow + fast

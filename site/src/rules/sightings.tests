@@ -1,4 +1,4 @@
-import ./samples { edge, job, known_tool }
+import ./samples { edge, job, known_tool, model_of }
 
 test "a mixed edge is drawn at the life that it would have had in one material" {
   var tool = known_tool()
@@ -7,7 +7,7 @@ test "a mixed edge is drawn at the life that it would have had in one material" 
   ]))
   tool.add_edge(edge(:collision, [job("Steel", 200, 1.0)]))
   tool.add_edge(edge(:still_good, [job("Steel", 160, 7.0)]))
-  seen = sightings(model.learn(evidence.trials_of(tool.finished.values()), :carbide), "Steel")
+  seen = sightings(model_of(tool.finished.values()), "Steel")
   expect seen.map(it => (it.speed, it.minutes.round(), it.weight.round_to(2), it.lesson)) == [
     (160, 49.0, 1.0, :whole_life),
     (200, 20.0, 1.0, :whole_life),

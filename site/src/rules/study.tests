@@ -3,8 +3,8 @@ import ./advice { Adviser }
 import ./example
 import ./logbook { Caution, Edge, Grade, Outcome, SpeedStep }
 import ./samples {
-  Sketch, edge, edges_of, job, known_tool, part_by_part, plain_six, seven, singly, steel_parts,
-  titanium,
+  Sketch, edge, edges_of, job, known_tool, model_of, part_by_part, plain_six, singly, steel_parts,
+  titanium, touched_titanium_log,
 }
 import ./warnings { Warnings }
 
@@ -17,7 +17,7 @@ test "whatever the log, advice keeps to its speeds and stops short of a typical 
   step: SpeedStep,
 ) {
   (edges, jobs, part) = (edges_of(sketches), [done.job()], next.job())
-  learned = model.learn(evidence.trials_of(edges), grade)
+  learned = model_of(edges, grade)
   adviser = Adviser(learned, jobs, caution)
 
   var logged = List<Int>()
@@ -42,7 +42,7 @@ test "whatever the log, advice keeps to its speeds and stops short of a typical 
 
 // All that the page would say of a part on a fresh edge.
 fn advice_from(edges: [Edge], part: Job, grade: Grade) -> Text {
-  learned = model.learn(evidence.trials_of(edges), grade)
+  learned = model_of(edges, grade)
   adviser = Adviser(learned, [], :general)
   outlook = adviser.outlook([part])
   study = Study.of(learned, Setup { name: "Any", grade }, part) else return "There's no curve."
@@ -82,7 +82,7 @@ test "a break is a whole life, unless it's before half of one and a sound edge g
 ) {
   (edges, part) = (edges_of(sketches), next.job())
   sound = edges.filter(it => it.outcome is :worn | :still_good)
-  judge = model.learn(evidence.trials_of(sound), grade)
+  judge = model_of(sound, grade)
 
   // This is the log as it should be read, with no breaks left to judge.
   var as_meant = List<Edge>()
@@ -117,8 +117,8 @@ test "no break is called early that got further in its material than every sound
   for _ in 0..rng.below(2) { others.push(edge(:collision, [titanium(60.0)])) }
   for _ in 0..1 + rng.below(6) { others.push(edge(:broke, random_touches(edit rng))) }
 
-  judge = model.learn(evidence.trials_of(sound), :carbide)
-  learned = model.learn(evidence.trials_of(others + sound), :carbide)
+  judge = model_of(sound)
+  learned = model_of(others + sound)
   for chipped in others.filter(it => it.outcome == :broke) {
     is_short = (100.0 * judge.share_of(chipped.jobs)).round() < 50.0
     expect learned.broke_early(chipped) == (is_short and not got_furthest(judge, chipped, sound))
@@ -135,7 +135,7 @@ test "a material in which edges keep breaking isn't run for twice as long as any
     edges.push(edge(:broke, [titanium(life * (0.8 + 0.2 * rng.float()))]))
   }
 
-  learned = model.learn(evidence.trials_of(edges), :carbide)
+  learned = model_of(edges)
   expect Adviser(learned, [], :general).verdict(titanium(2.0 * life)) == :too_long
 }
 
@@ -149,7 +149,7 @@ test "a go-ahead gives the most that a counted edge has cut, just when it would 
     edges.push(edge(ending, random_touches(edit rng) + List.filled(rng.below(2), steel_parts(1))))
   }
 
-  learned = model.learn(evidence.trials_of(edges), :carbide)
+  learned = model_of(edges)
   counted = edges.filter(it => learned.counts(it))
   jobs = random_touches(edit rng) + random_touches(edit rng)
   for done, part in jobs {
@@ -175,7 +175,7 @@ test "a go-ahead gives the most that a counted edge has cut, just when it would 
 test "an early break is never the most that an edge has cut" {
   // It got further in titanium than any other, but broke in steel.
   chipped = edge(:broke, [titanium(3.0), steel_parts(1)])
-  learned = model.learn(evidence.trials_of(seven() + [chipped]), :carbide)
+  learned = model_of(touched_titanium_log() + [chipped])
   line = Warnings.for_verdict(Adviser(learned, [], :general), titanium(2.0)).record
     else panic("it passes the record")
   expect learned.broke_early(chipped) and line.parts is none and is_same_figure(line.most, 0.5)
@@ -207,7 +207,7 @@ test "parts that are logged one at a time on the edge in the machine count as a 
 ) {
   // The known tool's edges give both materials a curve, so that every job counts.
   edges = known_tool().finished.values() + edges_of(sketches)
-  learned = model.learn(evidence.trials_of(edges), :carbide)
+  learned = model_of(edges)
 
   // Each job takes up to half a life, so that the edge may be on either side of its limit.
   parts = 2 + Int(count) % 9
@@ -233,7 +233,7 @@ test "parts that are logged one at a time on the edge in the machine count as a 
 // These come from a separate implementation, which searches a grid and has no derivatives.
 test "the example shop's mixed and unfinished edges give the reference figures" {
   tool = example.tools()[0]
-  learned = model.learn(evidence.trials_of(tool.finished.values()), :carbide)
+  learned = model_of(tool.finished.values())
   now = Adviser(learned, tool.current, :general).outlook([])
   expect now.used.is_near(0.6380, 0.001) and now.wear.spread().is_near(0.1796, 0.002)
   exponents = learned.materials().filter_map(name => learned.exponent(name))

@@ -1,16 +1,11 @@
 // The warnings, against plain models that are written from README.md's words.
 import random
 import ./advice { Adviser }
-import ./evidence
 import ./logbook { Caution, Edge, Grade, Job, Order, Outcome, Setup }
 import ./model { Model }
 import ./plan { Plan }
-import ./samples { casting, edge, job, job_shop }
+import ./samples { casting, edge, job, job_shop, model_of }
 import ./study { Study }
-
-pub fn model_of(edges: [Edge], grade: Grade = :carbide) -> Model {
-  model.learn(evidence.trials_of(edges), grade)
-}
 
 fn random_job(edit rng: random.Rng, longest: F64) -> Job {
   material = if rng.below(4) == 0 { "Iron" } else { "Steel" }
@@ -19,7 +14,7 @@ fn random_job(edit rng: random.Rng, longest: F64) -> Job {
 
 // A shop with a routine, whose log can't settle the split. Each edge cuts a batch, and then some
 // parts, which may end in a short pass. A few of them collide, break or come out good.
-fn random_routine(edit rng: random.Rng) -> List<Edge> {
+fn random_unsettled_log(edit rng: random.Rng) -> List<Edge> {
   var batch = List<Job>(), part = [random_job(edit rng, 3.0)].map(it => it), edges = List<Edge>()
   for _ in 0..rng.below(3) { batch.push(random_job(edit rng, 30.0)) }
   if rng.below(2) == 0 { part.push(random_job(edit rng, 0.3)) }
@@ -55,7 +50,7 @@ test "a go-ahead has the line just if it passes every counted edge, by the curve
   grade: Grade,
 ) {
   var rng = random.new(seed)
-  edges = random_routine(edit rng)
+  edges = random_unsettled_log(edit rng)
   learned = model_of(edges, grade)
   counted = edges.filter(it => learned.counts(it))
   for _ in 0..20 {
@@ -73,13 +68,13 @@ test "a go-ahead has the line just if it passes every counted edge, by the curve
 
     // The verdict tells of the next part if that passes it, and else of those that the edge is good
     // for.
-    (said, good_for) = (Warnings.for_verdict(adviser, part).record, adviser.parts_left(part))
+    (warned, good_for) = (Warnings.for_verdict(adviser, part).record, adviser.parts_left(part))
     passing = [1, good_for].first_where(count => {
       adviser.verdict(part) == :run and passes_all(counted, exponents, jobs, part, count)
     })
 
-    expect said.map(it => it.parts else 1) == passing
-    if said is some(found) { expect found.most.is_near(most, 1e-9 * most) }
+    expect warned.map(it => it.parts else 1) == passing
+    if warned is some(found) { expect found.most.is_near(most, 1e-9 * most) }
 
     // So has “Change after”.
     charted = Study.of(learned, job_shop(), part) else panic("it has a curve")
@@ -91,7 +86,7 @@ test "a go-ahead has the line just if it passes every counted edge, by the curve
 
 test "work that a counted edge got through never has the line" (seed: Int, grade: Grade) {
   var rng = random.new(seed)
-  edges = random_routine(edit rng)
+  edges = random_unsettled_log(edit rng)
   learned = model_of(edges, grade)
   for done in edges.filter(it => learned.counts(it)) {
     for last in done.jobs {
@@ -160,10 +155,10 @@ test "the verdict and the plan count the edges that fell short as the model does
       jobs.clear()
     }
 
-    said = Warnings.for_verdict(Adviser(learned, jobs, caution), order.part()).shortfall
+    warned = Warnings.for_verdict(Adviser(learned, jobs, caution), order.part()).shortfall
     jobs.push(order.part())
     minutes = jobs.filter(it => it.material == "Casting" and it.speed == 150).sum(Job.total_minutes)
-    expect said.map(it => (it.short, it.all))
+    expect warned.map(it => (it.short, it.all))
       == fell_short(edges, learned, minutes, caution.percent)
     longest = max(longest, minutes)
   }

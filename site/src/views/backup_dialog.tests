@@ -1,20 +1,16 @@
-import test_tabs { BrowserTab, css, open_tab }
+import test_tabs { css, open_tab }
 import ../rules/samples { job, known_tool, with_step }
-import ../steps { choose_backup, open_with, saved_step }
+import ../steps { choose_backup, download_backup, open_with, restore_backup, saved_step }
 
 with test_tabs
 
 fn backup_of_known_tool() -> List<u8> {
-  tab = open_with([with_step(known_tool([job("Steel", 200, 5.0)]), 10)])
-  tab.click("Backup")
-  tab.click("Download a backup")
-  tab.downloads()[0].body
+  download_backup(open_with([with_step(known_tool([job("Steel", 200, 5.0)]), 10)]))
 }
 
 test "a backup carries the log to another device, and Undo takes it back" {
   phone = open_tab("/", browser: "phone")
-  choose_backup(phone, backup_of_known_tool())
-  phone.click("Replace")
+  restore_backup(phone, backup_of_known_tool())
   expect phone.texts(css(".rack strong")) == ["Rougher"] and phone.texts(css("#used")) == ["25%"]
   expect saved_step(phone) == "10"
   phone.click("Undo")

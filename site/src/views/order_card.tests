@@ -107,7 +107,7 @@ test "two tabs' parts all count, and a correction that was left open doesn't tak
 test "the verdict's and the chart's buttons convert its part from the one first ordered" {
   (edges, minutes, button) = each(
     (plain_six(), 10.0, "Or slow to 200 m/min to finish it"),
-    (samples.twelve(), 11.4, "Use for next part"),
+    (samples.three_speed_log(), 11.4, "Use for next part"),
   )
   moved = Order { ..Order(job("4140", 200, minutes), 20), speed: 223 }
   tab = open_with([with_order(shop_tool(edges), moved)])
@@ -119,7 +119,7 @@ test "the verdict's and the chart's buttons convert its part from the one first 
 }
 
 test "an order changes no estimate, verdict or chart" {
-  tool = shop_tool(samples.twelve(), [steel_parts(each(6, 13))])
+  tool = shop_tool(samples.three_speed_log(), [steel_parts(each(6, 13))])
   order = Order(each(job("4140", 223, 10.0), job("Brass", 300, 1.0)), 20)
   advice = css(".rack, .edge, .part, .speed")
   without = open_with([tool]).texts(advice)

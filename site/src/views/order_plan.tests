@@ -1,10 +1,12 @@
 import test_tabs { BrowserTab, css, open_tab }
 import ../rules/logbook { Edge, Job }
 import ../rules/samples {
-  broke_after, hopeful_log, job, plain_six, shop_tool, stainless_parts, steel_parts, twelve,
-  with_order,
+  broke_after, hopeful_log, job, plain_six, shop_tool, stainless_parts, steel_parts,
+  three_speed_log, with_order,
 }
-import ../steps { change_edge, log_job, open_with, plan_order, plan_part }
+import ../steps {
+  change_edge, download_backup, log_job, open_with, plan_order, plan_part, restore_backup,
+}
 
 with test_tabs
 
@@ -12,7 +14,7 @@ fn open_order(edges: [Edge], part: Job, total: Int, current: [Job] = []) -> Brow
   open_with([with_order(shop_tool(edges, current), Order(part, total))])
 }
 
-fn said(tab: BrowserTab) -> List<Text> { tab.texts(css(".plan :is(h3, .why, dd)")) }
+fn plan_words(tab: BrowserTab) -> List<Text> { tab.texts(css(".plan :is(h3, .why, dd)")) }
 
 fn correct_total(tab: BrowserTab, total: Str) {
   tab.click("Correct the order")
@@ -23,11 +25,11 @@ fn correct_total(tab: BrowserTab, total: Str) {
 test "it gives the changes, the fresh edges, the time and the cost" {
   tab = open_with([shop_tool(plain_six())])
   plan_order(tab, "40")
-  expect said(tab) == ["Change after parts 13, 26 and 39", "3", "86 min", "$3.04", "$121.54"]
+  expect plan_words(tab) == ["Change after parts 13, 26 and 39", "3", "86 min", "$3.04", "$121.54"]
   correct_total(tab, "39")
-  expect said(tab) == ["Change after parts 13 and 26", "2", "82 min", "$3.04", "$118.50"]
+  expect plan_words(tab) == ["Change after parts 13 and 26", "2", "82 min", "$3.04", "$118.50"]
   correct_total(tab, "13")
-  expect said(tab)[..3] == ["This edge finishes the order, with no change", "0", "26 min"]
+  expect plan_words(tab)[..3] == ["This edge finishes the order, with no change", "0", "26 min"]
 }
 
 test "it says why it starts with a change" {
@@ -36,12 +38,12 @@ test "it says why it starts with a change" {
     (job("Brass", 200, 1.0), "This edge has cut Brass, where no edge has worn out yet."),
   )
   tab = open_order(plain_six(), steel_parts(1), 40, current: [done])
-  expect said(tab)[..4]
+  expect plan_words(tab)[..4]
     == ["Change the edge first, then after parts 13, 26 and 39", why, "4", "88 min"]
   correct_total(tab, "13")
-  expect said(tab)[0] == "Change the edge first, and the next one finishes the order"
+  expect plan_words(tab)[0] == "Change the edge first, and the next one finishes the order"
   correct_total(tab, "100")
-  expect said(tab)[0] == "Change the edge first, then after part 13, and then every 13"
+  expect plan_words(tab)[0] == "Change the edge first, then after part 13, and then every 13"
 }
 
 test "it follows the log, through Undo, a reload and a backup, until the order is done" {
@@ -49,46 +51,42 @@ test "it follows the log, through Undo, a reload and a backup, until the order i
   tab = open_order(plain_six(), steel_parts(1), 40)
   log_job(tab, "4140", "200", "2", parts: "5")
   after_five: List<Text> = ["Change after parts 13, 26 and 39", "3", "76 min", "$3.04", "$106.35"]
-  expect said(tab) == after_five and tab.is_visible("Cost of the 35 left")
+  expect plan_words(tab) == after_five and tab.is_visible("Cost of the 35 left")
   log_job(tab, "4140", "200", "4")
-  expect said(tab)[0] == "Change after parts 11, 24 and 37" and tab.is_visible("5 of 40 made")
+  expect plan_words(tab)[0] == "Change after parts 11, 24 and 37" and tab.is_visible("5 of 40 made")
   tab.click("Undo")
-  expect said(tab) == after_five
+  expect plan_words(tab) == after_five
   tab.reload()
-  expect said(tab) == after_five
+  expect plan_words(tab) == after_five
 
-  tab.click("Backup")
-  tab.click("Download a backup")
   phone = open_tab("/", browser: "phone")
-  phone.click("Backup")
-  phone.add_file("log.json", "application/json", tab.downloads()[0].body)
-  phone.type(css("input[type=file]"), "log.json")
-  phone.click("Replace")
-  expect said(phone) == after_five and phone.is_visible("5 of 40 made")
+  restore_backup(phone, download_backup(tab))
+  expect plan_words(phone) == after_five and phone.is_visible("5 of 40 made")
   log_job(phone, "4140", "200", "2", parts: "50")
-  expect said(phone) == [] and phone.is_visible("40 of 40 made")
+  expect plan_words(phone) == [] and phone.is_visible("40 of 40 made")
 }
 
 test "it follows the settings and the finished edges" {
   tab = open_order(plain_six(), steel_parts(1), 40, current: [steel_parts(6)])
-  expect said(tab) == ["Change after parts 7, 20 and 33", "3", "86 min", "$3.04", "$121.54"]
+  expect plan_words(tab) == ["Change after parts 7, 20 and 33", "3", "86 min", "$3.04", "$121.54"]
   tab.click("Settings")
   tab.type("Minutes to change it", "6.8")
   tab.click("Save tool")
-  expect said(tab)[1..] == ["3", "100.4 min", "$3.50", "$140.00"]
+  expect plan_words(tab)[1..] == ["3", "100.4 min", "$3.50", "$140.00"]
 
   // An edge that wore out after 6 parts shortens the others' limit.
   change_edge(tab, "Worn out")
   per_edge = tab.texts(css(".verdict p"))[0].words().list()[5]
-  expect per_edge != "13" and said(tab)[0].starts_with("Change after parts {per_edge}, ")
+  expect per_edge != "13" and plan_words(tab)[0].starts_with("Change after parts {per_edge}, ")
 }
 
 test "a long list of changes is shortened" {
   tiny = open_order(plain_six(), job("4140", 200, 0.01), 100_000)
-  expect said(tiny)[..3] == ["Change after part 2,663, and then every 2,663", "37", "1,074 min"]
-  expect said(open_order(twelve(), job("4140", 200, 10.0), 20))
+  expect plan_words(tiny)[..3]
+    == ["Change after part 2,663, and then every 2,663", "37", "1,074 min"]
+  expect plan_words(open_order(three_speed_log(), job("4140", 200, 10.0), 20))
     == ["Change after part 2, and then every 2", "9", "218 min", "$16.00", "$320.00"]
-  expect said(open_order(plain_six(), job("4140", 200, 20.0), 100_000))[..2]
+  expect plan_words(open_order(plain_six(), job("4140", 200, 20.0), 100_000))[..2]
     == ["Change after part 1, and then every part", "99,999"]
 }
 
@@ -98,15 +96,15 @@ test "an order with no plan is kept, and says why as the verdict would" {
     (job("4140", 150, 12.0), "Outside your logged speeds", "it was learned at 170–270 m/min"),
     (job("Brass", 200, 1.0), "Can't say yet", "No edge has worn out in Brass yet."),
   )
-  tab = open_order(twelve(), part, 20, current: [steel_parts(13)])
-  expect said(tab).size == 2 and tab.is_visible("0 of 20 made")
-  expect said(tab)[0] == "No plan: {headline}" and said(tab)[1].contains(why)
+  tab = open_order(three_speed_log(), part, 20, current: [steel_parts(13)])
+  expect plan_words(tab).size == 2 and tab.is_visible("0 of 20 made")
+  expect plan_words(tab)[0] == "No plan: {headline}" and plan_words(tab)[1].contains(why)
 }
 
 test "it says when a later part would pass what any edge has cut, though the next wouldn't" {
   tab = open_order(hopeful_log(), stainless_parts(1), 40)
   plan_part(tab, "304", "150", "1.5")
-  expect said(tab)[0] == "Change after part 30"
+  expect plan_words(tab)[0] == "Change after part 30"
   expect tab.texts(css(".verdict .record"))
     == ["No edge has cut as much 304 as those 30 parts. The most was 16.5 min at this speed."]
   expect tab.texts(css(".plan .record"))
@@ -116,13 +114,13 @@ test "it says when a later part would pass what any edge has cut, though the nex
 }
 
 test "it has the note on early breaks" {
-  tab = open_order(twelve() + [broke_after(0.1, speed: 400)], steel_parts(1), 40)
+  tab = open_order(three_speed_log() + [broke_after(0.1, speed: 400)], steel_parts(1), 40)
   expect tab.texts(css(".plan .breaks"))
     == ["1 of 13 edges in 4140 broke early. That risk isn't in these figures."]
 }
 
 test "so has an order with no plan" {
-  tab = open_order(twelve() + [broke_after(0.1, speed: 400)], job("4140", 200, 30.0), 40)
+  tab = open_order(three_speed_log() + [broke_after(0.1, speed: 400)], job("4140", 200, 30.0), 40)
   expect tab.texts(css(".plan :is(h3, .breaks)")) == [
     "No plan: Too much for one edge",
     "1 of 13 edges in 4140 broke early. That risk isn't in these figures.",

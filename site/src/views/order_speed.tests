@@ -1,7 +1,7 @@
 import test_tabs { BrowserTab, css }
 import ../rules/logbook { Order }
 import ../rules/samples {
-  broke_after, edge, job, job_shop, plain_six, shop_tool, steel_parts, twelve, with_order,
+  broke_after, edge, job, job_shop, plain_six, shop_tool, steel_parts, three_speed_log, with_order,
   with_setup, with_step,
 }
 import ../steps { log_job, open_with, plan_order, plan_part, set_step }
@@ -13,7 +13,7 @@ fn offer(tab: BrowserTab) -> List<Text> { tab.texts(css(".offer :is(h3, p, butto
 fn chart_note(tab: BrowserTab) -> Text { tab.texts(css(".offer small")).join("") }
 
 test "it moves the order and the next part to the speed that's cheapest in whole parts" {
-  tab = open_with([shop_tool(twelve())])
+  tab = open_with([shop_tool(three_speed_log())])
   plan_part(tab, "4140", "200", "10")
   plan_order(tab, "20")
   price = "$14.71 a part. Each takes 8.97 min, and an edge finishes 2."
@@ -34,7 +34,7 @@ test "it moves the order and the next part to the speed that's cheapest in whole
 test "a speed is offered where the order's own has no plan" {
   (part, speed, cost) =
     each((job("4140", 200, 30.0), 194, "$45.66"), (job("4140", 150, 12.0), 231, "$13.25"))
-  tab = open_with([with_order(shop_tool(twelve()), Order(part, 20))])
+  tab = open_with([with_order(shop_tool(three_speed_log()), Order(part, 20))])
   expect tab.count(css(".no-plan")) == 1 and offer(tab)[1].starts_with("{cost} a part")
   tab.click("Move the order to {speed} m/min")
   expect tab.texts(css(".plan dd"))[2] == cost and tab.texts(css(".verdict h3")) == ["Run it"]
@@ -42,7 +42,7 @@ test "a speed is offered where the order's own has no plan" {
 
 test "it says when no speed will do, and what's wrong with the chart's if there is one" {
   part = each(job("4140", 200, 60.0), job("Brass", 200, 1.0))
-  tab = open_with([with_order(shop_tool(twelve()), Order(part, 20))])
+  tab = open_with([with_order(shop_tool(three_speed_log()), Order(part, 20))])
   expect offer(tab)[0] == "No speed will do" and tab.count(css(".offer button")) == 0
   expect chart_note(tab).contains("wouldn't get “Run it”") == (part.material == "4140")
 }
@@ -50,7 +50,7 @@ test "it says when no speed will do, and what's wrong with the chart's if there 
 test "a tie with the chart's speed is called one, and breaks at 400 don't widen the range" {
   mishaps = [edge(:collision, [job("4140", 400, 1.0)]), broke_after(0.1, speed: 400)]
   free = Setup { ..job_shop(), edge_price: 0, change_minutes: 0 }
-  tool = with_setup(shop_tool(twelve() + mishaps[..each(0, 2)]), free)
+  tool = with_setup(shop_tool(three_speed_log() + mishaps[..each(0, 2)]), free)
   tab = open_with([with_order(tool, Order(steel_parts(1), 40))])
   expect offer(tab)[0] == "Cheapest for this order: 269 m/min"
   expect chart_note(tab).contains("is 270 m/min") and chart_note(tab).contains("cost the same")
@@ -60,7 +60,7 @@ test "the offer follows the settings, and has no note while the chart agrees" {
   agreed = open_with([with_order(shop_tool(plain_six()), Order(steel_parts(1), 40))])
   expect offer(agreed)[0] == "Already at its cheapest speed" and chart_note(agreed) == ""
 
-  tab = open_with([with_order(shop_tool(twelve()), Order(steel_parts(1), 40))])
+  tab = open_with([with_order(shop_tool(three_speed_log()), Order(steel_parts(1), 40))])
   tab.click("Settings")
   for field in ["Price of one edge", "Minutes to change it"] { tab.type(field, "0") }
   tab.click("Save tool")
@@ -68,7 +68,7 @@ test "the offer follows the settings, and has no note while the chart agrees" {
 }
 
 fn order_twenty(step: Int) -> BrowserTab {
-  tab = open_with([with_step(shop_tool(twelve()), step)])
+  tab = open_with([with_step(shop_tool(three_speed_log()), step)])
   plan_part(tab, "4140", "200", "10")
   plan_order(tab, "20")
   tab
@@ -112,7 +112,7 @@ test "an order stays at a speed that isn't round if none is cheaper, and its par
 }
 
 test "where only speeds between the steps would do, none is offered, but one can be ordered" {
-  tool = with_step(shop_tool(twelve()), 50)
+  tool = with_step(shop_tool(three_speed_log()), 50)
   too_fast = open_with([with_order(tool, Order(job("4140", 200, 30.0), 20))])
   expect offer(too_fast) == [
     "No speed will do, in steps of 50",

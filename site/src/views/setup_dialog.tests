@@ -1,7 +1,8 @@
 import test_tabs { css }
 import ../rules/logbook { Order }
 import ../rules/samples {
-  job, known_tool, plain_six, shop_tool, steel_parts, twelve, with_order, with_setup, with_step,
+  job, known_tool, plain_six, shop_tool, steel_parts, three_speed_log, with_order, with_setup,
+  with_step,
 }
 import ../steps { add_tool, open_with, saved_step, set_step }
 
@@ -42,7 +43,7 @@ test "a new tool's step starts at 1, whatever the open tool's is" {
 }
 
 test "a step changes no estimate, verdict or plan, and moves neither the part nor the order" {
-  tool = shop_tool(twelve(), [steel_parts(each(6, 13)), job("4140", 223, 1.0)])
+  tool = shop_tool(three_speed_log(), [steel_parts(each(6, 13)), job("4140", 223, 1.0)])
   tab = open_with([with_order(tool, Order(job("4140", 223, 8.97), 20))])
   figures = css(".rack, .edge, .verdict :is(h3, p), #ordered, .plan, .life, .readout, .history")
   before = tab.texts(figures)

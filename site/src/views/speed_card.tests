@@ -1,7 +1,7 @@
 import test_tabs { BrowserTab, css }
 import ../rules/logbook { Amount, Caution, Setup }
 import ../rules/samples {
-  edge, job, known_tool, plain_six, shop_tool, twelve, with_setup, with_step,
+  edge, job, known_tool, plain_six, shop_tool, three_speed_log, with_setup, with_step,
 }
 import ../steps { open_with, plan_part, set_step }
 
@@ -110,7 +110,7 @@ test "the cheapest round speed is named and can be used, and the slider reads an
     ("20", "Cheapest at 220 m/min, in steps of 20", "220", "1.82"),
     ("25", "Cheapest at 225 m/min, in steps of 25", "225", "1.78"),
   )
-  tab = open_with([shop_tool(twelve())])
+  tab = open_with([shop_tool(three_speed_log())])
   plan_part(tab, "4140", "200", "2")
   set_step(tab, step)
   expect tab.texts(css(".cost h3")) == [title] and tab.value("Speed, m/min") == "200"
@@ -122,7 +122,7 @@ test "the cheapest round speed is named and can be used, and the slider reads an
 }
 
 test "the round speed is the one that's marked and priced, with no saving on a cheaper part" {
-  tab = open_with([with_step(shop_tool(twelve()), 10)])
+  tab = open_with([with_step(shop_tool(three_speed_log()), 10)])
   plan_part(tab, "4140", "200", "2")
   expect tab.texts(css(".cost p"))[0].starts_with("$2.94 a part, which saves ")
   (left, right) = (place_of(tab, ".cost", "220"), place_of(tab, ".cost", "240"))
@@ -138,7 +138,7 @@ test "it says when the log has no round speed beyond the cheapest" {
     (500, 100, 200, "It's the only round speed within the log."),
   )
   setup = Setup { name: "Rougher", edge_price, change_minutes: 0, speed_step }
-  tab = open_with([with_setup(shop_tool(twelve(), [job("4140", 200, 2.0)]), setup)])
+  tab = open_with([with_setup(shop_tool(three_speed_log(), [job("4140", 200, 2.0)]), setup)])
   expect tab.texts(css(".cost h3")) == ["Cheapest at {speed} m/min, in steps of {speed_step}"]
   expect tab.has_text(css(".cost p"), note)
 }

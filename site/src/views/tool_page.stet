@@ -41,7 +41,13 @@ pub view ToolPage(id: Int, tool: Tool, model: Model) {
       on.use={fill_next_part(value)}
       on.move={@draft = JobDraft.following(value)}
     />
-    <SpeedCard tool={tool} model={model} materials={@logged} next={@part} on.use={fill_next_part(value)}/>
+    <SpeedCard
+      tool={tool}
+      model={model}
+      materials={@logged}
+      next={@part}
+      on.use={fill_next_part(value)}
+    />
     <HistoryCard id={id} tool={tool} model={model} materials={@materials}/>
   </div>
 }
