@@ -49,6 +49,12 @@ pub fn plan_order(tab: BrowserTab, count: Str) {
   tab.click("Plan an order")
 }
 
+pub fn correct_total(tab: BrowserTab, total: Str) {
+  tab.click("Correct the order")
+  tab.type("Parts in all", total)
+  tab.click("Save order")
+}
+
 pub fn set_step(tab: BrowserTab, step: Str) {
   tab.click("Settings")
   tab.type("Speed step", step)
@@ -87,3 +93,5 @@ pub fn delete_tool(tab: BrowserTab) {
 pub fn remove_examples(tab: BrowserTab) {
   for target in ["Remove the examples", "Remove"] { tab.click(target) }
 }
+
+

@@ -1,9 +1,7 @@
 import random
 import ./logbook { Edge, Outcome }
 import ./normal
-import ./samples {
-  batch_six, edge, job, model_of, plain_six, singly, steel_parts, titanium, touched_titanium_log,
-}
+import ./samples { batch_six, edge, job, model_of, plain_six, singly, steel_parts, titanium, touched_titanium_log }
 
 fn Model.typical(self, material: Str, speed: Int) -> F64 {
   (@life(material, speed, :general) else panic("it has no curve")).typical

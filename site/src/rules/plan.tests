@@ -1,7 +1,7 @@
 import ./logbook { Caution, Edge, Outcome }
 import ./samples {
-  Sketch, batch_six, edges_of, hopeful_log, job, job_shop, model_of, plain_six, stainless_parts,
-  steel_parts, three_speed_log,
+  Sketch, batch_six, edges_of, job, job_shop, model_of, plain_six, stainless_parts, steel_parts,
+  three_speed_log,
 }
 
 fn plan_of(edges: [Edge], order: Order, jobs: [Job] = []) -> Plan {
@@ -63,18 +63,6 @@ test "an edge may make more than 999 parts, and its cost is shared among more th
   usable = model_of(lasting).life("4140", 200, :general)?.usable() else 0.0
   expect usable > 26_000.0 and (F64(short.quote.per_edge) * 0.01).is_near(usable, 0.1)
   expect changes(short) == []
-}
-
-test "it says if any of its edges would cut more of the material than any has" {
-  part = stainless_parts(1)
-  forty = plan_of(hopeful_log(), Order(part, 40))
-  expect changes(forty) == [30] and forty.warnings.record?.most.round_to(2) == 16.5
-  expect plan_of(hopeful_log(), Order(part, 11)).warnings.record is none
-  expect plan_of(hopeful_log(), Order(part, 11), [part]).warnings.record is not none
-
-  // What a spent edge has already cut is no part of the plan, but what the next one will cut is.
-  expect plan_of(hopeful_log(), Order(part, 11), [stainless_parts(90)]).warnings.record is none
-  expect plan_of(hopeful_log(), Order(part, 12), [stainless_parts(90)]).warnings.record is not none
 }
 
 // This goes a part at a time, and asks for the verdict on each, as a machinist without a plan

@@ -1,4 +1,5 @@
 // Short ways to write a log in a test.
+import random
 import time
 import ./evidence
 import ./logbook { Edge, Grade, Hundredths, Job, Order, Outcome, Setup, Tool }
@@ -100,6 +101,17 @@ pub fn touched_titanium_log() -> List<Edge> {
   plain_six() + [edge(:worn, [titanium(0.5), steel_parts(15)])]
 }
 
+// Up to three short cuts in titanium, and perhaps some steel before or between them.
+pub fn random_touches(edit rng: random.Rng) -> List<Job> {
+  var jobs = List<Job>()
+  for _ in 0..1 + rng.below(3) {
+    if rng.below(3) == 0 { jobs.push(steel_parts(1)) }
+    jobs.push(titanium(0.1 * F64(1 + rng.below(5)), speed: [60, 60, 50, 75][rng.below(4)]))
+  }
+
+  jobs
+}
+
 pub fn broke_in_titanium(count: Size) -> List<Edge> {
   List.filled(count, edge(:broke, [titanium(1.0)]))
 }
@@ -143,3 +155,6 @@ pub fn erratic_log() -> List<Edge> {
   lives = [8.0, 10.0, 12.0, 15.0, 20.0, 20.0, 27.0, 33.0, 40.0, 50.0]
   five_times(plain_six() + plain_six()) + lives.map(minutes => edge(:worn, [casting(minutes)]))
 }
+
+// Adding up parts and multiplying by their count round differently, in the last digit or two.
+pub fn is_same_figure(a: F64, b: F64) -> Bool { a.is_near(b, 1e-9 * b) }

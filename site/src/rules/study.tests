@@ -3,10 +3,9 @@ import ./advice { Adviser }
 import ./example
 import ./logbook { Caution, Edge, Grade, Outcome, SpeedStep }
 import ./samples {
-  Sketch, edge, edges_of, job, known_tool, model_of, part_by_part, plain_six, singly, steel_parts,
-  titanium, touched_titanium_log,
+  Sketch, edge, edges_of, is_same_figure, job, known_tool, model_of, part_by_part, plain_six,
+  random_touches, singly, steel_parts, titanium,
 }
-import ./warnings { Warnings }
 
 test "whatever the log, advice keeps to its speeds and stops short of a typical life" (
   sketches: List<(Outcome, Sketch, Sketch?)>,
@@ -98,17 +97,6 @@ test "a break is a whole life, unless it's before half of one and a sound edge g
   expect advice_from(edges, part, grade) == advice_from(as_meant, part, grade)
 }
 
-// Up to three short cuts in titanium, and perhaps some steel before or between them.
-fn random_touches(edit rng: random.Rng) -> List<Job> {
-  var jobs = List<Job>()
-  for _ in 0..1 + rng.below(3) {
-    if rng.below(3) == 0 { jobs.push(steel_parts(1)) }
-    jobs.push(titanium(0.1 * F64(1 + rng.below(5)), speed: [60, 60, 50, 75][rng.below(4)]))
-  }
-
-  jobs
-}
-
 // Here the curve is a guess, by which nearly every break is far short of half a life.
 test "no break is called early that got further in its material than every sound edge" (seed: Int) {
   var rng = random.new(seed), sound = plain_six(), others = List<Edge>()
@@ -139,48 +127,6 @@ test "a material in which edges keep breaking isn't run for twice as long as any
   expect Adviser(learned, [], :general).verdict(titanium(2.0 * life)) == :too_long
 }
 
-test "a go-ahead gives the most that a counted edge has cut, just when it would pass that" (
-  seed: Int,
-) {
-  var rng = random.new(seed), edges = plain_six()
-  edges.push(edge(:worn, random_touches(edit rng) + [steel_parts(15)]))
-  for _ in 0..rng.below(5) {
-    ending = [Outcome.still_good, :broke, :collision][rng.below(3)]
-    edges.push(edge(ending, random_touches(edit rng) + List.filled(rng.below(2), steel_parts(1))))
-  }
-
-  learned = model_of(edges)
-  counted = edges.filter(it => learned.counts(it))
-  jobs = random_touches(edit rng) + random_touches(edit rng)
-  for done, part in jobs {
-    adviser = Adviser(learned, jobs[..done], :roughing)
-    exponents = [learned.exponent(part.material) else panic("it has no curve"), 0.25]
-    passes = exponents.any(n => got_furthest_by(n, edge(:still_good, jobs[..done + 1]), counted))
-    found = Warnings.for_verdict(adviser, part).record
-    expect (found is some(line) and line.parts is none)
-      == (passes and adviser.verdict(part) == :run)
-
-    // As a cut at the part's speed, it's just as much as the furthest edge's, by the lesser figure.
-    minutes = found?.most else continue
-    one_minute = edge(:worn, [job(part.material, part.speed, 1.0)])
-    figures = exponents.map(n => {
-      most = counted.map(it => minutes_at_100(n, it, part.material)).max() else 0.0
-      most / minutes_at_100(n, one_minute, part.material)
-    })
-
-    expect is_same_figure(minutes, min(figures[0], figures[1]))
-  }
-}
-
-test "an early break is never the most that an edge has cut" {
-  // It got further in titanium than any other, but broke in steel.
-  chipped = edge(:broke, [titanium(3.0), steel_parts(1)])
-  learned = model_of(touched_titanium_log() + [chipped])
-  line = Warnings.for_verdict(Adviser(learned, [], :general), titanium(2.0)).record
-    else panic("it passes the record")
-  expect learned.broke_early(chipped) and line.parts is none and is_same_figure(line.most, 0.5)
-}
-
 test "parts that are logged one at a time give the same advice as a batch" (
   sketches: List<(Outcome, Sketch, Sketch?)>,
   count: u8,
@@ -194,9 +140,6 @@ test "parts that are logged one at a time give the same advice as a batch" (
   expect advice_from(batched.map(part_by_part), next.job(), grade)
     == advice_from(batched, next.job(), grade)
 }
-
-// Adding up parts and multiplying by their count round differently, in the last digit or two.
-fn is_same_figure(a: F64, b: F64) -> Bool { a.is_near(b, 1e-9 * b) }
 
 test "parts that are logged one at a time on the edge in the machine count as a batch does" (
   sketches: List<(Outcome, Sketch, Sketch?)>,

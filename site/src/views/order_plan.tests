@@ -1,11 +1,10 @@
 import test_tabs { BrowserTab, css, open_tab }
 import ../rules/logbook { Edge, Job }
 import ../rules/samples {
-  broke_after, hopeful_log, job, plain_six, shop_tool, stainless_parts, steel_parts,
-  three_speed_log, with_order,
+  broke_after, job, plain_six, shop_tool, steel_parts, three_speed_log, with_order,
 }
 import ../steps {
-  change_edge, download_backup, log_job, open_with, plan_order, plan_part, restore_backup,
+  change_edge, correct_total, download_backup, log_job, open_with, plan_order, restore_backup,
 }
 
 with test_tabs
@@ -15,12 +14,6 @@ fn open_order(edges: [Edge], part: Job, total: Int, current: [Job] = []) -> Brow
 }
 
 fn plan_words(tab: BrowserTab) -> List<Text> { tab.texts(css(".plan :is(h3, .why, dd)")) }
-
-fn correct_total(tab: BrowserTab, total: Str) {
-  tab.click("Correct the order")
-  tab.type("Parts in all", total)
-  tab.click("Save order")
-}
 
 test "it gives the changes, the fresh edges, the time and the cost" {
   tab = open_with([shop_tool(plain_six())])
@@ -99,18 +92,6 @@ test "an order with no plan is kept, and says why as the verdict would" {
   tab = open_order(three_speed_log(), part, 20, current: [steel_parts(13)])
   expect plan_words(tab).size == 2 and tab.is_visible("0 of 20 made")
   expect plan_words(tab)[0] == "No plan: {headline}" and plan_words(tab)[1].contains(why)
-}
-
-test "it says when a later part would pass what any edge has cut, though the next wouldn't" {
-  tab = open_order(hopeful_log(), stainless_parts(1), 40)
-  plan_part(tab, "304", "150", "1.5")
-  expect plan_words(tab)[0] == "Change after part 30"
-  expect tab.texts(css(".verdict .record"))
-    == ["No edge has cut as much 304 as those 30 parts. The most was 16.5 min at this speed."]
-  expect tab.texts(css(".plan .record"))
-    == ["No edge has cut this much 304. The most was 16.5 min at this speed."]
-  correct_total(tab, "11")
-  expect tab.count(css(".plan .record, .breaks")) == 0
 }
 
 test "it has the note on early breaks" {

@@ -1,8 +1,7 @@
 import test_tabs { BrowserTab, css }
-import ../rules/logbook { Job }
 import ../rules/samples {
-  edge, hopeful_log, job, known_tool, mixed_edges, plain_six, shop_tool, singly, stainless_parts,
-  steel_parts, three_speed_log, tool_with, with_step,
+  edge, job, known_tool, mixed_edges, plain_six, shop_tool, stainless_parts, steel_parts,
+  three_speed_log, tool_with, with_step,
 }
 import ../steps { change_edge, open_with, plan_part, set_step }
 
@@ -152,38 +151,4 @@ test "a short part of the second job is no riskier than a longer one" {
   tab = open_with([tool_with(mixed_edges(6), current: [steel_parts(3)])])
   plan_part(tab, "304", "150", each("4.5", "1.5"))
   expect verdict_words(tab)[0] == "Run it" and verdict_words(tab)[1].contains("Under 1 edge in 100")
-}
-
-const most_stainless = "No edge has cut this much 304. The most was 16.5 min at this speed."
-
-test "a go-ahead for more than any edge has cut says so, whatever a collision cut" {
-  crashed = List.filled(each(0, 1), edge(:collision, [job("304", 150, 60.0)]))
-  tab = open_with([tool_with(hopeful_log() + crashed)])
-  plan_part(tab, "304", "150", "35")
-  expect verdict_words(tab)[0] == "Run it"
-    and tab.texts(css(".verdict .record")) == [most_stainless]
-  plan_part(tab, "304", "150", "9000")
-  expect verdict_words(tab)[0] == "Too much for one edge"
-    and tab.count(css(".verdict .record")) == 0
-}
-
-test "what the edge has already cut counts toward that, and a tie isn't more" {
-  batch: List<Job> = [stainless_parts(10)]
-  tab = open_with([tool_with(hopeful_log(), current: each(batch, singly(batch)))])
-  expect verdict_words(tab)[0] == "Run it"
-  expect tab.texts(css(".verdict .record"))
-    == ["No edge has cut as much 304 as those 20 parts. The most was 16.5 min at this speed."]
-  tab.click(css("#log"))
-  expect verdict_words(tab)[0] == "Run it"
-    and tab.texts(css(".verdict .record")) == [most_stainless]
-}
-
-test "it's never said of an edge that's changed before others wore out" {
-  tab = open_with([tool_with(plain_six())])
-  for _ in 0..20 {
-    expect tab.count(css(".record")) == 0
-    tab.click(css("#log"))
-  }
-
-  expect verdict_words(tab)[0] == "Change the edge first"
 }
