@@ -1,6 +1,8 @@
 import random
 import ./logbook { Edge, Grade, Outcome, SpeedStep, as_float }
-import ./samples { Sketch, batch_six, edge, edges_of, job, known_tool, model_of, stainless_parts, steel_parts }
+import ./samples {
+  Sketch, batch_six, edge, edges_of, job, known_tool, model_of, stainless_parts, steel_parts,
+}
 
 fn shop_model() -> Model { model_of(known_tool().finished.values()) }
 

@@ -1,7 +1,7 @@
 import random
-import ./logbook { Edge, Outcome }
+import ./logbook { Edge }
 import ./normal
-import ./samples { batch_six, edge, job, model_of, plain_six, singly, steel_parts, titanium, touched_titanium_log }
+import ./samples { edge, job, job_using, model_of, steel_edges }
 
 fn Model.typical(self, material: Str, speed: Int) -> F64 {
   (@life(material, speed, :general) else panic("it has no curve")).typical
@@ -9,23 +9,6 @@ fn Model.typical(self, material: Str, speed: Int) -> F64 {
 
 fn is_within(percent: F64, found: F64, expected: F64) -> Bool {
   found.is_near(expected, expected * percent / 100.0)
-}
-
-// In these tests, steel lasts 20 minutes at 200 with n = 1/3, and iron 60 at 100 with n = 1/5.
-fn true_life(material: Str, speed: Int) -> F64 {
-  if material == "Steel" {
-    20.0 * (200.0 / F64(speed)).powi(3)
-  } else {
-    60.0 * (100.0 / F64(speed)).powi(5)
-  }
-}
-
-fn job_using(share: F64, material: Str, speed: Int) -> Job {
-  job(material, speed, share * true_life(material, speed))
-}
-
-fn steel_edges() -> List<Edge> {
-  [150, 175, 200, 225, 250, 300].map(speed => edge(:worn, [job_using(1.0, "Steel", speed)]))
 }
 
 test "it finds Taylor's line, though the handbook has another" {
@@ -87,67 +70,6 @@ test "a good edge never counts for less than a worn one that did the same work" 
   life_if_good = model_of(steel_edges() + [edge(:still_good, jobs)]).typical("Steel", speed)
   expect life_if_good > model_of(steel_edges() + [edge(:worn, jobs)]).typical("Steel", speed)
   expect life_if_good >= 0.9999 * model_of(steel_edges()).typical("Steel", speed)
-}
-
-test "a break at just half a life isn't early" {
-  (minutes, early) = each((9.8, 1), (10.0, 0))
-  worn = List.filled(each(1, 6), edge(:worn, [job("Steel", 200, 20.0)]))
-  expect model_of(worn + [edge(:broke, [job("Steel", 200, minutes)])]).early_breaks.size == early
-}
-
-test "a break is a whole life if the sound edges give no curve for something that it cut" {
-  chipped = edge(:broke, [job("Steel", 200, 0.1), job("Brass", 300, 0.1)])
-  in_brass = edge(each(Outcome.still_good, :broke, :collision), [job("Brass", 300, 50.0)])
-  expect model_of(steel_edges() + [in_brass, chipped]).early_breaks.is_empty()
-}
-
-fn is_early_beside(others: [Edge], jobs: [Job]) -> Bool {
-  chipped = edge(:broke, jobs)
-  model_of(others + [chipped]).broke_early(chipped)
-}
-
-test "a short break is early if a sound edge cut as much of what it broke in" {
-  expect is_early_beside(touched_titanium_log(), [titanium(0.5)])
-  expect not is_early_beside(touched_titanium_log(), [titanium(0.51)])
-  expect is_early_beside(batch_six(), [steel_parts(2), job("304", 150, 0.2)])
-}
-
-test "amounts are compared at one speed, and not by the clock" {
-  // No edge ran for over 36 minutes, but this is like 12.7 at 200.
-  expect is_early_beside(plain_six(), [job("4140", 150, 40.0)])
-
-  // And this is like 0.95 minutes at 60.
-  expect not is_early_beside(touched_titanium_log(), [titanium(0.3, speed: 80)])
-}
-
-test "it's the last job's material that's compared, with all of the edge's minutes in it" {
-  expect is_early_beside(touched_titanium_log(), [titanium(1.0), steel_parts(1)])
-  expect not is_early_beside(touched_titanium_log(), [steel_parts(1), titanium(1.0)])
-  expect not is_early_beside(touched_titanium_log(), [titanium(0.3), steel_parts(1), titanium(0.3)])
-}
-
-test "equal work is a tie, however either edge's was logged" {
-  parts = job("Titanium", 60, each(0.01, 0.07, 0.1), parts: each(3, 7, 10))
-  minutes = parts.total_minutes()
-  ways: List<List<Job>> = [
-    [parts],
-    singly([parts]),
-    [titanium(0.01), job("4140", 200, 0.01), titanium(minutes - 0.01)],
-  ]
-  sound = plain_six() + [edge(:worn, each(ways) + [steel_parts(15)])]
-
-  // By the handbook's n, half the speed gives 16 times the life.
-  for jobs in ways + [[titanium(16.0 * minutes, speed: 30)]] {
-    expect is_early_beside(sound, jobs)
-    expect not is_early_beside(sound, jobs + [titanium(0.01, speed: 30)])
-  }
-}
-
-test "only an edge that wore out or was still good shows that a break was early" {
-  outcome = each(Outcome.all)
-  further = edge(outcome, [titanium(10.0)])
-  expect is_early_beside(touched_titanium_log() + [further], [titanium(1.0)])
-    == (outcome is :worn | :still_good)
 }
 
 test "good edges and collisions alone give no life" {

@@ -158,3 +158,20 @@ pub fn erratic_log() -> List<Edge> {
 
 // Adding up parts and multiplying by their count round differently, in the last digit or two.
 pub fn is_same_figure(a: F64, b: F64) -> Bool { a.is_near(b, 1e-9 * b) }
+
+// For `job_using`, steel lasts 20 minutes at 200 with n = 1/3, and iron 60 at 100 with n = 1/5.
+fn true_life(material: Str, speed: Int) -> F64 {
+  if material == "Steel" {
+    20.0 * (200.0 / F64(speed)).powi(3)
+  } else {
+    60.0 * (100.0 / F64(speed)).powi(5)
+  }
+}
+
+pub fn job_using(share: F64, material: Str, speed: Int) -> Job {
+  job(material, speed, share * true_life(material, speed))
+}
+
+pub fn steel_edges() -> List<Edge> {
+  [150, 175, 200, 225, 250, 300].map(speed => edge(:worn, [job_using(1.0, "Steel", speed)]))
+}

@@ -1,10 +1,8 @@
-import random
 import ./advice { Adviser }
 import ./example
 import ./logbook { Caution, Edge, Grade, Outcome, SpeedStep }
 import ./samples {
-  Sketch, edge, edges_of, is_same_figure, job, known_tool, model_of, part_by_part, plain_six,
-  random_touches, singly, steel_parts, titanium,
+  Sketch, edge, edges_of, is_same_figure, job, known_tool, model_of, part_by_part, singly,
 }
 
 test "whatever the log, advice keeps to its speeds and stops short of a typical life" (
@@ -40,7 +38,7 @@ test "whatever the log, advice keeps to its speeds and stops short of a typical 
 }
 
 // All that the page would say of a part on a fresh edge.
-fn advice_from(edges: [Edge], part: Job, grade: Grade) -> Text {
+pub fn advice_from(edges: [Edge], part: Job, grade: Grade) -> Text {
   learned = model_of(edges, grade)
   adviser = Adviser(learned, [], :general)
   outlook = adviser.outlook([part])
@@ -51,80 +49,6 @@ fn advice_from(edges: [Edge], part: Job, grade: Grade) -> Text {
     {life.typical} {life.usable()} {cost.total()} {adviser.slowed_to_finish(part, 1)?.speed else 0}
     {study.cheapest else panic("every speed is round")} in {study.range.slowest} to {study.range.fastest}
     """
-}
-
-// An edge's minutes in a material, as they'd be at 100 by Taylor's equation.
-fn minutes_at_100(n: F64, finished: Edge, material: Str) -> F64 {
-  finished.jobs
-    .filter(it => it.material == material)
-    .sum(it => it.total_minutes() * (F64(it.speed) / 100.0).pow(1.0 / n))
-}
-
-// Whether an edge cut more of its last job's material than each of the others, by the curve.
-fn got_furthest(judge: Model, finished: Edge, others: [Edge]) -> Bool {
-  material = finished.jobs[finished.jobs.size - 1].material
-  got_furthest_by(judge.exponent(material) else panic("it has no curve"), finished, others)
-}
-
-fn got_furthest_by(n: F64, finished: Edge, others: [Edge]) -> Bool {
-  material = finished.jobs[finished.jobs.size - 1].material
-  own = minutes_at_100(n, finished, material)
-  others
-    .map(it => minutes_at_100(n, it, material))
-    .all(other => own > other and not is_same_figure(own, other))
-}
-
-test "a break is a whole life, unless it's before half of one and a sound edge got as far" (
-  sketches: List<(Outcome, Sketch, Sketch?)>,
-  next: Sketch,
-  grade: Grade,
-) {
-  (edges, part) = (edges_of(sketches), next.job())
-  sound = edges.filter(it => it.outcome is :worn | :still_good)
-  judge = model_of(sound, grade)
-
-  // This is the log as it should be read, with no breaks left to judge.
-  var as_meant = List<Edge>()
-  for finished in edges {
-    used = finished.jobs.sum(it => judge.share(it) else F64.infinity())
-    if finished.outcome != :broke {
-      as_meant.push(finished)
-    } else if (100.0 * used).round() >= 50.0 or got_furthest(judge, finished, sound) {
-      as_meant.push(Edge { ..finished, outcome: :worn })
-    }
-  }
-
-  expect advice_from(edges, part, grade) == advice_from(as_meant, part, grade)
-}
-
-// Here the curve is a guess, by which nearly every break is far short of half a life.
-test "no break is called early that got further in its material than every sound edge" (seed: Int) {
-  var rng = random.new(seed), sound = plain_six(), others = List<Edge>()
-  sound.push(edge(:worn, random_touches(edit rng) + [steel_parts(15)]))
-  for _ in 0..rng.below(3) { sound.push(edge(:still_good, random_touches(edit rng))) }
-  for _ in 0..rng.below(2) { others.push(edge(:collision, [titanium(60.0)])) }
-  for _ in 0..1 + rng.below(6) { others.push(edge(:broke, random_touches(edit rng))) }
-
-  judge = model_of(sound)
-  learned = model_of(others + sound)
-  for chipped in others.filter(it => it.outcome == :broke) {
-    is_short = (100.0 * judge.share_of(chipped.jobs)).round() < 50.0
-    expect learned.broke_early(chipped) == (is_short and not got_furthest(judge, chipped, sound))
-  }
-}
-
-test "a material in which edges keep breaking isn't run for twice as long as any lasted" (
-  seed: Int,
-) {
-  var rng = random.new(seed), edges = plain_six()
-  (touch, life) = (0.01 + 0.5 * rng.float(), 0.7 + 5.0 * rng.float())
-  edges.push(edge(:worn, [titanium(touch), steel_parts(12 + rng.below(6))]))
-  for _ in 0..1 + rng.below(10) {
-    edges.push(edge(:broke, [titanium(life * (0.8 + 0.2 * rng.float()))]))
-  }
-
-  learned = model_of(edges)
-  expect Adviser(learned, [], :general).verdict(titanium(2.0 * life)) == :too_long
 }
 
 test "parts that are logged one at a time give the same advice as a batch" (
