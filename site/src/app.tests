@@ -52,49 +52,6 @@ test "Undo can't erase what another tab did" {
   expect first.texts(css("h1")) == ["Rougher"] and first.is_disabled("Undo")
 }
 
-test "a tool that another tab brings back doesn't take the place of the one that's open" {
-  first = open_with([known_tool(), with_setup(known_tool(), Setup { name: "Drill" })])
-  delete_tool(first)
-  second = open_tab("/")
-  first.click("Undo")
-  second.click(css("#log"))
-  expect second.texts(css(".rack strong")) == ["Rougher", "Drill"]
-  expect second.texts(css(".rack small")) == ["Fresh edge", "100% used, change it"]
-}
-
-test "however a tab came to its tool, it keeps it and its open form as the rack changes" {
-  set_time_limit(120s)
-  first =
-    open_with(["Tap", "Reamer", "Drill"].map(name => with_setup(known_tool(), Setup { name })))
-  second = open_tab("/")
-  if each(true, false) {
-    second.click(css("[role=tab]", showing: each("Tap", "Drill")))
-  }
-
-  for _ in 0..2 { delete_tool(first) }
-
-  second.click("Add a past edge")
-  for target in ["Undo", "Undo", "Redo"] {
-    first.click(target)
-    expect second.texts(css("h1")) == ["Drill"] and second.count(css("dialog form")) == 1
-  }
-}
-
-test "settings that were left open don't take back another tab's" {
-  first = open_with([known_tool()])
-  first.click("Settings")
-  first.type("Price of one edge", "9")
-  second = open_tab("/")
-  second.click("Settings")
-  second.type("Change edges for", "Finishing: before 2% would wear out")
-  second.click("Save tool")
-
-  first.click("Save tool")
-  expect second.texts(css("#setup")) == ["Carbide · Finishing · $4.00 an edge · $60.00 an hour"]
-  expect first.has_text(css("dialog [role=alert]"), "changed in another tab")
-  expect first.value("Price of one edge").to_float() == 9.0
-}
-
 test "each tool's advice comes from its own edges, and its own jobs go on it alone" {
   slow = tool_with([edge(:worn, [job("Steel", 30, 40.0)])], current: [job("Steel", 30, 4.0)])
   drill = with_setup(slow, Setup { name: "Drill" })

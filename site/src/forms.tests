@@ -1,6 +1,6 @@
 // When a form that replaces part of a tool closes, and when it's refused.
 import test_tabs { BrowserTab, css, open_tab }
-import ./rules/samples { plain_six, shop_tool }
+import ./rules/samples { known_tool, plain_six, shop_tool }
 import ./rules/shop
 import ./steps { open_with, plan_order }
 
@@ -81,4 +81,19 @@ test "an edge that another tab has deleted isn't said to be deleted again" {
   for tab in [first, second] { tab.click("Delete edge") }
   expect not has_form(first) and has_form(second)
   expect not second.is_visible("Deleted edge 6. Undo brings it back.")
+}
+
+test "settings that were left open don't take back another tab's" {
+  first = open_with([known_tool()])
+  first.click("Settings")
+  first.type("Price of one edge", "9")
+  second = open_tab("/")
+  second.click("Settings")
+  second.type("Change edges for", "Finishing: before 2% would wear out")
+  second.click("Save tool")
+
+  first.click("Save tool")
+  expect second.texts(css("#setup")) == ["Carbide · Finishing · $4.00 an edge · $60.00 an hour"]
+  expect first.has_text(css("dialog [role=alert]"), "changed in another tab")
+  expect first.value("Price of one edge").to_float() == 9.0
 }

@@ -1,7 +1,10 @@
 // What the whole page makes of each way that an edge ends, and of edges that cut a set batch.
 import test_tabs { BrowserTab, css, wait }
 import ./rules/logbook { Edge, Outcome }
-import ./rules/samples { batch_six, broke_after, broke_in_titanium, edge, five_times, job, mixed_edges, part_by_part, plain_six, stainless_parts, steel_parts, titanium, tool_with, touched_titanium_log }
+import ./rules/samples {
+  batch_six, broke_after, broke_in_titanium, edge, five_times, job, mixed_edges, part_by_part,
+  plain_six, stainless_parts, steel_parts, titanium, tool_with, touched_titanium_log,
+}
 import ./steps { change_edge, open_with, plan_part }
 
 with test_tabs

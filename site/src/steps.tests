@@ -93,5 +93,3 @@ pub fn delete_tool(tab: BrowserTab) {
 pub fn remove_examples(tab: BrowserTab) {
   for target in ["Remove the examples", "Remove"] { tab.click(target) }
 }
-
-

@@ -124,6 +124,30 @@ test "whatever another tab does to the rack, a tab keeps its tool, or says that 
   }
 }
 
+test "a tool that another tab brings back doesn't take the place of the one that's open" {
+  first = open_with(tools_named(["Rougher", "Drill"]))
+  delete_tool(first)
+  second = open_tab("/")
+  first.click("Undo")
+  second.click(css("#log"))
+  expect rack(second) == ["Rougher", "Drill"]
+  expect second.texts(css(".rack small")) == ["Fresh edge", "100% used, change it"]
+}
+
+test "however a tab came to its tool, it keeps it and its open form as the rack changes" {
+  set_time_limit(120s)
+  first = open_with(tools_named(["Tap", "Reamer", "Drill"]))
+  second = open_tab("/")
+  if each(true, false) { pick(second, each("Tap", "Drill")) }
+  for _ in 0..2 { delete_tool(first) }
+
+  second.click("Add a past edge")
+  for target in ["Undo", "Undo", "Redo"] {
+    first.click(target)
+    expect second.texts(css("h1")) == ["Drill"] and second.count(css("dialog form")) == 1
+  }
+}
+
 test "the tab that restores takes its next part from the backup, and Undo leaves it on its tool" {
   set_time_limit(120s)
   tab = open_with(tools_named(["Rougher", "Drill"]))

@@ -1,6 +1,9 @@
 import test_tabs { BrowserTab, css }
 import ../rules/logbook { Order }
-import ../rules/samples { broke_after, edge, job, job_shop, plain_six, shop_tool, steel_parts, three_speed_log, with_order, with_setup, with_step }
+import ../rules/samples {
+  broke_after, edge, job, job_shop, plain_six, shop_tool, steel_parts, three_speed_log, with_order,
+  with_setup, with_step,
+}
 import ../steps { log_job, open_with, plan_order, plan_part, set_step }
 
 with test_tabs

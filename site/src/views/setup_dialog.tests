@@ -1,6 +1,9 @@
 import test_tabs { css }
 import ../rules/logbook { Order }
-import ../rules/samples { job, known_tool, plain_six, shop_tool, steel_parts, three_speed_log, with_order, with_setup, with_step }
+import ../rules/samples {
+  job, known_tool, plain_six, shop_tool, steel_parts, three_speed_log, with_order, with_setup,
+  with_step,
+}
 import ../steps { add_tool, open_with, saved_step, set_step }
 
 with test_tabs

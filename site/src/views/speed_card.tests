@@ -1,6 +1,8 @@
 import test_tabs { BrowserTab, css }
 import ../rules/logbook { Amount, Caution, Setup }
-import ../rules/samples { edge, job, known_tool, plain_six, shop_tool, three_speed_log, with_setup, with_step }
+import ../rules/samples {
+  edge, job, known_tool, plain_six, shop_tool, three_speed_log, with_setup, with_step,
+}
 import ../steps { open_with, plan_part, set_step }
 
 with test_tabs
