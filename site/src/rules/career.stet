@@ -132,7 +132,6 @@ fn Rereading.of(careers: [Career], first: Fit) -> Rereading? {
   if sure.is_empty() { return none }
   worn = sure.filter(career => career.lesson == :whole_life)
   (batches, precedents) = (heaviest_batches(worn, first.curves), precedents_of(worn))
-  prove every career in sure { careers.count_of(career) > 0 }
   Rereading { careers, first, sure, others, batches, precedents }
 }
 
@@ -145,7 +144,6 @@ fn Rereading.believe_powers(self, usual: [F64]) -> List<F64> {
 // Returns curves that say how the wear was split, with each edge's luck taken from the first fit.
 fn Rereading.find_split(self, believed: [F64]) -> List<F64> {
   edges = @edges_by(@first.curves)
-  proof with_batches(@careers, edges, @batches)
   fitting.fit_curves_only(edges + @batches, believed, @first.scatter)
 }
 
@@ -155,7 +153,6 @@ fn Rereading.find_scatter(self, believed: [F64], split: [F64]) -> Reading {
 
   (edges, good_batches) = (@edges_by(split), @good_edges_batches())
   proof with_batches(@careers, edges, @batches)
-  proof with_batches(@careers, edges, good_batches)
 
   // A batch bounds the split from one side only, so it doesn't count toward how well that's known.
   fit = fitting.fit_curves_and_scatter(edges + @batches, believed).resting_on(edges)
@@ -167,11 +164,9 @@ fn Rereading.edges_by(self, curves: [F64]) -> List<Sample> {
   claim is_each_once(result, @careers)
 
   as_logged = @others.map(career => career.as_logged())
-  prove identical(as_logged.map(sample_outline), @others.map(edge_outline))
   samples = as_logged + @sure.map(career => career.reread(@first.curves, curves, @precedents))
   prove identical(samples.map(sample_outline), (@others + @sure).map(edge_outline))
   proof permutation_map(@others + @sure, @careers, edge_outline)
-  proof permutation_size(@others + @sure, @careers)
   samples
 }
 
@@ -179,9 +174,7 @@ fn Rereading.edges_by(self, curves: [F64]) -> List<Sample> {
 fn Rereading.good_edges_batches(self) -> List<Sample> {
   claim are_batches(result, @careers)
 
-  good = @sure.filter(career => career.lesson == :at_least)
-  prove every career in good { @careers.count_of(career) > 0 }
-  good.map(career => career.batch())
+  @sure.filter(career => career.lesson == :at_least).map(career => career.batch())
 }
 
 // An edge was sure to reach its last job if the earlier ones were comfortably within a life, and

@@ -1,10 +1,11 @@
 // Which number is which in a tool's curves. They're one flat list, so that the fit can treat them
 // as a vector, and only this file knows how that's laid out.
 
-// Each material has one number in each role.
+// Each material has one number in each role. Taking the power's logarithm keeps the power above
+// zero, so life always falls with speed.
 pub type Role =
   | life   // The logarithm of its life at its reference speed.
-  | power  // The logarithm of the power of speed by which life falls. So it never rises.
+  | power  // The logarithm of the power of speed by which its life falls.
 
 pub fn count_for(material_count: Size) -> Size { 2 * material_count }
 
